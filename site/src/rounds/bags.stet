@@ -1,0 +1,59 @@
+// Where the town's bags are. Other modules can't write these counts, so however the trucks are
+// driven, no bag is made or lost.
+
+pub const total = 100_000
+pub const truck_capacity = 3_600
+
+// `on_curbs` has a count for each street, and `in_trucks` has one for each truck.
+pub type Bags {
+  pub readonly on_curbs: List<Int>,
+  pub readonly in_trucks: List<Int>,
+  pub readonly at_dump: Int,
+}
+  claim @on_curbs.sum() + @in_trucks.sum() + @at_dump == 100_000
+  claim every count in @on_curbs { count >= 0 }
+  claim every load in @in_trucks { 0 <= load <= truck_capacity }
+  claim @at_dump >= 0
+
+// Puts every bag out, sharing them among the streets by the length of their curbs.
+pub fn Bags.new(curb_meters: [Size], truck_count: Size) -> Bags {
+  require curb_meters.sum() > 0
+  claim result.on_curbs.size == curb_meters.size and result.on_curbs.sum() == total
+
+  all_meters: Int = curb_meters.sum()
+  var on_curbs = List<Int>(), remainder = 0
+  for street, meters in curb_meters {
+    invariant 0 <= remainder < all_meters
+    invariant on_curbs.sum() * all_meters + remainder == total * curb_meters[..street].sum()
+
+    due = total * meters + remainder
+    on_curbs.push(due / all_meters)
+    remainder = due % all_meters
+  }
+
+  Bags { on_curbs, in_trucks: List.filled(truck_count, 0), at_dump: 0 }
+}
+
+pub fn Bags.room_in(self, truck: Size) -> Int { truck_capacity - @in_trucks[truck] }
+
+// Moves bags from a curb to a truck: as many as are wanted, if they're there and they fit.
+pub fn Bags.pick_up(edit self, street: Size, truck: Size, wanted: Size) {
+  spec moved = min(wanted, min(old @on_curbs[street], truck_capacity - old @in_trucks[truck]))
+  claim @on_curbs == (old @on_curbs).with_item_at(street, old @on_curbs[street] - moved)
+  claim @in_trucks == (old @in_trucks).with_item_at(truck, old @in_trucks[truck] + moved)
+
+  count = min(wanted, min(@on_curbs[street], @room_in(truck)))
+  @on_curbs[street] -= count
+  @in_trucks[truck] += count
+}
+
+// Moves bags from a truck to the dump: as many as are wanted, if it has them.
+pub fn Bags.tip(edit self, truck: Size, wanted: Size) {
+  spec moved = min(wanted, old @in_trucks[truck])
+  claim @in_trucks == (old @in_trucks).with_item_at(truck, old @in_trucks[truck] - moved)
+  claim @at_dump == old @at_dump + moved and @on_curbs == old @on_curbs
+
+  count = min(wanted, @in_trucks[truck])
+  @in_trucks[truck] -= count
+  @at_dump += count
+}
