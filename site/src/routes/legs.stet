@@ -1,0 +1,43 @@
+// Legs, which routes are made of, and the words in which the rules about routes are stated.
+
+// One drive along a street, from the junction at one end to the junction at the other.
+pub data Leg { street: Size, from: Size, to: Size }
+
+pub fn Leg.reversed(self) -> Leg { Leg { street: @street, from: @to, to: @from } }
+
+pub fn Leg.touches(self, junction: Size) -> Bool { @from == junction or @to == junction }
+
+// How many of the legs go along the same street as `leg`, in either direction.
+pub spec fn times_along(legs: [Leg], leg: Leg) -> Int {
+  legs.count(other => other == leg or other == leg.reversed())
+}
+
+// How many of the legs meet at a junction.
+pub spec fn degree(legs: [Leg], junction: Size) -> Int {
+  legs.sum(leg => Int(leg.from == junction) + Int(leg.to == junction))
+}
+
+pub spec fn has_only_even_junctions(legs: [Leg]) -> Bool {
+  every junction: Size { degree(legs, junction) % 2 == 0 }
+}
+
+// Whether the legs can be driven in order from one junction to another, with no jumps.
+pub spec fn is_walk(legs: [Leg], from: Size, to: Size) -> Bool {
+  if legs.is_empty() { return from == to }
+  legs[0].from == from
+    and legs[legs.size - 1].to == to
+    and every k in 1..legs.size { legs[k - 1].to == legs[k].from }
+}
+
+// Whether none of the legs leads into or out of a group of junctions.
+pub spec fn is_sealed(legs: [Leg], group: SpecSet<Size>) -> Bool {
+  every leg in legs { group.has(leg.from) == group.has(leg.to) }
+}
+
+// Whether the legs lead from one junction to another, which they do unless some sealed group has
+// the first without the second.
+pub spec fn can_reach(legs: [Leg], from: Size, to: Size) -> Bool {
+  every group: SpecSet<Size> {
+    if is_sealed(legs, group) and group.has(from) { group.has(to) }
+  }
+}
