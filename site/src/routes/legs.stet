@@ -41,3 +41,52 @@ pub spec fn can_reach(legs: [Leg], from: Size, to: Size) -> Bool {
     if is_sealed(legs, group) and group.has(from) { group.has(to) }
   }
 }
+
+// The junctions that the legs lead to from `start`.
+pub fn reached_from(legs: [Leg], start: Size) -> Set<Size> {
+  claim every junction: Size { result.has(junction) == can_reach(legs, start, junction) }
+
+  var reached = Set.of([start]), is_spreading = true
+  while is_spreading {
+    invariant reached.has(start)
+    invariant every junction: Size {
+      if reached.has(junction) { can_reach(legs, start, junction) }
+    }
+
+    invariant is_spreading or every leg in legs { reached.has(leg.from) == reached.has(leg.to) }
+
+    is_spreading = false
+    for k, leg in legs {
+      invariant reached.has(start)
+      invariant every junction: Size {
+        if reached.has(junction) { can_reach(legs, start, junction) }
+      }
+
+      invariant is_spreading
+        or every done in legs[..k] { reached.has(done.from) == reached.has(done.to) }
+
+      if reached.has(leg.from) == reached.has(leg.to) { continue }
+      reached.add(leg.from)
+      reached.add(leg.to)
+      is_spreading = true
+    }
+  }
+
+  prove is_sealed(legs, SpecSet.of(reached.keys()))
+  reached
+}
+
+// The junctions where an odd number of the legs meet.
+pub fn odd_junctions(legs: [Leg]) -> Set<Size> {
+  claim every junction: Size { result.has(junction) == (degree(legs, junction) % 2 != 0) }
+
+  var odd = Set<Size>()
+  for k, leg in legs {
+    invariant every junction: Size { odd.has(junction) == (degree(legs[..k], junction) % 2 != 0) }
+
+    if not odd.swap_remove(leg.from) { odd.add(leg.from) }
+    if not odd.swap_remove(leg.to) { odd.add(leg.to) }
+  }
+
+  odd
+}

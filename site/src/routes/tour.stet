@@ -1,0 +1,194 @@
+// Builds one closed tour that covers a district, with as little doubling back as it can.
+import ./circuit { circuit_of }
+import ./legs {
+  Leg, can_reach, has_only_even_junctions, is_walk, odd_junctions, reached_from, times_along,
+}
+import ./pairing { cheapest_pairs }
+import ./roads { Roads }
+
+// A pass is fresh if it's the first along one of the district's streets. Any other is a repeat,
+// since this truck or another collects that street on a different pass.
+pub data Pass { leg: Leg, is_repeat: Bool }
+
+// `pairs` has the odd junctions, each with the partner that its repeats lead to.
+pub data Tour { passes: List<Pass> = [], pairs: List<(Size, Size)> = [] }
+
+pub spec fn Tour.is_closed(self) -> Bool {
+  @passes.is_empty()
+    or is_walk(@passes.map(pass => pass.leg), @passes[0].leg.from, @passes[0].leg.from)
+}
+
+// How many fresh passes go along a street, in either direction.
+pub spec fn fresh_passes(passes: [Pass], street: Leg) -> Int {
+  passes.count(pass => not pass.is_repeat and (pass.leg == street or pass.leg == street.reversed()))
+}
+
+pub spec fn is_connected(streets: [Leg]) -> Bool {
+  every street in streets { can_reach(streets, streets[0].from, street.from) }
+}
+
+pub fn tour_of(district: [Leg], roads: Roads) -> Tour {
+  claim result.is_closed()
+
+  // Each street that can be reached from the dump is collected as often as the district lists it,
+  // so none is missed and none is collected twice.
+  claim every street in district {
+    if roads.streets.has(street) and can_reach(roads.streets, roads.dump, street.from) {
+      fresh_passes(result.passes, street) == times_along(district, street)
+    }
+  }
+
+  // A truck never collects another district's street.
+  claim every leg: Leg {
+    fresh_passes(result.passes, leg) <= times_along(district, leg)
+  }
+
+  // A connected district with only even junctions has no repeats.
+  spec is_open = every street in district { roads.streets.has(street) }
+  claim if is_open and is_connected(district) and has_only_even_junctions(district) {
+    every pass in result.passes { not pass.is_repeat }
+  }
+
+  streets = district.filter(street => roads.served.has(street.from))
+  first = streets.first() else return Tour {}
+  proof served_streets_are_kept(district, streets, roads)
+  proof connected_district_is_served_whole(district, first, roads)
+  prove if is_open and is_connected(district) { streets == district }
+  cover(streets, first.from, roads)
+}
+
+fn cover(streets: [Leg], start: Size, roads: Roads) -> Tour {
+  proved require streets.size > 0 and start == streets[0].from
+  claim result.is_closed()
+  claim every leg: Leg {
+    fresh_passes(result.passes, leg) <= times_along(streets, leg)
+  }
+
+  claim every street in streets {
+    fresh_passes(result.passes, street) == times_along(streets, street)
+  }
+
+  claim if is_connected(streets) and has_only_even_junctions(streets) {
+    every pass in result.passes { not pass.is_repeat }
+  }
+
+  joined = with_links(streets, start, roads)
+  odd = odd_junctions(joined).keys()
+  prove odd.is_empty() or legs.degree(joined, odd[0]) % 2 != 0
+  pairs = pair_up(odd, roads)
+  evened = copy joined + pairs.flat_map(((from, to)) => roads.path(from, to))
+
+  // The pairing and the paths are only tested, so their work is checked here.
+  if not odd_junctions(evened).is_empty() { panic("the repeats make every junction even") }
+  prove every group: SpecSet<Size> {
+    if legs.is_sealed(evened, group) { legs.is_sealed(joined, group) }
+  }
+
+  prove every street in streets { evened.has(street) and can_reach(evened, start, street.from) }
+  prove if is_connected(streets) and has_only_even_junctions(streets) { joined == streets }
+  prove if is_connected(streets) and has_only_even_junctions(streets) { odd.is_empty() }
+  prove if is_connected(streets) and has_only_even_junctions(streets) { evened == streets }
+  circuit = circuit_of(evened, start)
+  prove every street in streets { times_along(circuit, street) >= times_along(streets, street) }
+  Tour { passes: mark_repeats(circuit, streets), pairs }
+}
+
+// A district may be painted in several pieces. This adds the shortest way to the nearest piece that
+// isn't joined to the start, until they all are.
+fn with_links(streets: [Leg], start: Size, roads: Roads) -> List<Leg> {
+  claim every street in streets { result.has(street) and can_reach(result, start, street.from) }
+  claim every leg: Leg { times_along(result, leg) >= times_along(streets, leg) }
+  claim if every street in streets { can_reach(streets, start, street.from) } { result == streets }
+
+  var joined: List<Leg> = streets
+  loop {
+    invariant every street in streets { joined.has(street) }
+    invariant every leg: Leg { times_along(joined, leg) >= times_along(streets, leg) }
+    invariant if every street in streets { can_reach(streets, start, street.from) } {
+      joined == streets
+    }
+
+    reached = reached_from(joined, start)
+    apart = streets.filter(street => not reached.has(street.from))
+    if apart.is_empty() { return joined }
+    joined += roads.shortest_link(
+      reached.keys(),
+      apart.flat_map(street => [street.from, street.to]),
+    )
+  }
+}
+
+fn pair_up(odd: [Size], roads: Roads) -> List<(Size, Size)> {
+  claim if odd.is_empty() { result.is_empty() }
+
+  if odd.is_empty() { return [] }
+  distances = odd.map(junction => roads.distances([junction], odd))
+  cheapest_pairs(distances).map(((a, b)) => (odd[a], odd[b]))
+}
+
+fn mark_repeats(circuit: [Leg], streets: [Leg]) -> List<Pass> {
+  claim result.map(pass => pass.leg) == circuit
+  claim every leg: Leg {
+    fresh_passes(result, leg) == min(times_along(circuit, leg), times_along(streets, leg))
+  }
+
+  spec has_no_extras = every leg: Leg { times_along(circuit, leg) <= times_along(streets, leg) }
+  claim if has_no_extras {
+    every pass in result { not pass.is_repeat }
+  }
+
+  var passes = List<Pass>()
+  var waiting: List<Leg> = copy streets
+  for k, leg in circuit {
+    invariant passes.map(pass => pass.leg) == circuit[..k]
+    invariant every other: Leg {
+      fresh_passes(passes, other)
+        == min(times_along(circuit[..k], other), times_along(streets, other))
+    }
+
+    invariant every other: Leg {
+      fresh_passes(passes, other) + times_along(waiting, other) == times_along(streets, other)
+    }
+
+    invariant if has_no_extras {
+      every pass in passes { not pass.is_repeat }
+    }
+
+    prove times_along(circuit[..k], leg) < times_along(circuit, leg)
+    found = waiting.find_where(street => street == leg or street == leg.reversed())
+    if found is some(index) { _ = waiting.swap_remove(index) }
+    passes.push(Pass { leg, is_repeat: found is none })
+  }
+
+  passes
+}
+
+proof fn served_streets_are_kept(district: [Leg], streets: [Leg], roads: Roads) {
+  require streets == district.filter(street => roads.served.has(street.from))
+  claim every leg: Leg { times_along(streets, leg) <= times_along(district, leg) }
+  claim every leg: Leg {
+    if roads.served.has(leg.from) and roads.served.has(leg.to) {
+      times_along(streets, leg) == times_along(district, leg)
+    }
+  }
+}
+
+proof fn connected_district_is_served_whole(district: [Leg], served: Leg, roads: Roads) {
+  require district.has(served) and roads.served.has(served.from)
+
+  spec is_open = every street in district { roads.streets.has(street) }
+  claim if is_open and is_connected(district) {
+    every street in district { roads.served.has(street.from) }
+  }
+
+  if not is_open or not is_connected(district) { return }
+  spec group = SpecSet.of(roads.served.keys())
+  prove legs.is_sealed(district, group)
+  spec others = SpecSet.of(district.map(street => street.from) + district.map(street => street.to))
+    .difference(group)
+  prove every street in district { others.has(street.from) == not group.has(street.from) }
+  prove every street in district { others.has(street.to) == not group.has(street.to) }
+  prove legs.is_sealed(district, others)
+  prove not others.has(district[0].from)
+  prove group.has(district[0].from)
+}
