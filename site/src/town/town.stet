@@ -1,0 +1,79 @@
+// A made-up town: the parts of it that the user can't change. Places are in meters from its middle.
+import random
+import shading { Vec2 }
+import ../routes/legs { Leg }
+import ./quilt { Quilt }
+
+// There are few enough towns for the tests to check every one.
+pub const town_count = 100
+pub type TownNumber = Int where 1 <= it <= town_count
+
+// Alleys and bridges can be opened and closed, and nobody puts bags out along them.
+pub type Kind = road | alley | bridge
+
+pub data Street { from: Size, to: Size, meters: u32, kind: Kind }
+
+// `alleys` has the two streets that could be opened across the block, from corner to corner.
+pub data Block { corners: List<Size>, center: Vec2, alleys: List<Size> }
+
+// `streets` includes every alley and bridge that could be opened, so its numbers never change.
+pub type Town {
+  pub readonly junctions: List<Vec2>,
+  pub readonly streets: List<Street> = [],
+  pub readonly blocks: List<Block> = [],
+  pub readonly downstream: Vec2,
+}
+
+pub fn Town.new(number: TownNumber) -> Town {
+  var rng = random.new(number)
+  Quilt { corners, blocks, crossings, downstream } = Quilt(edit rng)
+  var town = Town { junctions: corners, downstream }, paved = Set<(Size, Size)>()
+  for block in blocks {
+    for k, from in block {
+      to = block[(k + 1) % 4]
+      if paved.add((min(from, to), max(from, to))) { town.add_street(from, to, :road) }
+    }
+
+    town.add_block(block)
+  }
+
+  for k in 1..crossings.size by 3 { town.add_street(crossings[k].0, crossings[k].1, :bridge) }
+  town
+}
+
+fn Town.add_street(edit self, from: Size, to: Size, kind: Kind) {
+  meters = (@junctions[to] - @junctions[from]).length().to_int_clamped(1, 1000)
+  @streets.push(Street { from, to, meters: u32(meters), kind })
+}
+
+fn Town.add_block(edit self, corners: [Size]) {
+  [a, b, c, d] = corners else panic("a block has four corners")
+  center = (@junctions[a] + @junctions[b] + @junctions[c] + @junctions[d]) / 4
+  @blocks.push(Block { corners, center, alleys: [@streets.size, @streets.size + 1] })
+  @add_street(a, c, :alley)
+  @add_street(b, d, :alley)
+}
+
+pub fn Town.leg_along(self, street: Size) -> Leg {
+  Leg { street, from: @streets[street].from, to: @streets[street].to }
+}
+
+pub fn Town.ends_of(self, street: Size) -> (Vec2, Vec2) {
+  (@junctions[@streets[street].from], @junctions[@streets[street].to])
+}
+
+pub fn Town.middle_of(self, street: Size) -> Vec2 {
+  (from, to) = @ends_of(street)
+  from.mix(to, 0.5)
+}
+
+pub fn Town.curb_meters(self) -> List<Size> {
+  @streets.map(street => if street.kind == :road { Size(street.meters) } else { 0 })
+}
+
+pub fn Town.block_at(self, place: Vec2) -> Size? {
+  @blocks.find_where(block => [0, 1, 2, 3].all(k => {
+    (from, to) = (@junctions[block.corners[k]], @junctions[block.corners[(k + 1) % 4]])
+    (to - from).cross(place - from) >= 0
+  }))
+}
