@@ -77,3 +77,15 @@ pub fn Town.block_at(self, place: Vec2) -> Size? {
     (to - from).cross(place - from) >= 0
   }))
 }
+
+pub fn Town.block_nearest(self, place: Vec2) -> Size {
+  numbers = List.filled_by(@blocks.size, block => Size(block))
+  numbers.min_by(block => (@blocks[block].center - place).length().to_int_clamped())
+    else panic("a town has blocks")
+}
+
+pub fn Town.streets_of_kind(self, kind: Kind) -> List<Size> {
+  List
+    .filled_by(@streets.size, street => Size(street))
+    .filter(street => @streets[street].kind == kind)
+}

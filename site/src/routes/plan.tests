@@ -1,0 +1,50 @@
+import shading { Vec2 }
+import ../town/town { town_count }
+
+fn Plan.fresh_streets(self) -> List<Size> {
+  @tours
+    .flat_map(tour => tour.passes)
+    .filter(pass => not pass.is_repeat)
+    .map(pass => pass.leg.street)
+    .sorted()
+}
+
+test "between them, the tours collect each open street of every town once" {
+  town = Town(each(1..=town_count))
+  layout = Layout(town)
+  expect Plan(town, layout).fresh_streets() == layout.open_streets(town).map(leg => leg.street)
+}
+
+test "one truck can have the whole town" {
+  town = Town(1)
+  var layout = Layout(town)
+  layout.paint(town, :sky, Vec2.zero(), 5000)
+  plan = Plan(town, layout)
+  expect plan.fresh_streets().size == layout.open_streets(town).size
+  expect District.all.filter(district => not plan.tour(district).passes.is_empty()) == [:sky]
+}
+
+test "a district of one block has no doubling back until an alley makes two corners odd" {
+  town = Town(1)
+  var layout = Layout(town)
+  layout.paint(town, :sky, Vec2.zero(), 5000)
+  for street in 0..4 { layout.paint(town, :lime, town.middle_of(street), 1) }
+  expect Plan(town, layout).doubling_back(town, :lime) == 0
+
+  alley = town.blocks[0].alleys[0]
+  layout.toggle(town, alley)
+  layout.paint(town, :lime, town.middle_of(alley), 1)
+  expect Plan(town, layout).doubling_back(town, :lime) == town.streets[alley].meters
+}
+
+test "with every bridge closed, the far bank has no tours" {
+  town = Town(1)
+  var layout = Layout(town)
+  for bridge in town.streets_of_kind(:bridge) {
+    if layout.is_open[bridge] { layout.toggle(town, bridge) }
+  }
+
+  plan = Plan(town, layout)
+  expect District.all.filter(district => plan.tour(district).passes.is_empty())
+    == [:coral, :amber, :sky]
+}

@@ -1,0 +1,113 @@
+// What the user decides: which truck has each street, what's open, and where the dump is.
+import shading { Vec2 }
+import ../routes/legs { Leg, reached_from }
+import ./town { Town }
+
+// Each district has one truck, and they share a color.
+pub table District | label: Str | color: u32 {
+  coral            | "Coral"    | 0xff6252
+  amber            | "Amber"    | 0xffc02e
+  lime             | "Lime"     | 0x8bea45
+  sky              | "Sky"      | 0x35d3ff
+  violet           | "Violet"   | 0xa488ff
+  rose             | "Rose"     | 0xff70cf
+}
+
+// The lists have an item for each of the town's streets, and `dump` is one of its blocks.
+pub type Layout {
+  pub readonly district_of: List<District>,
+  pub readonly is_open: List<Bool>,
+  pub readonly dump: Size,
+}
+
+// The town's own plan leaves room to do better. Each bank is cut in three whatever its size, only
+// every second bridge is open, and the dump is out on the coast.
+pub fn Layout.new(town: Town) -> Layout {
+  var layout = Layout {
+    district_of: town.streets.map(_ => District.coral),
+    is_open: town.streets.map(street => street.kind == :road),
+    dump: town.block_nearest(town.downstream.perpendicular() * 900 + town.downstream * 300),
+  }
+
+  roads = layout.open_streets(town)
+  first_bank = reached_from(roads, 0)
+  layout.share_out(town, roads.filter(road => first_bank.has(road.from)), [:coral, :sky, :amber])
+  layout.share_out(town, roads.filter(road => not first_bank.has(road.from)), [
+    :lime, :rose, :violet,
+  ])
+  for k, bridge in town.streets_of_kind(:bridge) {
+    if k % 2 == 0 { layout.toggle(town, bridge) }
+  }
+
+  layout
+}
+
+fn Layout.share_out(edit self, town: Town, roads: [Leg], districts: [District]) {
+  in_order =
+    roads.sorted_by(road => town.middle_of(road.street).dot(town.downstream).to_int_clamped())
+  for k, road in in_order {
+    @district_of[road.street] = districts[k * districts.size / roads.size]
+  }
+}
+
+pub fn Layout.open_streets(self, town: Town) -> List<Leg> {
+  List
+    .filled_by(town.streets.size, street => town.leg_along(street))
+    .filter(leg => @is_open[leg.street])
+}
+
+// The junction where trucks tip their loads, at the dump's corner nearest the middle of town.
+pub fn Layout.dump_gate(self, town: Town) -> Size {
+  town.blocks[@dump].corners.min_by(corner => town.junctions[corner].length().to_int_clamped())
+    else panic("a block has corners")
+}
+
+// Gives a district each open street whose middle is under the brush.
+pub fn Layout.paint(edit self, town: Town, district: District, brush: Vec2, radius: F32) {
+  for street, is_open in @is_open {
+    if is_open and (town.middle_of(street) - brush).length() <= radius {
+      @district_of[street] = district
+    }
+  }
+}
+
+pub fn Layout.can_toggle(self, town: Town, street: Size) -> Bool {
+  town.streets[street].kind != :road and not town.blocks[@dump].alleys.has(street)
+}
+
+// Opens or closes an alley or a bridge. A block only has room for one alley at a time.
+pub fn Layout.toggle(edit self, town: Town, street: Size) {
+  if not @can_toggle(town, street) { return }
+  if @is_open[street] {
+    @is_open[street] = false
+    return
+  }
+
+  if town.blocks.find_where(block => block.alleys.has(street)) is some(block) {
+    @close_alleys(town, block)
+  }
+
+  @district_of[street] = @best_district_for(town, street)
+  @is_open[street] = true
+}
+
+// A district that reaches both ends of a new street comes first, and then the one with the most
+// streets there.
+fn Layout.best_district_for(self, town: Town, street: Size) -> District {
+  (open, new) = (@open_streets(town), town.streets[street])
+  District.all.max_by(district => {
+    own = open.filter(leg => @district_of[leg.street] == district)
+    (at_start, at_end) =
+      (own.count(leg => leg.touches(new.from)), own.count(leg => leg.touches(new.to)))
+    (at_start > 0 and at_end > 0, at_start + at_end)
+  }) else panic("there are districts")
+}
+
+pub fn Layout.move_dump(edit self, town: Town, block: Size) {
+  @close_alleys(town, block)
+  @dump = block
+}
+
+fn Layout.close_alleys(edit self, town: Town, block: Size) {
+  for alley in town.blocks[block].alleys { @is_open[alley] = false }
+}
