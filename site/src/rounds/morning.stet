@@ -1,0 +1,67 @@
+// One morning's collection, from six o'clock until the last truck is parked.
+import ../routes/plan { Plan }
+import ../town/layout { District }
+import ../town/town { Town }
+import ./bags
+import ./progress { Progress }
+import ./truck { Truck }
+
+// A time of day is the time since midnight.
+pub const dawn = 6h
+pub const noon = 12h
+
+// `worked_until` has the last time that each truck was busy.
+pub type Morning {
+  pub readonly clock: Duration = dawn,
+  pub readonly progress: Progress,
+  pub readonly trucks: List<Truck>,
+  pub readonly worked_until: List<Duration>,
+}
+
+pub fn Morning.new(town: Town, plan: Plan) -> Morning {
+  var morning = Morning {
+    progress: Progress(town),
+    trucks: District.all.map(district => Truck(district, plan.roads.dump)),
+    worked_until: District.all.map(_ => dawn),
+  }
+
+  for edit truck in morning.trucks {
+    truck.join_tour(plan.tour(truck.district), town, morning.progress.is_taken)
+  }
+
+  morning.advance(0s, town, plan)
+  morning
+}
+
+// How a whole morning would end on this plan.
+pub fn Morning.forecast(town: Town, plan: Plan) -> Morning {
+  var morning = Morning(town, plan)
+  while not morning.is_over() { morning.advance(6h, town, plan) }
+  morning
+}
+
+pub fn Morning.advance(edit self, time: Duration, town: Town, plan: Plan) {
+  for k, edit truck in @trucks {
+    worked = truck.work(time.ms(), edit @progress, town, plan.roads)
+    if worked > 0 { @worked_until[k] = @clock + Duration.from_ms(worked) }
+  }
+
+  @clock += time
+}
+
+// The trucks carry on from where they are, and those whose tours haven't changed keep their places.
+pub fn Morning.change_plan(edit self, town: Town, before: Plan, plan: Plan) {
+  for edit truck in @trucks {
+    tour = plan.tour(truck.district)
+    if tour != before.tour(truck.district) { truck.join_tour(tour, town, @progress.is_taken) }
+    truck.find_way_again(plan.roads)
+  }
+
+  @advance(0s, town, plan)
+}
+
+pub fn Morning.is_over(self) -> Bool { @trucks.all(truck => truck.is_idle()) }
+
+pub fn Morning.ended_at(self) -> Duration { @worked_until.max() else dawn }
+
+pub fn Morning.bags_left(self) -> Int { bags.total - @progress.bags.at_dump }

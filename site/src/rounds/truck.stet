@@ -1,0 +1,143 @@
+// A truck, which follows its district's tour and breaks off for the dump when it's full.
+//
+// Times are whole milliseconds, so a morning comes out the same however it's cut into frames.
+import ../routes/legs { Leg }
+import ../routes/roads { Roads }
+import ../routes/tour { Pass, Tour }
+import ../town/layout { District }
+import ../town/town { Town }
+import ./progress { Progress, Stroke }
+
+const ms_per_meter = 330
+const ms_to_load_a_bag = 725
+const ms_to_tip_a_bag = 60
+
+// Only the first two are part of the tour, and leave paint.
+pub type Purpose = collecting | repeating | to_dump | to_tour
+
+pub type Task = drive(leg: Leg, purpose: Purpose) | tip | parked | stranded
+
+// `at` is the junction where the task ends, and `bag_count` is how many bags it moves. `ahead` is
+// the rest of the tour, and `detour` is the rest of the way to the dump or back.
+pub type Truck {
+  pub readonly district: District,
+  pub readonly at: Size,
+  pub readonly task: Task = :parked,
+  pub readonly ahead: List<Pass> = [],
+  pub readonly detour: List<Leg> = [],
+  elapsed: Int = 0,
+  duration: Int = 0,
+  bag_count: Int = 0,
+}
+
+pub fn Truck.new(district: District, at: Size) -> Truck { Truck { district, at } }
+
+pub fn Truck.is_idle(self) -> Bool { @task is :parked | :stranded }
+
+// How much of its task it has done, from 0.0 to 1.0.
+pub fn Truck.fraction_done(self) -> F32 { F32(@elapsed) / F32(max(@duration, 1)) }
+
+pub fn Truck.stroke(self) -> Stroke? {
+  match @task {
+    :drive(leg, :collecting) => Stroke { leg, district: @district, is_repeat: false }
+    :drive(leg, :repeating) => Stroke { leg, district: @district, is_repeat: true }
+    else => none
+  }
+}
+
+// Joins a tour at its nearest street that's still waiting, and goes once around from there. Streets
+// that were collected earlier are left out, along with the repeats that lead to or from them.
+pub fn Truck.join_tour(edit self, tour: Tour, town: Town, is_taken: [Bool]) {
+  @ahead = []
+  waiting = tour.passes.filter(pass => not pass.is_repeat and not is_taken[pass.leg.street])
+  nearest = waiting.min_by(
+    pass => (town.junctions[pass.leg.from] - town.junctions[@at]).length().to_int_clamped()
+  ) else return
+  start = tour.passes.find(nearest) else panic("it's one of the tour's passes")
+  var is_skipping = false
+  for pass in tour.passes[start..] + tour.passes[..start] {
+    if not pass.is_repeat { is_skipping = is_taken[pass.leg.street] }
+    if is_skipping {
+      while @ahead.last()?.is_repeat == true { _ = @ahead.pop() }
+    } else {
+      @ahead.push(pass)
+    }
+  }
+}
+
+// The roads or the dump have changed. A truck still drives to the end of the street that it's on.
+pub fn Truck.find_way_again(edit self, roads: Roads) {
+  @detour = []
+  if @task == :tip and @at != roads.dump { @begin(:parked, 0, 0) }
+}
+
+// Works for up to `ms`, and returns how much of that time it had work for.
+pub fn Truck.work(edit self, ms: Int, edit progress: Progress, town: Town, roads: Roads) -> Int {
+  var worked = 0
+  loop {
+    if @elapsed == @duration {
+      if @stroke() is some(stroke) { progress.strokes.push(stroke) }
+      @begin_next_task(edit progress, town, roads)
+    }
+
+    if worked == ms or @is_idle() { return worked }
+    step = min(ms - worked, @duration - @elapsed)
+    @carry_on(step, edit progress)
+    worked += step
+  }
+}
+
+fn Truck.carry_on(edit self, ms: Int, edit progress: Progress) {
+  moved_before = @bag_count * @elapsed / @duration
+  @elapsed += ms
+  count = @bag_count * @elapsed / @duration - moved_before
+  if @task is :drive(leg, :collecting) { progress.bags.pick_up(leg.street, Int(@district), count) }
+  if @task is :tip { progress.tip(@district, count) }
+}
+
+// A truck is full once the next street's bags won't fit, so it never leaves a street half done.
+fn Truck.has_room_for(self, pass: Pass, progress: Progress) -> Bool {
+  pass.is_repeat or progress.bags.on_curbs[pass.leg.street] <= progress.bags.room_in(Int(@district))
+}
+
+fn Truck.begin_next_task(edit self, edit progress: Progress, town: Town, roads: Roads) {
+  load = progress.bags.in_trucks[Int(@district)]
+  if not roads.served.has(@at) {
+    @begin(:stranded, 0, 0)
+  } else if @ahead.first() is some(next) and @has_room_for(next, progress) {
+    if @at == next.leg.from {
+      @begin_next_pass(edit progress, town)
+    } else {
+      @head_for(next.leg.from, :to_tour, town, roads)
+    }
+  } else if @at != roads.dump {
+    @head_for(roads.dump, :to_dump, town, roads)
+  } else if load > 0 {
+    @begin(:tip, load * ms_to_tip_a_bag, load)
+  } else {
+    @begin(:parked, 0, 0)
+  }
+}
+
+fn Truck.begin_next_pass(edit self, edit progress: Progress, town: Town) {
+  Pass { leg, is_repeat } = @ahead.remove(0)
+  if is_repeat { return @drive(leg, :repeating, 0, town) }
+  progress.is_taken[leg.street] = true
+  @drive(leg, :collecting, progress.bags.on_curbs[leg.street], town)
+}
+
+fn Truck.head_for(edit self, goal: Size, purpose: Purpose, town: Town, roads: Roads) {
+  if @detour.last()?.to != goal { @detour = roads.path(@at, goal) }
+  leg = @detour.remove(0)
+  @drive(leg, purpose, 0, town)
+}
+
+fn Truck.drive(edit self, leg: Leg, purpose: Purpose, bag_count: Int, town: Town) {
+  driving = Int(town.streets[leg.street].meters) * ms_per_meter
+  @begin(:drive(leg, purpose), driving + bag_count * ms_to_load_a_bag, bag_count)
+  @at = leg.to
+}
+
+fn Truck.begin(edit self, task: Task, duration: Int, bag_count: Int) {
+  (@task, @elapsed, @duration, @bag_count) = (task, 0, duration, bag_count)
+}
