@@ -71,11 +71,15 @@ pub fn Town.curb_meters(self) -> List<Size> {
   @streets.map(street => if street.kind == :road { Size(street.meters) } else { 0 })
 }
 
+// A block's sides, in clockwise order.
+pub fn Town.sides_of(self, block: Block) -> List<(Vec2, Vec2)> {
+  List.filled_by(4, k => (@junctions[block.corners[k]], @junctions[block.corners[(k + 1) % 4]]))
+}
+
 pub fn Town.block_at(self, place: Vec2) -> Size? {
-  @blocks.find_where(block => [0, 1, 2, 3].all(k => {
-    (from, to) = (@junctions[block.corners[k]], @junctions[block.corners[(k + 1) % 4]])
-    (to - from).cross(place - from) >= 0
-  }))
+  @blocks.find_where(
+    block => @sides_of(block).all(((from, to)) => (to - from).cross(place - from) >= 0)
+  )
 }
 
 pub fn Town.block_nearest(self, place: Vec2) -> Size {

@@ -1,0 +1,37 @@
+// The streets, and the paint that the trucks leave on them.
+import shading { Rgb, srgb }
+import ../town/layout { District, Layout }
+import ../town/town { Kind, Town }
+import ./lines { Line }
+
+const sidewalk = srgb(0x424b58)
+const asphalt = srgb(0x161a24)
+const bridge_stone = srgb(0x8c8373)
+const district_colors: List<Rgb> = District.all.map(district => srgb(district.color))
+
+pub fn color_of(district: District) -> Rgb { district_colors[Int(district)] }
+
+// From the middle of a street to its curb, and to the far edge of its sidewalk.
+table radii(kind: Kind) -> (F32, F32) {
+  :road   => (7.5, 13.5)
+  :alley  => (5.5, 8)
+  :bridge => (7.5, 11)
+}
+
+// The asphalt has a hint of its district's color, and a closed bridge leaves its piers standing.
+pub fn paving(town: Town, layout: Layout) -> List<Line> {
+  var edges = List<Line>(), surfaces = List<Line>()
+  for number, street in town.streets {
+    (leg, (to_curb, to_edge)) = (town.leg_along(number), radii(street.kind))
+    if layout.is_open[number] {
+      edge = if street.kind == :bridge { bridge_stone } else { sidewalk }
+      surface = asphalt.mix(color_of(layout.district_of[number]), 0.035)
+      edges.push(Line.along(town, leg, to_edge, edge.opaque()))
+      surfaces.push(Line.along(town, leg, to_curb, surface.opaque()))
+    } else if street.kind == :bridge {
+      edges.insert(0, Line.along(town, leg, 4, bridge_stone.with_alpha(0.6)).dashed(24))
+    }
+  }
+
+  edges + surfaces
+}

@@ -1,0 +1,41 @@
+// Helpers for the page tests, which look at the picture and point at it by places in the town.
+import shading { Vec2, vec2 }
+import test_tabs { BrowserTab, TestColor, css, open_blank_tab, wait }
+import ./camera { Camera }
+import ./town/town { Town }
+
+// The GPU is drawn in software, which is slow, so it only draws when a test wants to look.
+pub fn open_town() -> BrowserTab {
+  tab = open_blank_tab()
+  tab.add_gpu()
+  tab.resize(1500, 900)
+  tab.set_gpu_drawing(false)
+  tab.set_frame_rate(10)
+  tab.visit("/")
+  wait(200ms)
+  tab
+}
+
+pub fn draw_frame(tab: BrowserTab) {
+  tab.set_gpu_drawing(true)
+  wait(200ms)
+  tab.set_gpu_drawing(false)
+}
+
+// Where a place in the first town is on the canvas, until the camera is moved.
+pub fn pixel_over(tab: BrowserTab, place: Vec2) -> (F64, F64) {
+  box = tab.bounding_box(css("canvas"))
+  var camera = Camera(Town(1))
+  camera.window = vec2(F32(box.width), F32(box.height))
+  pixel = camera.pixel_over(place)
+  (F64(pixel.x), F64(pixel.y))
+}
+
+pub fn color_at(tab: BrowserTab, place: Vec2) -> TestColor {
+  (x, y) = pixel_over(tab, place)
+  tab.color_at(css("canvas"), x, y)
+}
+
+pub fn is_water(color: TestColor) -> Bool { color.b > color.g and Int(color.g) > Int(color.r) + 20 }
+
+pub fn is_asphalt(color: TestColor) -> Bool { max(color.r, max(color.g, color.b)) < 66 }
