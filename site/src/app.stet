@@ -5,8 +5,7 @@ import graphics
 import shading { vec2 }
 import ./camera { Camera }
 import ./draw/scene { Scene }
-import ./town/layout { Layout }
-import ./town/town { Town }
+import ./game
 
 var screen: HTMLCanvasElement? = none
 var has_gpu: Bool? = none
@@ -27,14 +26,17 @@ task find_gpu {
 task draw_frames {
   run while @has_gpu == true and @screen is some(canvas)
 
-  town = Town(1)
-  scene = Scene(town, Layout(town))
-  var camera = Camera(town)
+  var scene = Scene(game.town, game.layout), camera = Camera(game.town)
+  var last_frame = await Window.next_frame()
   loop {
     now = await Window.next_frame()
+
+    // A hidden tab gets no frames, so the gap is limited.
+    game.pass_time(Duration.from_ms((now.round() - last_frame.round()).to_int_clamped(0, 100)))
+    last_frame = now
     graphics.resize_to_display(canvas)
     camera.window = vec2(F32(max(canvas.client_width, 1)), F32(max(canvas.client_height, 1)))
-    scene.draw(canvas, camera, F32(now / 1000.0))
+    scene.draw(canvas, camera, game.town, game.morning, F32(now / 1000.0))
   }
 }
 

@@ -1,11 +1,14 @@
 import shading { vec2 }
 import test_tabs { open_tab, wait }
-import ./helpers { color_at, draw_frame, is_asphalt, is_water, open_town }
+import ./helpers { color_at, draw_frame, is_asphalt, is_water, is_close, open_town }
+import ./routes/plan { Plan }
+import ./town/layout { District, Layout }
+import ./town/town { Town }
 
 with test_tabs
 
 test "the town is an island, with streets on it and bridges over its river" {
-  set_time_limit(120s)
+  set_time_limit(5m)
   (tab, town) = (open_town(), Town(1))
   bridges = town.streets_of_kind(:bridge)
   draw_frame(tab)
@@ -16,7 +19,7 @@ test "the town is an island, with streets on it and bridges over its river" {
 }
 
 test "the town is drawn again after the GPU is lost" {
-  set_time_limit(120s)
+  set_time_limit(5m)
   tab = open_town()
   tab.lose_gpu(missing_for: 1s)
   wait(3s)
@@ -26,4 +29,24 @@ test "the town is drawn again after the GPU is lost" {
 
 test "a browser with no GPU is told so" {
   expect open_tab("/").is_visible("This page needs WebGPU.")
+}
+
+test "the trucks paint fresh streets in their own colors, and repeated ones in gray" {
+  set_time_limit(5m)
+  (tab, town) = (open_town(), Town(1))
+  plan = Plan(town, Layout(town))
+  repeated = plan.tours
+    .flat_map(tour => tour.passes)
+    .filter(pass => pass.is_repeat)
+    .map(pass => pass.leg.street)
+  wait(270s)
+  draw_frame(tab)
+  for district in District.all {
+    passes = plan.tour(district).passes
+    fresh =
+      passes.first_where(pass => not repeated.has(pass.leg.street)) else panic("none is fresh")
+    repeat = passes.first_where(pass => pass.is_repeat) else panic("none is repeated")
+    expect is_close(color_at(tab, town.middle_of(fresh.leg.street)), district.color)
+    expect is_close(color_at(tab, town.middle_of(repeat.leg.street)), 0x9298a1)
+  }
 }

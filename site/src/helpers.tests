@@ -39,3 +39,10 @@ pub fn color_at(tab: BrowserTab, place: Vec2) -> TestColor {
 pub fn is_water(color: TestColor) -> Bool { color.b > color.g and Int(color.g) > Int(color.r) + 20 }
 
 pub fn is_asphalt(color: TestColor) -> Bool { max(color.r, max(color.g, color.b)) < 66 }
+
+// Whether a color is the one that CSS writes as 0xrrggbb, give or take some smoothing.
+pub fn is_close(color: TestColor, hex: u32) -> Bool {
+  [(color.r, 16), (color.g, 8), (color.b, 0)].all(
+    ((level, shift)) => (Int(level) - ((Int(hex) >> shift) & 255)).abs() <= 12
+  )
+}

@@ -26,6 +26,8 @@ pub fn Line.dashed(self, spacing: F32) -> Line {
   Line { ..self, dashes: max(((@to - @from).length() / spacing).round(), 1) }
 }
 
+pub fn Line.shortened(self, fraction: F32) -> Line { Line { ..self, to: @from.mix(@to, fraction) } }
+
 fn Line.radius_in(self, look: Look) -> F32 { max(@radius, @least_points * look.point) }
 
 fn Line.distance_from(self, place: Vec2) -> F32 {

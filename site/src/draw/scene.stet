@@ -4,26 +4,40 @@ import gpu
 import graphics { Frame, Texture }
 import shading { black }
 import ../camera { Camera }
+import ../rounds/morning { Morning }
 import ../town/layout { Layout }
 import ../town/town { Town }
 import ./ground
 import ./lines { Line }
 import ./look { Look }
 import ./streets
+import ./trucks
 
-// What's kept on the GPU between frames. It can all be made again if the GPU is lost.
-pub type Scene { chart: Texture, paving: gpu.Buffer<Line> }
+// What's kept between frames. It can all be made again if the GPU is lost.
+pub type Scene { chart: Texture, paving: gpu.Buffer<Line>, figures: List<trucks.Figure> = [] }
 
 pub fn Scene.new(town: Town, layout: Layout) -> Scene {
   Scene { chart: ground.chart_of(town), paving: gpu.Buffer.of(streets.paving(town, layout)) }
 }
 
-pub fn Scene.draw(self, canvas: HTMLCanvasElement, camera: Camera, seconds: F32) {
+pub fn Scene.draw(
+  edit self,
+  canvas: HTMLCanvasElement,
+  camera: Camera,
+  town: Town,
+  morning: Morning,
+  seconds: F32,
+) {
   frame = Frame.new(canvas)
-  look = Look(9, seconds, camera.shown().size.y / F32(frame.height), camera.meters_per_pixel())
+  hour = F32(morning.clock.ms()) / 3_600_000
+  look = Look(hour, seconds, camera.shown().size.y / F32(frame.height), camera.meters_per_pixel())
+  trucks.follow(edit @figures, morning, town)
+  paint = gpu.Buffer.of(streets.paint(town, morning) + streets.detours(town, morning))
   frame.render_to_screen(black, (edit pass) => {
     pass.camera = camera.shown()
     ground.draw(edit pass, @chart, look)
     lines.draw(edit pass, @paving, look)
+    lines.draw(edit pass, paint, look)
+    trucks.draw(edit pass, @figures, look)
   })
 }

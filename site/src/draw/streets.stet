@@ -1,11 +1,14 @@
 // The streets, and the paint that the trucks leave on them.
-import shading { Rgb, srgb }
+import shading { Rgb, srgb, white }
+import ../rounds/morning { Morning }
+import ../rounds/progress { Stroke }
 import ../town/layout { District, Layout }
 import ../town/town { Kind, Town }
 import ./lines { Line }
 
 const sidewalk = srgb(0x424b58)
 const asphalt = srgb(0x161a24)
+pub const repeat_gray = srgb(0x9298a1)
 const bridge_stone = srgb(0x8c8373)
 const district_colors: List<Rgb> = District.all.map(district => srgb(district.color))
 
@@ -34,4 +37,38 @@ pub fn paving(town: Town, layout: Layout) -> List<Line> {
   }
 
   edges + surfaces
+}
+
+// Fresh streets are bright, and repeats are gray. The gray goes on top whichever came first, and is
+// narrower, so that a street's own color still shows at its edges.
+pub fn paint(town: Town, morning: Morning) -> List<Line> {
+  var fresh = List<Line>(), repeats = List<Line>()
+  for (stroke, fraction) in strokes_so_far(morning) {
+    if stroke.is_repeat {
+      repeats.push(Line.along(town, stroke.leg, 4.8, repeat_gray.opaque()).shortened(fraction))
+    } else {
+      fresh.push(
+        Line.along(town, stroke.leg, 6, color_of(stroke.district).opaque()).shortened(fraction)
+      )
+    }
+  }
+
+  fresh + repeats
+}
+
+// Each stroke, with how much of it has been painted.
+fn strokes_so_far(morning: Morning) -> List<(Stroke, F32)> {
+  finished = morning.progress.strokes.map(stroke => (stroke, F32(1)))
+  finished + morning.trucks.filter_map(truck => (try truck.stroke(), truck.fraction_done()))
+}
+
+// A dotted line leads each truck that's left its tour to the dump, or back again.
+pub fn detours(town: Town, morning: Morning) -> List<Line> {
+  morning.trucks.flat_map(truck => {
+    color = color_of(truck.district).mix(white, 0.3).opaque()
+    truck.detour.flat_map(leg => [
+      Line.along(town, leg, 4.6, asphalt.opaque()),
+      Line.along(town, leg, 2.8, color).dashed(16),
+    ])
+  })
 }

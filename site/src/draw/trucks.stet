@@ -1,0 +1,81 @@
+// The trucks, seen from above, with their loads showing.
+import gpu
+import graphics { RenderPass }
+import shading {
+  Quad, Rgb, Rgba, Vec2, abs, direction, mix, noise, saturate, smoothstep, srgb, vec2, white,
+}
+import ../rounds/bags { truck_capacity }
+import ../rounds/morning { Morning }
+import ../rounds/truck { Truck }
+import ../town/town { Town }
+import ./look { Look, distance_to_box, seen_along }
+import ./streets { color_of }
+
+const outline = srgb(0x0c0f16)
+const bag_white = srgb(0xf2ecd9)
+const headlight = srgb(0xffe9b0)
+
+// `load` goes from 0.0 to 1.0 as it fills.
+pub data Figure { at: Vec2, heading: Vec2, color: Rgb, load: F32 }
+
+pub fn place_of(truck: Truck, town: Town) -> Vec2 {
+  :drive(leg, _) = truck.task else return town.junctions[truck.at]
+  town.junctions[leg.from].mix(town.junctions[leg.to], truck.fraction_done())
+}
+
+// Brings the figures up to date. Each swings around as it moves, so that it doesn't snap at
+// corners.
+pub fn follow(edit figures: List<Figure>, morning: Morning, town: Town) {
+  figures = morning.trucks.map(truck => {
+    at = place_of(truck, town)
+    before = figures.get(Int(truck.district))
+    var heading = before?.heading else vec2(1, 0)
+    if truck.task is :drive(leg, _) {
+      wanted = (town.junctions[leg.to] - town.junctions[leg.from]).normalize_or_zero()
+      moved = before.map(figure => (at - figure.at).length()) else 100
+      turn = heading.cross(wanted).atan2(heading.dot(wanted))
+      heading = heading.rotate(direction(turn * saturate(moved / 9))).normalize_or_zero()
+    }
+
+    load = F32(morning.progress.bags.in_trucks[Int(truck.district)]) / truck_capacity
+    Figure { at, heading, color: color_of(truck.district), load }
+  })
+}
+
+pub fn draw(edit pass: RenderPass, figures: [Figure], look: Look) {
+  // From far away they're drawn larger than life, so that they can still be seen.
+  scale = max(look.point * 0.95, 1)
+  pass.draw_quads(
+    gpu.Buffer.of(figures),
+    :premultiplied,
+    figure => Quad.square(figure.at, 56 * scale),
+    (pixel, figure) => {
+      spot = seen_along(pixel.position_2d() - figure.at, figure.heading) / scale
+      figure.color_at(spot, Look { ..look, pixel: look.pixel / scale })
+    },
+  )
+}
+
+// `spot` is measured from the middle of the truck, with x forward.
+fn Figure.color_at(self, spot: Vec2, look: Look) -> Rgba {
+  body = distance_to_box(spot - vec2(-4, 0), vec2(10, 6.4), 1.5)
+  cab = distance_to_box(spot - vec2(10.6, 0), vec2(3.8, 5.6), 2.4)
+  windshield = distance_to_box(spot - vec2(12, 0), vec2(0.9, 4.2), 0.8)
+  hopper = distance_to_box(spot - vec2(-4, 0), vec2(8, 3.8), 0.8)
+  bags = max(hopper, mix(4.5, -12.5, @load) - spot.x + noise(spot * 0.7) - 0.5)
+  paint = outline
+    .mix(@color, look.cover(max(body, -hopper)))
+    .mix(white, look.cover(max(cab, -windshield)))
+    .mix(bag_white * (0.45 + noise(spot * 0.9) * 0.7), look.cover(bags))
+
+  edge = min(body, cab) - 1.4
+  surroundings(spot, edge, look).mix(paint.opaque(), look.cover(edge))
+}
+
+// Its shadow, and its headlights until the sun is up.
+fn surroundings(spot: Vec2, edge: F32, look: Look) -> Rgba {
+  ahead = spot.x - 13
+  beam = smoothstep(0, 2, ahead) * smoothstep(42, 0, ahead)
+    * smoothstep(2, -4, abs(spot.y) - 5 - ahead * 0.35)
+  (headlight * (beam * look.gloom * 0.45)).with_alpha(smoothstep(5, -1, edge) * 0.6)
+}
