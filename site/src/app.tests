@@ -1,6 +1,6 @@
 import shading { vec2 }
 import test_tabs { open_tab, wait }
-import ./helpers { color_at, draw_frame, is_asphalt, is_water, is_close, open_town }
+import ./helpers { color_at, count_along, draw_frame, is_asphalt, is_water, is_close, open_town }
 import ./routes/plan { Plan }
 import ./town/layout { District, Layout }
 import ./town/town { Town }
@@ -49,4 +49,22 @@ test "the trucks paint fresh streets in their own colors, and repeated ones in g
     expect is_close(color_at(tab, town.middle_of(fresh.leg.street)), district.color)
     expect is_close(color_at(tab, town.middle_of(repeat.leg.street)), 0x9298a1)
   }
+}
+
+test "bags leave the curbs, and pile up at the dump" {
+  set_time_limit(5m)
+  (tab, town) = (open_town(), Town(1))
+  (from, to) = town.ends_of(1)
+  to_curb = (to - from).normalize_or_zero().perpendicular() * 10.6
+  (start, end) = (from.mix(to, 0.2) + to_curb, from.mix(to, 0.8) + to_curb)
+  in_yard = town.blocks[Layout(town).dump].center + vec2(0, 20)
+  draw_frame(tab)
+  expect count_along(tab, start, end, color => color.r > 100) > 8
+  expect is_close(color_at(tab, in_yard), 0x5b4632)
+
+  wait(270s)
+  draw_frame(tab)
+  expect count_along(tab, start, end, color => color.r > 100) == 0
+  heap = color_at(tab, in_yard)
+  expect max(heap.r, max(heap.g, heap.b)) > 150
 }

@@ -46,3 +46,19 @@ pub fn is_close(color: TestColor, hex: u32) -> Bool {
     ((level, shift)) => (Int(level) - ((Int(hex) >> shift) & 255)).abs() <= 12
   )
 }
+
+// How many of 40 places on a line have a color that passes the test.
+pub fn count_along(tab: BrowserTab, from: Vec2, to: Vec2, passes: fn(TestColor) -> Bool) -> Int {
+  (start, end) = (pixel_over(tab, from), pixel_over(tab, to))
+  List
+    .filled_by(40, k => F64(k) / 39.0)
+    .count(
+      t => passes(
+        tab.color_at(
+          css("canvas"),
+          start.0 + (end.0 - start.0) * t,
+          start.1 + (end.1 - start.1) * t,
+        )
+      )
+    )
+}

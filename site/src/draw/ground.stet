@@ -1,14 +1,14 @@
 // The sea, the river, the beaches and the grass.
 import gpu
-import graphics { RenderPass, Sampler, Texture }
+import graphics { RenderPass, Texture }
 import shading {
-  Camera2d, Quad, Rgb, Vec2, gray, noise, saturate, sin, smoothstep, srgb, transparent, vec2,
+  Camera2d, Rgb, Vec2, gray, noise, saturate, sin, smoothstep, srgb, transparent, vec2,
 }
 import ../town/town { Town }
 import ./look { Look, distance_to_segment }
 
 const chart = Camera2d { top_left: vec2(-2200, -2200), size: vec2(4400, 4400) }
-const farthest: F32 = 360
+const chart_cells = 256
 
 const deep_water = srgb(0x0f3552)
 const shallows = srgb(0x1f7285)
@@ -17,34 +17,26 @@ const sand = srgb(0xb5a37d)
 const dark_grass = srgb(0x29463f)
 const light_grass = srgb(0x385a47)
 
-// Makes a chart of how near each place is to the town, measured to the sides of its blocks and to
-// spokes that fill them in.
+// Makes a chart of how far each place is from the town's roads and the middles of its blocks.
 pub fn chart_of(town: Town) -> Texture {
-  var on_land = List<(Vec2, Vec2)>()
-  for block in town.blocks {
-    for (from, to) in town.sides_of(block) {
-      on_land += [(from, to), (block.center, from), (block.center, from.mix(to, 0.5))]
-    }
-  }
+  roads = gpu.Buffer.of(town.streets_of_kind(:road).map(street => town.ends_of(street)))
+  centers = gpu.Buffer.of(town.blocks.map(block => block.center))
+  distances = graphics.create_writable_texture(chart_cells, chart_cells)
+  distances.fill((column, row) => {
+    place = chart.top_left + (vec2(F32(column), F32(row)) + 0.5) / chart_cells * chart.size
+    var least: F32 = 400
+    for (from, to) in roads.items() { least = min(least, distance_to_segment(place, from, to)) }
+    for center in centers.items() { least = min(least, (place - center).length() - 50) }
+    gray(least).opaque()
+  })
 
-  sampler = Sampler { repeats: false, mipmaps: false }
-  graphics.create_texture_by_drawing(512, 512, transparent, (edit pass) => {
-    pass.camera = chart
-    pass.draw_quads(
-      gpu.Buffer.of(on_land),
-      :max,
-      ends => Quad.stroke(ends.0, ends.1, farthest),
-      (pixel, ends) => gray(
-        saturate(1 - distance_to_segment(pixel.position_2d(), ends.0, ends.1) / farthest)
-      ).opaque(),
-    )
-  }, format: :r16_float, sampler: sampler)
+  distances
 }
 
-pub fn draw(edit pass: RenderPass, nearness: Texture, look: Look) {
+pub fn draw(edit pass: RenderPass, distances: Texture, look: Look) {
   pass.fill(pixel => {
     place = pixel.position_2d()
-    from_town = (1 - nearness.sample((place - chart.top_left) / chart.size).r) * farthest
+    from_town = distances.sample((place - chart.top_left) / chart.size).r
     offshore = from_town - 32 - noise(place / 130) * 26
     land(place, offshore).mix(water(place, offshore, look), look.cover(-offshore)) * look.sunlight
   })

@@ -21,6 +21,10 @@ pub fn Line.along(town: Town, leg: Leg, radius: F32, color: Rgba) -> Line {
   Line { from: town.junctions[leg.from], to: town.junctions[leg.to], radius, color }
 }
 
+pub fn Line.disc(center: Vec2, radius: F32, color: Rgba) -> Line {
+  Line { from: center, to: center, radius, color }
+}
+
 // Cuts a line into a whole number of dashes, which are about `spacing` apart.
 pub fn Line.dashed(self, spacing: F32) -> Line {
   Line { ..self, dashes: max(((@to - @from).length() / spacing).round(), 1) }

@@ -10,14 +10,26 @@ import ../town/town { Town }
 import ./ground
 import ./lines { Line }
 import ./look { Look }
+import ./piles
 import ./streets
 import ./trucks
 
 // What's kept between frames. It can all be made again if the GPU is lost.
-pub type Scene { chart: Texture, paving: gpu.Buffer<Line>, figures: List<trucks.Figure> = [] }
+pub type Scene {
+  chart: Texture,
+  bags: gpu.Buffer<piles.Bag>,
+  layout: Layout,
+  paving: gpu.Buffer<Line>,
+  figures: List<trucks.Figure> = [],
+}
 
 pub fn Scene.new(town: Town, layout: Layout) -> Scene {
-  Scene { chart: ground.chart_of(town), paving: gpu.Buffer.of(streets.paving(town, layout)) }
+  Scene {
+    chart: ground.chart_of(town),
+    bags: gpu.Buffer.of(piles.put_out(town)),
+    layout,
+    paving: gpu.Buffer.of(streets.paving(town, layout)),
+  }
 }
 
 pub fn Scene.draw(
@@ -38,6 +50,8 @@ pub fn Scene.draw(
     ground.draw(edit pass, @chart, look)
     lines.draw(edit pass, @paving, look)
     lines.draw(edit pass, paint, look)
+    piles.draw_on_curbs(edit pass, @bags, town, morning, look)
+    piles.draw_heap(edit pass, town, @layout.dump, morning.progress.bags.at_dump, look)
     trucks.draw(edit pass, @figures, look)
   })
 }

@@ -1,5 +1,5 @@
 // The streets, and the paint that the trucks leave on them.
-import shading { Rgb, srgb, white }
+import shading { Rgb, Vec2, srgb, white }
 import ../rounds/morning { Morning }
 import ../rounds/progress { Stroke }
 import ../town/layout { District, Layout }
@@ -9,6 +9,8 @@ import ./lines { Line }
 const sidewalk = srgb(0x424b58)
 const asphalt = srgb(0x161a24)
 pub const repeat_gray = srgb(0x9298a1)
+const dirt = srgb(0x5b4632)
+const fence = srgb(0xf6efdc)
 const bridge_stone = srgb(0x8c8373)
 const district_colors: List<Rgb> = District.all.map(district => srgb(district.color))
 
@@ -36,7 +38,32 @@ pub fn paving(town: Town, layout: Layout) -> List<Line> {
     }
   }
 
-  edges + surfaces
+  edges + dump_yard(town, layout) + surfaces
+}
+
+// The dump's block is bare earth inside a fence, with a track to its gate.
+fn dump_yard(town: Town, layout: Layout) -> List<Line> {
+  (block, gate) = (town.blocks[layout.dump], town.junctions[layout.dump_gate(town)])
+  inside = yard_corners(town, layout.dump)
+  fences = List.filled_by(4, k => Line {
+    from: inside[k],
+    to: inside[(k + 1) % 4],
+    radius: 11,
+    color: fence.opaque(),
+  })
+
+  furrows = List.filled_by(13, k => {
+    (from, to) = (inside[0].mix(inside[3], F32(k) / 12), inside[1].mix(inside[2], F32(k) / 12))
+    Line { from, to, radius: 9, color: dirt.opaque() }
+  })
+
+  fences + furrows + [Line { from: block.center, to: gate, radius: 7.5, color: dirt.opaque() }]
+}
+
+pub fn yard_corners(town: Town, dump: Size) -> List<Vec2> {
+  block = town.blocks[dump]
+  town.sides_of(block)
+    .map(((corner, _)) => corner + (block.center - corner).normalize_or_zero() * 33)
 }
 
 // Fresh streets are bright, and repeats are gray. The gray goes on top whichever came first, and is
@@ -57,7 +84,7 @@ pub fn paint(town: Town, morning: Morning) -> List<Line> {
 }
 
 // Each stroke, with how much of it has been painted.
-fn strokes_so_far(morning: Morning) -> List<(Stroke, F32)> {
+pub fn strokes_so_far(morning: Morning) -> List<(Stroke, F32)> {
   finished = morning.progress.strokes.map(stroke => (stroke, F32(1)))
   finished + morning.trucks.filter_map(truck => (try truck.stroke(), truck.fraction_done()))
 }

@@ -9,10 +9,10 @@ import ../rounds/morning { Morning }
 import ../rounds/truck { Truck }
 import ../town/town { Town }
 import ./look { Look, distance_to_box, seen_along }
+import ./piles { bag_white }
 import ./streets { color_of }
 
 const outline = srgb(0x0c0f16)
-const bag_white = srgb(0xf2ecd9)
 const headlight = srgb(0xffe9b0)
 
 // `load` goes from 0.0 to 1.0 as it fills.

@@ -4,16 +4,16 @@
 pub const total = 100_000
 pub const truck_capacity = 3_600
 
-// `on_curbs` has a count for each street, and `in_trucks` has one for each truck.
+// `on_curbs` has a count for each street, and the others have one for each truck.
 pub type Bags {
   pub readonly on_curbs: List<Int>,
   pub readonly in_trucks: List<Int>,
-  pub readonly at_dump: Int,
+  pub readonly at_dump: List<Int>,
 }
-  claim @on_curbs.sum() + @in_trucks.sum() + @at_dump == 100_000
+  claim @on_curbs.sum() + @in_trucks.sum() + @at_dump.sum() == 100_000
   claim every count in @on_curbs { count >= 0 }
   claim every load in @in_trucks { 0 <= load <= truck_capacity }
-  claim @at_dump >= 0
+  claim every count in @at_dump { count >= 0 }
 
 // Puts every bag out, sharing them among the streets by the length of their curbs.
 pub fn Bags.new(curb_meters: [Size], truck_count: Size) -> Bags {
@@ -31,7 +31,7 @@ pub fn Bags.new(curb_meters: [Size], truck_count: Size) -> Bags {
     remainder = due % all_meters
   }
 
-  Bags { on_curbs, in_trucks: List.filled(truck_count, 0), at_dump: 0 }
+  Bags { on_curbs, in_trucks: List.filled(truck_count, 0), at_dump: List.filled(truck_count, 0) }
 }
 
 pub fn Bags.room_in(self, truck: Size) -> Int { truck_capacity - @in_trucks[truck] }
@@ -51,9 +51,10 @@ pub fn Bags.pick_up(edit self, street: Size, truck: Size, wanted: Size) {
 pub fn Bags.tip(edit self, truck: Size, wanted: Size) {
   spec moved = min(wanted, old @in_trucks[truck])
   claim @in_trucks == (old @in_trucks).with_item_at(truck, old @in_trucks[truck] - moved)
-  claim @at_dump == old @at_dump + moved and @on_curbs == old @on_curbs
+  claim @at_dump == (old @at_dump).with_item_at(truck, old @at_dump[truck] + moved)
+  claim @on_curbs == old @on_curbs
 
   count = min(wanted, @in_trucks[truck])
   @in_trucks[truck] -= count
-  @at_dump += count
+  @at_dump[truck] += count
 }

@@ -15,7 +15,7 @@ test "a truck tips no more than it holds" {
   var bags = Bags([1], 1)
   bags.pick_up(0, 0, 30)
   bags.tip(0, 20)
-  expect bags.in_trucks == [10] and bags.at_dump == 20
+  expect bags.in_trucks == [10] and bags.at_dump == [20]
   bags.tip(0, 20)
-  expect bags.in_trucks == [0] and bags.at_dump == 30
+  expect bags.in_trucks == [0] and bags.at_dump == [30]
 }

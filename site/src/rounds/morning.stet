@@ -64,4 +64,4 @@ pub fn Morning.is_over(self) -> Bool { @trucks.all(truck => truck.is_idle()) }
 
 pub fn Morning.ended_at(self) -> Duration { @worked_until.max() else dawn }
 
-pub fn Morning.bags_left(self) -> Int { bags.total - @progress.bags.at_dump }
+pub fn Morning.bags_left(self) -> Int { bags.total - @progress.bags.at_dump.sum() }

@@ -25,7 +25,7 @@ fn with_bridges_closed(town: Town, take layout: Layout) -> Layout {
 test "each truck paints its whole tour in order, however often it breaks off" {
   (town, _, plan) = first_town()
   morning = Morning.forecast(town, plan)
-  expect morning.progress.bags.at_dump == 100_000
+  expect morning.progress.bags.at_dump.sum() == 100_000
   for district in District.all {
     (painted, tour) = (morning.painted_by(district), plan.tour(district).passes)
     start = tour.find(painted[0]) else panic("it starts on its tour")

@@ -92,7 +92,7 @@ fn Truck.carry_on(edit self, ms: Int, edit progress: Progress) {
   @elapsed += ms
   count = @bag_count * @elapsed / @duration - moved_before
   if @task is :drive(leg, :collecting) { progress.bags.pick_up(leg.street, Int(@district), count) }
-  if @task is :tip { progress.tip(@district, count) }
+  if @task is :tip { progress.bags.tip(Int(@district), count) }
 }
 
 // A truck is full once the next street's bags won't fit, so it never leaves a street half done.

@@ -21,12 +21,12 @@ pub type Layout {
 }
 
 // The town's own plan leaves room to do better. Each bank is cut in three whatever its size, only
-// every second bridge is open, and the dump is out on the coast.
+// every second bridge is open, and the dump is far from the middle.
 pub fn Layout.new(town: Town) -> Layout {
   var layout = Layout {
     district_of: town.streets.map(_ => District.coral),
     is_open: town.streets.map(street => street.kind == :road),
-    dump: town.block_nearest(town.downstream.perpendicular() * 900 + town.downstream * 300),
+    dump: town.block_nearest(town.downstream.perpendicular() * 930 + town.downstream * 130),
   }
 
   roads = layout.open_streets(town)
