@@ -1,6 +1,8 @@
 import shading { vec2 }
-import test_tabs { open_tab, wait }
-import ./helpers { color_at, count_along, draw_frame, is_asphalt, is_water, is_close, open_town }
+import test_tabs { BrowserTab, css, open_tab, wait }
+import ./helpers {
+  color_at, count_along, draw_frame, finish_morning, is_asphalt, is_water, is_close, open_town,
+}
 import ./routes/plan { Plan }
 import ./town/layout { District, Layout }
 import ./town/town { Town }
@@ -39,7 +41,7 @@ test "the trucks paint fresh streets in their own colors, and repeated ones in g
     .flat_map(tour => tour.passes)
     .filter(pass => pass.is_repeat)
     .map(pass => pass.leg.street)
-  wait(270s)
+  finish_morning(tab)
   draw_frame(tab)
   for district in District.all {
     passes = plan.tour(district).passes
@@ -62,9 +64,53 @@ test "bags leave the curbs, and pile up at the dump" {
   expect count_along(tab, start, end, color => color.r > 100) > 8
   expect is_close(color_at(tab, in_yard), 0x5b4632)
 
-  wait(270s)
+  finish_morning(tab)
   draw_frame(tab)
   expect count_along(tab, start, end, color => color.r > 100) == 0
   heap = color_at(tab, in_yard)
   expect max(heap.r, max(heap.g, heap.b)) > 150
+}
+
+fn bag_counts(tab: BrowserTab) -> List<Int> {
+  tab.texts(css(".bag-counts dd")).filter_map(text => text.replace(",", "").to_int())
+}
+
+test "the bags that the panel shows always total a hundred thousand" {
+  tab = open_tab("/")
+  tab.set_frame_rate(10)
+  expect bag_counts(tab) == [100_000, 0, 0]
+  tab.click("16×")
+  wait(1s)
+  expect bag_counts(tab) is [_, 1_000..=20_000, 0]
+  for _ in 0..18 {
+    wait(1s)
+    expect bag_counts(tab).sum() == 100_000
+  }
+
+  expect bag_counts(tab) == [0, 0, 100_000]
+}
+
+test "the clock runs at the chosen speed, pauses and starts over" {
+  tab = open_tab("/")
+  wait(2100ms)
+  expect tab.texts(css(".clock")) == ["6:03"]
+  tab.click("Pause")
+  wait(2s)
+  tab.click("4×")
+  wait(1s)
+  expect tab.texts(css(".clock")) == ["6:09"]
+  tab.click("Restart the morning")
+  expect tab.texts(css(".clock")) == ["6:00"]
+}
+
+test "the morning ends when the forecast says, and then the next one begins" {
+  set_time_limit(5m)
+  tab = open_town()
+  expect tab.texts(css(".forecast dd")) == ["12,450 m", "12:33"]
+  expect tab.texts(css(".scores tbody tr:first-child td")) == ["Coral", "26", "1,925 m", "12:33"]
+  finish_morning(tab)
+  expect tab.texts(css(".banner > *")) == ["33 minutes late", "The last truck was done at 12:33."]
+  tab.click("¼×")
+  wait(9s)
+  expect tab.texts(css(".clock")) == ["6:00"] and not tab.is_visible(css(".banner"))
 }

@@ -1,15 +1,43 @@
 // The page's state: the town, what the user has decided about it, and the morning that's under way.
+import ./report { Report }
 import ./rounds/morning { Morning }
 import ./routes/plan { Plan }
 import ./town/layout { Layout }
 import ./town/town { Town }
 
-// Six hours pass in four minutes.
-const time_scale = 90
+// How long the finished town is on show before the next morning begins.
+const evening = 10s
+
+// At the usual speed, six hours pass in four minutes.
+pub table Speed | label: Str | time_scale: Int {
+  slow          | "¼×"       | 22
+  usual         | "1×"       | 90
+  fast          | "4×"       | 360
+  rush          | "16×"      | 1440
+}
 
 pub var town = Town(1)
 pub var layout = Layout(@town)
 pub var plan = Plan(@town, @layout)
+pub var report = Report(@town, @plan)
 pub var morning = Morning(@town, @plan)
+pub var speed = Speed.usual
+pub var is_paused = false
+var time_since_over = 0s
 
-pub fn pass_time(real_time: Duration) { @morning.advance(real_time * time_scale, @town, @plan) }
+pub fn pass_time(real_time: Duration) {
+  if @is_paused { return }
+  if @morning.is_over() {
+    @time_since_over += real_time
+    if @time_since_over >= evening { restart_morning() }
+  } else {
+    @time_since_over = 0s
+    @morning.advance(real_time * @speed.time_scale, @town, @plan)
+  }
+}
+
+pub fn restart_morning() { @morning = Morning(@town, @plan) }
+
+pub fn toggle_pause() { @is_paused = not @is_paused }
+
+pub fn set_speed(chosen: Speed) { (@speed, @is_paused) = (chosen, false) }

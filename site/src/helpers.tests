@@ -22,6 +22,11 @@ pub fn draw_frame(tab: BrowserTab) {
   tab.set_gpu_drawing(false)
 }
 
+pub fn finish_morning(tab: BrowserTab) {
+  tab.click("16×")
+  wait(19s)
+}
+
 // Where a place in the first town is on the canvas, until the camera is moved.
 pub fn pixel_over(tab: BrowserTab, place: Vec2) -> (F64, F64) {
   box = tab.bounding_box(css("canvas"))

@@ -46,7 +46,8 @@ pub fn Morning.advance(edit self, time: Duration, town: Town, plan: Plan) {
     if worked > 0 { @worked_until[k] = @clock + Duration.from_ms(worked) }
   }
 
-  @clock += time
+  // The clock stops with the last truck.
+  @clock = if @is_over() { max(@clock, @ended_at()) } else { @clock + time }
 }
 
 // The trucks carry on from where they are, and those whose tours haven't changed keep their places.

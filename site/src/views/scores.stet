@@ -1,0 +1,44 @@
+// The table of how each truck does.
+import fields
+import extra/data_table
+import ../game
+import ../report { clock_text, meters_text, minutes_late }
+import ../town/layout { District }
+
+data Row { truck: District, odd: Int, repeats: Int, done_ms: Int }
+Row is fields.Fields
+
+fn rows() -> List<Row> {
+  District.all.map(truck => {
+    score = game.report.scores[Int(truck)]
+    Row {
+      truck,
+      odd: score.odd_junctions,
+      repeats: score.doubling_back,
+      done_ms: score.done_at?.ms() else 0,
+    }
+  })
+}
+
+pub view Scores() {
+  live columns = [
+    data_table.column("truck", "Truck", sortable: false),
+    data_table.column("odd", "Odd", numeric: true),
+    data_table.column("repeats", "Repeats", numeric: true),
+    data_table.column("done_ms", "Done", numeric: true),
+  ]
+  live table = data_table.table(rows(), row => row.truck.name, @columns)
+
+  <data_table.Table table={@table} label="Trucks" cards={false} class="scores">
+    view cell(row, field) {
+      done_at = Duration.from_ms(row.done_ms)
+      match field {
+        "truck" => <span class="truck {row.truck.name}">{row.truck.label}</span>
+        _ if row.done_ms == 0 => "–"
+        "odd" => "{row.odd}"
+        "repeats" => "{meters_text(row.repeats)}"
+        else => <span class.warning={minutes_late(done_at) > 0}>{clock_text(done_at)}</span>
+      }
+    }
+  </data_table.Table>
+}
