@@ -38,9 +38,13 @@ aside dd { margin: 0; font-size: 16px; font-weight: 600; }
 .scores { --row-background: var(--panel); font-size: 13px; white-space: nowrap; }
 .scores :is(td, th) { height: 30px; padding: 0 8px; }
 
+.truck { display: inline-flex; align-items: center; gap: 0; background: none; }
+.truck:is(:hover, [aria-pressed=true]) { color: var(--district); text-decoration: underline; }
+
 /* The map */
 .map { grid-area: map; position: relative; overflow: hidden; background: #0f3552; }
 canvas { position: absolute; inset: 0; width: 100%; height: 100%; touch-action: none; }
+.corner { position: absolute; left: 12px; bottom: 12px; display: flex; padding: 4px; border-radius: 10px; background: #101823e6; }
 .banner { position: absolute; bottom: 24px; left: 50%; translate: -50% 0; width: max-content; max-width: 90%; margin: 0; padding: 12px 22px; border-radius: 12px; text-align: center; background: #101823e6; pointer-events: none; }
 .banner strong { display: block; font: 600 24px/1.3 Georgia, serif; }
 

@@ -114,3 +114,26 @@ test "the morning ends when the forecast says, and then the next one begins" {
   wait(9s)
   expect tab.texts(css(".clock")) == ["6:00"] and not tab.is_visible(css(".banner"))
 }
+
+test "following a truck brings it to the middle of the map, until the whole town is asked for" {
+  set_time_limit(5m)
+  tab = open_town()
+  box = tab.bounding_box(css("canvas"))
+  wait(2s)
+  tab.click("Pause")
+  tab.click("Follow Amber")
+  wait(4s)
+  draw_frame(tab)
+
+  // It's still on its way out, so its empty hopper is dark, inside its amber body.
+  across =
+    List.filled_by(24, k => tab.color_at(css("canvas"), box.width / 2.0, box.height / 2.0 + F64(k)))
+  expect is_close(across[0], 0x0c0f16)
+    and across.any(color => is_close(color, District.amber.color))
+
+  tab.click("Show the whole town")
+  wait(4s)
+  draw_frame(tab)
+  expect is_water(color_at(tab, vec2(-1300, -850)))
+    and is_asphalt(color_at(tab, Town(1).middle_of(1)))
+}

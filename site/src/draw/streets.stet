@@ -2,6 +2,7 @@
 import shading { Rgb, Vec2, srgb, white }
 import ../rounds/morning { Morning }
 import ../rounds/progress { Stroke }
+import ../routes/legs { Leg }
 import ../town/layout { District, Layout }
 import ../town/town { Kind, Town }
 import ./lines { Line }
@@ -93,7 +94,13 @@ pub fn strokes_so_far(morning: Morning) -> List<(Stroke, F32)> {
 pub fn detours(town: Town, morning: Morning) -> List<Line> {
   morning.trucks.flat_map(truck => {
     color = color_of(truck.district).mix(white, 0.3).opaque()
-    truck.detour.flat_map(leg => [
+    way: List<Leg> = if truck.task is :drive(leg, :to_dump | :to_tour) {
+      [leg] + truck.detour
+    } else {
+      []
+    }
+
+    way.flat_map(leg => [
       Line.along(town, leg, 4.6, asphalt.opaque()),
       Line.along(town, leg, 2.8, color).dashed(16),
     ])

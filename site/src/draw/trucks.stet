@@ -6,7 +6,6 @@ import shading {
 }
 import ../rounds/bags { truck_capacity }
 import ../rounds/morning { Morning }
-import ../rounds/truck { Truck }
 import ../town/town { Town }
 import ./look { Look, distance_to_box, seen_along }
 import ./piles { bag_white }
@@ -18,16 +17,11 @@ const headlight = srgb(0xffe9b0)
 // `load` goes from 0.0 to 1.0 as it fills.
 pub data Figure { at: Vec2, heading: Vec2, color: Rgb, load: F32 }
 
-pub fn place_of(truck: Truck, town: Town) -> Vec2 {
-  :drive(leg, _) = truck.task else return town.junctions[truck.at]
-  town.junctions[leg.from].mix(town.junctions[leg.to], truck.fraction_done())
-}
-
 // Brings the figures up to date. Each swings around as it moves, so that it doesn't snap at
 // corners.
 pub fn follow(edit figures: List<Figure>, morning: Morning, town: Town) {
   figures = morning.trucks.map(truck => {
-    at = place_of(truck, town)
+    at = truck.place(town)
     before = figures.get(Int(truck.district))
     var heading = before?.heading else vec2(1, 0)
     if truck.task is :drive(leg, _) {

@@ -1,6 +1,7 @@
 // A truck, which follows its district's tour and breaks off for the dump when it's full.
 //
 // Times are whole milliseconds, so a morning comes out the same however it's cut into frames.
+import shading { Vec2 }
 import ../routes/legs { Leg }
 import ../routes/roads { Roads }
 import ../routes/tour { Pass, Tour }
@@ -11,31 +12,40 @@ import ./progress { Progress, Stroke }
 const ms_per_meter = 330
 const ms_to_load_a_bag = 725
 const ms_to_tip_a_bag = 60
+const ms_between_starts = 25_000
 
 // Only the first two are part of the tour, and leave paint.
 pub type Purpose = collecting | repeating | to_dump | to_tour
 
-pub type Task = drive(leg: Leg, purpose: Purpose) | tip | parked | stranded
+pub type Task = wait_turn | drive(leg: Leg, purpose: Purpose) | tip | parked | stranded
 
 // `at` is the junction where the task ends, and `bag_count` is how many bags it moves. `ahead` is
 // the rest of the tour, and `detour` is the rest of the way to the dump or back.
 pub type Truck {
   pub readonly district: District,
   pub readonly at: Size,
-  pub readonly task: Task = :parked,
+  pub readonly task: Task = :wait_turn,
   pub readonly ahead: List<Pass> = [],
   pub readonly detour: List<Leg> = [],
   elapsed: Int = 0,
-  duration: Int = 0,
+  duration: Int,
   bag_count: Int = 0,
 }
 
-pub fn Truck.new(district: District, at: Size) -> Truck { Truck { district, at } }
+// The trucks set out one after another, or those that go the same way would hide each other.
+pub fn Truck.new(district: District, at: Size) -> Truck {
+  Truck { district, at, duration: Int(district) * ms_between_starts }
+}
 
 pub fn Truck.is_idle(self) -> Bool { @task is :parked | :stranded }
 
 // How much of its task it has done, from 0.0 to 1.0.
 pub fn Truck.fraction_done(self) -> F32 { F32(@elapsed) / F32(max(@duration, 1)) }
+
+pub fn Truck.place(self, town: Town) -> Vec2 {
+  :drive(leg, _) = @task else return town.junctions[@at]
+  town.junctions[leg.from].mix(town.junctions[leg.to], @fraction_done())
+}
 
 pub fn Truck.stroke(self) -> Stroke? {
   match @task {

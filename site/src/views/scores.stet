@@ -4,6 +4,7 @@ import extra/data_table
 import ../game
 import ../report { clock_text, meters_text, minutes_late }
 import ../town/layout { District }
+import ../viewpoint
 
 data Row { truck: District, odd: Int, repeats: Int, done_ms: Int }
 Row is fields.Fields
@@ -33,7 +34,7 @@ pub view Scores() {
     view cell(row, field) {
       done_at = Duration.from_ms(row.done_ms)
       match field {
-        "truck" => <span class="truck {row.truck.name}">{row.truck.label}</span>
+        "truck" => <FollowButton truck={row.truck}/>
         _ if row.done_ms == 0 => "–"
         "odd" => "{row.odd}"
         "repeats" => "{meters_text(row.repeats)}"
@@ -41,4 +42,17 @@ pub view Scores() {
       }
     }
   </data_table.Table>
+}
+
+view FollowButton(truck: District) {
+  live is_followed = viewpoint.aim == :truck(truck)
+
+  <button
+    class="plain truck {truck.name}"
+    aria-label="Follow {truck.label}"
+    aria-pressed={@is_followed}
+    on.click={viewpoint.aim_at(if @is_followed { :whole_town } else { :truck(truck) })}
+  >
+    {truck.label}
+  </button>
 }
