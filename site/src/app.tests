@@ -5,6 +5,7 @@ import ./helpers {
 }
 import ./routes/plan { Plan }
 import ./town/layout { District, Layout }
+import ./town/props { props_on }
 import ./town/town { Town }
 
 with test_tabs
@@ -18,6 +19,18 @@ test "the town is an island, with streets on it and bridges over its river" {
   expect is_asphalt(color_at(tab, town.middle_of(1)))
   expect is_asphalt(color_at(tab, town.middle_of(bridges[0])))
   expect is_water(color_at(tab, town.middle_of(bridges[0]) + town.downstream * 40))
+}
+
+test "roofs have their district's color, and trees are green" {
+  set_time_limit(5m)
+  (tab, town) = (open_town(), Town(1))
+  props = props_on(town, town.block_nearest(vec2(700, -600)))
+  house = props.first_where(prop => prop.kind == :house) else panic("the block has no house")
+  tree = props.first_where(prop => prop.kind == :tree) else panic("the block has no tree")
+  draw_frame(tab)
+  (coral_roof, leaves) = (color_at(tab, house.center), color_at(tab, tree.center))
+  expect Int(coral_roof.r) > Int(coral_roof.g) + 25
+  expect leaves.g > 85 and Int(leaves.g) > Int(leaves.r) + 25
 }
 
 test "the town is drawn again after the GPU is lost" {

@@ -4,8 +4,8 @@ import graphics { RenderPass, Texture }
 import shading {
   Camera2d, Rgb, Vec2, gray, noise, saturate, sin, smoothstep, srgb, transparent, vec2,
 }
-import ../town/town { Town }
-import ./look { Look, distance_to_segment }
+import ../town/town { Town, distance_to_segment }
+import ./look { Look }
 
 const chart = Camera2d { top_left: vec2(-2200, -2200), size: vec2(4400, 4400) }
 const chart_cells = 256

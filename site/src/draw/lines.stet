@@ -3,8 +3,8 @@ import gpu
 import graphics { RenderPass }
 import shading { Quad, Rgba, Vec2, abs, fract, vec2 }
 import ../routes/legs { Leg }
-import ../town/town { Town }
-import ./look { Look, distance_to_segment }
+import ../town/town { Town, distance_to_segment }
+import ./look { Look }
 
 // A line is cut into `dashes`, unless that's 0. However far the camera is, its radius is at least
 // `least_points` on the screen.

@@ -9,9 +9,9 @@ pub data Look { pixel: F32, point: F32, seconds: F32, sunlight: Rgb, shadow: Vec
 pub fn Look.new(hour: F32, seconds: F32, pixel: F32, point: F32) -> Look {
   to_noon = saturate((hour - 6) / 6)
   gloom = smoothstep(7.1, 5.8, hour)
-  sunlight = rgb(1.15, 0.88, 0.7)
+  sunlight = rgb(1.2, 1, 0.8)
     .mix(rgb(1.08, 1.1, 1.06), smoothstep(7, 10, hour))
-    .mix(rgb(0.6, 0.55, 0.85), gloom)
+    .mix(rgb(0.74, 0.72, 0.92), gloom)
   shadow = direction(2.75 + to_noon * 1.7) * mix(1.9, 0.4, to_noon.sqrt())
   Look { pixel, point, seconds, sunlight, shadow, gloom }
 }
@@ -21,11 +21,6 @@ pub fn Look.cover(self, distance: F32) -> F32 { saturate(0.5 - distance / @pixel
 
 // How brightly the sun lights a surface that leans this way, where a flat one gets 1.0.
 pub fn Look.relief(self, lean: Vec2) -> F32 { 1 - lean.dot(@shadow.normalize_or_zero()) * 0.45 }
-
-pub fn distance_to_segment(place: Vec2, from: Vec2, to: Vec2) -> F32 {
-  along = saturate((place - from).dot(to - from) / max((to - from).length_squared(), 0.001))
-  (place - from.mix(to, along)).length()
-}
 
 // The box is centered on the origin.
 pub fn distance_to_box(place: Vec2, half_size: Vec2, rounding: F32) -> F32 {

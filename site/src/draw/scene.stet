@@ -11,6 +11,7 @@ import ./ground
 import ./lines { Line }
 import ./look { Look }
 import ./piles
+import ./scenery
 import ./streets
 import ./trucks
 
@@ -20,6 +21,7 @@ pub type Scene {
   bags: gpu.Buffer<piles.Bag>,
   layout: Layout,
   paving: gpu.Buffer<Line>,
+  shapes: gpu.Buffer<scenery.Shape>,
   figures: List<trucks.Figure> = [],
 }
 
@@ -29,6 +31,7 @@ pub fn Scene.new(town: Town, layout: Layout) -> Scene {
     bags: gpu.Buffer.of(piles.put_out(town)),
     layout,
     paving: gpu.Buffer.of(streets.paving(town, layout)),
+    shapes: gpu.Buffer.of(scenery.shapes_of(scenery.lots_of(town), town, layout)),
   }
 }
 
@@ -49,6 +52,7 @@ pub fn Scene.draw(
     pass.camera = camera.shown()
     ground.draw(edit pass, @chart, look)
     lines.draw(edit pass, @paving, look)
+    scenery.draw(edit pass, @shapes, look)
     lines.draw(edit pass, paint, look)
     piles.draw_on_curbs(edit pass, @bags, town, morning, look)
     piles.draw_heap(edit pass, town, @layout.dump, morning.progress.bags.at_dump, look)

@@ -31,7 +31,7 @@ pub fn paving(town: Town, layout: Layout) -> List<Line> {
     (leg, (to_curb, to_edge)) = (town.leg_along(number), radii(street.kind))
     if layout.is_open[number] {
       edge = if street.kind == :bridge { bridge_stone } else { sidewalk }
-      surface = asphalt.mix(color_of(layout.district_of[number]), 0.035)
+      surface = asphalt.mix(color_of(layout.district_of[number]), 0.02)
       edges.push(Line.along(town, leg, to_edge, edge.opaque()))
       surfaces.push(Line.along(town, leg, to_curb, surface.opaque()))
     } else if street.kind == :bridge {

@@ -1,6 +1,6 @@
 // A made-up town: the parts of it that the user can't change. Places are in meters from its middle.
 import random
-import shading { Vec2 }
+import shading { Vec2, saturate }
 import ../routes/legs { Leg }
 import ./quilt { Quilt }
 
@@ -13,8 +13,9 @@ pub type Kind = road | alley | bridge
 
 pub data Street { from: Size, to: Size, meters: u32, kind: Kind }
 
-// `alleys` has the two streets that could be opened across the block, from corner to corner.
-pub data Block { corners: List<Size>, center: Vec2, alleys: List<Size> }
+// `roads` has the four streets around the block, and `alleys` the two that could be opened across
+// it.
+pub data Block { corners: List<Size>, center: Vec2, roads: List<Size>, alleys: List<Size> }
 
 // `streets` includes every alley and bridge that could be opened, so its numbers never change.
 pub type Town {
@@ -27,14 +28,17 @@ pub type Town {
 pub fn Town.new(number: TownNumber) -> Town {
   var rng = random.new(number)
   Quilt { corners, blocks, crossings, downstream } = Quilt(edit rng)
-  var town = Town { junctions: corners, downstream }, paved = Set<(Size, Size)>()
+  var town = Town { junctions: corners, downstream }, paved = Map<(Size, Size), Size>()
   for block in blocks {
+    var roads = List<Size>()
     for k, from in block {
       to = block[(k + 1) % 4]
-      if paved.add((min(from, to), max(from, to))) { town.add_street(from, to, :road) }
+      road = paved.get_or_insert((min(from, to), max(from, to)), town.streets.size)
+      if road == town.streets.size { town.add_street(from, to, :road) }
+      roads.push(road)
     }
 
-    town.add_block(block)
+    town.add_block(block, roads)
   }
 
   for k in 1..crossings.size by 3 { town.add_street(crossings[k].0, crossings[k].1, :bridge) }
@@ -46,10 +50,10 @@ fn Town.add_street(edit self, from: Size, to: Size, kind: Kind) {
   @streets.push(Street { from, to, meters: u32(meters), kind })
 }
 
-fn Town.add_block(edit self, corners: [Size]) {
+fn Town.add_block(edit self, corners: [Size], roads: [Size]) {
   [a, b, c, d] = corners else panic("a block has four corners")
   center = (@junctions[a] + @junctions[b] + @junctions[c] + @junctions[d]) / 4
-  @blocks.push(Block { corners, center, alleys: [@streets.size, @streets.size + 1] })
+  @blocks.push(Block { corners, center, roads, alleys: [@streets.size, @streets.size + 1] })
   @add_street(a, c, :alley)
   @add_street(b, d, :alley)
 }
@@ -92,4 +96,20 @@ pub fn Town.streets_of_kind(self, kind: Kind) -> List<Size> {
   List
     .filled_by(@streets.size, street => Size(street))
     .filter(street => @streets[street].kind == kind)
+}
+
+// The nearest of some streets, of which there must be at least one.
+pub fn Town.street_nearest(self, place: Vec2, streets: [Size]) -> Size {
+  streets.min_by(street => (@distance_to(street, place) * 100).to_int_clamped())
+    else panic("there's a street")
+}
+
+pub fn Town.distance_to(self, street: Size, place: Vec2) -> F32 {
+  (from, to) = @ends_of(street)
+  distance_to_segment(place, from, to)
+}
+
+pub fn distance_to_segment(place: Vec2, from: Vec2, to: Vec2) -> F32 {
+  along = saturate((place - from).dot(to - from) / max((to - from).length_squared(), 0.001))
+  (place - from.mix(to, along)).length()
 }
