@@ -62,8 +62,21 @@ test "the trucks paint fresh streets in their own colors, and repeated ones in g
       passes.first_where(pass => not repeated.has(pass.leg.street)) else panic("none is fresh")
     repeat = passes.first_where(pass => pass.is_repeat) else panic("none is repeated")
     expect is_close(color_at(tab, town.middle_of(fresh.leg.street)), district.color)
-    expect is_close(color_at(tab, town.middle_of(repeat.leg.street)), 0x9298a1)
+    expect is_close(color_at(tab, town.middle_of(repeat.leg.street)), 0x868c95)
   }
+}
+
+test "odd junctions have white dots, and dashes show the repeats that are planned" {
+  set_time_limit(5m)
+  (tab, town) = (open_town(), Town(1))
+  tour = Plan(town, Layout(town)).tours[0]
+  (odd, partner) = tour.pairs[0]
+  repeat = tour.passes.first_where(pass => pass.is_repeat) else panic("none is repeated")
+  (from, to) = town.ends_of(repeat.leg.street)
+  draw_frame(tab)
+  expect is_close(color_at(tab, town.junctions[odd]), 0xffffff)
+  expect is_close(color_at(tab, town.junctions[partner]), 0xffffff)
+  expect 10 < count_along(tab, from.mix(to, 0.2), from.mix(to, 0.8), color => color.g > 110) < 32
 }
 
 test "bags leave the curbs, and pile up at the dump" {

@@ -1,14 +1,13 @@
 // All hundred thousand bags: in piles along the curbs, in the air, and in the heap at the dump.
 import gpu
 import graphics { RenderPass }
-import shading { Rgb, Vec2, direction, mix, random, saturate, sin, sqrt, srgb, tanh, vec2 }
-import ../rounds/bags { total }
+import shading { Rgb, Vec2, direction, mix, noise, random, saturate, sin, sqrt, srgb, tanh, vec2 }
 import ../rounds/morning { Morning }
 import ../rounds/progress { Progress }
 import ../town/layout { District }
 import ../town/town { Town }
 import ./look { Look }
-import ./streets { color_of, strokes_so_far, yard_corners }
+import ./streets { color_of, yard_corners }
 
 pub const bag_white = srgb(0xf2ecd9)
 const bag_radius: F32 = 1
@@ -56,7 +55,7 @@ fn spot_on_curb(rank: Int, count: Int, meters: Int, seed: Int) -> Vec2 {
 
 fn sweeps_of(town: Town, morning: Morning) -> List<Sweep> {
   var sweeps = List.filled(town.streets.size, Sweep {})
-  for (stroke, done) in strokes_so_far(morning) {
+  for (stroke, done) in morning.strokes_so_far() {
     if stroke.is_repeat { continue }
     leg = stroke.leg
     truck = town.junctions[leg.from].mix(town.junctions[leg.to], done)
@@ -98,12 +97,18 @@ pub fn draw_on_curbs(
 pub fn draw_heap(edit pass: RenderPass, town: Town, dump: Size, tipped: [Int], look: Look) {
   [a, b, c, d] = yard_corners(town, dump) else panic("a block has four corners")
   for slice, district in District.all {
-    color = color_of(district).mix(bag_white, 0.1)
+    color = color_of(district)
     draw_bags(edit pass, tipped[slice], look, number => {
-      angle = (F32(slice) + random(number)) * slice_angle
-      uv = direction(angle) * (tanh(sqrt(F32(number) / 10_000)) * 0.8) + 0.5
+      (turn, stray, shade) = (random(3 * number), random(3 * number + 1), random(3 * number + 2))
+      outward = direction((F32(slice) + turn + stray * 0.5) * slice_angle)
+      lumps = mix(0.6, 0.95, noise(outward * 2.5)) * mix(0.6, 1, sqrt(stray))
+      uv = outward * (tanh(sqrt(F32(number) / 10_000)) * lumps) + 0.5
       at = a.mix(b, uv.x).mix(d.mix(c, uv.x), uv.y)
-      Sight { at, size: 1.2, color: color * mix(0.6, 1.1, random(number + total)) }
+      Sight {
+        at,
+        size: 1.3,
+        color: if shade < 0.2 { bag_white } else { color * (0.4 + shade * 0.7) },
+      }
     })
   }
 }

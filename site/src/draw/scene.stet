@@ -5,11 +5,13 @@ import graphics { Frame, Texture }
 import shading { black }
 import ../camera { Camera }
 import ../rounds/morning { Morning }
+import ../routes/plan { Plan }
 import ../town/layout { Layout }
 import ../town/town { Town }
 import ./ground
 import ./lines { Line }
 import ./look { Look }
+import ./marks { marks_of }
 import ./piles
 import ./scenery
 import ./streets
@@ -40,6 +42,7 @@ pub fn Scene.draw(
   canvas: HTMLCanvasElement,
   camera: Camera,
   town: Town,
+  plan: Plan,
   morning: Morning,
   seconds: F32,
 ) {
@@ -47,7 +50,7 @@ pub fn Scene.draw(
   hour = F32(morning.clock.ms()) / 3_600_000
   look = Look(hour, seconds, camera.shown().size.y / F32(frame.height), camera.meters_per_pixel())
   trucks.follow(edit @figures, morning, town)
-  paint = gpu.Buffer.of(streets.paint(town, morning) + streets.detours(town, morning))
+  paint = gpu.Buffer.of(marks_of(town, plan, morning))
   frame.render_to_screen(black, (edit pass) => {
     pass.camera = camera.shown()
     ground.draw(edit pass, @chart, look)

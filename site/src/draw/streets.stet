@@ -1,15 +1,11 @@
-// The streets, and the paint that the trucks leave on them.
-import shading { Rgb, Vec2, srgb, white }
-import ../rounds/morning { Morning }
-import ../rounds/progress { Stroke }
-import ../routes/legs { Leg }
+// The streets, and the yard of the dump.
+import shading { Rgb, Vec2, srgb }
 import ../town/layout { District, Layout }
 import ../town/town { Kind, Town }
 import ./lines { Line }
 
 const sidewalk = srgb(0x424b58)
-const asphalt = srgb(0x161a24)
-pub const repeat_gray = srgb(0x9298a1)
+pub const asphalt = srgb(0x161a24)
 const dirt = srgb(0x5b4632)
 const fence = srgb(0xf6efdc)
 const bridge_stone = srgb(0x8c8373)
@@ -65,44 +61,4 @@ pub fn yard_corners(town: Town, dump: Size) -> List<Vec2> {
   block = town.blocks[dump]
   town.sides_of(block)
     .map(((corner, _)) => corner + (block.center - corner).normalize_or_zero() * 33)
-}
-
-// Fresh streets are bright, and repeats are gray. The gray goes on top whichever came first, and is
-// narrower, so that a street's own color still shows at its edges.
-pub fn paint(town: Town, morning: Morning) -> List<Line> {
-  var fresh = List<Line>(), repeats = List<Line>()
-  for (stroke, fraction) in strokes_so_far(morning) {
-    if stroke.is_repeat {
-      repeats.push(Line.along(town, stroke.leg, 4.8, repeat_gray.opaque()).shortened(fraction))
-    } else {
-      fresh.push(
-        Line.along(town, stroke.leg, 6, color_of(stroke.district).opaque()).shortened(fraction)
-      )
-    }
-  }
-
-  fresh + repeats
-}
-
-// Each stroke, with how much of it has been painted.
-pub fn strokes_so_far(morning: Morning) -> List<(Stroke, F32)> {
-  finished = morning.progress.strokes.map(stroke => (stroke, F32(1)))
-  finished + morning.trucks.filter_map(truck => (try truck.stroke(), truck.fraction_done()))
-}
-
-// A dotted line leads each truck that's left its tour to the dump, or back again.
-pub fn detours(town: Town, morning: Morning) -> List<Line> {
-  morning.trucks.flat_map(truck => {
-    color = color_of(truck.district).mix(white, 0.3).opaque()
-    way: List<Leg> = if truck.task is :drive(leg, :to_dump | :to_tour) {
-      [leg] + truck.detour
-    } else {
-      []
-    }
-
-    way.flat_map(leg => [
-      Line.along(town, leg, 4.6, asphalt.opaque()),
-      Line.along(town, leg, 2.8, color).dashed(16),
-    ])
-  })
 }

@@ -3,7 +3,7 @@ import ../routes/plan { Plan }
 import ../town/layout { District }
 import ../town/town { Town }
 import ./bags
-import ./progress { Progress }
+import ./progress { Progress, Stroke }
 import ./truck { Truck }
 
 // A time of day is the time since midnight.
@@ -66,3 +66,9 @@ pub fn Morning.is_over(self) -> Bool { @trucks.all(truck => truck.is_idle()) }
 pub fn Morning.ended_at(self) -> Duration { @worked_until.max() else dawn }
 
 pub fn Morning.bags_left(self) -> Int { bags.total - @progress.bags.at_dump.sum() }
+
+// Each stroke of paint, with how much of it is done.
+pub fn Morning.strokes_so_far(self) -> List<(Stroke, F32)> {
+  finished = @progress.strokes.map(stroke => (stroke, F32(1)))
+  finished + @trucks.filter_map(truck => (try truck.stroke(), truck.fraction_done()))
+}

@@ -3,6 +3,7 @@ import ../town/layout { District, Layout }
 import ../town/town { Town }
 import ./roads { Roads }
 import ./tour { Tour, tour_of }
+import ./legs { Leg }
 
 // `tours` has one for each district, in order.
 pub type Plan { pub readonly roads: Roads, pub readonly tours: List<Tour> }
@@ -25,6 +26,7 @@ pub fn Plan.doubling_back(self, town: Town, district: District) -> Int {
     .sum(pass => if pass.is_repeat { Int(town.streets[pass.leg.street].meters) } else { 0 })
 }
 
-pub fn Plan.all_doubling_back(self, town: Town) -> Int {
-  District.all.sum(district => @doubling_back(town, district))
+// The repeats of all the tours.
+pub fn Plan.repeats(self) -> List<Leg> {
+  @tours.flat_map(tour => tour.passes.filter(pass => pass.is_repeat).map(pass => pass.leg))
 }

@@ -35,7 +35,7 @@ task draw_frames {
     now = await Window.next_frame()
     graphics.resize_to_display(canvas)
     viewpoint.resize(vec2(F32(max(canvas.client_width, 1)), F32(max(canvas.client_height, 1))))
-    scene.draw(canvas, viewpoint.camera, game.town, game.morning, F32(now / 1000.0))
+    scene.draw(canvas, viewpoint.camera, game.town, game.plan, game.morning, F32(now / 1000.0))
   }
 }
 
