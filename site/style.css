@@ -28,6 +28,8 @@ aside dd { margin: 0; font-size: 16px; font-weight: 600; }
 .clock { font-size: 30px; font-weight: 600; line-height: 1; }
 .forecast dd { font-size: 22px; }
 
+.difference { margin-inline: 6px; font-size: 12px; font-weight: 600; }
+
 .bag-bar { display: flex; height: 8px; overflow: hidden; border-radius: 4px; }
 :is(.bag-bar, .bag-counts) > :nth-child(1) { --bags: #f2ecd9; }
 :is(.bag-bar, .bag-counts) > :nth-child(2) { --bags: #2fc9b0; }
@@ -44,6 +46,13 @@ aside dd { margin: 0; font-size: 16px; font-weight: 600; }
 /* The map */
 .map { grid-area: map; position: relative; overflow: hidden; background: #0f3552; }
 canvas { position: absolute; inset: 0; width: 100%; height: 100%; touch-action: none; }
+.toolbar { position: absolute; inset: 10px 6px auto; display: grid; justify-items: center; gap: 5px; pointer-events: none; }
+.toolbar > div { display: flex; align-items: center; gap: 2px; padding: 4px; border-radius: 12px; background: #101823e6; pointer-events: auto; }
+.toolbar span { margin-inline: 12px 4px; }
+.toolbar p { margin: 0; font-size: 13px; text-align: center; color: #dcebf3; text-shadow: 0 1px 3px #000; }
+.toolbar [aria-pressed=true] { color: #101823; background: #eef4f8; }
+.toolbar svg { color: inherit; }
+.swatch::before { content: ""; width: 18px; height: 18px; border-radius: 50%; background: var(--district); box-shadow: 0 0 0 2px var(--panel); }
 .corner { position: absolute; left: 12px; bottom: 12px; display: flex; padding: 4px; border-radius: 10px; background: #101823e6; }
 .banner { position: absolute; bottom: 24px; left: 50%; translate: -50% 0; width: max-content; max-width: 90%; margin: 0; padding: 12px 22px; border-radius: 12px; text-align: center; background: #101823e6; pointer-events: none; }
 .banner strong { display: block; font: 600 24px/1.3 Georgia, serif; }

@@ -2,7 +2,8 @@
 import shading { Camera2d, Vec2, clamp, exp, mix, vec2 }
 import ./town/town { Town }
 
-const sea_margin: F32 = 150
+const sea_margin: F32 = 130
+const toolbar_margin: F32 = 170
 const close_zoom: F32 = 4.5
 const most_zoom: F32 = 16
 
@@ -12,6 +13,7 @@ pub type Camera { pub window: Vec2 = vec2(800, 600), center: Vec2, zoom: F32 = 1
 pub fn Camera.new(town: Town) -> Camera {
   var least = Vec2.zero(), most = Vec2.zero()
   for junction in town.junctions { (least, most) = (least.min(junction), most.max(junction)) }
+  least.y -= toolbar_margin
   extent = Camera2d { top_left: least - sea_margin, size: most - least + 2 * sea_margin }
   Camera { center: least.mix(most, 0.5), extent }
 }

@@ -1,6 +1,7 @@
 // The page's state: the town, what the user has decided about it, and the morning that's under way.
 import ./report { Report }
 import ./rounds/morning { Morning }
+import ./routes/change { Change }
 import ./routes/plan { Plan }
 import ./town/layout { Layout }
 import ./town/town { Town }
@@ -21,6 +22,7 @@ pub var layout = Layout(@town)
 pub var plan = Plan(@town, @layout)
 pub var report = Report(@town, @plan)
 pub var morning = Morning(@town, @plan)
+pub var last_change: Change? = none
 pub var speed = Speed.usual
 pub var is_paused = false
 var time_since_over = 0s
@@ -34,6 +36,15 @@ pub fn pass_time(real_time: Duration) {
     @time_since_over = 0s
     @morning.advance(real_time * @speed.time_scale, @town, @plan)
   }
+}
+
+pub fn change_layout(changed: Layout) {
+  if changed == @layout { return }
+  before = replace(edit @plan, Plan(@town, changed))
+  @layout = changed
+  @report = Report(@town, @plan)
+  @last_change = Change.between(@town, before, @plan)
+  @morning.change_plan(@town, before, @plan)
 }
 
 pub fn restart_morning() { @morning = Morning(@town, @plan) }

@@ -67,3 +67,14 @@ pub fn count_along(tab: BrowserTab, from: Vec2, to: Vec2, passes: fn(TestColor) 
       )
     )
 }
+
+pub fn hover_over(tab: BrowserTab, place: Vec2) {
+  (x, y) = pixel_over(tab, place)
+  tab.point_at(css("canvas"), x, y)
+}
+
+pub fn click_at(tab: BrowserTab, place: Vec2) {
+  hover_over(tab, place)
+  tab.pointer_down()
+  tab.pointer_up()
+}

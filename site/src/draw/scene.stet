@@ -19,29 +19,45 @@ import ./trucks
 
 // What's kept between frames. It can all be made again if the GPU is lost.
 pub type Scene {
+  town: Town,
   chart: Texture,
   bags: gpu.Buffer<piles.Bag>,
-  layout: Layout,
-  paving: gpu.Buffer<Line>,
-  shapes: gpu.Buffer<scenery.Shape>,
+  lots: List<scenery.Lot>,
+  built: Built,
   figures: List<trucks.Figure> = [],
 }
 
-pub fn Scene.new(town: Town, layout: Layout) -> Scene {
-  Scene {
-    chart: ground.chart_of(town),
-    bags: gpu.Buffer.of(piles.put_out(town)),
+// The parts that depend on the layout.
+data Built { layout: Layout, paving: gpu.Buffer<Line>, shapes: gpu.Buffer<scenery.Shape> }
+
+fn Built.new(town: Town, lots: [scenery.Lot], layout: Layout) -> Built {
+  Built {
     layout,
     paving: gpu.Buffer.of(streets.paving(town, layout)),
-    shapes: gpu.Buffer.of(scenery.shapes_of(scenery.lots_of(town), town, layout)),
+    shapes: gpu.Buffer.of(scenery.shapes_of(lots, town, layout)),
   }
+}
+
+pub fn Scene.new(town: Town, layout: Layout) -> Scene {
+  lots = scenery.lots_of(town)
+  built = Built(town, lots, layout)
+  Scene {
+    town,
+    chart: ground.chart_of(town),
+    bags: gpu.Buffer.of(piles.put_out(town)),
+    lots,
+    built,
+  }
+}
+
+pub fn Scene.show_layout(edit self, layout: Layout) {
+  if layout != @built.layout { @built = Built(@town, @lots, layout) }
 }
 
 pub fn Scene.draw(
   edit self,
   canvas: HTMLCanvasElement,
   camera: Camera,
-  town: Town,
   plan: Plan,
   morning: Morning,
   seconds: F32,
@@ -49,16 +65,15 @@ pub fn Scene.draw(
   frame = Frame.new(canvas)
   hour = F32(morning.clock.ms()) / 3_600_000
   look = Look(hour, seconds, camera.shown().size.y / F32(frame.height), camera.meters_per_pixel())
-  trucks.follow(edit @figures, morning, town)
-  paint = gpu.Buffer.of(marks_of(town, plan, morning))
+  trucks.follow(edit @figures, morning, @town)
   frame.render_to_screen(black, (edit pass) => {
     pass.camera = camera.shown()
     ground.draw(edit pass, @chart, look)
-    lines.draw(edit pass, @paving, look)
-    scenery.draw(edit pass, @shapes, look)
-    lines.draw(edit pass, paint, look)
-    piles.draw_on_curbs(edit pass, @bags, town, morning, look)
-    piles.draw_heap(edit pass, town, @layout.dump, morning.progress.bags.at_dump, look)
+    lines.draw(edit pass, @built.paving, look)
+    scenery.draw(edit pass, @built.shapes, look)
+    lines.draw(edit pass, gpu.Buffer.of(marks_of(@town, plan, morning)), look)
+    piles.draw_on_curbs(edit pass, @bags, @town, morning, look)
+    piles.draw_heap(edit pass, @town, @built.layout.dump, morning.progress.bags.at_dump, look)
     trucks.draw(edit pass, @figures, look)
   })
 }

@@ -1,9 +1,9 @@
 // The tours that follow from a layout.
 import ../town/layout { District, Layout }
 import ../town/town { Town }
+import ./legs { Leg }
 import ./roads { Roads }
 import ./tour { Tour, tour_of }
-import ./legs { Leg }
 
 // `tours` has one for each district, in order.
 pub type Plan { pub readonly roads: Roads, pub readonly tours: List<Tour> }

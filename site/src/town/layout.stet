@@ -1,7 +1,7 @@
 // What the user decides: which truck has each street, what's open, and where the dump is.
 import shading { Vec2 }
 import ../routes/legs { Leg, reached_from }
-import ./town { Town }
+import ./town { Town, distance_to_segment }
 
 // Each district has one truck, and they share a color.
 pub table District | label: Str | color: u32 {
@@ -62,10 +62,17 @@ pub fn Layout.dump_gate(self, town: Town) -> Size {
     else panic("a block has corners")
 }
 
-// Gives a district each open street whose middle is under the brush.
-pub fn Layout.paint(edit self, town: Town, district: District, brush: Vec2, radius: F32) {
+// Gives a district each open street whose middle is under the brush, or on its way here.
+pub fn Layout.paint(
+  edit self,
+  town: Town,
+  district: District,
+  brush: Vec2,
+  radius: F32,
+  from: Vec2? = none,
+) {
   for street, is_open in @is_open {
-    if is_open and (town.middle_of(street) - brush).length() <= radius {
+    if is_open and distance_to_segment(town.middle_of(street), from else brush, brush) <= radius {
       @district_of[street] = district
     }
   }

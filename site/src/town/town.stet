@@ -86,6 +86,13 @@ pub fn Town.block_at(self, place: Vec2) -> Size? {
   )
 }
 
+// The alley or bridge that a person means by pointing at a place.
+pub fn Town.opening_at(self, place: Vec2) -> Size? {
+  if @block_at(place) is some(block) { return @street_nearest(place, @blocks[block].alleys) }
+  bridge = @street_nearest(place, @streets_of_kind(:bridge))
+  if @distance_to(bridge, place) < 120 { bridge } else { none }
+}
+
 pub fn Town.block_nearest(self, place: Vec2) -> Size {
   numbers = List.filled_by(@blocks.size, block => Size(block))
   numbers.min_by(block => (@blocks[block].center - place).length().to_int_clamped())

@@ -3,12 +3,14 @@ import browser
 import gpu
 import graphics
 import icons { Icon }
-import shading { vec2 }
+import shading { Vec2, vec2 }
 import extra/gestures
 import ../draw/scene { Scene }
 import ../game
 import ../report { clock_text, verdict }
+import ../tools
 import ../viewpoint
+import ./toolbar { Toolbar }
 
 var screen: HTMLCanvasElement? = none
 var has_gpu: Bool? = none
@@ -35,8 +37,33 @@ task draw_frames {
     now = await Window.next_frame()
     graphics.resize_to_display(canvas)
     viewpoint.resize(vec2(F32(max(canvas.client_width, 1)), F32(max(canvas.client_height, 1))))
-    scene.draw(canvas, viewpoint.camera, game.town, game.plan, game.morning, F32(now / 1000.0))
+    scene.show_layout(tools.shown_layout)
+    scene.draw(canvas, viewpoint.camera, game.plan, game.morning, F32(now / 1000.0))
   }
+}
+
+fn place_under(event: PointerEvent) -> Vec2 {
+  viewpoint.camera.place_under(vec2(F32(event.x), F32(event.y)))
+}
+
+// A drag moves the map, unless it's painting. A second finger or the right button always moves it.
+fn press(event: PointerEvent) {
+  @pointers.press(event)
+  if @pointers.count() == 1 and event.button == 0 {
+    tools.begin_stroke(place_under(event))
+  } else {
+    tools.cancel_stroke()
+  }
+}
+
+fn move(event: PointerEvent) {
+  if @pointers.move(event) is some(motion) and not tools.is_painting() { viewpoint.move(motion) }
+  tools.point_at(place_under(event))
+}
+
+fn lift(event: PointerEvent) {
+  if @pointers.lift(event) and event.button == 0 { tools.tap(place_under(event)) }
+  tools.end_stroke()
 }
 
 pub view TownMap() {
@@ -45,12 +72,18 @@ pub view TownMap() {
       role="img"
       aria-label="A map of an island town, where six garbage trucks paint the streets that they collect"
       on.mount={@screen = element}
-      on.pointerdown={@pointers.press(event)}
-      on.pointermove={if @pointers.move(event) is some(motion) { viewpoint.move(motion) }}
-      on.pointerup={@pointers.lift(event)}
-      on.pointercancel={@pointers.cancel(event)}
+      on.pointerdown={press(event)}
+      on.pointermove={move(event)}
+      on.pointerup={lift(event)}
+      on.pointercancel={
+        @pointers.cancel(event)
+        tools.cancel_stroke()
+      }
+      on.pointerleave={tools.point_away()}
+      on.contextmenu={event.prevent_default()}
       on.wheel.prevent={viewpoint.move(gestures.wheel(event, always_zooms: true))}
     ></canvas>
+    <Toolbar/>
     <div class="corner">
       <button
         class="ghost icon"

@@ -2,7 +2,7 @@
 import icons { Icon }
 import ../game { Speed }
 import ../report { clock_text, is_success, meters_text, verdict }
-import ./scores { Scores }
+import ./scores { Difference, Scores }
 
 pub view Panel() {
   <aside>
@@ -75,7 +75,13 @@ view Forecast() {
     </span>
   </div>
   <dl class="forecast">
-    <div><dt>"Doubling back"</dt><dd>{meters_text(game.report.doubling_back())}</dd></div>
+    <div>
+      <dt>"Doubling back"</dt>
+      <dd>
+        {meters_text(game.report.doubling_back())}
+        <Difference meters={game.last_change?.meters.sum() else 0}/>
+      </dd>
+    </div>
     <div><dt>"Last truck done"</dt><dd>{clock_text(ends_at)}</dd></div>
   </dl>
 }

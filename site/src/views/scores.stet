@@ -37,7 +37,12 @@ pub view Scores() {
         "truck" => <FollowButton truck={row.truck}/>
         _ if row.done_ms == 0 => "–"
         "odd" => "{row.odd}"
-        "repeats" => "{meters_text(row.repeats)}"
+        "repeats" => <span>
+          <Difference
+            meters={game.last_change.map(change => change.meters[Int(row.truck)]) else 0}
+          />
+          {meters_text(row.repeats)}
+        </span>
         else => <span class.warning={minutes_late(done_at) > 0}>{clock_text(done_at)}</span>
       }
     }
@@ -55,4 +60,14 @@ view FollowButton(truck: District) {
   >
     {truck.label}
   </button>
+}
+
+// How much the last change added to some doubling back, or took off it.
+pub view Difference(meters: Int) {
+  if meters < 0 {
+    <small class="difference success">"−{(-meters).with_commas()}"</small>
+  }
+  if meters > 0 {
+    <small class="difference danger">"+{meters.with_commas()}"</small>
+  }
 }

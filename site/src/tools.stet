@@ -1,0 +1,62 @@
+// The tools with which the user changes the town.
+import shading { Vec2 }
+import ./game
+import ./town/layout { District, Layout }
+import ./viewpoint
+
+// The brush keeps its size on the screen, so zooming in makes it finer, down to one street.
+const brush_pixels = 26
+
+pub type Tool = alley | dump | brush(District)
+
+pub var tool = Tool.alley
+
+// The place that the pointer is over.
+pub var pointer: Vec2? = none
+
+// A stroke of the brush shows as it's made, but the tours are only planned again when it ends.
+var draft: Layout? = none
+
+pub live shown_layout = @draft else game.layout
+
+pub fn brush_radius() -> F32 { max(brush_pixels * viewpoint.camera.meters_per_pixel(), 25) }
+
+pub fn choose(chosen: Tool) {
+  end_stroke()
+  @tool = chosen
+}
+
+pub fn is_painting() -> Bool { @draft is not none }
+
+pub fn point_at(place: Vec2) {
+  from = @pointer else place
+  @pointer = place
+  if @tool is :brush(district) and edit @draft is some(layout) {
+    layout.paint(game.town, district, place, brush_radius(), from: from)
+  }
+}
+
+pub fn point_away() { @pointer = none }
+
+pub fn begin_stroke(place: Vec2) {
+  if @tool is not :brush(_) { return }
+  (@draft, @pointer) = (game.layout, place)
+  point_at(place)
+}
+
+pub fn end_stroke() {
+  if @draft.take() is some(layout) { game.change_layout(layout) }
+}
+
+pub fn cancel_stroke() { @draft = none }
+
+pub fn tap(place: Vec2) {
+  var layout = copy game.layout
+  match @tool {
+    :alley => layout.toggle(game.town, game.town.opening_at(place) else return)
+    :dump => layout.move_dump(game.town, game.town.block_at(place) else return)
+    :brush(_) => return
+  }
+
+  game.change_layout(layout)
+}

@@ -1,0 +1,67 @@
+import shading { vec2 }
+import test_tabs { css, wait }
+import ./helpers { click_at, color_at, draw_frame, is_asphalt, is_close, open_town, hover_over }
+import ./routes/legs { Leg }
+import ./routes/plan { Plan }
+import ./town/props { props_on }
+import ./town/town { Town }
+
+with test_tabs
+
+// An alley that would join one of Coral's pairs of odd junctions, and a place to point at it.
+fn shortcut(town: Town) -> (Leg, Vec2) {
+  pairs = Plan(town, Layout(town)).tours[0].pairs
+  alleys = town.streets_of_kind(:alley).map(street => town.leg_along(street))
+  alley = alleys.first_where(leg => pairs.any(((a, b)) => leg.touches(a) and leg.touches(b)))
+    else panic("no alley joins a pair")
+  (alley, town.junctions[alley.from].mix(town.junctions[alley.to], 0.3))
+}
+
+// The alley makes both of its ends even, so it saves the shortest way between them.
+fn meters_saved_by(alley: Leg, town: Town) -> Int {
+  Plan(town, Layout(town)).roads.distances([alley.from], [alley.to])[0]
+}
+
+test "an alley between paired junctions is paved, and takes away their dots and their repeats" {
+  set_time_limit(5m)
+  (tab, town) = (open_town(), Town(1))
+  (alley, place) = shortcut(town)
+  saved = meters_saved_by(alley, town)
+  click_at(tab, place)
+  tab.click("Pause")
+  expect tab.texts(css(".forecast dd"))[0] == "{(12_450 - saved).with_commas()} m−{saved}"
+  expect tab.texts(css(".scores .difference")) == ["−{saved}"]
+  wait(6s)
+  draw_frame(tab)
+  expect is_asphalt(color_at(tab, place)) and is_asphalt(color_at(tab, town.junctions[alley.from]))
+}
+
+test "a stroke of the brush gives streets to another truck" {
+  set_time_limit(5m)
+  (tab, town) = (open_town(), Town(1))
+  block = town.block_nearest(vec2(700, -600))
+  house = props_on(town, block)[0].center
+  tab.click("Pause")
+  tab.click("Paint Sky")
+  hover_over(tab, house - vec2(200, 0))
+  tab.pointer_down()
+  hover_over(tab, house + vec2(200, 0))
+  tab.pointer_up()
+  expect tab.count(css(".scores .difference")) == 2
+  wait(6s)
+  draw_frame(tab)
+  roof = color_at(tab, house)
+  expect Int(roof.b) > Int(roof.r) + 25
+}
+
+test "the dump moves to the block that's clicked, which changes the times but not the tours" {
+  set_time_limit(5m)
+  (tab, town) = (open_town(), Town(1))
+  place = town.blocks[town.block_nearest(vec2(700, -600))].center
+  tab.click("Dump")
+  click_at(tab, place)
+  draw_frame(tab)
+  expect is_close(color_at(tab, place), 0x5b4632)
+  expect not is_close(color_at(tab, town.blocks[Layout(town).dump].center), 0x5b4632)
+  expect tab.texts(css(".forecast dd")) is ["12,450 m", done_at] and done_at != "12:33"
+}
