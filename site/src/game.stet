@@ -23,11 +23,13 @@ pub var plan = Plan(@town, @layout)
 pub var report = Report(@town, @plan)
 pub var morning = Morning(@town, @plan)
 pub var last_change: Change? = none
+pub var time_since_change = 0s
 pub var speed = Speed.usual
 pub var is_paused = false
 var time_since_over = 0s
 
 pub fn pass_time(real_time: Duration) {
+  @time_since_change += real_time
   if @is_paused { return }
   if @morning.is_over() {
     @time_since_over += real_time
@@ -44,6 +46,7 @@ pub fn change_layout(changed: Layout) {
   @layout = changed
   @report = Report(@town, @plan)
   @last_change = Change.between(@town, before, @plan)
+  @time_since_change = 0s
   @morning.change_plan(@town, before, @plan)
 }
 

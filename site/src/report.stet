@@ -49,3 +49,8 @@ pub fn clock_text(time: Duration) -> Text {
 }
 
 pub fn meters_text(meters: Int) -> Text { "{meters.with_commas()} m" }
+
+pub fn change_text(meters: Int) -> Text {
+  if meters == 0 { return "No change in doubling back" }
+  "{meters_text(meters.abs())} {if meters < 0 { "less" } else { "more" }} doubling back"
+}

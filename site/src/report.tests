@@ -3,3 +3,5 @@ expect clock_text(25h) == "1:00"
 expect verdict(12h + 59s, 0) == "Every street by noon"
 expect verdict(12h + 1m, 0) == "1 minute late"
 expect verdict(11h, 1200) == "1,200 bags cut off"
+expect change_text(-1200) == "1,200 m less doubling back"
+expect change_text(5) == "5 m more doubling back"

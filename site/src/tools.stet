@@ -17,7 +17,17 @@ pub var pointer: Vec2? = none
 // A stroke of the brush shows as it's made, but the tours are only planned again when it ends.
 var draft: Layout? = none
 
+// What was just opened or closed isn't offered again until the pointer has left it.
+var just_toggled: Size? = none
+
 pub live shown_layout = @draft else game.layout
+pub live hovered_opening = opening_under_pointer()
+
+fn opening_under_pointer() -> Size? {
+  if @tool != :alley { return none }
+  street = try game.town.opening_at(try @pointer)
+  if street != @just_toggled and game.layout.can_toggle(game.town, street) { street } else { none }
+}
 
 pub fn brush_radius() -> F32 { max(brush_pixels * viewpoint.camera.meters_per_pixel(), 25) }
 
@@ -31,6 +41,7 @@ pub fn is_painting() -> Bool { @draft is not none }
 pub fn point_at(place: Vec2) {
   from = @pointer else place
   @pointer = place
+  if game.town.opening_at(place) != @just_toggled { @just_toggled = none }
   if @tool is :brush(district) and edit @draft is some(layout) {
     layout.paint(game.town, district, place, brush_radius(), from: from)
   }
@@ -53,7 +64,10 @@ pub fn cancel_stroke() { @draft = none }
 pub fn tap(place: Vec2) {
   var layout = copy game.layout
   match @tool {
-    :alley => layout.toggle(game.town, game.town.opening_at(place) else return)
+    :alley => {
+      @just_toggled = game.town.opening_at(place)
+      layout.toggle(game.town, @just_toggled else return)
+    }
     :dump => layout.move_dump(game.town, game.town.block_at(place) else return)
     :brush(_) => return
   }

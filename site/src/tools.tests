@@ -65,3 +65,27 @@ test "the dump moves to the block that's clicked, which changes the times but no
   expect not is_close(color_at(tab, town.blocks[Layout(town).dump].center), 0x5b4632)
   expect tab.texts(css(".forecast dd")) is ["12,450 m", done_at] and done_at != "12:33"
 }
+
+test "pointing at an alley says what it would save, and lights up the repeats that would go" {
+  set_time_limit(5m)
+  (tab, town) = (open_town(), Town(1))
+  (alley, place) = shortcut(town)
+  hover_over(tab, place)
+  wait(200ms)
+  expect tab.texts(css(".preview > *"))
+    == ["Open this alley", "{meters_saved_by(alley, town)} m less doubling back"]
+  expect tab.texts(css(".forecast dd"))[0] == "12,450 m"
+  draw_frame(tab)
+  for leg in Plan(town, Layout(town)).roads.path(alley.from, alley.to) {
+    expect is_close(color_at(tab, town.middle_of(leg.street)), 0x4dffb8)
+  }
+
+  // Closing it again brings the same repeats back, in red.
+  click_at(tab, place)
+  click_at(tab, place)
+  draw_frame(tab)
+  expect not tab.is_visible(css(".preview"))
+  for leg in Plan(town, Layout(town)).roads.path(alley.from, alley.to) {
+    expect is_close(color_at(tab, town.middle_of(leg.street)), 0xff3333)
+  }
+}

@@ -6,16 +6,8 @@ import ../routes/legs { Leg }
 import ../town/town { Town, distance_to_segment }
 import ./look { Look }
 
-// A line is cut into `dashes`, unless that's 0. However far the camera is, its radius is at least
-// `least_points` on the screen.
-pub data Line {
-  from: Vec2,
-  to: Vec2,
-  radius: F32,
-  color: Rgba,
-  dashes: F32 = 0,
-  least_points: F32 = 0,
-}
+// A line is cut into `dashes`, unless that's 0.
+pub data Line { from: Vec2, to: Vec2, radius: F32, color: Rgba, dashes: F32 = 0 }
 
 pub fn Line.along(town: Town, leg: Leg, radius: F32, color: Rgba) -> Line {
   Line { from: town.junctions[leg.from], to: town.junctions[leg.to], radius, color }
@@ -32,8 +24,6 @@ pub fn Line.dashed(self, spacing: F32) -> Line {
 
 pub fn Line.shortened(self, fraction: F32) -> Line { Line { ..self, to: @from.mix(@to, fraction) } }
 
-fn Line.radius_in(self, look: Look) -> F32 { max(@radius, @least_points * look.point) }
-
 fn Line.distance_from(self, place: Vec2) -> F32 {
   across = distance_to_segment(place, @from, @to)
   if @dashes == 0 { return across }
@@ -46,9 +36,9 @@ pub fn draw(edit pass: RenderPass, lines: gpu.Buffer<Line>, look: Look) {
   pass.draw_quads(
     lines,
     :alpha,
-    line => Quad.stroke(line.from, line.to, line.radius_in(look) + look.pixel),
+    line => Quad.stroke(line.from, line.to, line.radius + look.pixel),
     (pixel, line) => {
-      cover = look.cover(line.distance_from(pixel.position_2d()) - line.radius_in(look))
+      cover = look.cover(line.distance_from(pixel.position_2d()) - line.radius)
       line.color.rgb().with_alpha(line.color.a * cover)
     },
   )

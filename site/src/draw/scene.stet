@@ -60,6 +60,7 @@ pub fn Scene.draw(
   camera: Camera,
   plan: Plan,
   morning: Morning,
+  highlights: [Line],
   seconds: F32,
 ) {
   frame = Frame.new(canvas)
@@ -74,6 +75,7 @@ pub fn Scene.draw(
     lines.draw(edit pass, gpu.Buffer.of(marks_of(@town, plan, morning)), look)
     piles.draw_on_curbs(edit pass, @bags, @town, morning, look)
     piles.draw_heap(edit pass, @town, @built.layout.dump, morning.progress.bags.at_dump, look)
+    lines.draw(edit pass, gpu.Buffer.of(highlights), look)
     trucks.draw(edit pass, @figures, look)
   })
 }

@@ -98,6 +98,11 @@ pub fn Layout.toggle(edit self, town: Town, street: Size) {
   @is_open[street] = true
 }
 
+pub fn Layout.toggled(take self, town: Town, street: Size) -> Layout {
+  @toggle(town, street)
+  self
+}
+
 // A district that reaches both ends of a new street comes first, and then the one with the most
 // streets there.
 fn Layout.best_district_for(self, town: Town, street: Size) -> District {

@@ -10,6 +10,7 @@ import ../game
 import ../report { clock_text, verdict }
 import ../tools
 import ../viewpoint
+import ./overlay { Labels, highlight_lines }
 import ./toolbar { Toolbar }
 
 var screen: HTMLCanvasElement? = none
@@ -38,7 +39,14 @@ task draw_frames {
     graphics.resize_to_display(canvas)
     viewpoint.resize(vec2(F32(max(canvas.client_width, 1)), F32(max(canvas.client_height, 1))))
     scene.show_layout(tools.shown_layout)
-    scene.draw(canvas, viewpoint.camera, game.plan, game.morning, F32(now / 1000.0))
+    scene.draw(
+      canvas,
+      viewpoint.camera,
+      game.plan,
+      game.morning,
+      highlight_lines(),
+      F32(now / 1000.0),
+    )
   }
 }
 
@@ -83,6 +91,7 @@ pub view TownMap() {
       on.contextmenu={event.prevent_default()}
       on.wheel.prevent={viewpoint.move(gestures.wheel(event, always_zooms: true))}
     ></canvas>
+    <Labels/>
     <Toolbar/>
     <div class="corner">
       <button

@@ -1,0 +1,65 @@
+// The highlights and labels that go over the town.
+import shading { Vec2, smoothstep }
+import ../draw/highlights
+import ../draw/lines { Line }
+import ../game
+import ../preview
+import ../report { change_text }
+import ../tools
+import ../viewpoint
+
+pub fn highlight_lines() -> List<Line> {
+  var lines = List<Line>()
+  afterglow = smoothstep(5000, 2500, F32(game.time_since_change.ms()))
+  if preview.current is some(shown) {
+    lines += highlights.of_change(game.town, shown.change, 1)
+  } else if game.last_change is some(change) and afterglow > 0 and tools.tool == :alley {
+    lines += highlights.of_change(game.town, change, afterglow)
+  }
+
+  lines + cursor_lines()
+}
+
+fn cursor_lines() -> List<Line> {
+  match tools.tool {
+    :alley => highlights.of_streets(game.town, [tools.hovered_opening else return []])
+    :dump => {
+      block = game.town.block_at(tools.pointer else return []) else return []
+      highlights.of_streets(game.town, game.town.blocks[block].roads)
+    }
+    :brush(district) => {
+      threads = highlights.of_districts(game.town, tools.shown_layout)
+      center = tools.pointer else return threads
+      threads + highlights.of_brush(center, tools.brush_radius(), district)
+    }
+  }
+}
+
+pub view Labels() {
+  <Label place={game.town.blocks[game.layout.dump].center} meters_above={45}>"Dump"</Label>
+  if preview.current is some(shown) {
+    (meters, kind) = (shown.change.meters.sum(), game.town.streets[shown.street].kind)
+    <Label place={game.town.middle_of(shown.street)} meters_above={130} class="preview">
+      <span>
+        if game.layout.is_open[shown.street] {
+          "Close this {kind.name}"
+        } else {
+          "Open this {kind.name}"
+        }
+      </span>
+      <strong class.success={meters < 0} class.danger={meters > 0}>{change_text(meters)}</strong>
+    </Label>
+  }
+}
+
+view Label(place: Vec2, meters_above: F32, children: view(), ...div) {
+  pixel = viewpoint.camera.pixel_over(Vec2 { x: place.x, y: place.y - meters_above })
+  <div
+    class="map-label"
+    style.left="{pixel.x.to_int_clamped()}px"
+    style.top="{pixel.y.to_int_clamped()}px"
+    ...
+  >
+    children()
+  </div>
+}
