@@ -1,4 +1,5 @@
 // The page, and the clock that drives it.
+import widgets/toasts
 import ./game
 import ./viewpoint
 import ./views/map { TownMap }
@@ -21,5 +22,6 @@ view Page() {
   <main class="dark">
     <Panel/>
     <TownMap/>
+    <toasts.ToastList/>
   </main>
 }

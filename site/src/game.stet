@@ -1,10 +1,11 @@
 // The page's state: the town, what the user has decided about it, and the morning that's under way.
+import extra/undo
 import ./report { Report }
 import ./rounds/morning { Morning }
 import ./routes/change { Change }
 import ./routes/plan { Plan }
 import ./town/layout { Layout }
-import ./town/town { Town }
+import ./town/town { Town, town_count }
 
 // How long the finished town is on show before the next morning begins.
 const evening = 10s
@@ -26,6 +27,7 @@ pub var last_change: Change? = none
 pub var time_since_change = 0s
 pub var speed = Speed.usual
 pub var is_paused = false
+pub var history = undo.History<Layout>.new(max_steps: 200)
 var time_since_over = 0s
 
 pub fn pass_time(real_time: Duration) {
@@ -42,15 +44,37 @@ pub fn pass_time(real_time: Duration) {
 
 pub fn change_layout(changed: Layout) {
   if changed == @layout { return }
-  before = replace(edit @plan, Plan(@town, changed))
-  @layout = changed
+  @history.record(replace(edit @layout, changed))
+  plan_again()
+}
+
+pub fn undo_change() {
+  if @history.undo(edit @layout) { plan_again() }
+}
+
+pub fn redo_change() {
+  if @history.redo(edit @layout) { plan_again() }
+}
+
+fn plan_again() {
+  before = replace(edit @plan, Plan(@town, @layout))
   @report = Report(@town, @plan)
   @last_change = Change.between(@town, before, @plan)
   @time_since_change = 0s
   @morning.change_plan(@town, before, @plan)
 }
 
-pub fn restart_morning() { @morning = Morning(@town, @plan) }
+pub fn go_to_next_town() {
+  @town = Town(@town.number % town_count + 1)
+  @layout = Layout(@town)
+  @plan = Plan(@town, @layout)
+  @report = Report(@town, @plan)
+  @last_change = none
+  @history.clear()
+  restart_morning()
+}
+
+pub fn restart_morning() { (@morning, @time_since_over) = (Morning(@town, @plan), 0s) }
 
 pub fn toggle_pause() { @is_paused = not @is_paused }
 

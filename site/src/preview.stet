@@ -1,5 +1,7 @@
-// Works out what the alley or bridge under the pointer would change, before it's clicked.
+// Works out what an alley or a bridge would change, before it's opened.
+import widgets/toasts
 import ./game
+import ./report { change_text }
 import ./routes/change { Change }
 import ./routes/plan { Plan }
 import ./tools
@@ -19,7 +21,38 @@ task follow_pointer {
   @current = preview_of(street)
 }
 
+pub fn clear() { @current = none }
+
 fn preview_of(street: Size) -> Preview {
   plan = Plan(game.town, game.layout.toggled(game.town, street))
   Preview { street, change: Change.between(game.town, game.plan, plan) }
+}
+
+// Tries each alley between two odd junctions, one to a frame and in plain sight, and opens the one
+// that saves the most.
+pub action find_alley() {
+  skip if running
+
+  tools.choose(:alley)
+  layout = copy game.layout
+  var best: Size? = none, least = 0
+  for street in promising_alleys() {
+    tried = preview_of(street)
+    if tried.change.meters.sum() < least { (best, least) = (street, tried.change.meters.sum()) }
+    @current = tried
+    _ = await Window.next_frame()
+    @current = none
+    if game.layout != layout { return }
+  }
+
+  street = best else return toasts.show("No alley between two odd junctions would help.")
+  game.change_layout(layout.toggled(game.town, street))
+  toasts.show("One new alley: {change_text(least)}", kind: :success)
+}
+
+fn promising_alleys() -> List<Size> {
+  game.town.streets_of_kind(:alley).filter(
+    street => not game.layout.is_open[street]
+      and game.plan.would_even_out(game.town.leg_along(street))
+  )
 }

@@ -12,6 +12,12 @@ pub var aim = Aim.by_hand
 
 pub fn resize(window: Vec2) { @camera.window = window }
 
+pub fn frame_town() {
+  window = @camera.window
+  (@camera, @aim) = (Camera(game.town), :by_hand)
+  resize(window)
+}
+
 pub fn aim_at(chosen: Aim) { @aim = chosen }
 
 pub fn move(motion: Motion) {

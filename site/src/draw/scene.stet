@@ -50,7 +50,8 @@ pub fn Scene.new(town: Town, layout: Layout) -> Scene {
   }
 }
 
-pub fn Scene.show_layout(edit self, layout: Layout) {
+pub fn Scene.show(edit self, town: Town, layout: Layout) {
+  if town.number != @town.number { self = Scene(town, layout) }
   if layout != @built.layout { @built = Built(@town, @lots, layout) }
 }
 

@@ -30,3 +30,8 @@ pub fn Plan.doubling_back(self, town: Town, district: District) -> Int {
 pub fn Plan.repeats(self) -> List<Leg> {
   @tours.flat_map(tour => tour.passes.filter(pass => pass.is_repeat).map(pass => pass.leg))
 }
+
+// Whether a street would join two junctions that are odd in the same district.
+pub fn Plan.would_even_out(self, street: Leg) -> Bool {
+  @tours.any(tour => tour.odd_ones().count(junction => street.touches(junction)) == 2)
+}

@@ -13,6 +13,8 @@ pub data Pass { leg: Leg, is_repeat: Bool }
 // `pairs` has the odd junctions, each with the partner that its repeats lead to.
 pub data Tour { passes: List<Pass> = [], pairs: List<(Size, Size)> = [] }
 
+pub fn Tour.odd_ones(self) -> List<Size> { @pairs.flat_map(((a, b)) => [a, b]) }
+
 pub spec fn Tour.is_closed(self) -> Bool {
   @passes.is_empty()
     or is_walk(@passes.map(pass => pass.leg), @passes[0].leg.from, @passes[0].leg.from)

@@ -19,6 +19,7 @@ pub data Block { corners: List<Size>, center: Vec2, roads: List<Size>, alleys: L
 
 // `streets` includes every alley and bridge that could be opened, so its numbers never change.
 pub type Town {
+  pub readonly number: TownNumber,
   pub readonly junctions: List<Vec2>,
   pub readonly streets: List<Street> = [],
   pub readonly blocks: List<Block> = [],
@@ -28,7 +29,7 @@ pub type Town {
 pub fn Town.new(number: TownNumber) -> Town {
   var rng = random.new(number)
   Quilt { corners, blocks, crossings, downstream } = Quilt(edit rng)
-  var town = Town { junctions: corners, downstream }, paved = Map<(Size, Size), Size>()
+  var town = Town { number, junctions: corners, downstream }, paved = Map<(Size, Size), Size>()
   for block in blocks {
     var roads = List<Size>()
     for k, from in block {

@@ -38,7 +38,7 @@ task draw_frames {
     now = await Window.next_frame()
     graphics.resize_to_display(canvas)
     viewpoint.resize(vec2(F32(max(canvas.client_width, 1)), F32(max(canvas.client_height, 1))))
-    scene.show_layout(tools.shown_layout)
+    scene.show(game.town, tools.shown_layout)
     scene.draw(
       canvas,
       viewpoint.camera,

@@ -1,7 +1,10 @@
 // The panel beside the map, which has the clock, the count of bags and the plan's figures.
 import icons { Icon }
 import ../game { Speed }
+import ../preview
 import ../report { clock_text, is_success, meters_text, verdict }
+import ../tools
+import ../viewpoint
 import ./scores { Difference, Scores }
 
 pub view Panel() {
@@ -11,7 +14,7 @@ pub view Panel() {
       <p>"Six trucks, a hundred thousand bags, and too much doubling back."</p>
     </hgroup>
     <section aria-label="This morning"><Clock/><BagCounts/></section>
-    <section aria-label="The plan"><Forecast/><Scores/></section>
+    <section aria-label="The plan"><Forecast/><Scores/><PlanButtons/></section>
   </aside>
 }
 
@@ -84,4 +87,37 @@ view Forecast() {
     </div>
     <div><dt>"Last truck done"</dt><dd>{clock_text(ends_at)}</dd></div>
   </dl>
+}
+
+view PlanButtons() {
+  <div class="row">
+    <button class="primary" aria-busy={preview.find_alley.running} on.click={preview.find_alley()}>
+      "Find an alley"
+    </button>
+    <button on.click={go_to_next_town()}>"Next town"</button>
+    <button
+      class="ghost icon end"
+      aria-label="Undo"
+      disabled={not game.history.can_undo()}
+      on.click={game.undo_change()}
+    >
+      <Icon name={icons.undo_2}/>
+    </button>
+    <button
+      class="ghost icon"
+      aria-label="Redo"
+      disabled={not game.history.can_redo()}
+      on.click={game.redo_change()}
+    >
+      <Icon name={icons.redo_2}/>
+    </button>
+  </div>
+}
+
+// Nothing that names a street of the old town may outlast it.
+fn go_to_next_town() {
+  tools.cancel_stroke()
+  preview.clear()
+  game.go_to_next_town()
+  viewpoint.frame_town()
 }
