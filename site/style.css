@@ -43,6 +43,18 @@ aside dd { margin: 0; font-size: 16px; font-weight: 600; }
 .truck { display: inline-flex; align-items: center; gap: 0; background: none; }
 .truck:is(:hover, [aria-pressed=true]) { color: var(--district); text-decoration: underline; }
 
+.legend { display: grid; gap: 5px; margin: 0; padding: 0; font-size: 12px; color: var(--muted-foreground); }
+.legend li { display: flex; align-items: center; gap: 10px; }
+.legend li::before { content: ""; flex: none; width: 28px; height: 6px; border-radius: 5px; }
+.legend .fresh::before { background: linear-gradient(90deg, #ff6252, #ffc02e, #8bea45, #35d3ff); }
+.legend .odd::before { width: 8px; height: 8px; margin-inline: 10px; background: white; }
+.legend .planned::before { height: 2px; background: #dde2e8; }
+.legend .repeated::before { background: #868c95; }
+.legend .changed::before { background: linear-gradient(90deg, #4dffb8 50%, #ff3333 50%); }
+
+.help { width: min(44rem, 94vw); max-width: none; }
+.help > :is(h2, p, dl) { margin-block: 0 12px; }
+
 /* The map */
 .map { grid-area: map; position: relative; overflow: hidden; background: #0f3552; }
 canvas { position: absolute; inset: 0; width: 100%; height: 100%; touch-action: none; }

@@ -1,5 +1,8 @@
 // The page, and the clock that drives it.
+import widgets/shortcuts
 import widgets/toasts
+import widgets/tooltips
+import ./commands { all_commands, carry_out }
 import ./game
 import ./viewpoint
 import ./views/map { TownMap }
@@ -19,9 +22,15 @@ task keep_time {
 }
 
 view Page() {
-  <main class="dark">
+  var keys = shortcuts.Listener()
+
+  <main
+    class="dark"
+    on.keydown={if @keys.press(event, all_commands()) is some(order) { carry_out(order) }}
+  >
     <Panel/>
     <TownMap/>
     <toasts.ToastList/>
+    <tooltips.Tooltips/>
   </main>
 }

@@ -10,6 +10,7 @@ import ../game
 import ../report { clock_text, verdict }
 import ../tools
 import ../viewpoint
+import ./help { HelpButton }
 import ./overlay { Labels, highlight_lines }
 import ./toolbar { Toolbar }
 
@@ -74,12 +75,19 @@ fn lift(event: PointerEvent) {
   tools.end_stroke()
 }
 
+fn move_by_key(event: KeyEvent) {
+  size = viewpoint.camera.window.to_f64()
+  if gestures.key(event, size.x, size.y) is some(motion) { viewpoint.move(motion) }
+}
+
 pub view TownMap() {
   <div class="map">
     <canvas
       role="img"
       aria-label="A map of an island town, where six garbage trucks paint the streets that they collect"
       on.mount={@screen = element}
+      tabindex="0"
+      on.keydown={move_by_key(event)}
       on.pointerdown={press(event)}
       on.pointermove={move(event)}
       on.pointerup={lift(event)}
@@ -97,10 +105,12 @@ pub view TownMap() {
       <button
         class="ghost icon"
         aria-label="Show the whole town"
+        data-tip="Show the whole town"
         on.click={viewpoint.aim_at(:whole_town)}
       >
         <Icon name={icons.maximize}/>
       </button>
+      <HelpButton/>
     </div>
     if @has_gpu == false { <p class="banner">"This page needs WebGPU."</p> } else { <Outcome/> }
   </div>

@@ -5,6 +5,7 @@ import ../preview
 import ../report { clock_text, is_success, meters_text, verdict }
 import ../tools
 import ../viewpoint
+import ./help { Legend }
 import ./scores { Difference, Scores }
 
 pub view Panel() {
@@ -15,6 +16,7 @@ pub view Panel() {
     </hgroup>
     <section aria-label="This morning"><Clock/><BagCounts/></section>
     <section aria-label="The plan"><Forecast/><Scores/><PlanButtons/></section>
+    <section><Legend/></section>
   </aside>
 }
 
@@ -26,6 +28,7 @@ view Clock() {
     <button
       class="ghost icon end"
       aria-label="Restart the morning"
+      data-tip="Restart the morning"
       on.click={game.restart_morning()}
     >
       <Icon name={icons.sunrise}/>
@@ -98,6 +101,7 @@ view PlanButtons() {
     <button
       class="ghost icon end"
       aria-label="Undo"
+      data-tip="Undo"
       disabled={not game.history.can_undo()}
       on.click={game.undo_change()}
     >
@@ -106,6 +110,7 @@ view PlanButtons() {
     <button
       class="ghost icon"
       aria-label="Redo"
+      data-tip="Redo"
       disabled={not game.history.can_redo()}
       on.click={game.redo_change()}
     >

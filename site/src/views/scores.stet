@@ -55,6 +55,7 @@ view FollowButton(truck: District) {
   <button
     class="plain truck {truck.name}"
     aria-label="Follow {truck.label}"
+    data-tip="Follow this truck"
     aria-pressed={@is_followed}
     on.click={viewpoint.aim_at(if @is_followed { :whole_town } else { :truck(truck) })}
   >

@@ -1,0 +1,24 @@
+import test_tabs { css, open_tab, wait }
+
+with test_tabs
+
+test "keys choose a tool, pause, and restart the morning" {
+  tab = open_tab("/")
+  tab.press("3")
+  expect tab.attribute("Paint Lime", "aria-pressed") == "true"
+  tab.press("d")
+  expect tab.is_visible("Click a block to move the dump there.")
+  wait(1s)
+  tab.press("p")
+  tab.press("r")
+  wait(1s)
+  expect tab.texts(css(".clock")) == ["6:00"]
+}
+
+test "the help explains the idea, and lists the keys" {
+  tab = open_tab("/")
+  tab.click("How it works")
+  expect tab.is_visible("Why trucks double back") and tab.is_visible("Pause or play")
+  tab.click("Close")
+  expect not tab.is_visible("Why trucks double back")
+}
