@@ -16,6 +16,7 @@ import ./piles
 import ./scenery
 import ./streets
 import ./trucks
+import ./wildlife
 
 // What's kept between frames. It can all be made again if the GPU is lost.
 pub type Scene {
@@ -68,6 +69,11 @@ pub fn Scene.draw(
   hour = F32(morning.clock.ms()) / 3_600_000
   look = Look(hour, seconds, camera.shown().size.y / F32(frame.height), camera.meters_per_pixel())
   trucks.follow(edit @figures, morning, @town)
+  gulls = wildlife.gulls(
+    @town.blocks[@built.layout.dump].center,
+    morning.progress.bags.at_dump.sum(),
+    look,
+  )
   frame.render_to_screen(black, (edit pass) => {
     pass.camera = camera.shown()
     ground.draw(edit pass, @chart, look)
@@ -78,5 +84,6 @@ pub fn Scene.draw(
     piles.draw_heap(edit pass, @town, @built.layout.dump, morning.progress.bags.at_dump, look)
     lines.draw(edit pass, gpu.Buffer.of(highlights), look)
     trucks.draw(edit pass, @figures, look)
+    lines.draw(edit pass, gpu.Buffer.of(wildlife.boats(@town, look) + gulls), look)
   })
 }
