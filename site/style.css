@@ -53,7 +53,9 @@ aside dd { margin: 0; font-size: 16px; font-weight: 600; }
 .legend .changed::before { background: linear-gradient(90deg, #4dffb8 50%, #ff3333 50%); }
 
 .help { width: min(44rem, 94vw); max-width: none; }
-.help > :is(h2, p, dl) { margin-block: 0 12px; }
+.help > :is(h2, p, dl) { margin-block: 0 12px; color: inherit; }
+.help dl { display: block; columns: 2 15rem; column-gap: 2rem; }
+.help dl > * { break-inside: avoid; }
 
 /* The map */
 .map { grid-area: map; position: relative; overflow: hidden; background: #0f3552; }
@@ -63,12 +65,12 @@ canvas { position: absolute; inset: 0; width: 100%; height: 100%; touch-action: 
 .toolbar { position: absolute; inset: 10px 6px auto; display: grid; justify-items: center; gap: 5px; pointer-events: none; }
 .toolbar > div { display: flex; align-items: center; gap: 2px; padding: 4px; border-radius: 12px; background: #101823e6; pointer-events: auto; }
 .toolbar span { margin-inline: 12px 4px; }
-.toolbar p { margin: 0; font-size: 13px; text-align: center; color: #dcebf3; text-shadow: 0 1px 3px #000; }
+.toolbar p { margin: 0; padding: 1px 10px; border-radius: 10px; font-size: 13px; text-align: center; color: #dcebf3; background: #101823b0; }
 .toolbar [aria-pressed=true] { color: #101823; background: #eef4f8; }
 .toolbar svg { color: inherit; }
 .swatch::before { content: ""; width: 18px; height: 18px; border-radius: 50%; background: var(--district); box-shadow: 0 0 0 2px var(--panel); }
 .corner { position: absolute; left: 12px; bottom: 12px; display: flex; padding: 4px; border-radius: 10px; background: #101823e6; }
-.banner { position: absolute; bottom: 24px; left: 50%; translate: -50% 0; width: max-content; max-width: 90%; margin: 0; padding: 12px 22px; border-radius: 12px; text-align: center; background: #101823e6; pointer-events: none; }
+.banner { position: absolute; right: 12px; bottom: 12px; margin: 0; padding: 12px 22px; border-radius: 12px; text-align: center; background: #101823e6; pointer-events: none; }
 .banner strong { display: block; font: 600 24px/1.3 Georgia, serif; }
 
 @media (max-width: 760px) {

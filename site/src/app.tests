@@ -17,7 +17,9 @@ test "the town is an island, with streets on it and bridges over its river" {
   draw_frame(tab)
   expect is_water(color_at(tab, vec2(-1300, -850)))
   expect is_asphalt(color_at(tab, town.middle_of(1)))
-  expect is_asphalt(color_at(tab, town.middle_of(bridges[0])))
+
+  // A planned repeat runs down the middle of the bridge, so this looks just beside it.
+  expect is_asphalt(color_at(tab, town.middle_of(bridges[0]) + town.downstream * 4.6))
   expect is_water(color_at(tab, town.middle_of(bridges[0]) + town.downstream * 40))
 }
 
@@ -66,7 +68,7 @@ test "the trucks paint fresh streets in their own colors, and repeated ones in g
   }
 }
 
-test "odd junctions have white dots, and dashes show the repeats that are planned" {
+test "odd junctions have white dots, and a pale line shows the repeats that are planned" {
   set_time_limit(5m)
   (tab, town) = (open_town(), Town(1))
   tour = Plan(town, Layout(town)).tours[0]
@@ -76,7 +78,7 @@ test "odd junctions have white dots, and dashes show the repeats that are planne
   draw_frame(tab)
   expect is_close(color_at(tab, town.junctions[odd]), 0xffffff)
   expect is_close(color_at(tab, town.junctions[partner]), 0xffffff)
-  expect 10 < count_along(tab, from.mix(to, 0.2), from.mix(to, 0.8), color => color.g > 110) < 32
+  expect count_along(tab, from.mix(to, 0.2), from.mix(to, 0.8), color => color.g > 150) == 15
 }
 
 test "bags leave the curbs, and pile up at the dump" {
@@ -87,7 +89,7 @@ test "bags leave the curbs, and pile up at the dump" {
   (start, end) = (from.mix(to, 0.2) + to_curb, from.mix(to, 0.8) + to_curb)
   in_yard = town.blocks[Layout(town).dump].center + vec2(0, 20)
   draw_frame(tab)
-  expect count_along(tab, start, end, color => color.r > 100) > 8
+  expect count_along(tab, start, end, color => color.r > 100) > 3
   expect is_close(color_at(tab, in_yard), 0x5b4632)
 
   finish_morning(tab)
@@ -104,6 +106,8 @@ fn bag_counts(tab: BrowserTab) -> List<Int> {
 test "the bags that the panel shows always total a hundred thousand" {
   tab = open_tab("/")
   tab.set_frame_rate(10)
+  expect tab.texts(css(".clock")) == ["6:55"]
+  tab.click("Restart the morning")
   expect bag_counts(tab) == [100_000, 0, 0]
   tab.click("16×")
   wait(1s)
@@ -118,6 +122,7 @@ test "the bags that the panel shows always total a hundred thousand" {
 
 test "the clock runs at the chosen speed, pauses and starts over" {
   tab = open_tab("/")
+  tab.click("Restart the morning")
   wait(2100ms)
   expect tab.texts(css(".clock")) == ["6:03"]
   tab.click("Pause")

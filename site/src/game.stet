@@ -22,13 +22,20 @@ pub var town = Town(1)
 pub var layout = Layout(@town)
 pub var plan = Plan(@town, @layout)
 pub var report = Report(@town, @plan)
-pub var morning = Morning(@town, @plan)
+pub var morning = first_morning(@town, @plan)
 pub var last_change: Change? = none
 pub var time_since_change = 0s
 pub var speed = Speed.usual
 pub var is_paused = false
 pub var history = undo.History<Layout>.new(max_steps: 200)
 var time_since_over = 0s
+
+// The page opens with the trucks already at work, so that there's paint to see.
+fn first_morning(in_town: Town, on_plan: Plan) -> Morning {
+  var first = Morning(in_town, on_plan)
+  first.advance(55m, in_town, on_plan)
+  first
+}
 
 pub fn pass_time(real_time: Duration) {
   @time_since_change += real_time

@@ -12,6 +12,7 @@ pub fn open_town() -> BrowserTab {
   tab.set_gpu_drawing(false)
   tab.set_frame_rate(10)
   tab.visit("/")
+  tab.click("Restart the morning")
   wait(200ms)
   tab
 }
@@ -52,11 +53,11 @@ pub fn is_close(color: TestColor, hex: u32) -> Bool {
   )
 }
 
-// How many of 40 places on a line have a color that passes the test.
+// How many of 15 places on a line have a color that passes the test.
 pub fn count_along(tab: BrowserTab, from: Vec2, to: Vec2, passes: fn(TestColor) -> Bool) -> Int {
   (start, end) = (pixel_over(tab, from), pixel_over(tab, to))
   List
-    .filled_by(40, k => F64(k) / 39.0)
+    .filled_by(15, k => F64(k) / 14.0)
     .count(
       t => passes(
         tab.color_at(

@@ -7,6 +7,7 @@ import ./lines { Line }
 import ./streets { asphalt, color_of }
 
 const repeat_gray = srgb(0x868c95)
+const planned_gray = srgb(0xdde2e8)
 
 // Gray goes over color whichever came first, and is narrower, so that the color shows at its edges.
 pub fn marks_of(town: Town, plan: Plan, morning: Morning) -> List<Line> {
@@ -26,8 +27,8 @@ pub fn marks_of(town: Town, plan: Plan, morning: Morning) -> List<Line> {
 
 fn planned_repeats(town: Town, plan: Plan) -> List<Line> {
   plan.repeats().flat_map(leg => [
-    Line.along(town, leg, 3.8, asphalt.opaque()),
-    Line.along(town, leg, 2.4, (repeat_gray * 1.5).opaque()).dashed(18),
+    Line.along(town, leg, 4, asphalt.opaque()),
+    Line.along(town, leg, 1.8, planned_gray.opaque()),
   ])
 }
 

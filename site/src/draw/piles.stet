@@ -75,7 +75,7 @@ fn Bag.sight(self, sweep: Sweep) -> Sight? {
   Sight {
     at: @home.mix(sweep.truck, flight * flight) + direction(@shade * 40) * (height * 7),
     size: 1 + height * 0.9,
-    color: bag_white * mix(0.55, 1, @shade),
+    color: bag_white * mix(0.7, 1.2, @shade),
   }
 }
 

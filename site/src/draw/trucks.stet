@@ -2,7 +2,7 @@
 import gpu
 import graphics { RenderPass }
 import shading {
-  Quad, Rgb, Rgba, Vec2, abs, direction, mix, noise, saturate, smoothstep, srgb, vec2, white,
+  Quad, Rgb, Rgba, Vec2, abs, clamp, direction, mix, noise, saturate, smoothstep, srgb, vec2, white,
 }
 import ../rounds/bags { truck_capacity }
 import ../rounds/morning { Morning }
@@ -15,7 +15,7 @@ const outline = srgb(0x0c0f16)
 const headlight = srgb(0xffe9b0)
 
 // `load` goes from 0.0 to 1.0 as it fills.
-pub data Figure { at: Vec2, heading: Vec2, color: Rgb, load: F32 }
+pub data Figure { at: Vec2, heading: Vec2, color: Rgb, load: F32, is_working: Bool }
 
 // Brings the figures up to date. Each swings around as it moves, so that it doesn't snap at
 // corners.
@@ -32,13 +32,19 @@ pub fn follow(edit figures: List<Figure>, morning: Morning, town: Town) {
     }
 
     load = F32(morning.progress.bags.in_trucks[Int(truck.district)]) / truck_capacity
-    Figure { at, heading, color: color_of(truck.district), load }
+    Figure {
+      at,
+      heading,
+      color: color_of(truck.district),
+      load,
+      is_working: truck.task is :drive(_, _) | :tip,
+    }
   })
 }
 
 pub fn draw(edit pass: RenderPass, figures: [Figure], look: Look) {
   // From far away they're drawn larger than life, so that they can still be seen.
-  scale = max(look.point * 0.95, 1)
+  scale = clamp(look.point * 0.95, 1, 4.5)
   pass.draw_quads(
     gpu.Buffer.of(figures),
     :premultiplied,
@@ -63,13 +69,15 @@ fn Figure.color_at(self, spot: Vec2, look: Look) -> Rgba {
     .mix(bag_white * (0.45 + noise(spot * 0.9) * 0.7), look.cover(bags))
 
   edge = min(body, cab) - 1.4
-  surroundings(spot, edge, look).mix(paint.opaque(), look.cover(edge))
+  @surroundings(spot, edge, look).mix(paint.opaque(), look.cover(edge))
 }
 
-// Its shadow, and its headlights until the sun is up.
-fn surroundings(spot: Vec2, edge: F32, look: Look) -> Rgba {
+// A halo in its color, which picks it out from afar, and its headlights until the sun is up.
+fn Figure.surroundings(self, spot: Vec2, edge: F32, look: Look) -> Rgba {
   ahead = spot.x - 13
   beam = smoothstep(0, 2, ahead) * smoothstep(42, 0, ahead)
     * smoothstep(2, -4, abs(spot.y) - 5 - ahead * 0.35)
-  (headlight * (beam * look.gloom * 0.45)).with_alpha(smoothstep(5, -1, edge) * 0.6)
+  glow = if @is_working { saturate(look.point - 0.5) * 0.45 } else { 0 }
+  halo = @color * (smoothstep(44, 6, spot.length()).powi(2) * glow)
+  (halo + headlight * (beam * look.gloom * 0.45)).with_alpha(smoothstep(5, -1, edge) * 0.6)
 }

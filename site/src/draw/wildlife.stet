@@ -1,23 +1,23 @@
 // Gulls over the dump and boats around the island. The time alone says where each one is, and each
 // is made of a few lines.
-import shading { Rgba, Vec2, black, direction, mix, random, sin, srgb, vec2, white }
+import shading { Rgba, Vec2, black, clamp, direction, mix, random, sin, srgb, vec2, white }
 import ../town/town { Town }
 import ./lines { Line }
 import ./look { Look }
 
-const bags_per_gull = 3_000
+const bags_per_gull = 5_000
 const boat_count = 9
 const cabin = srgb(0xb5533c)
 
 // The larger the heap, the more gulls come.
 pub fn gulls(dump: Vec2, bags_at_dump: Int, look: Look) -> List<Line> {
   var shadows = List<Line>(), wings = List<Line>()
-  for gull in 0..3 + bags_at_dump / bags_per_gull {
-    radius = mix(35, 150, random(gull))
+  for gull in 0..2 + bags_at_dump / bags_per_gull {
+    radius = mix(70, 160, random(gull))
     angle = F32(gull) * 2.4 + look.seconds * 30 / radius
     at = dump + direction(angle) * radius + direction(F32(gull) + look.seconds * 0.13) * 25
     flap = sin(look.seconds * 7 + F32(gull) * 5)
-    ahead = direction(angle).perpendicular() * max(look.point * 0.7, 1)
+    ahead = direction(angle).perpendicular() * clamp(look.point * 0.55, 1, 1.5)
     wings += wings_at(at, ahead, flap, white.opaque())
     shadows += wings_at(at + look.shadow * 14, ahead, flap, black.with_alpha(0.3))
   }
