@@ -80,8 +80,11 @@ test "pointing at an alley says what it would save, and lights up the repeats th
     expect is_close(color_at(tab, town.middle_of(leg.street)), 0x4dffb8)
   }
 
-  // Closing it again brings the same repeats back, in red.
   click_at(tab, place)
+  draw_frame(tab)
+  expect is_close(color_at(tab, town.middle_of(alley.street)), 0xffffff)
+
+  // Closing it again brings the same repeats back, in red.
   click_at(tab, place)
   draw_frame(tab)
   expect not tab.is_visible(css(".preview"))

@@ -13,10 +13,11 @@ const added_red = srgb(0xff3333)
 
 // `strength` fades them from 1.0 to 0.0.
 pub fn of_change(town: Town, change: Change, strength: F32) -> List<Line> {
-  backings = along(town, change.spared + change.added, 26, backing, strength * 0.93)
+  backings = along(town, change.spared + change.added + change.opened, 26, backing, strength * 0.93)
   backings
     + along(town, change.spared, 10, spared_green, strength)
     + along(town, change.added, 10, added_red, strength)
+    + along(town, change.opened, 10, white, strength)
 }
 
 pub fn of_streets(town: Town, streets: [Size]) -> List<Line> {

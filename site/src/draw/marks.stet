@@ -2,6 +2,7 @@
 import shading { srgb, white }
 import ../rounds/morning { Morning }
 import ../routes/plan { Plan }
+import ../town/layout { Layout }
 import ../town/town { Town }
 import ./lines { Line }
 import ./streets { asphalt, color_of }
@@ -10,9 +11,10 @@ const repeat_gray = srgb(0x868c95)
 const planned_gray = srgb(0xdde2e8)
 
 // Gray goes over color whichever came first, and is narrower, so that the color shows at its edges.
-pub fn marks_of(town: Town, plan: Plan, morning: Morning) -> List<Line> {
+pub fn marks_of(town: Town, layout: Layout, plan: Plan, morning: Morning) -> List<Line> {
   var fresh = List<Line>(), repeated = List<Line>()
   for (stroke, done) in morning.strokes_so_far() {
+    if not layout.is_open[stroke.leg.street] { continue }
     if stroke.is_repeat {
       repeated.push(Line.along(town, stroke.leg, 5, repeat_gray.opaque()).shortened(done))
     } else {

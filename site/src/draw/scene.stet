@@ -79,7 +79,7 @@ pub fn Scene.draw(
     ground.draw(edit pass, @chart, look)
     lines.draw(edit pass, @built.paving, look)
     scenery.draw(edit pass, @built.shapes, look)
-    lines.draw(edit pass, gpu.Buffer.of(marks_of(@town, plan, morning)), look)
+    lines.draw(edit pass, gpu.Buffer.of(marks_of(@town, @built.layout, plan, morning)), look)
     piles.draw_on_curbs(edit pass, @bags, @town, morning, look)
     piles.draw_heap(edit pass, @town, @built.layout.dump, morning.progress.bags.at_dump, look)
     lines.draw(edit pass, gpu.Buffer.of(highlights), look)
