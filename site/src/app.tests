@@ -2,7 +2,10 @@ import shading { vec2 }
 import test_tabs { BrowserTab, css, open_tab, wait }
 import ./helpers {
   color_at, count_along, draw_frame, finish_morning, is_asphalt, is_water, is_close, open_town,
+  pixel_over,
 }
+import ./report { clock_text }
+import ./rounds/morning { Morning }
 import ./routes/plan { Plan }
 import ./town/layout { District, Layout }
 import ./town/props { props_on }
@@ -167,4 +170,42 @@ test "following a truck brings it to the middle of the map, until the whole town
   draw_frame(tab)
   expect is_water(color_at(tab, vec2(-1300, -850)))
     and is_asphalt(color_at(tab, Town(1).middle_of(1)))
+}
+
+test "a full truck shows its load, and a dotted line leads it to the dump" {
+  set_time_limit(5m)
+  (tab, town) = (open_town(), Town(1))
+  plan = Plan(town, Layout(town))
+  var morning = Morning(town, plan), frames = 0
+  while morning.trucks[0].task is not :drive(_, :to_dump) {
+    morning.advance(144s, town, plan)
+    frames += 1
+  }
+
+  tab.click("Pause")
+  tab.click("Restart the morning")
+  tab.click("16×")
+  wait(100ms * frames)
+  tab.click("Pause")
+  expect tab.texts(css(".clock")) == [clock_text(morning.clock)]
+  draw_frame(tab)
+  expect color_at(tab, morning.trucks[0].place(town)).b > 130
+  (from, to) = town.ends_of(morning.trucks[0].detour[4].street)
+  expect 5
+    < count_along(
+      tab,
+      from.mix(to, 0.2),
+      from.mix(to, 0.8),
+      color => color.r > 200 and color.g < 170,
+    )
+    < 15
+}
+
+test "the next town is drawn in place of the first" {
+  set_time_limit(5m)
+  (tab, town) = (open_town(), Town(2))
+  tab.click("Next town")
+  draw_frame(tab)
+  (x, y) = pixel_over(tab, town.blocks[Layout(town).dump].center, town: 2)
+  expect is_close(tab.color_at(css("canvas"), x, y), 0x5b4632)
 }

@@ -28,10 +28,10 @@ pub fn finish_morning(tab: BrowserTab) {
   wait(19s)
 }
 
-// Where a place in the first town is on the canvas, until the camera is moved.
-pub fn pixel_over(tab: BrowserTab, place: Vec2) -> (F64, F64) {
+// Where a place in a town is on the canvas, until the camera is moved.
+pub fn pixel_over(tab: BrowserTab, place: Vec2, town: Int = 1) -> (F64, F64) {
   box = tab.bounding_box(css("canvas"))
-  var camera = Camera(Town(1))
+  var camera = Camera(Town(town))
   camera.window = vec2(F32(box.width), F32(box.height))
   pixel = camera.pixel_over(place)
   (F64(pixel.x), F64(pixel.y))

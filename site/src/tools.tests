@@ -1,6 +1,8 @@
 import shading { vec2 }
 import test_tabs { css, wait }
-import ./helpers { click_at, color_at, draw_frame, is_asphalt, is_close, open_town, hover_over }
+import ./helpers {
+  click_at, color_at, draw_frame, finish_morning, is_asphalt, is_close, open_town, hover_over,
+}
 import ./routes/legs { Leg }
 import ./routes/plan { Plan }
 import ./town/props { props_on }
@@ -91,4 +93,31 @@ test "pointing at an alley says what it would save, and lights up the repeats th
   for leg in Plan(town, Layout(town)).roads.path(alley.from, alley.to) {
     expect is_close(color_at(tab, town.middle_of(leg.street)), 0xff3333)
   }
+}
+
+test "two more bridges and a better place for the dump get every street done by noon" {
+  set_time_limit(5m)
+  (tab, town) = (open_town(), Town(1))
+  bridges = town.streets_of_kind(:bridge)
+  click_at(tab, town.middle_of(bridges[1]))
+  click_at(tab, town.middle_of(bridges[3]))
+  tab.click("Dump")
+  click_at(tab, vec2(-510, -192))
+  expect tab.texts(css(".verdict")) == ["Every street by noon"]
+  tab.click("Restart the morning")
+  finish_morning(tab)
+  expect tab.texts(css(".banner strong")) == ["Every street by noon"]
+}
+
+test "a drag moves the map without opening an alley, and the wheel zooms it" {
+  set_time_limit(5m)
+  tab = open_town()
+  at_first = tab.bounding_box(css(".map-label"))
+  tab.point_at(css("canvas"), 700.0, 400.0)
+  tab.pointer_down()
+  tab.point_at(css("canvas"), 760.0, 400.0)
+  tab.pointer_up()
+  expect tab.bounding_box(css(".map-label")).x == at_first.x + 60.0 and tab.is_disabled("Undo")
+  tab.scroll_by(css("canvas"), 0.0, -300.0)
+  expect tab.bounding_box(css(".map-label")).x < at_first.x + 40.0
 }

@@ -1,3 +1,4 @@
+import random
 import shading { Vec2 }
 import ../town/town { town_count }
 
@@ -47,4 +48,14 @@ test "with every bridge closed, the far bank has no tours" {
   plan = Plan(town, layout)
   expect District.all.filter(district => plan.tour(district).passes.is_empty())
     == [:coral, :amber, :sky]
+}
+
+test "districts that are scattered street by street still get every street collected" {
+  town = Town(each(1..=5))
+  var layout = Layout(town), rng = random.new(town.number)
+  for street in town.streets_of_kind(:road) {
+    layout.paint(town, District.all[rng.below(town.number + 1)], town.middle_of(street), 1)
+  }
+
+  expect Plan(town, layout).fresh_streets() == layout.open_streets(town).map(leg => leg.street)
 }
