@@ -1,10 +1,12 @@
-// Builds one closed tour that covers a district, with as little doubling back as it can.
+// Builds one closed tour that covers a district, by adding repeats until its junctions are even.
 import ./circuit { circuit_of }
 import ./legs {
   Leg, can_reach, has_only_even_junctions, is_walk, odd_junctions, reached_from, times_along,
 }
 import ./pairing { cheapest_pairs }
 import ./roads { Roads }
+
+part proofs/tour
 
 // A pass is fresh if it's the first along one of the district's streets. Any other is a repeat,
 // since this truck or another collects that street on a different pass.
@@ -163,34 +165,4 @@ fn mark_repeats(circuit: [Leg], streets: [Leg]) -> List<Pass> {
   }
 
   passes
-}
-
-proof fn served_streets_are_kept(district: [Leg], streets: [Leg], roads: Roads) {
-  require streets == district.filter(street => roads.served.has(street.from))
-  claim every leg: Leg { times_along(streets, leg) <= times_along(district, leg) }
-  claim every leg: Leg {
-    if roads.served.has(leg.from) and roads.served.has(leg.to) {
-      times_along(streets, leg) == times_along(district, leg)
-    }
-  }
-}
-
-proof fn connected_district_is_served_whole(district: [Leg], served: Leg, roads: Roads) {
-  require district.has(served) and roads.served.has(served.from)
-
-  spec is_open = every street in district { roads.streets.has(street) }
-  claim if is_open and is_connected(district) {
-    every street in district { roads.served.has(street.from) }
-  }
-
-  if not is_open or not is_connected(district) { return }
-  spec group = SpecSet.of(roads.served.keys())
-  prove legs.is_sealed(district, group)
-  spec others = SpecSet.of(district.map(street => street.from) + district.map(street => street.to))
-    .difference(group)
-  prove every street in district { others.has(street.from) == not group.has(street.from) }
-  prove every street in district { others.has(street.to) == not group.has(street.to) }
-  prove legs.is_sealed(district, others)
-  prove not others.has(district[0].from)
-  prove group.has(district[0].from)
 }

@@ -1,0 +1,34 @@
+part of tour
+
+// Leaving out the streets that are cut off leaves the others as they were.
+proof fn served_streets_are_kept(district: [Leg], streets: [Leg], roads: Roads) {
+  require streets == district.filter(street => roads.served.has(street.from))
+  claim every leg: Leg { times_along(streets, leg) <= times_along(district, leg) }
+  claim every leg: Leg {
+    if roads.served.has(leg.from) and roads.served.has(leg.to) {
+      times_along(streets, leg) == times_along(district, leg)
+    }
+  }
+}
+
+// If one street of a connected district is served, they all are, since no open street leads from a
+// served junction to any of the others.
+proof fn connected_district_is_served_whole(district: [Leg], served: Leg, roads: Roads) {
+  require district.has(served) and roads.served.has(served.from)
+
+  spec is_open = every street in district { roads.streets.has(street) }
+  claim if is_open and is_connected(district) {
+    every street in district { roads.served.has(street.from) }
+  }
+
+  if not is_open or not is_connected(district) { return }
+  spec group = SpecSet.of(roads.served.keys())
+  prove legs.is_sealed(district, group)
+  spec others = SpecSet.of(district.map(street => street.from) + district.map(street => street.to))
+    .difference(group)
+  prove every street in district { others.has(street.from) == not group.has(street.from) }
+  prove every street in district { others.has(street.to) == not group.has(street.to) }
+  prove legs.is_sealed(district, others)
+  prove not others.has(district[0].from)
+  prove group.has(district[0].from)
+}
