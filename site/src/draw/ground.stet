@@ -1,9 +1,7 @@
 // The sea, the river, the beaches and the grass.
 import gpu
 import graphics { RenderPass, Texture }
-import shading {
-  Camera2d, Rgb, Vec2, gray, noise, saturate, sin, smoothstep, srgb, transparent, vec2,
-}
+import shading { Camera2d, Rgb, Vec2, gray, noise, saturate, sin, smoothstep, srgb, vec2 }
 import ../town/town { Town, distance_to_segment }
 import ./look { Look }
 

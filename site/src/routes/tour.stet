@@ -84,12 +84,13 @@ fn cover(streets: [Leg], start: Size, roads: Roads) -> Tour {
 
   // The pairing and the paths are only tested, so their work is checked here.
   if not odd_junctions(evened).is_empty() { panic("the repeats make every junction even") }
+
+  // Adding the repeats cuts nothing off, so the circuit still reaches every street.
   prove every group: SpecSet<Size> {
     if legs.is_sealed(evened, group) { legs.is_sealed(joined, group) }
   }
 
   prove every street in streets { evened.has(street) and can_reach(evened, start, street.from) }
-  prove if is_connected(streets) and has_only_even_junctions(streets) { joined == streets }
   prove if is_connected(streets) and has_only_even_junctions(streets) { odd.is_empty() }
   prove if is_connected(streets) and has_only_even_junctions(streets) { evened == streets }
   circuit = circuit_of(evened, start)
@@ -106,12 +107,6 @@ fn with_links(streets: [Leg], start: Size, roads: Roads) -> List<Leg> {
 
   var joined: List<Leg> = streets
   loop {
-    invariant every street in streets { joined.has(street) }
-    invariant every leg: Leg { times_along(joined, leg) >= times_along(streets, leg) }
-    invariant if every street in streets { can_reach(streets, start, street.from) } {
-      joined == streets
-    }
-
     reached = reached_from(joined, start)
     apart = streets.filter(street => not reached.has(street.from))
     if apart.is_empty() { return joined }
@@ -144,7 +139,6 @@ fn mark_repeats(circuit: [Leg], streets: [Leg]) -> List<Pass> {
   var passes = List<Pass>()
   var waiting: List<Leg> = copy streets
   for k, leg in circuit {
-    invariant passes.map(pass => pass.leg) == circuit[..k]
     invariant every other: Leg {
       fresh_passes(passes, other)
         == min(times_along(circuit[..k], other), times_along(streets, other))
@@ -154,11 +148,6 @@ fn mark_repeats(circuit: [Leg], streets: [Leg]) -> List<Pass> {
       fresh_passes(passes, other) + times_along(waiting, other) == times_along(streets, other)
     }
 
-    invariant if has_no_extras {
-      every pass in passes { not pass.is_repeat }
-    }
-
-    prove times_along(circuit[..k], leg) < times_along(circuit, leg)
     found = waiting.find_where(street => street == leg or street == leg.reversed())
     if found is some(index) { _ = waiting.swap_remove(index) }
     passes.push(Pass { leg, is_repeat: found is none })

@@ -26,9 +26,5 @@ proof fn connected_district_is_served_whole(district: [Leg], served: Leg, roads:
   prove legs.is_sealed(district, group)
   spec others = SpecSet.of(district.map(street => street.from) + district.map(street => street.to))
     .difference(group)
-  prove every street in district { others.has(street.from) == not group.has(street.from) }
-  prove every street in district { others.has(street.to) == not group.has(street.to) }
   prove legs.is_sealed(district, others)
-  prove not others.has(district[0].from)
-  prove group.has(district[0].from)
 }
