@@ -65,7 +65,7 @@ fn sweeps_of(town: Town, morning: Morning) -> List<Sweep> {
   sweeps
 }
 
-// A bag is thrown as the truck comes near, and lands in it at the moment that it's counted there.
+// A bag is thrown as the truck comes near, and lands in it just before it's counted there.
 fn Bag.sight(self, sweep: Sweep) -> Sight? {
   lands = if sweep.is_reversed { 1 - @order } else { @order }
   if sweep.done >= lands { return none }
