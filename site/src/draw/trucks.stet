@@ -6,6 +6,7 @@ import shading {
 }
 import ../rounds/bags { truck_capacity }
 import ../rounds/morning { Morning }
+import ../rounds/truck { Truck }
 import ../town/town { Town }
 import ./look { Look, distance_to_box, seen_along }
 import ./piles { bag_white }
@@ -17,29 +18,40 @@ const headlight = srgb(0xffe9b0)
 // `load` goes from 0.0 to 1.0 as it fills.
 pub data Figure { at: Vec2, heading: Vec2, color: Rgb, load: F32, is_working: Bool }
 
-// Brings the figures up to date. Each swings around as it moves, so that it doesn't snap at
-// corners.
-pub fn follow(edit figures: List<Figure>, morning: Morning, town: Town) {
+// Brings the figures up to date.
+pub fn follow(edit figures: List<Figure>, morning: Morning, town: Town, dump: Size) {
   figures = morning.trucks.map(truck => {
-    at = truck.place(town)
-    before = figures.get(Int(truck.district))
-    var heading = before?.heading else vec2(1, 0)
-    if truck.task is :drive(leg, _) {
-      wanted = (town.junctions[leg.to] - town.junctions[leg.from]).normalize_or_zero()
-      moved = before.map(figure => (at - figure.at).length()) else 100
-      turn = heading.cross(wanted).atan2(heading.dot(wanted))
-      heading = heading.rotate(direction(turn * saturate(moved / 9))).normalize_or_zero()
-    }
-
-    load = F32(morning.progress.bags.in_trucks[Int(truck.district)]) / truck_capacity
+    (at, wanted) = pose_of(truck, town, dump)
     Figure {
       at,
-      heading,
+      heading: heading_after(figures.get(Int(truck.district)), at, wanted),
       color: color_of(truck.district),
-      load,
+      load: F32(morning.progress.bags.in_trucks[Int(truck.district)]) / truck_capacity,
       is_working: truck.task is :drive(_, _) | :tip,
     }
   })
+}
+
+// Where a truck is drawn, and which way it should face, if that matters. Each has its own place to
+// park around the dump.
+fn pose_of(truck: Truck, town: Town, dump: Size) -> (Vec2, Vec2?) {
+  match truck.task {
+    :drive(leg, _) => (truck.place(town), town.junctions[leg.to] - town.junctions[leg.from])
+    :parked => {
+      (from, to) = town.sides_of(town.blocks[dump])[Int(truck.district) / 2]
+      (from.mix(to, if Int(truck.district) % 2 == 0 { 0.25 } else { 0.75 }), to - from)
+    }
+    :wait_turn | :tip | :stranded => (truck.place(town), none)
+  }
+}
+
+// A truck swings around as it moves, so that it doesn't snap at corners.
+fn heading_after(before: Figure?, at: Vec2, wanted: Vec2?) -> Vec2 {
+  figure = before else return (wanted else vec2(1, 0)).normalize_or_zero()
+  goal = wanted else return figure.heading
+  turn = figure.heading.cross(goal).atan2(figure.heading.dot(goal))
+  figure.heading.rotate(direction(turn * saturate((at - figure.at).length() / 9)))
+    .normalize_or_zero()
 }
 
 pub fn draw(edit pass: RenderPass, figures: [Figure], look: Look) {
