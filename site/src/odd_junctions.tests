@@ -1,0 +1,121 @@
+// The white dots and the Odd column, which both have to go by a district's own streets.
+import shading { Vec2, white }
+import test_tabs { BrowserTab, css }
+import ./draw/marks { marks_of }
+import ./helpers { click_at, color_at, draw_frame, is_close, open_town }
+import ./report { Report, clock_text }
+import ./rounds/morning { Morning }
+import ./routes/plan { Plan }
+import ./town/layout { District, Layout }
+import ./town/town { Block, Town }
+
+// The junctions that are drawn with a white dot, in order.
+fn dots(town: Town, layout: Layout) -> List<Size> {
+  plan = Plan(town, layout)
+  dotted = marks_of(town, layout, plan, Morning(town, plan))
+    .filter(line => line.from == line.to and line.color == white.opaque())
+    .map(dot => Size(town.junctions.find(dot.from) else panic("a dot isn't at a junction")))
+  Set.of(dotted).keys().sorted()
+}
+
+fn figures(town: Town, layout: Layout, district: District) -> (Int, Int, Text) {
+  score = Report(town, Plan(town, layout)).scores[Int(district)]
+  (score.odd_junctions, score.doubling_back, clock_text(score.done_at else panic("it has no tour")))
+}
+
+// A truck's row of the table, without the note of how much its repeats just changed.
+fn row(tab: BrowserTab, district: District) -> List<Text> {
+  cells = ".scores tbody tr:nth-child({Int(district) + 1}) td"
+  difference = tab.texts(css("{cells} .difference")).join("")
+  tab.texts(css(cells)).map(cell => "{cell.strip_prefix(difference) else cell}")
+}
+
+fn give(edit layout: Layout, town: Town, district: District, streets: [Size]) {
+  for street in streets { layout.paint(town, district, town.middle_of(street), 1) }
+}
+
+fn dump_block(town: Town) -> Block { town.blocks[Layout(town).dump] }
+
+fn east_block(town: Town) -> Block {
+  town.blocks.max_by(block => block.center.x.to_int_clamped()) else panic("a town has blocks")
+}
+
+fn all_sky_but(town: Town, lime: [Size]) -> Layout {
+  var layout = Layout(town)
+  layout.paint(town, :sky, Vec2.zero(), 5000)
+  give(edit layout, town, :lime, lime)
+  layout
+}
+
+test "a ring of streets apart from the rest of its district moves no dots" {
+  town = Town(1)
+  var layout = Layout(town)
+  give(edit layout, town, each(District.lime, District.violet), dump_block(town).roads)
+  expect dots(town, layout) == dots(town, Layout(town))
+}
+
+test "a district of two rings has no odd junctions" {
+  town = Town(1)
+  layout = all_sky_but(town, dump_block(town).roads + east_block(town).roads)
+  expect figures(town, layout, :lime) == (0, 4936, "6:49")
+}
+
+test "an alley across one of two rings makes just its own ends odd" {
+  town = Town(1)
+  var layout = all_sky_but(town, dump_block(town).roads + east_block(town).roads)
+  alley = town.leg_along(east_block(town).alleys[each(0, 1)])
+  layout.toggle(town, alley.street)
+  give(edit layout, town, :lime, [alley.street])
+  expect figures(town, layout, :lime).0 == 2
+  expect dots(town, layout).count(dot => alley.touches(dot)) == 2
+}
+
+test "two streets that are far apart have four odd ends" {
+  town = Town(1)
+  streets = [dump_block(town).roads[each(0..4)], east_block(town).roads[each(0..4)]]
+  layout = all_sky_but(town, streets)
+  expect figures(town, layout, :lime).0 == 4
+  expect dots(town, layout).count(dot => streets.any(street => town.leg_along(street).touches(dot)))
+    == 4
+}
+
+test "streets that are cut off from the dump make no junction odd" with test_tabs {
+  set_time_limit(5m)
+  (tab, town) = (open_town(), Town(1))
+  var layout = Layout(town)
+  give(edit layout, town, :sky, dump_block(town).roads)
+  tab.click("Paint Sky")
+  click_at(tab, dump_block(town).center)
+  tab.click("Alley")
+  for bridge in town.streets_of_kind(:bridge) {
+    if not layout.is_open[bridge] { continue }
+    layout.toggle(town, bridge)
+    click_at(tab, town.middle_of(bridge))
+  }
+
+  expect row(tab, :sky) == ["Sky", "0", "0 m", "6:12"]
+  expect row(tab, :coral) == ["Coral", "–", "–", "–"]
+  expect row(tab, :amber) == ["Amber", "–", "–", "–"]
+  west_bank = Plan(town, layout).roads.served
+  expect dots(town, layout).all(dot => west_bank.has(dot))
+}
+
+test "the page shows the right figures and dots once the dump's streets are painted"
+    with test_tabs {
+  set_time_limit(5m)
+  (tab, town) = (open_town(), Town(1))
+  tab.click("Pause")
+  tab.click("Paint Lime")
+  click_at(tab, dump_block(town).center)
+  expect row(tab, :lime) == ["Lime", "24", "2,730 m", "11:59"]
+
+  tab.click("Undo")
+  tab.click("Paint Violet")
+  click_at(tab, dump_block(town).center)
+  expect row(tab, :violet) == ["Violet", "28", "2,091 m", "12:03"]
+  tab.click("Dump")
+  draw_frame(tab)
+  (south_corner, end_of_single_street) = (town.junctions[302], town.junctions[272])
+  expect not is_close(color_at(tab, south_corner), 0xffffff)
+  expect is_close(color_at(tab, end_of_single_street), 0xffffff)
+}
