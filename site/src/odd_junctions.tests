@@ -1,4 +1,6 @@
-// The white dots and the Odd column, which both have to go by a district's own streets.
+// The white dots, the Odd column and the alleys that are worth trying all have to go by a
+// district's own streets.
+import random
 import shading { Vec2, white }
 import test_tabs { BrowserTab, css }
 import ./draw/marks { marks_of }
@@ -7,7 +9,7 @@ import ./report { Report, clock_text }
 import ./rounds/morning { Morning }
 import ./routes/plan { Plan }
 import ./town/layout { District, Layout }
-import ./town/town { Block, Town }
+import ./town/town { Block, Town, TownNumber }
 
 // The junctions that are drawn with a white dot, in order.
 fn dots(town: Town, layout: Layout) -> List<Size> {
@@ -118,4 +120,72 @@ test "the page shows the right figures and dots once the dump's streets are pain
   (south_corner, end_of_single_street) = (town.junctions[302], town.junctions[272])
   expect not is_close(color_at(tab, south_corner), 0xffffff)
   expect is_close(color_at(tab, end_of_single_street), 0xffffff)
+}
+
+// A slow model, which shares no code with the planner.
+fn odd_by_counting(town: Town, layout: Layout, district: District) -> List<Size> {
+  var reached: List<Size> = [town.blocks[layout.dump].corners[0]], odd = List<Size>(), next = 0
+  while reached.get(next) is some(junction) {
+    var own_streets = 0
+    for number, street in town.streets {
+      if not layout.is_open[number] or (street.from != junction and street.to != junction) {
+        continue
+      }
+
+      if layout.district_of[number] == district { own_streets += 1 }
+      far_end = if street.from == junction { street.to } else { street.from }
+      if not reached.has(far_end) { reached.push(far_end) }
+    }
+
+    if own_streets % 2 == 1 { odd.push(junction) }
+    next += 1
+  }
+
+  odd
+}
+
+fn random_layout(town: Town, seed: Int) -> Layout {
+  var layout = Layout(town), rng = random.new(seed)
+  bridges = town.streets_of_kind(:bridge)
+  for _ in 0..20 {
+    block = rng.below(town.blocks.size)
+    match rng.below(5) {
+      0 => layout.move_dump(town, block)
+      1 => layout.toggle(town, town.blocks[block].alleys[rng.below(2)])
+      2 => layout.toggle(town, bridges[rng.below(bridges.size)])
+      else => layout.paint(
+        town,
+        District.all[rng.below(District.all.size)],
+        town.blocks[block].center,
+        F32(25 + rng.below(100)),
+        from: town.junctions[rng.below(town.junctions.size)],
+      )
+    }
+  }
+
+  layout
+}
+
+test "however a town is laid out, the dots, the figures and the alleys to try match a count" (
+  number: TownNumber,
+  seed: u32,
+  is_cut_in_two: Bool,
+) {
+  set_time_limit(5m)
+  town = Town(number)
+  var layout = random_layout(town, seed)
+  for bridge in town.streets_of_kind(:bridge) {
+    if is_cut_in_two and layout.is_open[bridge] { layout.toggle(town, bridge) }
+  }
+
+  plan = Plan(town, layout)
+  odd = District.all.map(district => odd_by_counting(town, layout, district))
+  expect dots(town, layout) == Set.of(odd.flat_map(junctions => junctions)).keys().sorted()
+  expect Report(town, plan).scores.map(score => score.odd_junctions)
+    == odd.map(junctions => junctions.size)
+  for street in town.streets_of_kind(:alley) {
+    alley = town.leg_along(street)
+    expect plan.would_even_out(alley)
+      == odd.any(junctions => junctions.has(alley.from) and junctions.has(alley.to))
+  }
 }

@@ -31,6 +31,11 @@ pub spec fn is_connected(streets: [Leg]) -> Bool {
   every street in streets { can_reach(streets, streets[0].from, street.from) }
 }
 
+// Whether an odd number of a district's own streets meet at a junction that trucks can get to.
+pub spec fn is_odd_for(district: [Leg], roads: Roads, junction: Size) -> Bool {
+  can_reach(roads.streets, roads.dump, junction) and legs.degree(district, junction) % 2 != 0
+}
+
 pub fn tour_of(district: [Leg], roads: Roads) -> Tour {
   claim result.is_closed()
 
@@ -51,6 +56,11 @@ pub fn tour_of(district: [Leg], roads: Roads) -> Tour {
   spec is_open = every street in district { roads.streets.has(street) }
   claim if is_open and is_connected(district) and has_only_even_junctions(district) {
     every pass in result.passes { not pass.is_repeat }
+  }
+
+  // However many pieces a district is in, its own streets alone decide which junctions are odd.
+  claim if is_open {
+    every junction: Size { result.odd_ones().has(junction) == is_odd_for(district, roads, junction) }
   }
 
   streets = district.filter(street => roads.served.has(street.from))
