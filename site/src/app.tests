@@ -75,12 +75,10 @@ test "odd junctions have white dots, and a pale line shows the repeats that are 
   set_time_limit(5m)
   (tab, town) = (open_town(), Town(1))
   tour = Plan(town, Layout(town)).tours[0]
-  (odd, partner) = tour.pairs[0]
   repeat = tour.passes.first_where(pass => pass.is_repeat) else panic("none is repeated")
   (from, to) = town.ends_of(repeat.leg.street)
   draw_frame(tab)
-  expect is_close(color_at(tab, town.junctions[odd]), 0xffffff)
-  expect is_close(color_at(tab, town.junctions[partner]), 0xffffff)
+  expect tour.odd.count(odd => is_close(color_at(tab, town.junctions[odd]), 0xffffff)) == 26
   expect count_along(tab, from.mix(to, 0.2), from.mix(to, 0.8), color => color.g > 150) == 15
 }
 

@@ -15,7 +15,7 @@ pub fn Report.new(town: Town, plan: Plan) -> Report {
   scores = District.all.map(district => {
     tour = plan.tour(district)
     Score {
-      odd_junctions: 2 * tour.pairs.size,
+      odd_junctions: tour.odd.size,
       doubling_back: plan.doubling_back(town, district),
       done_at: if tour.passes.is_empty() { none } else { forecast.worked_until[Int(district)] },
     }

@@ -10,12 +10,17 @@ import ./town/town { Town }
 
 with test_tabs
 
-// An alley that would join one of Coral's pairs of odd junctions, and a place to point at it.
+// An alley that would join two of Coral's odd junctions between which it now doubles back, and a
+// place to point at it.
 fn shortcut(town: Town) -> (Leg, Vec2) {
-  pairs = Plan(town, Layout(town)).tours[0].pairs
+  plan = Plan(town, Layout(town))
+  (odd, repeated) = (plan.tour(:coral).odd, plan.repeats().map(leg => leg.street))
   alleys = town.streets_of_kind(:alley).map(street => town.leg_along(street))
-  alley = alleys.first_where(leg => pairs.any(((a, b)) => leg.touches(a) and leg.touches(b)))
-    else panic("no alley joins a pair")
+  alley = alleys.first_where(
+    leg => odd.has(leg.from)
+      and odd.has(leg.to)
+      and plan.roads.path(leg.from, leg.to).all(step => repeated.has(step.street))
+  ) else panic("no alley joins a pair")
   (alley, town.junctions[alley.from].mix(town.junctions[alley.to], 0.3))
 }
 

@@ -35,7 +35,7 @@ fn planned_repeats(town: Town, plan: Plan) -> List<Line> {
 }
 
 fn odd_dots(town: Town, plan: Plan) -> List<Line> {
-  odd = plan.tours.flat_map(tour => tour.odd_ones())
+  odd = plan.tours.flat_map(tour => tour.odd.keys())
   odd.flat_map(junction => [
     Line.disc(town.junctions[junction], 10, asphalt.opaque()),
     Line.disc(town.junctions[junction], 6.5, white.opaque()),

@@ -33,5 +33,5 @@ pub fn Plan.repeats(self) -> List<Leg> {
 
 // Whether a street would join two junctions that are odd in the same district.
 pub fn Plan.would_even_out(self, street: Leg) -> Bool {
-  @tours.any(tour => tour.odd_ones().count(junction => street.touches(junction)) == 2)
+  @tours.any(tour => tour.odd.has(street.from) and tour.odd.has(street.to))
 }

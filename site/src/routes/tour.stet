@@ -12,10 +12,8 @@ part proofs/tour
 // since this truck or another collects that street on a different pass.
 pub data Pass { leg: Leg, is_repeat: Bool }
 
-// `pairs` has the odd junctions, each with the partner that its repeats lead to.
-pub data Tour { passes: List<Pass> = [], pairs: List<(Size, Size)> = [] }
-
-pub fn Tour.odd_ones(self) -> List<Size> { @pairs.flat_map(((a, b)) => [a, b]) }
+// `odd` has the junctions that are odd for the district.
+pub data Tour { passes: List<Pass> = [], odd: Set<Size> = Set() }
 
 pub spec fn Tour.is_closed(self) -> Bool {
   @passes.is_empty()
@@ -60,7 +58,9 @@ pub fn tour_of(district: [Leg], roads: Roads) -> Tour {
 
   // However many pieces a district is in, its own streets alone decide which junctions are odd.
   claim if is_open {
-    every junction: Size { result.odd_ones().has(junction) == is_odd_for(district, roads, junction) }
+    every junction: Size {
+      result.odd.has(junction) == is_odd_for(district, roads, junction)
+    }
   }
 
   streets = district.filter(street => roads.served.has(street.from))
@@ -86,10 +86,15 @@ fn cover(streets: [Leg], start: Size, roads: Roads) -> Tour {
     every pass in result.passes { not pass.is_repeat }
   }
 
+  claim every junction: Size {
+    result.odd.has(junction) == (legs.degree(streets, junction) % 2 != 0)
+  }
+
+  // A link flips both of its ends, so the junctions to pair up needn't be the district's odd ones.
   joined = with_links(streets, start, roads)
-  odd = odd_junctions(joined).keys()
-  prove odd.is_empty() or legs.degree(joined, odd[0]) % 2 != 0
-  pairs = pair_up(odd, roads)
+  uneven = odd_junctions(joined).keys()
+  prove uneven.is_empty() or legs.degree(joined, uneven[0]) % 2 != 0
+  pairs = pair_up(uneven, roads)
   evened = copy joined + pairs.flat_map(((from, to)) => roads.path(from, to))
 
   // The pairing and the paths are only tested, so their work is checked here.
@@ -101,11 +106,11 @@ fn cover(streets: [Leg], start: Size, roads: Roads) -> Tour {
   }
 
   prove every street in streets { evened.has(street) and can_reach(evened, start, street.from) }
-  prove if is_connected(streets) and has_only_even_junctions(streets) { odd.is_empty() }
+  prove if is_connected(streets) and has_only_even_junctions(streets) { uneven.is_empty() }
   prove if is_connected(streets) and has_only_even_junctions(streets) { evened == streets }
   circuit = circuit_of(evened, start)
   prove every street in streets { times_along(circuit, street) >= times_along(streets, street) }
-  Tour { passes: mark_repeats(circuit, streets), pairs }
+  Tour { passes: mark_repeats(circuit, streets), odd: odd_junctions(streets) }
 }
 
 // A district may be painted in several pieces. This adds the shortest way to the nearest piece that

@@ -30,19 +30,19 @@ fn Tour.repeat_count(self) -> Int { @passes.count(pass => pass.is_repeat) }
 
 test "two blocks that meet at a corner need no repeats" {
   tour = tour_of(among([0, 1, 4, 5]) + among([5, 6, 9, 10]), roads_of(grid()))
-  expect tour.passes.size == 8 and tour.repeat_count() == 0 and tour.pairs.is_empty()
+  expect tour.passes.size == 8 and tour.repeat_count() == 0 and tour.odd.is_empty()
 }
 
 test "two blocks side by side repeat the street between them" {
   tour = tour_of(among([0, 1, 2, 4, 5, 6]), roads_of(grid()))
   repeats = tour.passes.filter(pass => pass.is_repeat)
   expect repeats.size == 1 and repeats[0].leg.touches(1) and repeats[0].leg.touches(5)
-  expect tour.pairs.flat_map(((a, b)) => [a, b]).sorted() == [1, 5]
+  expect tour.odd.keys().sorted() == [1, 5]
 }
 
 test "a district in two pieces is joined through its neighbor, there and back" {
   tour = tour_of(among([0, 1, 4, 5]) + among([2, 3, 6, 7]), roads_of(grid()))
-  expect tour.passes.size == 10 and tour.repeat_count() == 2
+  expect tour.passes.size == 10 and tour.repeat_count() == 2 and tour.odd.is_empty()
 }
 
 test "streets that are cut off from the dump are left out" {
