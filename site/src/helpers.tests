@@ -46,6 +46,8 @@ pub fn is_water(color: TestColor) -> Bool { color.b > color.g and Int(color.g) >
 
 pub fn is_asphalt(color: TestColor) -> Bool { max(color.r, max(color.g, color.b)) < 66 }
 
+pub fn is_pale(color: TestColor) -> Bool { min(color.r, min(color.g, color.b)) > 150 }
+
 // Whether a color is the one that CSS writes as 0xrrggbb, give or take some smoothing.
 pub fn is_close(color: TestColor, hex: u32) -> Bool {
   [(color.r, 16), (color.g, 8), (color.b, 0)].all(

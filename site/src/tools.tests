@@ -1,8 +1,10 @@
 import shading { vec2 }
 import test_tabs { css, wait }
 import ./helpers {
-  click_at, color_at, draw_frame, finish_morning, is_asphalt, is_close, open_town, hover_over,
+  click_at, color_at, draw_frame, finish_morning, is_asphalt, is_close, is_pale, open_town,
+  hover_over,
 }
+import ./rounds/morning { Morning }
 import ./routes/legs { Leg }
 import ./routes/plan { Plan }
 import ./town/props { props_on }
@@ -59,6 +61,47 @@ test "a stroke of the brush gives streets to another truck" {
   draw_frame(tab)
   roof = color_at(tab, house)
   expect Int(roof.b) > Int(roof.r) + 25
+}
+
+test "while a color is chosen, each dot is white and each planned repeat is pale" {
+  set_time_limit(5m)
+  (tab, town) = (open_town(), Town(1))
+  plan = Plan(town, Layout(town))
+  tab.click("Pause")
+  tab.click("Paint Lime")
+  draw_frame(tab)
+
+  // The trucks and the gulls are all still near the dump.
+  gate = town.junctions[plan.roads.dump]
+  dots = plan.tours.flat_map(tour => tour.odd.map(junction => town.junctions[junction]))
+  for place in dots.filter(dot => (dot - gate).length() > 250) {
+    expect is_close(color_at(tab, place), 0xffffff)
+  }
+
+  repeats = plan.repeats().map(leg => town.middle_of(leg.street))
+  for place in repeats.filter(repeat => (repeat - gate).length() > 250) {
+    expect is_pale(color_at(tab, place))
+  }
+}
+
+test "while a color is chosen, a collected street is bright and a waiting one is dark" {
+  set_time_limit(5m)
+  (tab, town) = (open_town(), Town(1))
+  plan = Plan(town, Layout(town))
+  repeated = plan.repeats().map(leg => leg.street)
+  in_order = Morning(town, plan).trucks[0].ahead
+    .map(pass => pass.leg.street)
+    .filter(street => not repeated.has(street))
+  (collected, waiting) = (in_order[0], in_order[in_order.size - 1])
+  tab.click("Restart the morning")
+  tab.click("Paint Lime")
+  tab.click("16×")
+  wait(5s)
+  tab.click("Pause")
+  expect tab.texts(css(".clock")) == ["8:00"]
+  draw_frame(tab)
+  expect is_close(color_at(tab, town.middle_of(collected)), District.coral.color)
+  expect is_asphalt(color_at(tab, town.middle_of(waiting)))
 }
 
 test "the dump moves to the block that's clicked, which changes the times but not the tours" {
