@@ -1,8 +1,33 @@
-// Helpers for the page tests, which look at the picture and point at it by places in the town.
+// Helpers for the tests. Most of them look at the picture and point at it by places in the town.
+import random
 import shading { Vec2, vec2 }
 import test_tabs { BrowserTab, TestColor, css, open_blank_tab, wait }
 import ./camera { Camera }
+import ./town/layout { District, Layout }
 import ./town/town { Town }
+
+// What a user might leave after twenty strokes, alleys, bridges and moves of the dump.
+pub fn random_layout(town: Town, seed: Int) -> Layout {
+  var layout = Layout(town), rng = random.new(seed)
+  bridges = town.streets_of_kind(:bridge)
+  for _ in 0..20 {
+    block = rng.below(town.blocks.size)
+    match rng.below(5) {
+      0 => layout.move_dump(town, block)
+      1 => layout.toggle(town, town.blocks[block].alleys[rng.below(2)])
+      2 => layout.toggle(town, bridges[rng.below(bridges.size)])
+      else => layout.paint(
+        town,
+        District.all[rng.below(District.all.size)],
+        town.blocks[block].center,
+        F32(25 + rng.below(100)),
+        from: town.junctions[rng.below(town.junctions.size)],
+      )
+    }
+  }
+
+  layout
+}
 
 // The GPU is drawn in software, which is slow, so it only draws when a test wants to look.
 pub fn open_town() -> BrowserTab {

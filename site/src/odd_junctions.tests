@@ -1,10 +1,9 @@
 // The white dots, the Odd column and the alleys that are worth trying all have to go by a
 // district's own streets.
-import random
 import shading { Vec2, white }
 import test_tabs { BrowserTab, css }
 import ./draw/marks { marks_of }
-import ./helpers { click_at, color_at, draw_frame, is_close, open_town }
+import ./helpers { click_at, color_at, draw_frame, is_close, open_town, random_layout }
 import ./report { Report, clock_text }
 import ./rounds/morning { Morning }
 import ./routes/plan { Plan }
@@ -142,28 +141,6 @@ fn odd_by_counting(town: Town, layout: Layout, district: District) -> List<Size>
   }
 
   odd
-}
-
-fn random_layout(town: Town, seed: Int) -> Layout {
-  var layout = Layout(town), rng = random.new(seed)
-  bridges = town.streets_of_kind(:bridge)
-  for _ in 0..20 {
-    block = rng.below(town.blocks.size)
-    match rng.below(5) {
-      0 => layout.move_dump(town, block)
-      1 => layout.toggle(town, town.blocks[block].alleys[rng.below(2)])
-      2 => layout.toggle(town, bridges[rng.below(bridges.size)])
-      else => layout.paint(
-        town,
-        District.all[rng.below(District.all.size)],
-        town.blocks[block].center,
-        F32(25 + rng.below(100)),
-        from: town.junctions[rng.below(town.junctions.size)],
-      )
-    }
-  }
-
-  layout
 }
 
 test "however a town is laid out, the dots, the figures and the alleys to try match a count" (

@@ -1,0 +1,45 @@
+import ../helpers { random_layout }
+import ../rounds/morning { Morning }
+import ../routes/plan { Plan }
+import ../town/town { TownNumber, distance_to_segment }
+import ./marks { marks_of }
+
+fn middle(line: Line) -> Vec2 { line.from.mix(line.to, 0.5) }
+
+fn overlaps(line: Line, mark: Line) -> Bool {
+  (reach, length) = (line.radius + mark.radius, (line.to - line.from).length())
+  if distance_to_segment(middle(line), mark.from, mark.to) > reach + length { return false }
+  List
+    .filled_by(21, k => line.from.mix(line.to, F32(k) / 20))
+    .any(place => distance_to_segment(place, mark.from, mark.to) < reach)
+}
+
+test "the districts are shown without covering any dot, repeat or paint" (
+  number: TownNumber,
+  seed: u32,
+) {
+  set_time_limit(5m)
+  town = Town(number)
+  layout = random_layout(town, seed)
+  plan = Plan(town, layout)
+  marks = marks_of(town, layout, plan, Morning.forecast(town, plan))
+  for line in of_districts(town, layout) { expect not marks.any(mark => overlaps(line, mark)) }
+}
+
+test "each open street is shown in its own district's color, and no other" (
+  number: TownNumber,
+  seed: u32,
+) {
+  set_time_limit(5m)
+  town = Town(number)
+  layout = random_layout(town, seed)
+  open = layout.open_streets(town).map(leg => leg.street)
+  var shown = Set<Size>()
+  for line in of_districts(town, layout) {
+    street = town.street_nearest(middle(line), open)
+    expect line.color == color_of(layout.district_of[street]).opaque()
+    shown.add(street)
+  }
+
+  expect shown.keys().sorted() == open
+}
