@@ -1,8 +1,8 @@
 import shading { vec2 }
-import test_tabs { css, wait }
+import test_tabs { BrowserTab, css, wait }
 import ./helpers {
-  click_at, color_at, draw_frame, finish_morning, is_asphalt, is_close, is_pale, open_town,
-  hover_over,
+  click_at, color_at, count_along, draw_frame, finish_morning, is_asphalt, is_close, is_pale,
+  open_town, hover_over,
 }
 import ./rounds/morning { Morning }
 import ./routes/legs { Leg }
@@ -84,6 +84,17 @@ test "while a color is chosen, each dot is white and each planned repeat is pale
   }
 }
 
+fn has_tag(tab: BrowserTab, town: Town, street: Size, district: District) -> Bool {
+  (from, to) = town.ends_of(street)
+  (middle, aside) = (town.middle_of(street), (to - from).normalize_or_zero().perpendicular())
+  count_along(
+    tab,
+    middle + aside * 9,
+    middle + aside * 13,
+    color => is_close(color, district.color),
+  ) > 0
+}
+
 test "while a color is chosen, a collected street is bright and a waiting one is dark" {
   set_time_limit(5m)
   (tab, town) = (open_town(), Town(1))
@@ -102,6 +113,13 @@ test "while a color is chosen, a collected street is bright and a waiting one is
   draw_frame(tab)
   expect is_close(color_at(tab, town.middle_of(collected)), District.coral.color)
   expect is_asphalt(color_at(tab, town.middle_of(waiting)))
+  expect has_tag(tab, town, collected, :coral) and has_tag(tab, town, waiting, :coral)
+
+  // A street that changes hands gets a new tag, even if it's been collected.
+  click_at(tab, town.middle_of(collected))
+  hover_over(tab, vec2(-1300, -850))
+  draw_frame(tab)
+  expect has_tag(tab, town, collected, :lime)
 }
 
 test "the dump moves to the block that's clicked, which changes the times but not the tours" {

@@ -1,7 +1,7 @@
 import ../helpers { random_layout }
 import ../rounds/morning { Morning }
 import ../routes/plan { Plan }
-import ../town/town { TownNumber, distance_to_segment }
+import ../town/town { TownNumber, distance_to_segment, town_count }
 import ./marks { marks_of }
 
 fn middle(line: Line) -> Vec2 { line.from.mix(line.to, 0.5) }
@@ -42,4 +42,36 @@ test "each open street is shown in its own district's color, and no other" (
   }
 
   expect shown.keys().sorted() == open
+}
+
+test "even with an alley across every block, no tag touches a dot or another street's paint" {
+  set_time_limit(5m)
+  (town, way) = (Town(each(1..=town_count)), each(0, 1))
+  var layout = Layout(town)
+  for block in town.blocks { layout.toggle(town, block.alleys[way]) }
+  marks = layout.open_streets(town).map(leg => Line.along(town, leg, 6, white.opaque()))
+    + town.junctions.map(junction => Line.disc(junction, 10, white.opaque()))
+  for line in of_districts(town, layout) { expect not marks.any(mark => overlaps(line, mark)) }
+}
+
+fn has_room(town: Town, street: Size, others: [Size]) -> Bool {
+  [-to_sidewalk, to_sidewalk].any(
+    aside => tag_beside(town, street, aside, others, white) is not none
+  )
+}
+
+test "every street of every town has room for a tag, whichever alleys are open" {
+  town = Town(each(1..=town_count))
+  var alleys_beside = town.streets.map(_ => List<List<Size>>())
+  for block in town.blocks {
+    for alley in block.alleys { expect has_room(town, alley, block.roads) }
+    for road in block.roads { alleys_beside[road].push(block.alleys) }
+  }
+
+  for road, sides in alleys_beside {
+    [left, right] = sides else continue
+    for open in left.flat_map(one => right.map(other => [one, other])) {
+      expect has_room(town, road, open)
+    }
+  }
 }

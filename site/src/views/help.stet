@@ -8,7 +8,9 @@ pub view Legend() {
   <ul class="legend" aria-label="Legend">
     <li class="fresh">"A street, freshly collected"</li>
     <li class="odd">"A junction with an odd number of a truck's streets"</li>
-    <li class="planned">"A planned repeat, which pairs two odd junctions or links a district's pieces"</li>
+    <li class="planned">
+      "A planned repeat, which pairs two odd junctions or links a district's pieces"
+    </li>
     <li class="repeated">"A repeat that has been driven"</li>
     <li class="changed">"Repeats that an alley takes away, or adds"</li>
   </ul>

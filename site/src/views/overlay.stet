@@ -28,9 +28,9 @@ fn cursor_lines() -> List<Line> {
       highlights.of_streets(game.town, game.town.blocks[block].roads)
     }
     :brush(district) => {
-      threads = highlights.of_districts(game.town, tools.shown_layout)
-      center = tools.pointer else return threads
-      threads + highlights.of_brush(center, tools.brush_radius(), district)
+      tags = highlights.of_districts(game.town, tools.shown_layout)
+      center = tools.pointer else return tags
+      tags + highlights.of_brush(center, tools.brush_radius(), district)
     }
   }
 }

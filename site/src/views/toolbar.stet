@@ -6,7 +6,7 @@ import ../town/layout { District }
 table hint_for(tool: Tool) -> Str {
   :alley    => "Click a block to open an alley, or the river for a bridge. Try joining two white dots."
   :dump     => "Click a block to move the dump there."
-  :brush(_) => "Drag over streets to give them to this truck. Zoom in for a finer brush."
+  :brush(_) => "Tags show whose each street is. Drag over streets to give them to this truck. Zoom in for a finer brush."
 }
 
 pub view Toolbar() {
