@@ -11,7 +11,13 @@ const repeat_gray = srgb(0x868c95)
 const planned_gray = srgb(0xdde2e8)
 
 // Gray goes over color whichever came first, and is narrower, so that the color shows at its edges.
-pub fn marks_of(town: Town, layout: Layout, plan: Plan, morning: Morning) -> List<Line> {
+pub fn marks_of(
+  town: Town,
+  layout: Layout,
+  plan: Plan,
+  morning: Morning,
+  is_color_chosen: Bool = false,
+) -> List<Line> {
   var fresh = List<Line>(), repeated = List<Line>()
   for (stroke, done) in morning.strokes_so_far() {
     if not layout.is_open[stroke.leg.street] { continue }
@@ -24,7 +30,11 @@ pub fn marks_of(town: Town, layout: Layout, plan: Plan, morning: Morning) -> Lis
     }
   }
 
-  fresh + planned_repeats(town, plan) + repeated + detours(town, morning) + odd_dots(town, plan)
+  // Someone who's moving a border needs to see every repeat, so then the dotted lines go
+  // underneath.
+  (repeats, dotted) = (planned_repeats(town, plan) + repeated, detours(town, morning))
+  routes = if is_color_chosen { dotted + repeats } else { repeats + dotted }
+  fresh + routes + odd_dots(town, plan)
 }
 
 fn planned_repeats(town: Town, plan: Plan) -> List<Line> {

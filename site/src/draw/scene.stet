@@ -5,13 +5,11 @@ import graphics { Frame, Texture }
 import shading { black }
 import ../camera { Camera }
 import ../rounds/morning { Morning }
-import ../routes/plan { Plan }
 import ../town/layout { Layout }
 import ../town/town { Town }
 import ./ground
 import ./lines { Line }
 import ./look { Look }
-import ./marks { marks_of }
 import ./piles
 import ./scenery
 import ./streets
@@ -60,8 +58,8 @@ pub fn Scene.draw(
   edit self,
   canvas: HTMLCanvasElement,
   camera: Camera,
-  plan: Plan,
   morning: Morning,
+  marks: [Line],
   highlights: [Line],
   seconds: F32,
 ) {
@@ -79,7 +77,7 @@ pub fn Scene.draw(
     ground.draw(edit pass, @chart, look)
     lines.draw(edit pass, @built.paving, look)
     scenery.draw(edit pass, @built.shapes, look)
-    lines.draw(edit pass, gpu.Buffer.of(marks_of(@town, @built.layout, plan, morning)), look)
+    lines.draw(edit pass, gpu.Buffer.of(marks), look)
     piles.draw_on_curbs(edit pass, @bags, @town, morning, look)
     piles.draw_heap(edit pass, @town, @built.layout.dump, morning.progress.bags.at_dump, look)
     lines.draw(edit pass, gpu.Buffer.of(highlights), look)

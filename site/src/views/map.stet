@@ -11,7 +11,7 @@ import ../report { clock_text, verdict }
 import ../tools
 import ../viewpoint
 import ./help { HelpButton }
-import ./overlay { Labels, highlight_lines }
+import ./overlay { Labels, highlight_lines, mark_lines }
 import ./toolbar { Toolbar }
 
 var screen: HTMLCanvasElement? = none
@@ -43,8 +43,8 @@ task draw_frames {
     scene.draw(
       canvas,
       viewpoint.camera,
-      game.plan,
       game.morning,
+      mark_lines(),
       highlight_lines(),
       F32(now / 1000.0),
     )

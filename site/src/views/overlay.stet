@@ -2,11 +2,22 @@
 import shading { Vec2, smoothstep }
 import ../draw/highlights
 import ../draw/lines { Line }
+import ../draw/marks { marks_of }
 import ../game
 import ../preview
 import ../report { change_text }
 import ../tools
 import ../viewpoint
+
+pub fn mark_lines() -> List<Line> {
+  marks_of(
+    game.town,
+    tools.shown_layout,
+    game.plan,
+    game.morning,
+    is_color_chosen: tools.tool is :brush(_),
+  )
+}
 
 pub fn highlight_lines() -> List<Line> {
   var lines = List<Line>()
