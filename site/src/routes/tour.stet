@@ -25,6 +25,18 @@ pub spec fn fresh_passes(passes: [Pass], street: Leg) -> Int {
   passes.count(pass => not pass.is_repeat and (pass.leg == street or pass.leg == street.reversed()))
 }
 
+// Whether no repeat comes before a fresh pass along the same street.
+pub spec fn has_fresh_passes_first(passes: [Pass]) -> Bool {
+  every later in 0..passes.size {
+    every earlier in 0..later {
+      if passes[earlier].is_repeat and not passes[later].is_repeat {
+        passes[earlier].leg != passes[later].leg
+          and passes[earlier].leg != passes[later].leg.reversed()
+      }
+    }
+  }
+}
+
 pub spec fn is_connected(streets: [Leg]) -> Bool {
   every street in streets { can_reach(streets, streets[0].from, street.from) }
 }
@@ -36,6 +48,7 @@ pub spec fn is_odd_for(district: [Leg], roads: Roads, junction: Size) -> Bool {
 
 pub fn tour_of(district: [Leg], roads: Roads) -> Tour {
   claim result.is_closed()
+  claim has_fresh_passes_first(result.passes)
 
   // Each street that can be reached from the dump is collected as often as the district lists it,
   // so none is missed and none is collected twice.
@@ -74,6 +87,7 @@ pub fn tour_of(district: [Leg], roads: Roads) -> Tour {
 fn cover(streets: [Leg], start: Size, roads: Roads) -> Tour {
   proved require streets.size > 0 and start == streets[0].from
   claim result.is_closed()
+  claim has_fresh_passes_first(result.passes)
   claim every leg: Leg {
     fresh_passes(result.passes, leg) <= times_along(streets, leg)
   }
@@ -142,6 +156,7 @@ fn pair_up(odd: [Size], roads: Roads) -> List<(Size, Size)> {
 
 fn mark_repeats(circuit: [Leg], streets: [Leg]) -> List<Pass> {
   claim result.map(pass => pass.leg) == circuit
+  claim has_fresh_passes_first(result)
   claim every leg: Leg {
     fresh_passes(result, leg) == min(times_along(circuit, leg), times_along(streets, leg))
   }
@@ -161,6 +176,11 @@ fn mark_repeats(circuit: [Leg], streets: [Leg]) -> List<Pass> {
 
     invariant every other: Leg {
       fresh_passes(passes, other) + times_along(waiting, other) == times_along(streets, other)
+    }
+
+    invariant has_fresh_passes_first(passes)
+    invariant every pass in passes {
+      if pass.is_repeat { times_along(waiting, pass.leg) == 0 }
     }
 
     found = waiting.find_where(street => street == leg or street == leg.reversed())
