@@ -28,7 +28,7 @@ fn shortcut(town: Town) -> (Leg, Vec2) {
 
 // The alley makes both of its ends even, so it saves the shortest way between them.
 fn meters_saved_by(alley: Leg, town: Town) -> Int {
-  Plan(town, Layout(town)).roads.distances([alley.from], [alley.to])[0]
+  Plan(town, Layout(town)).roads.ways_from([alley.from]).meters_to(alley.to)
 }
 
 test "an alley between paired junctions is paved, and takes away their dots and their repeats" {

@@ -1,5 +1,7 @@
 // Strings legs together into one closed walk, by Hierholzer's algorithm.
-import ./legs { Leg, can_reach, degree, has_only_even_junctions, is_sealed, is_walk, times_along }
+import ./legs {
+  Leg, can_reach, degree, has_only_even_junctions, is_sealed, is_walk, keeps_to, times_along,
+}
 
 // Returns a closed walk from `start` that uses each leg within its reach exactly once.
 //
@@ -9,7 +11,7 @@ import ./legs { Leg, can_reach, degree, has_only_even_junctions, is_sealed, is_w
 pub fn circuit_of(passes: [Leg], start: Size) -> List<Leg> {
   proved require has_only_even_junctions(passes)
   claim terminates
-  claim is_walk(result, start, start)
+  claim is_walk(result, start, start) and keeps_to(result, passes)
   claim every leg: Leg { times_along(result, leg) <= times_along(passes, leg) }
   claim every leg in passes {
     if can_reach(passes, start, leg.from) { times_along(result, leg) == times_along(passes, leg) }
@@ -54,6 +56,10 @@ pub fn circuit_of(passes: [Leg], start: Size) -> List<Leg> {
   }
 
   prove every leg in passes { times_along(passes, leg) > 0 }
+  prove every leg in circuit {
+    times_along(circuit, leg) > 0 and times_along(passes, leg) > 0
+  }
+
   prove is_sealed(passes, used_up)
   circuit
 }

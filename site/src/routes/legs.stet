@@ -7,6 +7,10 @@ pub fn Leg.reversed(self) -> Leg { Leg { street: @street, from: @to, to: @from }
 
 pub fn Leg.touches(self, junction: Size) -> Bool { @from == junction or @to == junction }
 
+pub spec fn Leg.joins(self, one: Int, other: Int) -> Bool {
+  (@from == one and @to == other) or (@from == other and @to == one)
+}
+
 // How many of the legs go along the same street as `leg`, in either direction.
 pub spec fn times_along(legs: [Leg], leg: Leg) -> Int {
   legs.count(other => other == leg or other == leg.reversed())
@@ -27,6 +31,11 @@ pub spec fn is_walk(legs: [Leg], from: Size, to: Size) -> Bool {
   legs[0].from == from
     and legs[legs.size - 1].to == to
     and every k in 1..legs.size { legs[k - 1].to == legs[k].from }
+}
+
+// Whether each of the legs goes along one of the streets, in either direction.
+pub spec fn keeps_to(legs: [Leg], streets: [Leg]) -> Bool {
+  every leg in legs { streets.has(leg) or streets.has(leg.reversed()) }
 }
 
 // Whether none of the legs leads into or out of a group of junctions.

@@ -1,6 +1,6 @@
 // The streets that are open, and the shortest ways along them.
 import graph
-import ./legs { Leg, can_reach, reached_from }
+import ./legs { Leg, can_reach, is_walk, keeps_to, reached_from }
 
 // `served` has the junctions that a truck can get to from the dump.
 pub type Roads {
@@ -13,6 +13,7 @@ pub type Roads {
   claim every junction: Size {
     @served.has(junction) == can_reach(@streets, @dump, junction)
   }
+  claim @network.has_only_edges(@streets.map(street => (Int(street.from), Int(street.to))), true)
 
 // `meters` has the length of each of the streets.
 pub fn Roads.new(junction_count: Size, streets: [Leg], meters: [u32], dump: Size) -> Roads {
@@ -23,27 +24,10 @@ pub fn Roads.new(junction_count: Size, streets: [Leg], meters: [u32], dump: Size
   Roads { streets, dump, served: reached_from(streets, dump), meters, network }
 }
 
-// How far each of the goals is from the nearest of the starts. They must all be served.
-pub fn Roads.distances(self, starts: [Size], goals: [Size]) -> List<Int> {
-  paths = @paths_from(starts)
-  goals.map(goal => paths.cost(goal) else panic("served junctions are joined"))
-}
-
-// The shortest way from one served junction to another.
+// The shortest way from one served junction to another. It stops searching at the goal, so it's
+// quicker than `ways_from`, but nothing is proved of it.
 pub fn Roads.path(self, from: Size, to: Size) -> List<Leg> {
-  @legs_of(@network.shortest_path(from, to, @meters) else panic("served junctions are joined"))
-}
-
-// The shortest way from any of the starts to any of the goals. They must all be served.
-pub fn Roads.shortest_link(self, starts: [Size], goals: [Size]) -> List<Leg> {
-  paths = @paths_from(starts)
-  nearest = goals.min_by(goal => paths.cost(goal) else panic("served junctions are joined"))
-  @legs_of(
-    paths.path(nearest else panic("there's a goal")) else panic("served junctions are joined")
-  )
-}
-
-fn Roads.legs_of(self, path: graph.ShortestPath) -> List<Leg> {
+  path = @network.shortest_path(from, to, @meters) else panic("served junctions are joined")
   List.filled_by(path.edges.size, k => Leg {
     street: @streets[path.edges[k]].street,
     from: path.nodes[k],
@@ -51,7 +35,53 @@ fn Roads.legs_of(self, path: graph.ShortestPath) -> List<Leg> {
   })
 }
 
-fn Roads.paths_from(self, starts: [Size]) -> graph.ShortestPaths {
+// The shortest way from any of the starts to any of the goals. They must all be served.
+pub fn Roads.shortest_link(self, starts: [Size], goals: [Size]) -> List<Leg> {
+  claim keeps_to(result, @streets)
+
+  ways = @ways_from(starts)
+  ways.path_to(goals.min_by(goal => ways.meters_to(goal)) else panic("there's a goal"))
+}
+
+// The shortest way to each served junction, from the nearest of some starts.
+pub type Ways {
+  pub readonly starts: List<Size>,
+  pub readonly streets: [Leg],
+  paths: graph.ShortestPaths,
+}
+  claim every to: Size {
+    if not @starts.has(to) and @paths.last_step(to) is some((from, edge)) {
+      edge < @streets.size and @streets[edge].joins(from, to)
+    }
+  }
+
+pub fn Roads.ways_from(self, starts: [Size]) -> Ways {
+  claim result.starts == starts and result.streets == @streets
+
   // allow(slow-guard): Checking the starts costs far less than searching from them.
-  @network.shortest_paths(starts.map(start => Int(start)), @meters)
+  paths = @network.shortest_paths(starts.map(start => Int(start)), @meters)
+  Ways { starts, streets: @streets, paths }
+}
+
+pub fn Ways.meters_to(self, goal: Size) -> Int {
+  @paths.cost(goal) else panic("served junctions are joined")
+}
+
+// This goes back a step at a time, since the library proves each step but not a whole path.
+pub fn Ways.path_to(self, goal: Size) -> List<Leg> {
+  claim any start in @starts { is_walk(result, start, goal) }
+  claim keeps_to(result, @streets)
+
+  var path = List<Leg>(), at = goal
+  while not @starts.has(at) {
+    invariant is_walk(path, at, goal) and keeps_to(path, @streets)
+
+    (before, edge) = @paths.last_step(at) else panic("served junctions are joined")
+    leg = Leg { street: @streets[edge].street, from: before, to: at }
+    prove @streets[edge] == leg or @streets[edge] == leg.reversed()
+    path.insert(0, leg)
+    at = before
+  }
+
+  path
 }

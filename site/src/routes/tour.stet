@@ -1,7 +1,8 @@
 // Builds one closed tour that covers a district, by adding repeats until its junctions are even.
 import ./circuit { circuit_of }
 import ./legs {
-  Leg, can_reach, has_only_even_junctions, is_walk, odd_junctions, reached_from, times_along,
+  Leg, can_reach, has_only_even_junctions, is_walk, keeps_to, odd_junctions, reached_from,
+  times_along,
 }
 import ./pairing { cheapest_pairs }
 import ./roads { Roads }
@@ -18,6 +19,10 @@ pub data Tour { passes: List<Pass> = [], odd: Set<Size> = Set() }
 pub spec fn Tour.is_closed(self) -> Bool {
   @passes.is_empty()
     or is_walk(@passes.map(pass => pass.leg), @passes[0].leg.from, @passes[0].leg.from)
+}
+
+pub spec fn Tour.keeps_to(self, streets: [Leg]) -> Bool {
+  keeps_to(@passes.map(pass => pass.leg), streets)
 }
 
 // How many fresh passes go along a street, in either direction.
@@ -63,8 +68,11 @@ pub fn tour_of(district: [Leg], roads: Roads) -> Tour {
     fresh_passes(result.passes, leg) <= times_along(district, leg)
   }
 
-  // A connected district with only even junctions has no repeats.
+  // No pass goes along a street that's closed or doesn't exist.
   spec is_open = every street in district { roads.streets.has(street) }
+  claim if is_open { result.keeps_to(roads.streets) }
+
+  // A connected district with only even junctions has no repeats.
   claim if is_open and is_connected(district) and has_only_even_junctions(district) {
     every pass in result.passes { not pass.is_repeat }
   }
@@ -88,6 +96,7 @@ fn cover(streets: [Leg], start: Size, roads: Roads) -> Tour {
   proved require streets.size > 0 and start == streets[0].from
   claim result.is_closed()
   claim has_fresh_passes_first(result.passes)
+  claim if keeps_to(streets, roads.streets) { result.keeps_to(roads.streets) }
   claim every leg: Leg {
     fresh_passes(result.passes, leg) <= times_along(streets, leg)
   }
@@ -108,8 +117,7 @@ fn cover(streets: [Leg], start: Size, roads: Roads) -> Tour {
   joined = with_links(streets, start, roads)
   uneven = odd_junctions(joined).keys()
   prove uneven.is_empty() or legs.degree(joined, uneven[0]) % 2 != 0
-  pairs = pair_up(uneven, roads)
-  evened = copy joined + pairs.flat_map(((from, to)) => roads.path(from, to))
+  evened = copy joined + repeats_between(uneven, roads)
 
   // The pairing and the paths are only tested, so their work is checked here.
   if not odd_junctions(evened).is_empty() { panic("the repeats make every junction even") }
@@ -122,6 +130,7 @@ fn cover(streets: [Leg], start: Size, roads: Roads) -> Tour {
   prove every street in streets { evened.has(street) and can_reach(evened, start, street.from) }
   prove if is_connected(streets) and has_only_even_junctions(streets) { uneven.is_empty() }
   prove if is_connected(streets) and has_only_even_junctions(streets) { evened == streets }
+  prove if keeps_to(streets, roads.streets) { keeps_to(evened, roads.streets) }
   circuit = circuit_of(evened, start)
   prove every street in streets { times_along(circuit, street) >= times_along(streets, street) }
   Tour { passes: mark_repeats(circuit, streets), odd: odd_junctions(streets) }
@@ -133,6 +142,7 @@ fn with_links(streets: [Leg], start: Size, roads: Roads) -> List<Leg> {
   claim every street in streets { result.has(street) and can_reach(result, start, street.from) }
   claim every leg: Leg { times_along(result, leg) >= times_along(streets, leg) }
   claim if every street in streets { can_reach(streets, start, street.from) } { result == streets }
+  claim if keeps_to(streets, roads.streets) { keeps_to(result, roads.streets) }
 
   var joined: List<Leg> = streets
   loop {
@@ -146,12 +156,17 @@ fn with_links(streets: [Leg], start: Size, roads: Roads) -> List<Leg> {
   }
 }
 
-fn pair_up(odd: [Size], roads: Roads) -> List<(Size, Size)> {
+// Pairs up some junctions, and returns the shortest ways between partners.
+fn repeats_between(odd: [Size], roads: Roads) -> List<Leg> {
   claim if odd.is_empty() { result.is_empty() }
+  claim keeps_to(result, roads.streets)
 
   if odd.is_empty() { return [] }
-  distances = odd.map(junction => roads.distances([junction], odd))
-  cheapest_pairs(distances).map(((a, b)) => (odd[a], odd[b]))
+  ways = odd.map(junction => roads.ways_from([junction]))
+  distances = ways.map(from => odd.map(to => from.meters_to(to)))
+  var repeats = List<Leg>()
+  for (from, to) in cheapest_pairs(distances) { repeats += ways[from].path_to(odd[to]) }
+  repeats
 }
 
 fn mark_repeats(circuit: [Leg], streets: [Leg]) -> List<Pass> {
