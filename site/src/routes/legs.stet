@@ -88,6 +88,7 @@ pub fn reached_from(legs: [Leg], start: Size) -> Set<Size> {
 // The junctions where an odd number of the legs meet.
 pub fn odd_junctions(legs: [Leg]) -> Set<Size> {
   claim every junction: Size { result.has(junction) == (degree(legs, junction) % 2 != 0) }
+  claim result.size % 2 == 0
 
   var odd = Set<Size>()
   for k, leg in legs {

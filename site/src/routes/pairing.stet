@@ -34,10 +34,49 @@ type Obstacle = touch(Link) | dry_blossom(Int)
 // the moats around it.
 type Search { groups: List<Group>, group_of: List<Int>, reach: List<Int> }
 
+// How many of the pairs a point is in.
+pub spec fn times_paired(pairs: [(Int, Int)], point: Int) -> Int {
+  pairs.sum(pair => Int(pair.0 == point) + Int(pair.1 == point))
+}
+
+// Whether each of `count` points is in exactly one of the pairs, and they have no others.
+pub spec fn is_pairing(pairs: [(Int, Int)], count: Int) -> Bool {
+  (every point in 0..count { times_paired(pairs, point) == 1 })
+    and every pair in pairs { 0 <= pair.0 < count and 0 <= pair.1 < count }
+}
+
 // `distances[a][b]` is the distance between points a and b.
 pub fn cheapest_pairs(distances: [List<Int>]) -> List<(Int, Int)> {
   require distances.size % 2 == 0
+  proved require distances.size % 2 == 0
+  claim is_pairing(result, distances.size)
 
+  pair_off(distances.size, Search.run(distances).into_partners())
+}
+
+// Gives each point the partner that the search found for it. The search is only tested, so if it
+// named none, or one that's taken, another would do. A slip there could then make a tour longer,
+// but couldn't break it.
+fn pair_off(count: Size, partners: [Int?]) -> List<(Int, Int)> {
+  proved require count % 2 == 0
+  claim is_pairing(result, count)
+
+  var single = List.filled_by(count, point => Int(point)), pairs = List<(Int, Int)>()
+  while single.size >= 2 {
+    invariant single.size % 2 == 0
+    invariant every point in single { 0 <= point < count }
+    invariant every pair in pairs { 0 <= pair.0 < count and 0 <= pair.1 < count }
+    invariant every point in 0..count { times_paired(pairs, point) + single.count_of(point) == 1 }
+
+    point = single.remove(0)
+    found = single.find_where(other => other == partners[point])
+    pairs.push((point, single.remove(found else 0)))
+  }
+
+  pairs
+}
+
+fn Search.run(distances: [List<Int>]) -> Search {
   var search = Search {
     groups: List.filled_by(distances.size, point => Group { points: [point] }),
     group_of: List.filled_by(distances.size, point => point),
@@ -49,7 +88,7 @@ pub fn cheapest_pairs(distances: [List<Int>]) -> List<(Int, Int)> {
     if search.groups[group].partner is none { search.find_partner(group, distances) }
   }
 
-  search.into_pairs()
+  search
 }
 
 fn Search.find_partner(edit self, root: Int, distances: [List<Int>]) {
@@ -174,12 +213,12 @@ fn Search.open_blossom(edit self, id: Int) {
   for k in 1..blossom.ring.size by 2 { @pair(blossom.links[(base + k) % blossom.ring.size]) }
 }
 
-fn Search.into_pairs(take self) -> List<(Int, Int)> {
-  var pairs = List<(Int, Int)>()
+fn Search.into_partners(take self) -> List<Int?> {
+  var partners = List<Int?>()
   for point in 0..@group_of.size {
     while @group_of[point] != point { @open_blossom(@group_of[point]) }
-    if @groups[point].partner is some(link) and point < link.to { pairs.push((point, link.to)) }
+    partners.push(@groups[point].partner?.to)
   }
 
-  pairs
+  partners
 }

@@ -32,6 +32,10 @@ test "the nearest two points aren't paired if that would strand the others" {
 
 test "no points make no pairs" { expect cheapest_pairs([]).is_empty() }
 
+test "a point whose partner is missing or taken is paired all the same" {
+  expect pair_off(6, [3, 3, none, 0, none, 5]) == [(0, 3), (1, 2), (4, 5)]
+}
+
 // A small map has many ties, and points on top of each other.
 test "no pairing of points on a map is cheaper" {
   side = each(4, 1000)

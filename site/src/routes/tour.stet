@@ -118,9 +118,7 @@ fn cover(streets: [Leg], start: Size, roads: Roads) -> Tour {
   uneven = odd_junctions(joined).keys()
   prove uneven.is_empty() or legs.degree(joined, uneven[0]) % 2 != 0
   evened = copy joined + repeats_between(uneven, roads)
-
-  // The pairing and the paths are only tested, so their work is checked here.
-  if not odd_junctions(evened).is_empty() { panic("the repeats make every junction even") }
+  prove has_only_even_junctions(evened)
 
   // Adding the repeats cuts nothing off, so the circuit still reaches every street.
   prove every group: SpecSet<Size> {
@@ -158,14 +156,38 @@ fn with_links(streets: [Leg], start: Size, roads: Roads) -> List<Leg> {
 
 // Pairs up some junctions, and returns the shortest ways between partners.
 fn repeats_between(odd: [Size], roads: Roads) -> List<Leg> {
+  proved require odd.size % 2 == 0
+  proved require every later in 0..odd.size {
+    every earlier in 0..later { odd[earlier] != odd[later] }
+  }
+
   claim if odd.is_empty() { result.is_empty() }
   claim keeps_to(result, roads.streets)
+
+  // They flip just those junctions between odd and even.
+  claim every junction: Size {
+    (legs.degree(result, junction) % 2 != 0) == odd.has(junction)
+  }
 
   if odd.is_empty() { return [] }
   ways = odd.map(junction => roads.ways_from([junction]))
   distances = ways.map(from => odd.map(to => from.meters_to(to)))
+  pairs = cheapest_pairs(distances)
   var repeats = List<Leg>()
-  for (from, to) in cheapest_pairs(distances) { repeats += ways[from].path_to(odd[to]) }
+  for k, (from, to) in pairs {
+    invariant keeps_to(repeats, roads.streets)
+    invariant every point in 0..odd.size {
+      (legs.degree(repeats, odd[point]) + pairing.times_paired(pairs[..k], point)) % 2 == 0
+    }
+
+    invariant every junction: Size { odd.has(junction) or legs.degree(repeats, junction) % 2 == 0 }
+
+    prove ways[from].starts == [odd[from]]
+    path = ways[from].path_to(odd[to])
+    proof walk_flips_its_ends(path, odd[from], odd[to])
+    repeats += path
+  }
+
   repeats
 }
 

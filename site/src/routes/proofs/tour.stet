@@ -28,3 +28,13 @@ proof fn connected_district_is_served_whole(district: [Leg], served: Leg, roads:
     .difference(group)
   prove legs.is_sealed(district, others)
 }
+
+// A walk leaves each junction as often as it enters it, except at its two ends.
+proof fn walk_flips_its_ends(walk: [Leg], from: Size, to: Size) {
+  require is_walk(walk, from, to)
+  claim every junction: Size {
+    (legs.degree(walk, junction) + Int(junction == from) + Int(junction == to)) % 2 == 0
+  }
+
+  if walk.last() is some(last) { walk_flips_its_ends(walk[..walk.size - 1], from, last.from) }
+}
