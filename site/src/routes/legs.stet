@@ -3,7 +3,11 @@
 // One drive along a street, from the junction at one end to the junction at the other.
 pub data Leg { street: Size, from: Size, to: Size }
 
-pub fn Leg.reversed(self) -> Leg { Leg { street: @street, from: @to, to: @from } }
+pub fn Leg.reversed(self) -> Leg {
+  claim result.street == @street and result.from == @to and result.to == @from
+
+  Leg { street: @street, from: @to, to: @from }
+}
 
 pub fn Leg.touches(self, junction: Size) -> Bool { @from == junction or @to == junction }
 

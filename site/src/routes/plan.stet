@@ -1,24 +1,86 @@
 // The tours that follow from a layout.
 import ../town/layout { District, Layout }
 import ../town/town { Town }
-import ./legs { Leg }
+import ./legs { Leg, can_reach, has_only_even_junctions }
 import ./roads { Roads }
-import ./tour { Tour, tour_of }
+import ./tour { Tour, has_fresh_passes_first, is_connected, is_odd_for, tour_of }
+
+part proofs/plan
 
 // `tours` has one for each district, in order.
 pub type Plan { pub readonly roads: Roads, pub readonly tours: List<Tour> }
 
+// Whether a street is open, is the district's, and can be reached from the dump.
+spec fn is_due(street: Int, district: District, town: Town, layout: Layout, roads: Roads) -> Bool {
+  layout.is_open.get(street) == true
+    and layout.district_of.get(street) == district
+    and can_reach(roads.streets, roads.dump, town.streets[street].from)
+}
+
+// Whether a tour keeps every rule, for a district as the user has painted it.
+spec fn is_tour_for(
+  tour: Tour,
+  district: District,
+  town: Town,
+  layout: Layout,
+  roads: Roads,
+) -> Bool {
+  can_be_driven = tour.is_closed() and tour.keeps_to(roads.streets)
+
+  collects_its_own = every street in 0..town.streets.size {
+    tour.times_collected(street) == Int(is_due(street, district, town, layout, roads))
+  }
+
+  own = roads.streets.filter(leg => layout.district_of.get(leg.street) == district)
+  needs_repeats = not is_connected(own) or not has_only_even_junctions(own)
+  knows_odd_junctions = every junction: Size {
+    tour.odd.has(junction) == is_odd_for(own, roads, junction)
+  }
+
+  can_be_driven
+    and collects_its_own
+    and has_fresh_passes_first(tour.passes)
+    and (needs_repeats or every pass in tour.passes { not pass.is_repeat })
+    and knows_odd_junctions
+}
+
 pub fn Plan.new(town: Town, layout: Layout) -> Plan {
+  claim layout.has_open(town, result.roads.streets)
+  claim town.blocks[layout.dump].corners.has(result.roads.dump)
+  claim result.tours.size == District.all.size
+  claim every district: District {
+    is_tour_for(result.tours[Int(district)], district, town, layout, result.roads)
+  }
+
   open = layout.open_streets(town)
   meters = open.map(leg => town.streets[leg.street].meters)
   roads = Roads(town.junctions.size, open, meters, layout.dump_gate(town))
-  tours = District.all.map(
-    district => tour_of(open.filter(leg => layout.district_of[leg.street] == district), roads)
-  )
+  tours = District.all.map(district => tour_for(district, town, layout, roads))
   Plan { roads, tours }
 }
 
-pub fn Plan.tour(self, district: District) -> read Tour { @tours[Int(district)] }
+fn tour_for(district: District, town: Town, layout: Layout, roads: Roads) -> Tour {
+  proved require layout.has_open(town, roads.streets)
+  claim is_tour_for(result, district, town, layout, roads)
+
+  own = roads.streets.filter(leg => layout.district_of[leg.street] == district)
+  prove own == roads.streets.filter(leg => layout.district_of.get(leg.street) == district)
+  planned = tour_of(own, roads)
+  prove every street in own { roads.streets.has(street) }
+  prove every street in 0..town.streets.size {
+    planned.times_collected(street) == Int(is_due(street, district, town, layout, roads))
+  } by {
+    collects_if_due(town.leg_along(street), planned, own, district, town, layout, roads)
+  }
+
+  planned
+}
+
+pub fn Plan.tour(self, district: District) -> read Tour {
+  claim identical(result, @tours[Int(district)])
+
+  @tours[Int(district)]
+}
 
 // How many meters of a district's tour are repeats.
 pub fn Plan.doubling_back(self, town: Town, district: District) -> Int {

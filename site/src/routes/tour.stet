@@ -30,6 +30,11 @@ pub spec fn fresh_passes(passes: [Pass], street: Leg) -> Int {
   passes.count(pass => not pass.is_repeat and (pass.leg == street or pass.leg == street.reversed()))
 }
 
+// The same, by the street's number.
+pub spec fn Tour.times_collected(self, street: Int) -> Int {
+  @passes.count(pass => not pass.is_repeat and pass.leg.street == street)
+}
+
 // Whether no repeat comes before a fresh pass along the same street.
 pub spec fn has_fresh_passes_first(passes: [Pass]) -> Bool {
   every later in 0..passes.size {
@@ -63,9 +68,13 @@ pub fn tour_of(district: [Leg], roads: Roads) -> Tour {
     }
   }
 
-  // A truck never collects another district's street.
+  // A truck never collects another district's street, or one that's cut off from the dump.
   claim every leg: Leg {
     fresh_passes(result.passes, leg) <= times_along(district, leg)
+  }
+
+  claim every street in roads.streets {
+    can_reach(roads.streets, roads.dump, street.from) or fresh_passes(result.passes, street) == 0
   }
 
   // No pass goes along a street that's closed or doesn't exist.
@@ -87,6 +96,10 @@ pub fn tour_of(district: [Leg], roads: Roads) -> Tour {
   streets = district.filter(street => roads.served.has(street.from))
   first = streets.first() else return Tour {}
   proof served_streets_are_kept(district, streets, roads)
+  prove every street in roads.streets {
+    roads.served.has(street.from) == roads.served.has(street.to)
+  }
+
   proof connected_district_is_served_whole(district, first, roads)
   prove if is_open and is_connected(district) { streets == district }
   cover(streets, first.from, roads)

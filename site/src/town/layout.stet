@@ -50,14 +50,37 @@ fn Layout.share_out(edit self, town: Town, roads: [Leg], districts: [District]) 
   }
 }
 
+// Whether the legs are just the open streets, each once, between the junctions that the town says.
+pub spec fn Layout.has_open(self, town: Town, legs: [Leg]) -> Bool {
+  (every street in 0..town.streets.size {
+    legs.count(leg => leg.street == street) == Int(@is_open.get(street) == true)
+  })
+    and every leg in legs {
+      town.streets.get(leg.street) is some(street)
+        and leg.from == street.from
+        and leg.to == street.to
+    }
+}
+
 pub fn Layout.open_streets(self, town: Town) -> List<Leg> {
-  List
-    .filled_by(town.streets.size, street => town.leg_along(street))
-    .filter(leg => @is_open[leg.street])
+  claim @has_open(town, result)
+
+  var open = List<Leg>()
+  for street in 0..town.streets.size {
+    invariant every other in 0..town.streets.size {
+      open.count(leg => leg.street == other) == Int(other < street and @is_open.get(other) == true)
+    }
+
+    if @is_open[street] { open.push(town.leg_along(street)) }
+  }
+
+  open
 }
 
 // The junction where trucks tip their loads, at the dump's corner nearest the middle of town.
 pub fn Layout.dump_gate(self, town: Town) -> Size {
+  claim town.blocks[@dump].corners.has(result)
+
   town.blocks[@dump].corners.min_by(corner => town.junctions[corner].length().to_int_clamped())
     else panic("a block has corners")
 }

@@ -9,6 +9,10 @@ proof fn served_streets_are_kept(district: [Leg], streets: [Leg], roads: Roads) 
       times_along(streets, leg) == times_along(district, leg)
     }
   }
+
+  claim every leg: Leg {
+    roads.served.has(leg.from) or roads.served.has(leg.to) or times_along(streets, leg) == 0
+  }
 }
 
 // If one street of a connected district is served, they all are, since no open street leads from a
