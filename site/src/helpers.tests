@@ -29,6 +29,41 @@ pub fn random_layout(town: Town, seed: Int) -> Layout {
   layout
 }
 
+// Each road goes to one of the first few districts, by lot.
+pub fn scattered_layout(town: Town, district_count: Int) -> Layout {
+  var layout = Layout(town), rng = random.new(town.number)
+  for street in town.streets_of_kind(:road) {
+    layout.paint(town, District.all[rng.below(district_count)], town.middle_of(street), 1)
+  }
+
+  layout
+}
+
+// How far each junction is along open streets. It's slow, and shares no code with the planner.
+pub fn meters_from(start: Size, town: Town, layout: Layout) -> List<Int?> {
+  var meters = List<Int?>.filled(town.junctions.size, none), next = 0
+  var improved: List<Size> = [start]
+  var neighbors = List.filled(town.junctions.size, List<(Size, Int)>())
+  for number, street in town.streets {
+    if not layout.is_open[number] { continue }
+    neighbors[street.from].push((street.to, street.meters))
+    neighbors[street.to].push((street.from, street.meters))
+  }
+
+  meters[start] = 0
+  while improved.get(next) is some(from) and meters[from] is some(so_far) {
+    for (to, length) in neighbors[from] {
+      if meters[to] is some(best) and best <= so_far + length { continue }
+      meters[to] = so_far + length
+      improved.push(to)
+    }
+
+    next += 1
+  }
+
+  meters
+}
+
 // The GPU is drawn in software, which is slow, so it only draws when a test wants to look.
 pub fn open_town() -> BrowserTab {
   tab = open_blank_tab()

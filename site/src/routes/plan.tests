@@ -1,5 +1,5 @@
-import random
 import shading { Vec2 }
+import ../helpers { scattered_layout }
 import ../town/town { town_count }
 
 fn Plan.fresh_streets(self) -> List<Size> {
@@ -52,10 +52,6 @@ test "with every bridge closed, the far bank has no tours" {
 
 test "districts that are scattered street by street still get every street collected" {
   town = Town(each(1..=5))
-  var layout = Layout(town), rng = random.new(town.number)
-  for street in town.streets_of_kind(:road) {
-    layout.paint(town, District.all[rng.below(town.number + 1)], town.middle_of(street), 1)
-  }
-
+  layout = scattered_layout(town, town.number + 1)
   expect Plan(town, layout).fresh_streets() == layout.open_streets(town).map(leg => leg.street)
 }
