@@ -1,10 +1,22 @@
+import random
 import shading { vec2 }
+import ../helpers { meters_from, random_layout }
 import ../routes/tour { Pass }
 import ../town/layout { Layout }
+import ../town/town { TownNumber, town_count }
+import ./truck { Task }
 
-fn first_town() -> (Town, Layout, Plan) {
-  town = Town(1)
+fn untouched(number: TownNumber) -> (Town, Layout, Plan) {
+  town = Town(number)
   layout = Layout(town)
+  plan = Plan(town, layout)
+  (town, layout, plan)
+}
+
+// A test that calls this runs in every town, as it starts and as a user might leave it.
+fn each_layout() -> (Town, Layout, Plan) {
+  town = Town(each(1..=town_count))
+  layout = if each(false, true) { random_layout(town, town.number) } else { Layout(town) }
   plan = Plan(town, layout)
   (town, layout, plan)
 }
@@ -23,41 +35,82 @@ fn with_bridges_closed(town: Town, take layout: Layout) -> Layout {
 }
 
 test "each truck paints its whole tour in order, however often it breaks off" {
-  (town, _, plan) = first_town()
+  set_time_limit(2m)
+  (town, layout, plan) = each_layout()
   morning = Morning.forecast(town, plan)
-  expect morning.progress.bags.at_dump.sum() == 100_000
+  (put_out, from_dump) = (Progress(town).bags.on_curbs, meters_from(plan.roads.dump, town, layout))
+  cut_off =
+    town.streets_of_kind(:road).filter(street => from_dump[town.streets[street].from] is none)
+  expect morning.progress.bags.at_dump.sum() == 100_000 - cut_off.sum(street => put_out[street])
   for district in District.all {
     (painted, tour) = (morning.painted_by(district), plan.tour(district).passes)
-    start = tour.find(painted[0]) else panic("it starts on its tour")
+    expect painted.size == tour.size
+    start = tour.find(painted.first() else continue) else panic("it starts on its tour")
     expect painted == tour[start..] + tour[..start]
   }
 }
 
-test "a full truck goes to the dump, tips it all, and resumes where it broke off" {
-  (town, _, plan) = first_town()
-  var morning = Morning(town, plan)
-  while morning.trucks[0].task is not :drive(_, :to_dump) { morning.advance(1s, town, plan) }
-  next = copy morning.trucks[0].ahead[0].leg
-  expect morning.progress.bags.in_trucks[0] + morning.progress.bags.on_curbs[next.street] > 3_600
+// A plain model of when a truck that makes these passes is back at the dump, and empty.
+fn done_by_adding_up(passes: [Pass], district: District, town: Town, layout: Layout) -> Duration {
+  (put_out, from_dump) =
+    (Progress(town).bags.on_curbs, meters_from(layout.dump_gate(town), town, layout))
+  var stops: List<Size> = [passes[0].leg.from], load = 0, bag_count = 0
+  for pass in passes.filter(pass => not pass.is_repeat) {
+    if load + put_out[pass.leg.street] > 3_600 {
+      stops.push(pass.leg.from)
+      load = 0
+    }
 
-  while morning.trucks[0].task != :tip { morning.advance(1s, town, plan) }
-  expect morning.trucks[0].at == plan.roads.dump
-  while morning.trucks[0].task == :tip { morning.advance(1s, town, plan) }
-  expect morning.progress.bags.in_trucks[0] == 0
-  while morning.trucks[0].task is :drive(_, :to_tour) { morning.advance(1s, town, plan) }
-  expect morning.trucks[0].task == :drive(next, :collecting)
+    load += put_out[pass.leg.street]
+    bag_count += put_out[pass.leg.street]
+  }
+
+  on_tour = passes.sum(pass => Int(town.streets[pass.leg.street].meters))
+  off_tour = stops.sum(stop => 2 * (from_dump[stop] else panic("a tour can be reached")))
+  6h + 25s * Int(district) + 330ms * (on_tour + off_tour) + (725ms + 60ms) * bag_count
+}
+
+test "each truck is done when its driving, loading and tipping add up to" {
+  set_time_limit(2m)
+  (town, layout, plan) = each_layout()
+  morning = Morning.forecast(town, plan)
+  for district in District.all.filter(district => not plan.tour(district).passes.is_empty()) {
+    expect morning.worked_until[Int(district)]
+      == done_by_adding_up(morning.painted_by(district), district, town, layout)
+  }
+}
+
+test "a full truck goes to the dump, tips it all, and resumes where it broke off" {
+  set_time_limit(2m)
+  (town, _, plan) = untouched(each(1..=town_count))
+  k = (town.number - 1) % District.all.size
+  var morning = Morning(town, plan)
+  while morning.trucks[k].task is not :drive(_, :to_dump) { morning.advance(1s, town, plan) }
+  next = copy morning.trucks[k].ahead[0].leg
+  expect morning.progress.bags.in_trucks[k] + morning.progress.bags.on_curbs[next.street] > 3_600
+
+  while morning.trucks[k].task != :tip { morning.advance(1s, town, plan) }
+  expect morning.trucks[k].at == plan.roads.dump
+  while morning.trucks[k].task == :tip { morning.advance(1s, town, plan) }
+  expect morning.progress.bags.in_trucks[k] == 0
+  while morning.trucks[k].task is :drive(_, :to_tour) { morning.advance(1s, town, plan) }
+  expect morning.trucks[k].task == :drive(next, :collecting)
 }
 
 test "the forecast is exact, however long the frames are" {
-  (town, _, plan) = first_town()
-  frame = each(1499ms, 7m)
-  var morning = Morning(town, plan)
-  while not morning.is_over() { morning.advance(frame, town, plan) }
-  expect morning.worked_until == Morning.forecast(town, plan).worked_until
+  set_time_limit(2m)
+  (town, _, plan) = each_layout()
+  forecast = Morning.forecast(town, plan)
+  for frame in [1499ms, 7m] {
+    var morning = Morning(town, plan)
+    while not morning.is_over() { morning.advance(frame, town, plan) }
+    expect morning.worked_until == forecast.worked_until and morning.clock == forecast.ended_at()
+    expect morning.progress.bags == forecast.progress.bags
+  }
 }
 
 test "trucks that are cut off wait with their loads, and finish once a bridge opens" {
-  (town, layout, plan) = first_town()
+  (town, layout, plan) = untouched(1)
   cut_off = Plan(town, with_bridges_closed(town, layout))
   var morning = Morning(town, plan)
   morning.advance(30m, town, plan)
@@ -71,51 +124,123 @@ test "trucks that are cut off wait with their loads, and finish once a bridge op
   expect morning.bags_left() == 0
 }
 
-type Edit = paint(district: District, x: i8, y: i8) | alley(u8) | bridge(u8) | dump(u8)
+type Edit =
+  | paint(district: District, x: i8, y: i8)
+  | alley(u16)
+  | bridge(u8)
+  | dump(u16)
+  | close_bridges
 
 fn edited(town: Town, take layout: Layout, change: Edit) -> Layout {
-  bridges = town.streets_of_kind(:bridge)
+  (alleys, bridges) = (town.streets_of_kind(:alley), town.streets_of_kind(:bridge))
   match change {
     :paint(district, x, y) => layout.paint(town, district, vec2(F32(x), F32(y)) * 9, 300)
-    :alley(block) => layout.toggle(town, town.blocks[block].alleys[0])
+    :alley(k) => layout.toggle(town, alleys[Int(k) % alleys.size])
     :bridge(k) => layout.toggle(town, bridges[Int(k) % bridges.size])
-    :dump(block) => layout.move_dump(town, block)
+    :dump(k) => layout.move_dump(town, Int(k) % town.blocks.size)
+    :close_bridges => return with_bridges_closed(town, layout)
   }
 
   layout
 }
 
-type FewEdits = List<(Edit, u8)> where it.size <= 5
+// No street is driven in ten seconds, so this sees each one that a truck turns into.
+fn Morning.watch(edit self, time: Duration, town: Town, layout: Layout, plan: Plan) {
+  for _ in 0..time.ms() / 10_000 {
+    if @is_over() { return }
+    before = @trucks.map(truck => (truck.task, truck.at))
+    @advance(10s, town, plan)
+    @expect_fair_moves(before, layout, plan)
+  }
+}
 
-test "whatever is changed while they work, no truck jumps and no street is missed" (
-  edits: FewEdits,
-) {
-  set_time_limit(120s)
-  var (town, layout, plan) = first_town()
+fn Morning.expect_fair_moves(self, before: [(Task, Size)], layout: Layout, plan: Plan) {
+  for k, truck in @trucks {
+    (last_task, was_at) = before[k]
+    match truck.task {
+      :drive(leg, purpose) => if truck.task != last_task {
+        expect leg.from == was_at and layout.is_open[leg.street]
+        expect plan.roads.streets.has(leg) or plan.roads.streets.has(leg.reversed())
+        expect purpose != :collecting or layout.district_of[leg.street] == truck.district
+      }
+      :tip | :parked => expect truck.at == was_at and truck.at == plan.roads.dump
+      :stranded => expect truck.at == was_at and not plan.roads.served.has(truck.at)
+      :wait_turn => expect truck.at == was_at
+    }
+  }
+}
+
+// Each edit comes some minutes after the last, and then the morning runs to its end.
+fn expect_nothing_missed(number: TownNumber, edits: [(Edit, u8)]) {
+  var (town, layout, plan) = untouched(number)
   var morning = Morning(town, plan)
   for (change, minutes) in edits {
-    // No street is driven in ten seconds, so this sees each one that a truck turns into.
-    for _ in 0..Int(minutes) * 6 {
-      before = morning.trucks.map(truck => (truck.task, truck.at))
-      morning.advance(10s, town, plan)
-      for k, truck in morning.trucks {
-        if truck.task != before[k].0 and truck.task is :drive(leg, _) {
-          expect leg.from == before[k].1 and layout.is_open[leg.street]
-        }
-      }
-    }
-
+    morning.watch(1m * Int(minutes), town, layout, plan)
     layout = edited(town, layout, change)
+    trucks = morning.trucks.map(truck => (truck.task, truck.at))
     before = replace(edit plan, Plan(town, layout))
     morning.change_plan(town, before, plan)
+    morning.expect_fair_moves(trucks, layout, plan)
   }
 
-  morning.advance(100h, town, plan)
+  morning.watch(100h, town, layout, plan)
   expect morning.is_over()
+  collected = morning.progress.strokes.filter(stroke => not stroke.is_repeat)
+  streets = Set.of(collected.map(stroke => stroke.leg.street))
+  expect streets.size == collected.size
   for leg in plan.roads.streets {
     truck = morning.trucks[Int(layout.district_of[leg.street])]
     if plan.roads.served.has(leg.from) and truck.task != :stranded {
-      expect morning.progress.bags.on_curbs[leg.street] == 0
+      expect morning.progress.bags.on_curbs[leg.street] == 0 and streets.has(leg.street)
     }
   }
+
+  // Each truck has carried just the bags of the streets that it painted brightly.
+  (put_out, now) = (Progress(town).bags.on_curbs, morning.progress.bags)
+  for k, truck in morning.trucks {
+    own = collected.filter(stroke => stroke.district == truck.district)
+    expect now.in_trucks[k] + now.at_dump[k] == own.sum(stroke => put_out[stroke.leg.street])
+    expect now.in_trucks[k] == 0 or truck.task == :stranded
+  }
+}
+
+type FewEdits = List<(Edit, u8)> where it.size <= 5
+
+test "whatever is changed while they work, no truck jumps and no street is missed" (
+  number: TownNumber,
+  edits: FewEdits,
+) {
+  set_time_limit(120s)
+  expect_nothing_missed(number, edits)
+}
+
+fn random_edit(edit rng: random.Rng) -> Edit {
+  match rng.below(8) {
+    0 => :close_bridges
+    1 | 2 => :bridge(u8(rng.below(256)))
+    3 => :alley(u16(rng.below(1000)))
+    4 => :dump(u16(rng.below(1000)))
+    else => :paint(District.all[rng.below(6)], i8(rng.between(-120, 120)), i8(rng.between(-90, 90)))
+  }
+}
+
+test "in every town, no street is missed in a morning of a dozen changes" {
+  set_time_limit(5m)
+  number = each(1..=town_count)
+  var rng = random.new(number)
+  expect_nothing_missed(number, List.filled_by(12, _ => (random_edit(edit rng), u8(rng.below(60)))))
+}
+
+test "a truck that's tipping when the dump moves takes the rest of its load there" {
+  (town, layout, plan) = untouched(1)
+  moved = edited(town, layout, :dump(40))
+  new_plan = Plan(town, moved)
+  var morning = Morning(town, plan)
+  while morning.progress.bags.at_dump[0] == 0 { morning.advance(10s, town, plan) }
+  (tipped, ahead) = (morning.progress.bags.at_dump[0], copy morning.trucks[0].ahead)
+  morning.change_plan(town, plan, new_plan)
+  morning.watch(1m, town, moved, new_plan)
+  expect morning.trucks[0].task is :drive(_, :to_dump)
+    and morning.progress.bags.at_dump[0] == tipped
+  expect morning.trucks[0].ahead == ahead
 }
