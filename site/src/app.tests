@@ -138,10 +138,10 @@ test "the clock runs at the chosen speed, pauses and starts over" {
 test "the morning ends when the forecast says, and then the next one begins" {
   set_time_limit(5m)
   tab = open_town()
-  expect tab.texts(css(".forecast dd")) == ["12,450 m", "12:33"]
-  expect tab.texts(css(".scores tbody tr:first-child td")) == ["Coral", "26", "1,925 m", "12:33"]
+  expect tab.texts(css(".forecast dd")) == ["12,450 m", "12:34"]
+  expect tab.texts(css(".scores tbody tr:first-child td")) == ["Coral", "26", "1,925 m", "12:34"]
   finish_morning(tab)
-  expect tab.texts(css(".banner > *")) == ["33 minutes late", "The last truck was done at 12:33."]
+  expect tab.texts(css(".banner > *")) == ["34 minutes late", "The last truck was done at 12:34."]
   tab.click("¼×")
   wait(9s)
   expect tab.texts(css(".clock")) == ["6:00"] and not tab.is_visible(css(".banner"))

@@ -108,12 +108,12 @@ test "the page shows the right figures and dots once the dump's streets are pain
   tab.click("Pause")
   tab.click("Paint Lime")
   click_at(tab, dump_block(town).center)
-  expect row(tab, :lime) == ["Lime", "24", "2,730 m", "11:59"]
+  expect row(tab, :lime) == ["Lime", "24", "2,730 m", "12:02"]
 
   tab.click("Undo")
   tab.click("Paint Violet")
   click_at(tab, dump_block(town).center)
-  expect row(tab, :violet) == ["Violet", "28", "2,091 m", "12:03"]
+  expect row(tab, :violet) == ["Violet", "28", "2,091 m", "12:01"]
   tab.click("Dump")
   draw_frame(tab)
   (south_corner, end_of_single_street) = (town.junctions[302], town.junctions[272])

@@ -131,7 +131,7 @@ test "the dump moves to the block that's clicked, which changes the times but no
   draw_frame(tab)
   expect is_close(color_at(tab, place), 0x5b4632)
   expect not is_close(color_at(tab, town.blocks[Layout(town).dump].center), 0x5b4632)
-  expect tab.texts(css(".forecast dd")) is ["12,450 m", done_at] and done_at != "12:33"
+  expect tab.texts(css(".forecast dd")) is ["12,450 m", done_at] and done_at != "12:34"
 }
 
 test "pointing at an alley says what it would save, and lights up the repeats that would go" {
@@ -161,14 +161,16 @@ test "pointing at an alley says what it would save, and lights up the repeats th
   }
 }
 
-test "two more bridges and a better place for the dump get every street done by noon" {
+test "two more bridges, a better place for the dump and an alley get every street done by noon" {
   set_time_limit(5m)
   (tab, town) = (open_town(), Town(1))
   bridges = town.streets_of_kind(:bridge)
   click_at(tab, town.middle_of(bridges[1]))
   click_at(tab, town.middle_of(bridges[3]))
   tab.click("Dump")
-  click_at(tab, vec2(-510, -192))
+  click_at(tab, vec2(-409, -100))
+  tab.click("Find an alley")
+  wait(10s)
   expect tab.texts(css(".verdict")) == ["Every street by noon"]
   tab.click("Restart the morning")
   finish_morning(tab)

@@ -46,7 +46,18 @@ test "each truck paints its whole tour in order, however often it breaks off" {
     (painted, tour) = (morning.painted_by(district), plan.tour(district).passes)
     expect painted.size == tour.size
     start = tour.find(painted.first() else continue) else panic("it starts on its tour")
-    expect painted == tour[start..] + tour[..start]
+    expect painted.map(pass => pass.leg) == (tour[start..] + tour[..start]).map(pass => pass.leg)
+  }
+}
+
+test "a truck's first pass along one of its streets is bright, and every other pass is gray" {
+  set_time_limit(2m)
+  (town, layout, plan) = each_layout()
+  var driven = Set<Size>()
+  for stroke in Morning.forecast(town, plan).progress.strokes {
+    is_own = layout.district_of[stroke.leg.street] == stroke.district
+    expect stroke.is_repeat == (not is_own or driven.has(stroke.leg.street))
+    if is_own { driven.add(stroke.leg.street) }
   }
 }
 
@@ -161,7 +172,9 @@ fn Morning.expect_fair_moves(self, before: [(Task, Size)], layout: Layout, plan:
       :drive(leg, purpose) => if truck.task != last_task {
         expect leg.from == was_at and layout.is_open[leg.street]
         expect plan.roads.streets.has(leg) or plan.roads.streets.has(leg.reversed())
-        expect purpose != :collecting or layout.district_of[leg.street] == truck.district
+        is_own = layout.district_of[leg.street] == truck.district
+        if purpose == :collecting { expect is_own }
+        if purpose == :repeating and is_own { expect @progress.is_taken[leg.street] }
       }
       :tip | :parked => expect truck.at == was_at and truck.at == plan.roads.dump
       :stranded => expect truck.at == was_at and not plan.roads.served.has(truck.at)

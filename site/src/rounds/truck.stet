@@ -65,7 +65,7 @@ pub fn Truck.join_tour(edit self, tour: Tour, town: Town, is_taken: [Bool]) {
   ) else return
   start = tour.passes.find(nearest) else panic("it's one of the tour's passes")
   var is_skipping = false
-  for pass in tour.passes[start..] + tour.passes[..start] {
+  for pass in tour.passes_from(start) {
     if not pass.is_repeat { is_skipping = is_taken[pass.leg.street] }
     if is_skipping {
       while @ahead.last()?.is_repeat == true { _ = @ahead.pop() }

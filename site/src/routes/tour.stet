@@ -204,6 +204,23 @@ fn repeats_between(odd: [Size], roads: Roads) -> List<Leg> {
   repeats
 }
 
+// The passes that a truck makes if it joins at `start`. It may then come to a repeat before the
+// fresh pass along the same street, so those two change places.
+pub fn Tour.passes_from(self, start: Size) -> List<Pass> {
+  require start <= @passes.size
+  claim result.map(pass => pass.leg) == (@passes[start..] + @passes[..start]).map(pass => pass.leg)
+  claim every leg: Leg { fresh_passes(result, leg) == fresh_passes(@passes, leg) }
+  claim has_fresh_passes_first(result)
+
+  turned = @passes[start..] + @passes[..start]
+  circuit = turned.map(pass => pass.leg)
+  streets = turned.filter(pass => not pass.is_repeat).map(pass => pass.leg)
+  prove every leg: Leg { fresh_passes(turned, leg) == fresh_passes(@passes, leg) }
+  prove every leg: Leg { times_along(streets, leg) == fresh_passes(turned, leg) }
+  prove every leg: Leg { times_along(circuit, leg) >= fresh_passes(turned, leg) }
+  mark_repeats(circuit, streets)
+}
+
 fn mark_repeats(circuit: [Leg], streets: [Leg]) -> List<Pass> {
   claim result.map(pass => pass.leg) == circuit
   claim has_fresh_passes_first(result)
