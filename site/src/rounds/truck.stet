@@ -4,7 +4,7 @@
 import shading { Vec2 }
 import ../routes/legs { Leg }
 import ../routes/roads { Roads }
-import ../routes/tour { Pass, Tour }
+import ../routes/tour { Pass, Tour, fresh_passes, has_fresh_passes_first }
 import ../town/layout { District }
 import ../town/town { Town }
 import ./progress { Progress, Stroke }
@@ -55,24 +55,51 @@ pub fn Truck.stroke(self) -> Stroke? {
   }
 }
 
+// Whether some passes collect just those of a whole tour's streets that are still waiting.
+spec fn collects_the_rest(passes: [Pass], whole: [Pass], is_taken: [Bool]) -> Bool {
+  every leg: Leg {
+    fresh_passes(passes, leg)
+      == if is_taken.get(leg.street) == true { 0 } else { fresh_passes(whole, leg) }
+  }
+}
+
 // Joins a tour at its nearest street that's still waiting, and goes once around from there. Streets
 // that were collected earlier are left out, along with the repeats that lead to or from them.
 pub fn Truck.join_tour(edit self, tour: Tour, town: Town, is_taken: [Bool]) {
+  claim collects_the_rest(@ahead, tour.passes, is_taken)
+  claim has_fresh_passes_first(@ahead)
+
   @ahead = []
   waiting = tour.passes.filter(pass => not pass.is_repeat and not is_taken[pass.leg.street])
   nearest = waiting.min_by(
     pass => (town.junctions[pass.leg.from] - town.junctions[@at]).length().to_int_clamped()
   ) else return
   start = tour.passes.find(nearest) else panic("it's one of the tour's passes")
-  var is_skipping = false
-  for pass in tour.passes_from(start) {
+  @ahead = without_taken(tour.passes_from(start), is_taken)
+}
+
+fn without_taken(passes: [Pass], is_taken: [Bool]) -> List<Pass> {
+  proved require has_fresh_passes_first(passes)
+  claim has_fresh_passes_first(result)
+  claim collects_the_rest(result, passes, is_taken)
+
+  var kept = List<Pass>(), is_skipping = false
+  for k, pass in passes {
+    invariant has_fresh_passes_first(kept) and every earlier in kept { passes[..k].has(earlier) }
+    invariant collects_the_rest(kept, passes[..k], is_taken)
+
     if not pass.is_repeat { is_skipping = is_taken[pass.leg.street] }
-    if is_skipping {
-      while @ahead.last()?.is_repeat == true { _ = @ahead.pop() }
-    } else {
-      @ahead.push(pass)
-    }
+    if is_skipping { drop_last_repeats(edit kept) } else { kept.push(pass) }
   }
+
+  kept
+}
+
+fn drop_last_repeats(edit passes: List<Pass>) {
+  claim passes.is_prefix_of(old passes)
+  claim every leg: Leg { fresh_passes(passes, leg) == fresh_passes(old passes, leg) }
+
+  while passes.last()?.is_repeat == true { _ = passes.pop() }
 }
 
 // The roads or the dump have changed. A truck still drives to the end of the street that it's on.
