@@ -19,12 +19,14 @@ pub type Bags {
 pub fn Bags.new(curb_meters: [Size], truck_count: Size) -> Bags {
   require curb_meters.sum() > 0
   claim result.on_curbs.size == curb_meters.size and result.on_curbs.sum() == total
+  claim every street, meters in curb_meters { meters > 0 or result.on_curbs[street] == 0 }
 
   all_meters: Int = curb_meters.sum()
   var on_curbs = List<Int>(), remainder = 0
   for street, meters in curb_meters {
     invariant 0 <= remainder < all_meters
     invariant on_curbs.sum() * all_meters + remainder == total * curb_meters[..street].sum()
+    invariant every done in 0..street { curb_meters[done] > 0 or on_curbs[done] == 0 }
 
     due = total * meters + remainder
     on_curbs.push(due / all_meters)
@@ -41,6 +43,7 @@ pub fn Bags.pick_up(edit self, street: Size, truck: Size, wanted: Size) {
   spec moved = min(wanted, min(old @on_curbs[street], truck_capacity - old @in_trucks[truck]))
   claim @on_curbs == (old @on_curbs).with_item_at(street, old @on_curbs[street] - moved)
   claim @in_trucks == (old @in_trucks).with_item_at(truck, old @in_trucks[truck] + moved)
+  claim @at_dump == old @at_dump
 
   count = min(wanted, min(@on_curbs[street], @room_in(truck)))
   @on_curbs[street] -= count
