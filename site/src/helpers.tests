@@ -64,6 +64,28 @@ pub fn meters_from(start: Size, town: Town, layout: Layout) -> List<Int?> {
   meters
 }
 
+// A slow model, which shares no code with the planner.
+pub fn odd_by_counting(town: Town, layout: Layout, district: District) -> List<Size> {
+  var reached: List<Size> = [town.blocks[layout.dump].corners[0]], odd = List<Size>(), next = 0
+  while reached.get(next) is some(junction) {
+    var own_streets = 0
+    for number, street in town.streets {
+      if not layout.is_open[number] or (street.from != junction and street.to != junction) {
+        continue
+      }
+
+      if layout.district_of[number] == district { own_streets += 1 }
+      far_end = if street.from == junction { street.to } else { street.from }
+      if not reached.has(far_end) { reached.push(far_end) }
+    }
+
+    if own_streets % 2 == 1 { odd.push(junction) }
+    next += 1
+  }
+
+  odd
+}
+
 // The GPU is drawn in software, which is slow, so it only draws when a test wants to look.
 pub fn open_town() -> BrowserTab {
   tab = open_blank_tab()
@@ -88,12 +110,17 @@ pub fn finish_morning(tab: BrowserTab) {
   wait(19s)
 }
 
-// Where a place in a town is on the canvas, until the camera is moved.
-pub fn pixel_over(tab: BrowserTab, place: Vec2, town: Int = 1) -> (F64, F64) {
+// The page's camera, until it's moved.
+pub fn first_camera(tab: BrowserTab, town: Int) -> Camera {
   box = tab.bounding_box(css("canvas"))
   var camera = Camera(Town(town))
   camera.window = vec2(F32(box.width), F32(box.height))
-  pixel = camera.pixel_over(place)
+  camera
+}
+
+// Where a place in a town is on the canvas, until the camera is moved.
+pub fn pixel_over(tab: BrowserTab, place: Vec2, town: Int = 1) -> (F64, F64) {
+  pixel = first_camera(tab, town).pixel_over(place)
   (F64(pixel.x), F64(pixel.y))
 }
 
@@ -131,13 +158,13 @@ pub fn count_along(tab: BrowserTab, from: Vec2, to: Vec2, passes: fn(TestColor) 
     )
 }
 
-pub fn hover_over(tab: BrowserTab, place: Vec2) {
-  (x, y) = pixel_over(tab, place)
+pub fn hover_over(tab: BrowserTab, place: Vec2, town: Int = 1) {
+  (x, y) = pixel_over(tab, place, town: town)
   tab.point_at(css("canvas"), x, y)
 }
 
-pub fn click_at(tab: BrowserTab, place: Vec2) {
-  hover_over(tab, place)
+pub fn click_at(tab: BrowserTab, place: Vec2, town: Int = 1) {
+  hover_over(tab, place, town: town)
   tab.pointer_down()
   tab.pointer_up()
 }

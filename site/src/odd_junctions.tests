@@ -3,7 +3,7 @@
 import shading { Vec2, white }
 import test_tabs { BrowserTab, css }
 import ./draw/marks { marks_of }
-import ./helpers { click_at, color_at, draw_frame, is_close, open_town, random_layout }
+import ./helpers { click_at, color_at, draw_frame, is_close, odd_by_counting, open_town, random_layout }
 import ./report { Report, clock_text }
 import ./rounds/morning { Morning }
 import ./routes/plan { Plan }
@@ -119,28 +119,6 @@ test "the page shows the right figures and dots once the dump's streets are pain
   (south_corner, end_of_single_street) = (town.junctions[302], town.junctions[272])
   expect not is_close(color_at(tab, south_corner), 0xffffff)
   expect is_close(color_at(tab, end_of_single_street), 0xffffff)
-}
-
-// A slow model, which shares no code with the planner.
-fn odd_by_counting(town: Town, layout: Layout, district: District) -> List<Size> {
-  var reached: List<Size> = [town.blocks[layout.dump].corners[0]], odd = List<Size>(), next = 0
-  while reached.get(next) is some(junction) {
-    var own_streets = 0
-    for number, street in town.streets {
-      if not layout.is_open[number] or (street.from != junction and street.to != junction) {
-        continue
-      }
-
-      if layout.district_of[number] == district { own_streets += 1 }
-      far_end = if street.from == junction { street.to } else { street.from }
-      if not reached.has(far_end) { reached.push(far_end) }
-    }
-
-    if own_streets % 2 == 1 { odd.push(junction) }
-    next += 1
-  }
-
-  odd
 }
 
 test "however a town is laid out, the dots, the figures and the alleys to try match a count" (

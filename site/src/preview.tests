@@ -1,0 +1,101 @@
+import shading { Vec2, vec2 }
+import test_tabs { BrowserTab, becomes_true, css, wait }
+import ./helpers { click_at, first_camera, hover_over, odd_by_counting, open_town }
+import ./town/layout { District, Layout }
+import ./town/town { Town }
+
+with test_tabs
+
+fn doubling_back(town: Town, layout: Layout) -> Int {
+  Plan(town, layout).repeats().sum(leg => Int(town.streets[leg.street].meters))
+}
+
+// Of the closed alleys between two of a district's odd junctions, the one that saves the most.
+fn best_alley(town: Town, layout: Layout) -> Size? {
+  odd = District.all.map(district => odd_by_counting(town, layout, district))
+  alleys = town.streets_of_kind(:alley).filter(number => {
+    alley = town.streets[number]
+    not layout.is_open[number] and odd.any(own => own.has(alley.from) and own.has(alley.to))
+  })
+
+  best = try alleys.min_by(alley => doubling_back(town, layout.toggled(town, alley)))
+  if doubling_back(town, layout.toggled(town, best)) < doubling_back(town, layout) {
+    best
+  } else {
+    none
+  }
+}
+
+fn search(tab: BrowserTab) {
+  tab.click("Find an alley")
+  expect becomes_true(1m, () => tab.attribute("Find an alley", "aria-busy") == "false")
+}
+
+// Has the page find an alley, and opens the one that it should have found in `layout` too.
+fn expect_found(tab: BrowserTab, alley: Size, town: Town, edit layout: Layout) {
+  before = doubling_back(town, layout)
+  layout.toggle(town, alley)
+  after = doubling_back(town, layout)
+  search(tab)
+  expect tab.texts(css(".forecast dd"))[0]
+    == "{after.with_commas()} m−{(before - after).with_commas()}"
+}
+
+// Makes a stroke on the page, and in `layout` too.
+fn stroke(
+  tab: BrowserTab,
+  district: District,
+  from: Vec2,
+  to: Vec2,
+  town: Town,
+  edit layout: Layout,
+) {
+  tab.click("Paint {district.label}")
+  hover_over(tab, from, town: town.number)
+  tab.pointer_down()
+  hover_over(tab, to, town: town.number)
+  tab.pointer_up()
+  layout.paint(
+    town,
+    district,
+    to,
+    26 * first_camera(tab, town.number).meters_per_pixel(),
+    from: from,
+  )
+}
+
+test "the best alley is found in other towns too, once districts are painted into pieces" {
+  set_time_limit(10m)
+  town = Town(each(1, 2, 5))
+  tab = open_town()
+  tab.click("Pause")
+  for _ in 1..town.number { tab.click("Next town") }
+  var layout = Layout(town)
+  stroke(tab, :lime, vec2(300, -500), vec2(800, 100), town, edit layout)
+  stroke(tab, :amber, vec2(-800, -200), vec2(-300, 500), town, edit layout)
+  for _ in 0..2 {
+    expect_found(tab, best_alley(town, layout) else panic("an alley helps"), town, edit layout)
+  }
+}
+
+test "with the far bank cut off, the best alley is found each time until none would help" {
+  set_time_limit(10m)
+  (tab, town) = (open_town(), Town(1))
+  tab.click("Pause")
+  var layout = Layout(town), found = 0
+  for bridge in town.streets_of_kind(:bridge) {
+    if not layout.is_open[bridge] { continue }
+    layout.toggle(town, bridge)
+    click_at(tab, town.middle_of(bridge))
+  }
+
+  while best_alley(town, layout) is some(alley) {
+    expect_found(tab, alley, town, edit layout)
+    found += 1
+  }
+
+  figures = tab.texts(css(".forecast dd"))
+  search(tab)
+  expect found > 5 and tab.texts(css(".forecast dd")) == figures
+  expect tab.is_visible("No alley between two odd junctions would help.")
+}
