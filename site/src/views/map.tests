@@ -1,0 +1,89 @@
+import test_tabs { BrowserTab, css }
+import ../helpers { open_town, pixel_over }
+import ../town/layout { Layout }
+import ../town/town { Town }
+
+with test_tabs
+
+// The dump's label shows where the map is.
+fn label_place(tab: BrowserTab) -> (F64, F64) {
+  box = tab.bounding_box(css(".map-label", text: "Dump"))
+  (box.x, box.y)
+}
+
+test "two fingers move the map and change nothing, whichever tool is chosen" {
+  set_time_limit(5m)
+  (tab, map) = (open_town(), css("canvas"))
+  for tool in ["Paint Lime", "Alley", "Dump"] {
+    tab.click(tool)
+    (x, y) = label_place(tab)
+    tab.finger_down(map, 700.0, 400.0)
+    tab.finger_down(map, 800.0, 400.0, finger: 2)
+    tab.finger_move(map, 860.0, 430.0, finger: 2)
+    tab.finger_move(map, 760.0, 430.0)
+    tab.finger_up()
+    tab.finger_up(finger: 2)
+    expect label_place(tab) == (x + 60.0, y + 30.0) and tab.is_disabled("Undo")
+  }
+}
+
+test "a second finger drops the stroke that the first began, and the one that stays moves the map" {
+  set_time_limit(5m)
+  (tab, map) = (open_town(), css("canvas"))
+  tab.click("Paint Lime")
+  (x, y) = label_place(tab)
+  tab.finger_down(map, 700.0, 300.0)
+  tab.finger_move(map, 700.0, 400.0)
+  tab.finger_down(map, 800.0, 400.0, finger: 2)
+  tab.finger_up(finger: 2)
+  tab.finger_move(map, 740.0, 400.0)
+  tab.finger_up()
+  expect label_place(tab) == (x + 40.0, y) and tab.is_disabled("Undo")
+
+  // One finger alone paints again, and leaves the map where it is.
+  tab.finger_down(map, 740.0, 300.0)
+  tab.finger_move(map, 740.0, 400.0)
+  tab.finger_up()
+  expect label_place(tab) == (x + 40.0, y) and tab.is_enabled("Undo")
+}
+
+test "a pinch zooms the map while a color is chosen" {
+  set_time_limit(5m)
+  (tab, map) = (open_town(), css("canvas"))
+  tab.click("Paint Lime")
+  town = Town(1)
+  (dump_x, _) = pixel_over(tab, town.blocks[Layout(town).dump].center)
+  (x, _) = label_place(tab)
+
+  // The fingers end up twice as far apart, and the dump twice as far from their middle.
+  tab.finger_down(map, 350.0, 400.0)
+  tab.finger_down(map, 450.0, 400.0, finger: 2)
+  tab.finger_move(map, 300.0, 400.0)
+  tab.finger_move(map, 500.0, 400.0, finger: 2)
+  tab.finger_up()
+  tab.finger_up(finger: 2)
+  moved = (400.0 + 2.0 * (dump_x - 400.0)).floor() - dump_x.floor()
+  expect label_place(tab).0 == x + moved and tab.is_disabled("Undo")
+}
+
+test "a touch that's interrupted paints nothing, and nor does the right button" {
+  set_time_limit(5m)
+  (tab, map) = (open_town(), css("canvas"))
+
+  // A click goes to the middle of the map, so this moves the river away from there.
+  tab.finger_down(map, 800.0, 400.0)
+  tab.finger_move(map, 600.0, 400.0)
+  tab.finger_up()
+
+  tab.click("Paint Lime")
+  tab.finger_down(map, 700.0, 300.0)
+  tab.finger_move(map, 700.0, 400.0)
+  tab.cancel_touch()
+
+  // Choosing a color would end a stroke that was still under way.
+  tab.click("Paint Rose")
+  tab.right_click(map)
+  expect tab.is_disabled("Undo")
+  tab.click(map)
+  expect tab.is_enabled("Undo")
+}
