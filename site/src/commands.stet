@@ -31,7 +31,7 @@ pub fn carry_out(order: Order) {
     :find_alley => preview.find_alley()
     :pause => game.toggle_pause()
     :restart => game.restart_morning()
-    :undo => game.undo_change()
-    :redo => game.redo_change()
+    :undo => tools.undo()
+    :redo => tools.redo()
   }
 }

@@ -29,7 +29,7 @@ fn preview_of(street: Size) -> Preview {
 }
 
 // Tries each alley between two odd junctions, one to a frame and in plain sight, and opens the one
-// that saves the most.
+// that saves the most. It stops if the user changes anything, or starts to paint.
 pub action find_alley() {
   skip if running
 
@@ -42,7 +42,7 @@ pub action find_alley() {
     @current = tried
     _ = await Window.next_frame()
     @current = none
-    if game.layout != layout { return }
+    if game.layout != layout or tools.is_painting() { return }
   }
 
   street = best else return toasts.show("No alley between two odd junctions would help.")

@@ -61,6 +61,18 @@ pub fn end_stroke() {
 
 pub fn cancel_stroke() { @draft = none }
 
+// A stroke paints on a copy of the layout, which would replace whatever changed meanwhile. So these
+// end it first.
+pub fn undo() {
+  end_stroke()
+  game.undo_change()
+}
+
+pub fn redo() {
+  end_stroke()
+  game.redo_change()
+}
+
 pub fn tap(place: Vec2) {
   var layout = copy game.layout
   match @tool {

@@ -1,5 +1,5 @@
 import shading { vec2 }
-import test_tabs { BrowserTab, css, wait }
+import test_tabs { BrowserTab, becomes_true, css, wait }
 import ./helpers {
   click_at, color_at, count_along, draw_frame, finish_morning, is_asphalt, is_close, is_pale,
   open_town, hover_over,
@@ -188,4 +188,36 @@ test "a drag moves the map without opening an alley, and the wheel zooms it" {
   expect tab.bounding_box(css(".map-label")).x == at_first.x + 60.0 and tab.is_disabled("Undo")
   tab.scroll_by(css("canvas"), 0.0, -300.0)
   expect tab.bounding_box(css(".map-label")).x < at_first.x + 40.0
+}
+
+fn start_dragging(tab: BrowserTab) {
+  hover_over(tab, vec2(500, -600))
+  tab.pointer_down()
+  hover_over(tab, vec2(900, -600))
+}
+
+test "an undo in the middle of a stroke takes back that stroke, and no other change" {
+  set_time_limit(5m)
+  tab = open_town()
+  click_at(tab, shortcut(Town(1)).1)
+  with_alley = tab.texts(css(".scores td:nth-child(2)"))
+  tab.click("Paint Sky")
+  start_dragging(tab)
+  tab.press("control+z")
+  tab.pointer_up()
+  expect tab.texts(css(".scores td:nth-child(2)")) == with_alley and with_alley[0] == "24"
+  tab.click("Redo")
+  expect tab.count(css(".scores .difference")) == 2
+}
+
+test "a stroke stops a search, and doesn't close an alley that was just found" {
+  set_time_limit(5m)
+  tab = open_town()
+  tab.click("Find an alley")
+  tab.click("Paint Sky")
+  start_dragging(tab)
+  expect becomes_true(1m, () => tab.attribute("Find an alley", "aria-busy") == "false")
+  expect tab.is_disabled("Undo")
+  tab.pointer_up()
+  expect tab.count(css(".scores .difference")) == 2
 }

@@ -103,7 +103,7 @@ view PlanButtons() {
       aria-label="Undo"
       data-tip="Undo"
       disabled={not game.history.can_undo()}
-      on.click={game.undo_change()}
+      on.click={tools.undo()}
     >
       <Icon name={icons.undo_2}/>
     </button>
@@ -112,7 +112,7 @@ view PlanButtons() {
       aria-label="Redo"
       data-tip="Redo"
       disabled={not game.history.can_redo()}
-      on.click={game.redo_change()}
+      on.click={tools.redo()}
     >
       <Icon name={icons.redo_2}/>
     </button>
