@@ -4,7 +4,7 @@ import ./report { Report }
 import ./rounds/morning { Morning }
 import ./routes/change { Change }
 import ./routes/plan { Plan }
-import ./town/layout { Layout }
+import ./town/layout { District, Layout }
 import ./town/town { Town, town_count }
 
 // How long the finished town is on show before the next morning begins.
@@ -29,6 +29,13 @@ pub var speed = Speed.usual
 pub var is_paused = false
 pub var history = undo.History<Layout>.new(max_steps: 200)
 var time_since_over = 0s
+
+// What's proved of a plan only helps if the page plans again after each change.
+tested claim @plan.roads.streets.size == @layout.is_open.count(is_open => is_open)
+tested claim @plan.roads.dump == @layout.dump_gate(@town)
+tested claim District.all.all(district => @plan.tour(district).passes.all(
+  pass => @layout.is_open[pass.leg.street] and (pass.is_repeat or @layout.district_of[pass.leg.street] == district)
+))
 
 // The page opens with the trucks already at work, so that there's paint to see.
 fn first_morning(in_town: Town, on_plan: Plan) -> Morning {

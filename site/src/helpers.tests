@@ -168,3 +168,26 @@ pub fn click_at(tab: BrowserTab, place: Vec2, town: Int = 1) {
   tab.pointer_down()
   tab.pointer_up()
 }
+
+// Makes a stroke on the page, and in `layout` too.
+pub fn stroke(
+  tab: BrowserTab,
+  district: District,
+  from: Vec2,
+  to: Vec2,
+  town: Town,
+  edit layout: Layout,
+) {
+  tab.click("Paint {district.label}")
+  hover_over(tab, from, town: town.number)
+  tab.pointer_down()
+  hover_over(tab, to, town: town.number)
+  tab.pointer_up()
+  layout.paint(
+    town,
+    district,
+    to,
+    26 * first_camera(tab, town.number).meters_per_pixel(),
+    from: from,
+  )
+}

@@ -1,6 +1,6 @@
-import shading { Vec2, vec2 }
-import test_tabs { BrowserTab, becomes_true, css, wait }
-import ./helpers { click_at, first_camera, hover_over, odd_by_counting, open_town }
+import shading { vec2 }
+import test_tabs { BrowserTab, becomes_true, css }
+import ./helpers { click_at, odd_by_counting, open_town, stroke }
 import ./town/layout { District, Layout }
 import ./town/town { Town }
 
@@ -39,29 +39,6 @@ fn expect_found(tab: BrowserTab, alley: Size, town: Town, edit layout: Layout) {
   search(tab)
   expect tab.texts(css(".forecast dd"))[0]
     == "{after.with_commas()} m−{(before - after).with_commas()}"
-}
-
-// Makes a stroke on the page, and in `layout` too.
-fn stroke(
-  tab: BrowserTab,
-  district: District,
-  from: Vec2,
-  to: Vec2,
-  town: Town,
-  edit layout: Layout,
-) {
-  tab.click("Paint {district.label}")
-  hover_over(tab, from, town: town.number)
-  tab.pointer_down()
-  hover_over(tab, to, town: town.number)
-  tab.pointer_up()
-  layout.paint(
-    town,
-    district,
-    to,
-    26 * first_camera(tab, town.number).meters_per_pixel(),
-    from: from,
-  )
 }
 
 test "the best alley is found in other towns too, once districts are painted into pieces" {

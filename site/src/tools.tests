@@ -2,8 +2,9 @@ import shading { vec2 }
 import test_tabs { BrowserTab, becomes_true, css, wait }
 import ./helpers {
   click_at, color_at, count_along, draw_frame, finish_morning, is_asphalt, is_close, is_pale,
-  open_town, hover_over,
+  open_town, hover_over, stroke,
 }
+import ./report { clock_text }
 import ./rounds/morning { Morning }
 import ./routes/legs { Leg }
 import ./routes/plan { Plan }
@@ -220,4 +221,29 @@ test "a stroke stops a search, and doesn't close an alley that was just found" {
   expect tab.is_disabled("Undo")
   tab.pointer_up()
   expect tab.count(css(".scores .difference")) == 2
+}
+
+test "streets that are painted in mid-morning are collected by their new truck" {
+  set_time_limit(10m)
+  (tab, town) = (open_town(), Town(1))
+  var layout = Layout(town)
+  before = Plan(town, layout)
+  tab.click("Pause")
+  tab.click("Restart the morning")
+  tab.click("16×")
+  wait(2500ms)
+  tab.click("Pause")
+  expect tab.texts(css(".clock")) == ["7:00"]
+  stroke(tab, :lime, vec2(300, -500), vec2(800, 100), town, edit layout)
+
+  var morning = Morning(town, before)
+  plan = Plan(town, layout)
+  morning.advance(1h, town, before)
+  morning.change_plan(town, before, plan)
+  morning.advance(24h, town, plan)
+  expect clock_text(morning.ended_at()) != "12:34"
+  tab.click("16×")
+  expect becomes_true(1m, () => tab.is_visible(css(".banner")))
+  expect tab.texts(css(".clock")) == [clock_text(morning.ended_at())]
+  expect tab.texts(css(".bag-counts dd")) == ["0", "0", "100,000"]
 }
