@@ -33,9 +33,13 @@ var time_since_over = 0s
 // What's proved of a plan only helps if the page plans again after each change.
 tested claim @plan.roads.streets.size == @layout.is_open.count(is_open => is_open)
 tested claim @plan.roads.dump == @layout.dump_gate(@town)
-tested claim District.all.all(district => @plan.tour(district).passes.all(
-  pass => @layout.is_open[pass.leg.street] and (pass.is_repeat or @layout.district_of[pass.leg.street] == district)
-))
+
+tested claim District.all.all(
+  district => @plan.tour(district).passes.all(
+    pass => @layout.is_open[pass.leg.street]
+      and (pass.is_repeat or @layout.district_of[pass.leg.street] == district)
+  )
+)
 
 // The page opens with the trucks already at work, so that there's paint to see.
 fn first_morning(in_town: Town, on_plan: Plan) -> Morning {

@@ -3,7 +3,9 @@
 import shading { Vec2, white }
 import test_tabs { BrowserTab, css }
 import ./draw/marks { marks_of }
-import ./helpers { click_at, color_at, draw_frame, is_close, odd_by_counting, open_town, random_layout }
+import ./helpers {
+  click_at, color_at, draw_frame, is_close, odd_by_counting, open_town, random_layout,
+}
 import ./report { Report, clock_text }
 import ./rounds/morning { Morning }
 import ./routes/plan { Plan }

@@ -26,7 +26,6 @@ pub fn Bags.new(curb_meters: [Size], truck_count: Size) -> Bags {
   for street, meters in curb_meters {
     invariant 0 <= remainder < all_meters
     invariant on_curbs.sum() * all_meters + remainder == total * curb_meters[..street].sum()
-    invariant every done in 0..street { curb_meters[done] > 0 or on_curbs[done] == 0 }
 
     due = total * meters + remainder
     on_curbs.push(due / all_meters)

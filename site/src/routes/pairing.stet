@@ -63,7 +63,6 @@ fn pair_off(count: Size, partners: [Int?]) -> List<(Int, Int)> {
 
   var single = List.filled_by(count, point => Int(point)), pairs = List<(Int, Int)>()
   while single.size >= 2 {
-    invariant single.size % 2 == 0
     invariant every point in single { 0 <= point < count }
     invariant every pair in pairs { 0 <= pair.0 < count and 0 <= pair.1 < count }
     invariant every point in 0..count { times_paired(pairs, point) + single.count_of(point) == 1 }

@@ -64,9 +64,7 @@ fn tour_for(district: District, town: Town, layout: Layout, roads: Roads) -> Tou
   claim is_tour_for(result, district, town, layout, roads)
 
   own = roads.streets.filter(leg => layout.district_of[leg.street] == district)
-  prove own == roads.streets.filter(leg => layout.district_of.get(leg.street) == district)
   planned = tour_of(own, roads)
-  prove every street in own { roads.streets.has(street) }
   prove every street in 0..town.streets.size {
     planned.times_collected(street) == Int(is_due(street, district, town, layout, roads))
   } by {

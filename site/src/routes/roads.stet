@@ -78,7 +78,6 @@ pub fn Ways.path_to(self, goal: Size) -> List<Leg> {
 
     (before, edge) = @paths.last_step(at) else panic("served junctions are joined")
     leg = Leg { street: @streets[edge].street, from: before, to: at }
-    prove @streets[edge] == leg or @streets[edge] == leg.reversed()
     path.insert(0, leg)
     at = before
   }

@@ -94,6 +94,7 @@ pub fn tour_of(district: [Leg], roads: Roads) -> Tour {
   }
 
   streets = district.filter(street => roads.served.has(street.from))
+  proof served_junctions_keep_their_streets(district, streets, roads)
   first = streets.first() else return Tour {}
   proof served_streets_are_kept(district, streets, roads)
   prove every street in roads.streets {
@@ -236,6 +237,7 @@ fn mark_repeats(circuit: [Leg], streets: [Leg]) -> List<Pass> {
   var passes = List<Pass>()
   var waiting: List<Leg> = copy streets
   for k, leg in circuit {
+    // Each pass along a street has been fresh, until the street had all that it needs.
     invariant every other: Leg {
       fresh_passes(passes, other)
         == min(times_along(circuit[..k], other), times_along(streets, other))
@@ -245,7 +247,6 @@ fn mark_repeats(circuit: [Leg], streets: [Leg]) -> List<Pass> {
       fresh_passes(passes, other) + times_along(waiting, other) == times_along(streets, other)
     }
 
-    invariant has_fresh_passes_first(passes)
     invariant every pass in passes {
       if pass.is_repeat { times_along(waiting, pass.leg) == 0 }
     }

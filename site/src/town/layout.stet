@@ -67,10 +67,6 @@ pub fn Layout.open_streets(self, town: Town) -> List<Leg> {
 
   var open = List<Leg>()
   for street in 0..town.streets.size {
-    invariant every other in 0..town.streets.size {
-      open.count(leg => leg.street == other) == Int(other < street and @is_open.get(other) == true)
-    }
-
     if @is_open[street] { open.push(town.leg_along(street)) }
   }
 

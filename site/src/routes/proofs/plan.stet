@@ -28,7 +28,6 @@ proof fn collects_if_due(
   prove roads.streets.count(other => other.street == leg.street) == Int(is_open)
   prove own.count(other => other.street == leg.street) <= 1
   prove own.has(leg) == (is_open and layout.district_of.get(leg.street) == district)
-  prove legs.times_along(own, leg) == own.count(other => other.street == leg.street)
   prove every pass in planned.passes {
     roads.streets.has(pass.leg) or roads.streets.has(pass.leg.reversed())
   }

@@ -15,6 +15,22 @@ proof fn served_streets_are_kept(district: [Leg], streets: [Leg], roads: Roads) 
   }
 }
 
+// An open street is served at both ends or at neither, so a junction keeps all its streets or none.
+proof fn served_junctions_keep_their_streets(district: [Leg], streets: [Leg], roads: Roads) {
+  require streets == district.filter(street => roads.served.has(street.from))
+
+  spec is_open = every street in district { roads.streets.has(street) }
+  claim if is_open {
+    every junction: Size {
+      legs.degree(streets, junction)
+        == if roads.served.has(junction) { legs.degree(district, junction) } else { 0 }
+    }
+  }
+
+  if not is_open { return }
+  prove every street in district { roads.served.has(street.from) == roads.served.has(street.to) }
+}
+
 // If one street of a connected district is served, they all are, since no open street leads from a
 // served junction to any of the others.
 proof fn connected_district_is_served_whole(district: [Leg], served: Leg, roads: Roads) {
