@@ -146,3 +146,12 @@ test "however a town is laid out, the dots, the figures and the alleys to try ma
       == odd.any(junctions => junctions.has(alley.from) and junctions.has(alley.to))
   }
 }
+
+test "an alley between two of a district's dots takes them away, even at a neighbor's border" {
+  town = Town(2)
+  (before, alley) = (Layout(town), town.leg_along(407))
+  (was, now) = (Plan(town, before), Plan(town, before.toggled(town, alley.street)))
+  expect was.would_even_out(alley)
+  expect now.tours.sum(tour => tour.odd.size) == was.tours.sum(tour => tour.odd.size) - 2
+  expect Report(town, now).doubling_back() == Report(town, was).doubling_back() - 225
+}
