@@ -1,3 +1,6 @@
+import ../helpers { odd_by_counting, random_layout }
+import ./town { town_count }
+
 test "painting changes the streets under the brush, and no others" {
   town = Town(1)
   before = Layout(town)
@@ -34,4 +37,19 @@ test "a new alley joins the district around it" {
   layout.paint(town, :violet, block.center, 200)
   layout.toggle(town, block.alleys[0])
   expect layout.district_of[block.alleys[0]] == :violet
+}
+
+test "in every town, a new street between a district's odd junctions goes to such a district" {
+  set_time_limit(2m)
+  town = Town(each(1..=town_count))
+  layout = if each(false, true) { random_layout(town, town.number) } else { Layout(town) }
+  odd = District.all.map(district => odd_by_counting(town, layout, district))
+  for number, street in town.streets {
+    if layout.is_open[number] or not layout.can_toggle(town, number) { continue }
+    helped = District.all.filter(
+      district => odd[Int(district)].has(street.from) and odd[Int(district)].has(street.to)
+    )
+    if helped.is_empty() { continue }
+    expect helped.has(layout.toggled(town, number).district_of[number])
+  }
 }
