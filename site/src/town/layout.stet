@@ -122,15 +122,15 @@ pub fn Layout.toggled(take self, town: Town, street: Size) -> Layout {
   self
 }
 
-// A district that reaches both ends of a new street comes first, and then the one with the most
-// streets there.
+// A district that's odd at both ends of a new street comes first, since it loses two dots. Next is
+// one that reaches both ends, and then the one with the most streets there.
 fn Layout.best_district_for(self, town: Town, street: Size) -> District {
   (open, new) = (@open_streets(town), town.streets[street])
   District.all.max_by(district => {
     own = open.filter(leg => @district_of[leg.street] == district)
     (at_start, at_end) =
       (own.count(leg => leg.touches(new.from)), own.count(leg => leg.touches(new.to)))
-    (at_start > 0 and at_end > 0, at_start + at_end)
+    (at_start % 2 == 1 and at_end % 2 == 1, at_start > 0 and at_end > 0, at_start + at_end)
   }) else panic("there are districts")
 }
 
