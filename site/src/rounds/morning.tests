@@ -257,3 +257,16 @@ test "a truck that's tipping when the dump moves takes the rest of its load ther
     and morning.progress.bags.at_dump[0] == tipped
   expect morning.trucks[0].ahead == ahead
 }
+
+test "a full truck goes on to the dump, even if an alley is opened for it on the way" {
+  var (town, layout, before) = untouched(1)
+  var morning = Morning(town, before)
+  while morning.trucks[0].task is not :drive(_, :to_dump) { morning.advance(10s, town, before) }
+  alleys = town.streets_of_kind(:alley)
+    .filter(alley => town.leg_along(alley).touches(morning.trucks[0].at))
+  layout.toggle(town, alleys[each(0..alleys.size)])
+  plan = Plan(town, layout)
+  morning.change_plan(town, before, plan)
+  while morning.trucks[0].task is :drive(_, :to_dump) { morning.advance(10s, town, plan) }
+  expect morning.trucks[0].task == :tip
+}
