@@ -270,3 +270,25 @@ test "a full truck goes on to the dump, even if an alley is opened for it on the
   while morning.trucks[0].task is :drive(_, :to_dump) { morning.advance(10s, town, plan) }
   expect morning.trucks[0].task == :tip
 }
+
+test "in every town, whatever is changed, a truck that has broken off tips before it resumes" {
+  set_time_limit(5m)
+  var (town, layout, plan) = untouched(each(1..=town_count))
+  var morning = Morning(town, plan), rng = random.new(town.number)
+  k = town.number % District.all.size
+  while morning.trucks[k].task is not :drive(_, :to_dump) { morning.advance(10s, town, plan) }
+  for step in 0..1000 {
+    if step is 0 | 6 | 12 {
+      layout = edited(town, layout, random_edit(edit rng))
+      layout.paint(town, District.all[k], morning.trucks[k].place(town), F32(rng.below(200)))
+      before = replace(edit plan, Plan(town, layout))
+      morning.change_plan(town, before, plan)
+    }
+
+    if morning.trucks[k].task == :tip { return }
+    expect morning.trucks[k].task is :drive(_, :to_dump) | :stranded
+    morning.advance(10s, town, plan)
+  }
+
+  expect morning.trucks[k].task == :stranded
+}
