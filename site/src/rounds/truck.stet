@@ -20,7 +20,8 @@ pub type Purpose = collecting | repeating | to_dump | to_tour
 pub type Task = wait_turn | drive(leg: Leg, purpose: Purpose) | tip | parked | stranded
 
 // `at` is the junction where the task ends, and `bag_count` is how many bags it moves. `ahead` is
-// the rest of the tour, and `detour` is the rest of the way to the dump or back.
+// the rest of the tour, and `detour` is the rest of the way to the dump or back. A truck that
+// `has_broken_off` tips before it resumes, even if a new tour has a street that would fit.
 pub type Truck {
   pub readonly district: District,
   pub readonly at: Size,
@@ -30,6 +31,7 @@ pub type Truck {
   elapsed: Int = 0,
   duration: Int,
   bag_count: Int = 0,
+  has_broken_off: Bool = false,
 }
 
 // The trucks set out one after another, or those that go the same way would hide each other.
@@ -136,19 +138,27 @@ fn Truck.has_room_for(self, pass: Pass, progress: Progress) -> Bool {
   pass.is_repeat or progress.bags.on_curbs[pass.leg.street] <= progress.bags.room_in(Int(@district))
 }
 
+// The pass that it makes next, or none if it's bound for the dump.
+fn Truck.next_pass(self, progress: Progress) -> Pass? {
+  next = try @ahead.first()
+  if not @has_broken_off and @has_room_for(next, progress) { next } else { none }
+}
+
 fn Truck.begin_next_task(edit self, edit progress: Progress, town: Town, roads: Roads) {
   load = progress.bags.in_trucks[Int(@district)]
   if not roads.served.has(@at) {
     @begin(:stranded, 0, 0)
-  } else if @ahead.first() is some(next) and @has_room_for(next, progress) {
+  } else if @next_pass(progress) is some(next) {
     if @at == next.leg.from {
       @begin_next_pass(edit progress, town)
     } else {
       @head_for(next.leg.from, :to_tour, town, roads)
     }
   } else if @at != roads.dump {
+    if not @ahead.is_empty() { @has_broken_off = true }
     @head_for(roads.dump, :to_dump, town, roads)
   } else if load > 0 {
+    @has_broken_off = false
     @begin(:tip, load * ms_to_tip_a_bag, load)
   } else {
     @begin(:parked, 0, 0)
