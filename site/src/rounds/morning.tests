@@ -168,6 +168,7 @@ fn Morning.watch(edit self, time: Duration, town: Town, layout: Layout, plan: Pl
 fn Morning.expect_fair_moves(self, before: [(Task, Size)], layout: Layout, plan: Plan) {
   for k, truck in @trucks {
     (last_task, was_at) = before[k]
+    expect_way_known(truck, layout, plan)
     match truck.task {
       :drive(leg, purpose) => if truck.task != last_task {
         expect leg.from == was_at and layout.is_open[leg.street]
@@ -180,6 +181,22 @@ fn Morning.expect_fair_moves(self, before: [(Task, Size)], layout: Layout, plan:
       :stranded => expect truck.at == was_at and not plan.roads.served.has(truck.at)
       :wait_turn => expect truck.at == was_at
     }
+  }
+}
+
+// A truck that's off its tour knows the whole way to the dump or to its next pass, if there is one.
+fn expect_way_known(truck: Truck, layout: Layout, plan: Plan) {
+  if truck.task is not :drive(_, :to_dump | :to_tour) { return }
+  var end = truck.at
+  for leg in truck.detour {
+    expect leg.from == end and layout.is_open[leg.street]
+    end = leg.to
+  }
+
+  if plan.roads.served.has(truck.at) {
+    expect end == plan.roads.dump or end == truck.ahead.first()?.leg.from
+  } else {
+    expect truck.detour.is_empty()
   }
 }
 
