@@ -55,7 +55,7 @@ pub fn Morning.change_plan(edit self, town: Town, before: Plan, plan: Plan) {
   for edit truck in @trucks {
     tour = plan.tour(truck.district)
     if tour != before.tour(truck.district) { truck.join_tour(tour, town, @progress.is_taken) }
-    truck.find_way_again(plan.roads)
+    truck.find_way_again(@progress, plan.roads)
   }
 
   @advance(0s, town, plan)

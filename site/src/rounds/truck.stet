@@ -104,8 +104,12 @@ fn drop_last_repeats(edit passes: List<Pass>) {
 }
 
 // The roads or the dump have changed. A truck still drives to the end of the street that it's on.
-pub fn Truck.find_way_again(edit self, roads: Roads) {
+pub fn Truck.find_way_again(edit self, progress: Progress, roads: Roads) {
   @detour = []
+  if @task is :drive(_, :to_dump | :to_tour) and roads.served.has(@at) {
+    @detour = roads.path(@at, @next_pass(progress)?.leg.from else roads.dump)
+  }
+
   if @task == :tip and @at != roads.dump { @begin(:parked, 0, 0) }
 }
 
