@@ -17,3 +17,10 @@ test "one truck with the whole town isn't said to be done the same evening" {
   expect verdict(ends_at, 0) == "1,816 minutes late"
   expect clock_text(ends_at) == "42:16"
 }
+
+test "any time that's shown is as far from 12:00 as the verdict says" (ms: u32) {
+  time = Duration.from_ms(ms)
+  shown = clock_text(time).split(':').list().filter_map(part => part.to_int())
+  expect shown is [_, 0..=59]
+  expect (shown[0] - 12) * 60 + shown[1] == minutes_late(time)
+}
