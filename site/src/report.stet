@@ -43,9 +43,10 @@ pub fn verdict(ends_at: Duration, bags_left: Int) -> Text {
   }
 }
 
+// Hours count on past midnight, as in a timetable, so that a later time never reads as earlier.
 pub fn clock_text(time: Duration) -> Text {
   minutes = time.ms() / 60_000
-  "{minutes / 60 % 24}:{(minutes % 60).zero_pad(2)}"
+  "{minutes / 60}:{(minutes % 60).zero_pad(2)}"
 }
 
 pub fn meters_text(meters: Int) -> Text { "{meters.with_commas()} m" }

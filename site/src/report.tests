@@ -2,7 +2,7 @@ import shading { Vec2 }
 import ./town/layout { Layout }
 
 expect clock_text(6h + 5m + 59s) == "6:05"
-expect clock_text(25h) == "1:00"
+expect clock_text(25h) == "25:00"
 expect verdict(12h + 59s, 0) == "Every street by noon"
 expect verdict(12h + 1m, 0) == "1 minute late"
 expect verdict(11h, 1200) == "1,200 bags cut off"
