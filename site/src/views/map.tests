@@ -1,5 +1,6 @@
-import test_tabs { BrowserTab, css }
-import ../helpers { open_town, pixel_over }
+import shading { vec2 }
+import test_tabs { BrowserTab, css, wait }
+import ../helpers { hover_over, open_town, pixel_over }
 import ../town/layout { Layout }
 import ../town/town { Town }
 
@@ -86,4 +87,17 @@ test "a touch that's interrupted paints nothing, and nor does the right button" 
   expect tab.is_disabled("Undo")
   tab.click(map)
   expect tab.is_enabled("Undo")
+}
+
+test "a click does what its preview said, after the map has moved under a resting pointer" {
+  set_time_limit(5m)
+  tab = open_town()
+  hover_over(tab, vec2(500, -300))
+  tab.press_in(css("canvas"), "left")
+  wait(300ms)
+  promised = tab.texts(css(".preview strong"))
+  tab.pointer_down()
+  tab.pointer_up()
+  expect tab.texts(css(".forecast .difference")) == ["+210"]
+  expect promised == ["210 m more doubling back"]
 }
