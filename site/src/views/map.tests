@@ -1,6 +1,7 @@
 import shading { vec2 }
 import test_tabs { BrowserTab, css, wait }
 import ../helpers { hover_over, open_town, pixel_over }
+import ../report { change_text }
 import ../town/layout { Layout }
 import ../town/town { Town }
 
@@ -100,4 +101,27 @@ test "a click does what its preview said, after the map has moved under a restin
   tab.pointer_up()
   expect tab.texts(css(".forecast .difference")) == ["+210"]
   expect promised == ["210 m more doubling back"]
+}
+
+test "however the map moves, the preview is of what's under the pointer now" {
+  set_time_limit(5m)
+  (tab, map) = (open_town(), css("canvas"))
+  tab.click("Pause")
+  hover_over(tab, vec2(500, -300))
+  moves = [
+    (map, "up"),
+    (map, "+"),
+    ("Follow Amber", "enter"),
+    ("Show the whole town", "enter"),
+    ("Next town", "enter"),
+  ]
+  for (target, key) in moves {
+    tab.press_in(target, key)
+    wait(4s)
+    promised = tab.texts(css(".preview strong"))
+    tab.pointer_down()
+    tab.pointer_up()
+    difference = tab.texts(css(".forecast .difference")).join("").replace("−", "-")
+    expect promised == [change_text(difference.to_int() else panic("the click changed nothing"))]
+  }
 }
