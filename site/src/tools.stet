@@ -9,18 +9,22 @@ const brush_pixels = 26
 
 pub type Tool = alley | dump | brush(District)
 
+// The layout as a stroke has painted it so far, and the place that the brush has reached.
+data Draft { layout: Layout, brush: Vec2 }
+
 pub var tool = Tool.alley
 
-// The place that the pointer is over.
-pub var pointer: Vec2? = none
+// The pointer is kept as a pixel, since the map may move under it.
+pub var pointer_pixel: Vec2? = none
+pub live pointer = @pointer_pixel.map(pixel => viewpoint.camera.place_under(pixel))
 
 // A stroke of the brush shows as it's made, but the tours are only planned again when it ends.
-var draft: Layout? = none
+var draft: Draft? = none
 
 // What was just opened or closed isn't offered again until the pointer has left it.
 var just_toggled: Size? = none
 
-pub live shown_layout = @draft else game.layout
+pub live shown_layout = @draft?.layout else game.layout
 pub live hovered_opening = opening_under_pointer()
 
 fn opening_under_pointer() -> Size? {
@@ -38,25 +42,26 @@ pub fn choose(chosen: Tool) {
 
 pub fn is_painting() -> Bool { @draft is not none }
 
-pub fn point_at(place: Vec2) {
-  from = @pointer else place
-  @pointer = place
+pub fn point_at(pixel: Vec2) {
+  @pointer_pixel = pixel
+  place = viewpoint.camera.place_under(pixel)
   if game.town.opening_at(place) != @just_toggled { @just_toggled = none }
-  if @tool is :brush(district) and edit @draft is some(layout) {
-    layout.paint(game.town, district, place, brush_radius(), from: from)
+  if @tool is :brush(district) and edit @draft is some(draft) {
+    draft.layout.paint(game.town, district, place, brush_radius(), from: draft.brush)
+    draft.brush = place
   }
 }
 
-pub fn point_away() { @pointer = none }
+pub fn point_away() { @pointer_pixel = none }
 
-pub fn begin_stroke(place: Vec2) {
+pub fn begin_stroke(pixel: Vec2) {
   if @tool is not :brush(_) { return }
-  (@draft, @pointer) = (game.layout, place)
-  point_at(place)
+  @draft = Draft { layout: game.layout, brush: viewpoint.camera.place_under(pixel) }
+  point_at(pixel)
 }
 
 pub fn end_stroke() {
-  if @draft.take() is some(layout) { game.change_layout(layout) }
+  if @draft.take() is some(draft) { game.change_layout(draft.layout) }
 }
 
 pub fn cancel_stroke() { @draft = none }
@@ -73,7 +78,8 @@ pub fn redo() {
   game.redo_change()
 }
 
-pub fn tap(place: Vec2) {
+pub fn tap(pixel: Vec2) {
+  place = viewpoint.camera.place_under(pixel)
   var layout = copy game.layout
   match @tool {
     :alley => {

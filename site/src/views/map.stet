@@ -51,15 +51,13 @@ task draw_frames {
   }
 }
 
-fn place_under(event: PointerEvent) -> Vec2 {
-  viewpoint.camera.place_under(vec2(F32(event.x), F32(event.y)))
-}
+fn pixel_of(event: PointerEvent) -> Vec2 { vec2(F32(event.x), F32(event.y)) }
 
 // A drag moves the map, unless it's painting. A second finger or the right button always moves it.
 fn press(event: PointerEvent) {
   @pointers.press(event)
   if @pointers.count() == 1 and event.button == 0 {
-    tools.begin_stroke(place_under(event))
+    tools.begin_stroke(pixel_of(event))
   } else {
     tools.cancel_stroke()
   }
@@ -67,11 +65,11 @@ fn press(event: PointerEvent) {
 
 fn move(event: PointerEvent) {
   if @pointers.move(event) is some(motion) and not tools.is_painting() { viewpoint.move(motion) }
-  tools.point_at(place_under(event))
+  tools.point_at(pixel_of(event))
 }
 
 fn lift(event: PointerEvent) {
-  if @pointers.lift(event) and event.button == 0 { tools.tap(place_under(event)) }
+  if @pointers.lift(event) and event.button == 0 { tools.tap(pixel_of(event)) }
   tools.end_stroke()
 }
 
