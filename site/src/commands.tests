@@ -22,3 +22,9 @@ test "the help explains the idea, and lists the keys" {
   tab.click("Close")
   expect not tab.is_visible("Why trucks double back")
 }
+
+test "the dump can be moved with the keyboard alone" {
+  tab = open_tab("/")
+  for key in ["d", "right", "right", "enter"] { tab.press_in(css("canvas"), key) }
+  expect tab.texts(css(".forecast dd")) is ["12,450 m", done_at] and done_at != "12:34"
+}
