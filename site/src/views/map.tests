@@ -1,5 +1,6 @@
 import shading { vec2 }
 import test_tabs { BrowserTab, css, wait }
+import ../commands { all_commands }
 import ../helpers { hover_over, open_town, pixel_over }
 import ../report { change_text }
 import ../town/layout { Layout }
@@ -124,4 +125,55 @@ test "however the map moves, the preview is of what's under the pointer now" {
     difference = tab.texts(css(".forecast .difference")).join("").replace("−", "-")
     expect promised == [change_text(difference.to_int() else panic("the click changed nothing"))]
   }
+}
+
+fn scores(tab: BrowserTab) -> List<Text> { tab.texts(css(".scores td")) }
+
+test "with each tool, the keyboard shows and does just what the mouse does" {
+  set_time_limit(5m)
+  (tab, map) = (open_town(), css("canvas"))
+  box = tab.bounding_box(map)
+  for key in ["p", "right", "right"] { tab.press_in(map, key) }
+  for command in all_commands().filter(command => command.id is :choose(_)) {
+    tab.hover(css("h1"))
+    for key in [command.keys[..], "up", "down"] { tab.press_in(map, key) }
+    wait(300ms)
+    shown = tab.texts(css(".preview > *"))
+    expect shown.is_empty() == (command.id != :choose(:alley))
+    tab.press("enter")
+    by_key = scores(tab)
+
+    // The streets here are Sky's already.
+    expect tab.is_disabled("Undo") == (command.id == :choose(:brush(:sky)))
+    tab.press("control+z")
+    tab.point_at(map, 5.0, 300.0)
+    tab.point_at(map, box.width / 2.0, box.height / 2.0)
+    wait(300ms)
+    expect tab.texts(css(".preview > *")) == shown
+    tab.pointer_down()
+    tab.pointer_up()
+    expect scores(tab) == by_key
+    tab.press("control+z")
+  }
+}
+
+test "arrows with Space held paint the same stroke as a drag" {
+  set_time_limit(5m)
+  (tab, map) = (open_town(), css("canvas"))
+  box = tab.bounding_box(map)
+  for key in ["p", "3", "right"] { tab.press_in(map, key) }
+  tab.key_down("space")
+  tab.press("right")
+  tab.key_repeat("space")
+  tab.press("right")
+  tab.key_up("space")
+  by_key = scores(tab)
+  expect tab.is_enabled("Undo")
+  tab.press("control+z")
+  expect tab.is_disabled("Undo")
+  tab.point_at(map, box.width * 0.3, box.height / 2.0)
+  tab.pointer_down()
+  tab.point_at(map, box.width / 2.0, box.height / 2.0)
+  tab.pointer_up()
+  expect scores(tab) == by_key
 }
