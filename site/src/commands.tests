@@ -28,3 +28,16 @@ test "the dump can be moved with the keyboard alone" {
   for key in ["d", "right", "right", "enter"] { tab.press_in(css("canvas"), key) }
   expect tab.texts(css(".forecast dd")) is ["12,450 m", done_at] and done_at != "12:34"
 }
+
+test "a crosshair shows where the keys aim, and leaving the map ends their stroke" {
+  tab = open_tab("/")
+  tab.press_in("Next town", "3")
+  tab.press("tab")
+  expect tab.is_focused(css("canvas")) and tab.is_visible(css(".crosshair"))
+  tab.key_down("enter")
+  tab.press("right")
+  tab.press("right")
+  expect tab.is_disabled("Undo")
+  tab.press("tab")
+  expect tab.is_enabled("Undo") and not tab.is_visible(css(".crosshair"))
+}

@@ -4,6 +4,8 @@ import widgets/dialog
 import widgets/shortcuts
 import ../commands { all_commands }
 
+pub const map_keys = "Arrows move the map, and + and − zoom it. Enter or Space clicks, and can be held to paint."
+
 pub view Legend() {
   <ul class="legend" aria-label="Legend">
     <li class="fresh">"A street, freshly collected"</li>
@@ -39,6 +41,7 @@ pub view HelpButton() {
       <p>
         "To finish by noon, share the streets out fairly, shorten the trips to the dump, and open a few good alleys. Drag to move the map, scroll to zoom, and click a truck's name to ride along."
       </p>
+      <p>"With no mouse, press Tab until you reach the map. {map_keys}"</p>
       <shortcuts.Sheet commands={all_commands()}/>
       <button on.click={@is_open = false}>"Close"</button>
     </dialog.Dialog>

@@ -11,12 +11,13 @@ import ../report { clock_text, verdict }
 import ../tools
 import ../viewpoint
 import ./help { HelpButton }
-import ./overlay { Labels, highlight_lines, mark_lines }
+import ./overlay { Crosshair, Labels, highlight_lines, mark_lines }
 import ./toolbar { Toolbar }
 
 var screen: HTMLCanvasElement? = none
 var has_gpu: Bool? = none
 var pointers = gestures.Pointers.new()
+var is_using_keys = false
 
 // A browser may take its GPU away, as after a long sleep, and then have none for a while.
 task find_gpu {
@@ -55,6 +56,7 @@ fn pixel_of(event: PointerEvent) -> Vec2 { vec2(F32(event.x), F32(event.y)) }
 
 // A drag moves the map, unless it's painting. A second finger or the right button always moves it.
 fn press(event: PointerEvent) {
+  @is_using_keys = false
   @pointers.press(event)
   if @pointers.count() == 1 and event.button == 0 {
     tools.begin_stroke(pixel_of(event))
@@ -64,6 +66,7 @@ fn press(event: PointerEvent) {
 }
 
 fn move(event: PointerEvent) {
+  @is_using_keys = false
   if @pointers.move(event) is some(motion) and not tools.is_painting() { viewpoint.move(motion) }
   tools.point_at(pixel_of(event))
 }
@@ -73,9 +76,45 @@ fn lift(event: PointerEvent) {
   tools.end_stroke()
 }
 
-fn move_by_key(event: KeyEvent) {
+// Keys aim at the middle of the map, unless a mouse is already pointing somewhere on it.
+fn aim_by_key() -> ignorable Vec2 {
+  pixel = tools.pointer_pixel else (viewpoint.camera.window / 2)
+  @is_using_keys = true
+  tools.point_at(pixel)
+  pixel
+}
+
+task keep_aim_in_window {
+  restart on viewpoint.camera.window
+
+  if @is_using_keys { tools.point_at(viewpoint.camera.window / 2) }
+}
+
+// These work as the mouse's button does, so the arrows paint while one is held.
+fn is_click(event: KeyEvent) -> Bool { event.key is "Enter" | " " }
+
+fn press_key(event: KeyEvent) {
   size = viewpoint.camera.window.to_f64()
-  if gestures.key(event, size.x, size.y) is some(motion) { viewpoint.move(motion) }
+  if gestures.key(event, size.x, size.y) is some(motion) {
+    viewpoint.move(motion)
+    aim_by_key()
+  } else if is_click(event) and not event.repeat and not tools.is_painting() {
+    pixel = aim_by_key()
+    tools.begin_stroke(pixel)
+    tools.tap(pixel)
+  }
+}
+
+fn lift_key(event: KeyEvent) {
+  if event.key == "Tab" { aim_by_key() }
+  if is_click(event) { tools.end_stroke() }
+}
+
+// A key that's let go elsewhere is never reported, so this ends its stroke.
+fn lose_focus() {
+  tools.end_stroke()
+  if @is_using_keys { tools.point_away() }
+  @is_using_keys = false
 }
 
 pub view TownMap() {
@@ -85,7 +124,9 @@ pub view TownMap() {
       aria-label="A map of an island town, where six garbage trucks paint the streets that they collect"
       on.mount={@screen = element}
       tabindex="0"
-      on.keydown={move_by_key(event)}
+      on.keydown={press_key(event)}
+      on.keyup={lift_key(event)}
+      on.blur={lose_focus()}
       on.pointerdown={press(event)}
       on.pointermove={move(event)}
       on.pointerup={lift(event)}
@@ -98,7 +139,8 @@ pub view TownMap() {
       on.wheel.prevent={viewpoint.move(gestures.wheel(event, always_zooms: true))}
     ></canvas>
     <Labels/>
-    <Toolbar/>
+    if @is_using_keys and tools.pointer_pixel is some(pixel) { <Crosshair pixel={pixel}/> }
+    <Toolbar is_using_keys={@is_using_keys}/>
     <div class="corner">
       <button
         class="ghost icon"

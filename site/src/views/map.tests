@@ -177,3 +177,13 @@ test "arrows with Space held paint the same stroke as a drag" {
   tab.pointer_up()
   expect scores(tab) == by_key
 }
+
+test "the crosshair stays in the middle when the window changes size" {
+  set_time_limit(5m)
+  (tab, map) = (open_town(), css("canvas"))
+  tab.press_in(map, "right")
+  tab.resize(800, 400)
+  wait(300ms)
+  box = tab.bounding_box(css(".crosshair"))
+  expect (box.x + box.width / 2.0, box.y + box.height / 2.0) == (580.0, 200.0)
+}

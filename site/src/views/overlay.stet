@@ -1,4 +1,5 @@
 // The highlights and labels that go over the town.
+import icons { Icon }
 import shading { Vec2, smoothstep }
 import ../draw/highlights
 import ../draw/lines { Line }
@@ -72,5 +73,11 @@ view Label(place: Vec2, meters_above: F32, children: view(), ...div) {
     ...
   >
     children()
+  </div>
+}
+
+pub view Crosshair(pixel: Vec2) {
+  <div class="crosshair" style.left="{pixel.x.to_int_clamped()}px" style.top="{pixel.y.to_int_clamped()}px">
+    <Icon name={icons.crosshair}/>
   </div>
 }

@@ -2,6 +2,7 @@
 import icons { Icon }
 import ../tools { Tool }
 import ../town/layout { District }
+import ./help { map_keys }
 
 table hint_for(tool: Tool) -> Str {
   :alley    => "Click a block to open an alley, or the river for a bridge. Try joining two white dots."
@@ -9,7 +10,7 @@ table hint_for(tool: Tool) -> Str {
   :brush(_) => "Tags show whose each street is. Drag over streets to give them to this truck. Zoom in for a finer brush."
 }
 
-pub view Toolbar() {
+pub view Toolbar(is_using_keys: Bool) {
   <div class="toolbar">
     <div role="group" aria-label="Tools">
       <button class="ghost" aria-pressed={tools.tool == :alley} on.click={tools.choose(:alley)}>
@@ -29,5 +30,6 @@ pub view Toolbar() {
       }
     </div>
     <p>{hint_for(tools.tool)}</p>
+    if is_using_keys { <p>{map_keys}</p> }
   </div>
 }
