@@ -37,6 +37,15 @@ test "the next town starts afresh, even in the middle of a search" {
   expect tab.is_disabled("Undo")
 }
 
+test "a town that was left by mistake comes back with its changes" {
+  tab = open_tab("/")
+  for key in ["d", "right", "right", "enter"] { tab.press_in(css("canvas"), key) }
+  figures = tab.texts(css(".scores td"))
+  tab.click("Next town")
+  tab.press("control+z")
+  expect tab.texts(css(".scores td")) == figures
+}
+
 test "clicking at random does no harm" {
   set_time_limit(5m)
   open_tab("/").run_random_steps(60)
