@@ -1,3 +1,4 @@
+import random
 import test_tabs { BrowserTab, css, open_tab, wait }
 
 with test_tabs
@@ -44,6 +45,47 @@ test "a town that was left by mistake comes back with its changes" {
   tab.click("Next town")
   tab.press("control+z")
   expect tab.texts(css(".scores td")) == figures
+}
+
+// Adds the Odd and Done columns to a list, if they've changed. It waits for any preview to show.
+fn note_figures(tab: BrowserTab, edit seen: List<List<Text>>) {
+  wait(100ms)
+  figures = tab.texts(css(".scores td:nth-child(2)")) + tab.texts(css(".scores td:nth-child(4)"))
+  if seen.last() != figures { seen.push(figures) }
+}
+
+test "whatever is done, Undo goes back through all of it, and Redo forward again" {
+  set_time_limit(5m)
+  tab = open_tab("/")
+  var rng = random.new(each(0..3)), made = List<List<Text>>()
+  note_figures(tab, edit made)
+  for _ in 0..14 {
+    if rng.below(4) == 0 {
+      tab.click("Next town")
+    } else {
+      tool = ["a", "d", "1", "3", "6"][rng.below(5)]
+      arrow = ["left", "right", "up", "down"][rng.below(4)]
+      for key in [tool, arrow, "enter"] { tab.press_in(css("canvas"), key) }
+    }
+
+    note_figures(tab, edit made)
+  }
+
+  expect made.size > 7
+  for key in ["a", "left"] { tab.press_in(css("canvas"), key) }
+  for (button, keys, wanted) in [
+    ("Undo", "control+z", made.reversed()),
+    ("Redo", "control+shift+z", made),
+  ] {
+    var seen = List<List<Text>>()
+    note_figures(tab, edit seen)
+    while tab.is_enabled(button) {
+      tab.press(keys)
+      note_figures(tab, edit seen)
+    }
+
+    expect seen == wanted
+  }
 }
 
 test "clicking at random does no harm" {
