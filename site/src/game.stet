@@ -5,7 +5,7 @@ import ./rounds/morning { Morning }
 import ./routes/change { Change }
 import ./routes/plan { Plan }
 import ./town/layout { District, Layout }
-import ./town/town { Town, town_count }
+import ./town/town { Town, TownNumber, town_count }
 
 // How long the finished town is on show before the next morning begins.
 const evening = 10s
@@ -18,6 +18,9 @@ pub table Speed | label: Str | time_scale: Int {
   rush          | "16×"      | 1440
 }
 
+// What Undo goes back to.
+pub data Step { town: TownNumber, layout: Layout }
+
 pub var town = Town(1)
 pub var layout = Layout(@town)
 pub var plan = Plan(@town, @layout)
@@ -27,7 +30,7 @@ pub var last_change: Change? = none
 pub var time_since_change = 0s
 pub var speed = Speed.usual
 pub var is_paused = false
-pub var history = undo.History<Layout>.new(max_steps: 200)
+pub var history = undo.History<Step>.new(max_steps: 200)
 var time_since_over = 0s
 
 // What's proved of a plan only helps if the page plans again after each change.
@@ -62,16 +65,33 @@ pub fn pass_time(real_time: Duration) {
 
 pub fn change_layout(changed: Layout) {
   if changed == @layout { return }
-  @history.record(replace(edit @layout, changed))
+  @history.record(current_step())
+  @layout = changed
   plan_again()
 }
 
+pub fn go_to_next_town() {
+  @history.record(current_step())
+  next = Town(@town.number % town_count + 1)
+  enter(next, Layout(next))
+}
+
 pub fn undo_change() {
-  if @history.undo(edit @layout) { plan_again() }
+  var step = current_step()
+  if @history.undo(edit step) { return_to(step) }
 }
 
 pub fn redo_change() {
-  if @history.redo(edit @layout) { plan_again() }
+  var step = current_step()
+  if @history.redo(edit step) { return_to(step) }
+}
+
+fn current_step() -> Step { Step { town: @town.number, layout: @layout } }
+
+fn return_to(step: Step) {
+  if step.town != @town.number { return enter(Town(step.town), step.layout) }
+  @layout = step.layout
+  plan_again()
 }
 
 fn plan_again() {
@@ -82,13 +102,11 @@ fn plan_again() {
   @morning.change_plan(@town, before, @plan)
 }
 
-pub fn go_to_next_town() {
-  @town = Town(@town.number % town_count + 1)
-  @layout = Layout(@town)
+fn enter(new_town: Town, its_layout: Layout) {
+  (@town, @layout) = (new_town, its_layout)
   @plan = Plan(@town, @layout)
   @report = Report(@town, @plan)
   @last_change = none
-  @history.clear()
   restart_morning()
 }
 

@@ -35,7 +35,8 @@ test "the next town starts afresh, even in the middle of a search" {
   second = Town(2)
   expect doubling_back(tab)
     == "{Report(second, Plan(second, Layout(second))).doubling_back().with_commas()} m"
-  expect tab.is_disabled("Undo")
+  tab.click("Undo")
+  expect doubling_back(tab) == "12,450 m" and tab.is_disabled("Undo")
 }
 
 test "a town that was left by mistake comes back with its changes" {

@@ -5,27 +5,29 @@ import ./report { change_text }
 import ./routes/change { Change }
 import ./routes/plan { Plan }
 import ./tools
+import ./town/town { TownNumber }
 
-pub data Preview { street: Size, change: Change }
+pub data Preview { town: TownNumber, street: Size, change: Change }
 
-pub var current: Preview? = none
+var latest: Preview? = none
+
+// Its streets' numbers would mean nothing in another town.
+pub live current = if @latest?.town == game.town.number { @latest } else { none }
 
 task follow_pointer {
   restart on tools.hovered_opening, game.layout
 
-  @current = none
+  @latest = none
   street = tools.hovered_opening else return
 
   // Planning takes a frame or two, so it waits for the pointer to settle.
   await sleep(60ms)
-  @current = preview_of(street)
+  @latest = preview_of(street)
 }
-
-pub fn clear() { @current = none }
 
 fn preview_of(street: Size) -> Preview {
   plan = Plan(game.town, game.layout.toggled(game.town, street))
-  Preview { street, change: Change.between(game.town, game.plan, plan) }
+  Preview { town: game.town.number, street, change: Change.between(game.town, game.plan, plan) }
 }
 
 // Tries each alley between two odd junctions, one to a frame and in plain sight, and opens the one
@@ -39,9 +41,9 @@ pub action find_alley() {
   for street in promising_alleys() {
     tried = preview_of(street)
     if tried.change.meters.sum() < least { (best, least) = (street, tried.change.meters.sum()) }
-    @current = tried
+    @latest = tried
     _ = await Window.next_frame()
-    @current = none
+    @latest = none
     if game.layout != layout or tools.is_painting() { return }
   }
 

@@ -78,6 +78,11 @@ pub fn redo() {
   game.redo_change()
 }
 
+pub fn go_to_next_town() {
+  end_stroke()
+  game.go_to_next_town()
+}
+
 pub fn tap(pixel: Vec2) {
   place = viewpoint.camera.place_under(pixel)
   var layout = copy game.layout

@@ -12,7 +12,9 @@ pub var aim = Aim.by_hand
 
 pub fn resize(window: Vec2) { @camera.window = window }
 
-pub fn frame_town() {
+task frame_each_town {
+  restart on game.town.number
+
   window = @camera.window
   (@camera, @aim) = (Camera(game.town), :by_hand)
   resize(window)

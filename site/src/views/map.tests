@@ -187,3 +187,12 @@ test "the crosshair stays in the middle when the window changes size" {
   box = tab.bounding_box(css(".crosshair"))
   expect (box.x + box.width / 2.0, box.y + box.height / 2.0) == (580.0, 200.0)
 }
+
+test "a town that Undo brings back is shown whole" {
+  set_time_limit(5m)
+  tab = open_town()
+  at_first = label_place(tab)
+  tab.click("Next town")
+  for key in ["+", "left", "control+z"] { tab.press_in(css("canvas"), key) }
+  expect label_place(tab) == at_first
+}

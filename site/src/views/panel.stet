@@ -4,7 +4,6 @@ import ../game { Speed }
 import ../preview
 import ../report { clock_text, is_success, meters_text, verdict }
 import ../tools
-import ../viewpoint
 import ./help { Legend }
 import ./scores { Difference, Scores }
 
@@ -97,7 +96,7 @@ view PlanButtons() {
     <button class="primary" aria-busy={preview.find_alley.running} on.click={preview.find_alley()}>
       "Find an alley"
     </button>
-    <button on.click={go_to_next_town()}>"Next town"</button>
+    <button on.click={tools.go_to_next_town()}>"Next town"</button>
     <button
       class="ghost icon end"
       aria-label="Undo"
@@ -117,12 +116,4 @@ view PlanButtons() {
       <Icon name={icons.redo_2}/>
     </button>
   </div>
-}
-
-// Nothing that names a street of the old town may outlast it.
-fn go_to_next_town() {
-  tools.cancel_stroke()
-  preview.clear()
-  game.go_to_next_town()
-  viewpoint.frame_town()
 }
