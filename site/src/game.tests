@@ -89,6 +89,17 @@ test "whatever is done, Undo goes back through all of it, and Redo forward again
   }
 }
 
+test "the browser asks before a reload, once there's a change to lose" {
+  tab = open_tab("/")
+  tab.click("Next town")
+  tab.reload()
+  expect tab.browser_messages().is_empty()
+  for key in ["d", "right", "right", "enter"] { tab.press_in(css("canvas"), key) }
+  tab.click(each("Pause", "Next town", "Undo"))
+  tab.reload()
+  expect tab.browser_messages() == ["Leave site?"]
+}
+
 test "clicking at random does no harm" {
   set_time_limit(5m)
   open_tab("/").run_random_steps(60)
