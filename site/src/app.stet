@@ -1,4 +1,5 @@
 // The page, and the clock that drives it.
+import router
 import widgets/shortcuts
 import widgets/toasts
 import widgets/tooltips
@@ -19,6 +20,12 @@ task keep_time {
     game.pass_time(gap)
     viewpoint.pass_time(gap)
   }
+}
+
+task warn_before_leaving {
+  run while game.has_made_changes
+
+  await router.ask_before_leaving("Leave, and lose your changes to the town?")
 }
 
 view Page() {

@@ -31,6 +31,7 @@ pub var time_since_change = 0s
 pub var speed = Speed.usual
 pub var is_paused = false
 pub var history = undo.History<Step>.new(max_steps: 200)
+pub var has_made_changes = false
 var time_since_over = 0s
 
 // What's proved of a plan only helps if the page plans again after each change.
@@ -66,7 +67,7 @@ pub fn pass_time(real_time: Duration) {
 pub fn change_layout(changed: Layout) {
   if changed == @layout { return }
   @history.record(current_step())
-  @layout = changed
+  (@layout, @has_made_changes) = (changed, true)
   plan_again()
 }
 
