@@ -207,3 +207,11 @@ test "the next town is drawn in place of the first" {
   (x, y) = pixel_over(tab, town.blocks[Layout(town).dump].center, town: 2)
   expect is_close(tab.color_at(css("canvas"), x, y), 0x5b4632)
 }
+
+test "on a phone, every color can be seen" {
+  set_time_limit(2m)
+  tab = open_tab("/")
+  tab.resize(360, 740)
+  box = tab.bounding_box("Paint Rose")
+  expect box.x + box.width <= 360.0
+}
