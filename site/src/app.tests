@@ -208,10 +208,14 @@ test "the next town is drawn in place of the first" {
   expect is_close(tab.color_at(css("canvas"), x, y), 0x5b4632)
 }
 
-test "on a phone, every color can be seen" {
+test "at any width from a small phone's up, no control or hint runs off the screen" {
   set_time_limit(2m)
   tab = open_tab("/")
-  tab.resize(360, 740)
-  box = tab.bounding_box("Paint Rose")
-  expect box.x + box.width <= 360.0
+  for key in ["p", "1", "right"] { tab.press_in(css("canvas"), key) }
+  for width in [320, 360, 375, 390, 760, 761, 800, 1500] {
+    tab.resize(width, 740)
+    boxes = tab.bounding_boxes(css("button, .toolbar p"))
+    expect boxes.size > 25
+    for box in boxes { expect box.x >= 0.0 and box.x + box.width <= F64(width) }
+  }
 }
