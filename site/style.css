@@ -65,7 +65,7 @@ canvas { position: absolute; inset: 0; width: 100%; height: 100%; touch-action: 
 .crosshair { position: absolute; display: grid; translate: -50% -50%; color: white; filter: drop-shadow(0 0 1px black) drop-shadow(0 0 2px black); pointer-events: none; }
 .crosshair svg { width: 30px; height: 30px; }
 .toolbar { position: absolute; inset: 10px 6px auto; display: grid; justify-items: center; gap: 5px; pointer-events: none; }
-.toolbar > div { display: flex; align-items: center; gap: 2px; padding: 4px; border-radius: 12px; background: #101823e6; pointer-events: auto; }
+.toolbar > div { display: flex; flex-wrap: wrap; justify-content: center; align-items: center; gap: 2px; padding: 4px; border-radius: 12px; background: #101823e6; pointer-events: auto; }
 .toolbar span { margin-inline: 12px 4px; }
 .toolbar p { margin: 0; padding: 1px 10px; border-radius: 10px; font-size: 13px; text-align: center; color: #dcebf3; background: #101823b0; }
 .toolbar [aria-pressed=true] { color: #101823; background: #eef4f8; }
@@ -77,4 +77,8 @@ canvas { position: absolute; inset: 0; width: 100%; height: 100%; touch-action: 
 
 @media (max-width: 760px) {
   main { grid-template: "map" 62dvh "panel" 38dvh / minmax(0, 1fr); }
+}
+
+@media (max-width: 400px) {
+  .toolbar svg { display: none; }
 }
