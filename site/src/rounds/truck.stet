@@ -71,6 +71,9 @@ pub fn Truck.join_tour(edit self, tour: Tour, town: Town, is_taken: [Bool]) {
   claim collects_the_rest(@ahead, tour.passes, is_taken)
   claim has_fresh_passes_first(@ahead)
 
+  // Even its repeats are the tour's, so none goes along a closed street.
+  claim every pass in @ahead { tour.passes.map(planned => planned.leg).has(pass.leg) }
+
   @ahead = []
   waiting = tour.passes.filter(pass => not pass.is_repeat and not is_taken[pass.leg.street])
   nearest = waiting.min_by(
@@ -84,6 +87,7 @@ fn without_taken(passes: [Pass], is_taken: [Bool]) -> List<Pass> {
   proved require has_fresh_passes_first(passes)
   claim has_fresh_passes_first(result)
   claim collects_the_rest(result, passes, is_taken)
+  claim every pass in result { passes.has(pass) }
 
   var kept = List<Pass>(), is_skipping = false
   for k, pass in passes {
