@@ -4,7 +4,8 @@ import widgets/dialog
 import widgets/shortcuts
 import ../commands { all_commands }
 
-pub const map_keys = "Arrows move the map, and + and − zoom it. Enter or Space clicks, and can be held to paint."
+pub const map_keys =
+  "Arrows move the map, and + and − zoom it. Enter or Space clicks, and can be held to paint."
 
 pub view Legend() {
   <ul class="legend" aria-label="Legend">

@@ -77,7 +77,11 @@ view Label(place: Vec2, meters_above: F32, children: view(), ...div) {
 }
 
 pub view Crosshair(pixel: Vec2) {
-  <div class="crosshair" style.left="{pixel.x.to_int_clamped()}px" style.top="{pixel.y.to_int_clamped()}px">
+  <div
+    class="crosshair"
+    style.left="{pixel.x.to_int_clamped()}px"
+    style.top="{pixel.y.to_int_clamped()}px"
+  >
     <Icon name={icons.crosshair}/>
   </div>
 }
