@@ -3,7 +3,7 @@ import ../town/layout { District, Layout }
 import ../town/town { Town }
 import ./legs { Leg, can_reach, has_only_even_junctions }
 import ./roads { Roads }
-import ./tour { Tour, has_fresh_passes_first, is_connected, is_odd_for, tour_of }
+import ./tour { Tour, has_fresh_passes_first, is_connected, is_odd_for, reachable_part, tour_of }
 
 part proofs/plan
 
@@ -32,7 +32,9 @@ spec fn is_tour_for(
   }
 
   own = roads.streets.filter(leg => layout.district_of.get(leg.street) == district)
-  needs_repeats = not is_connected(own) or not has_only_even_junctions(own)
+  reachable = reachable_part(own, roads)
+  needs_repeats = not (is_connected(own) and has_only_even_junctions(own))
+    and not (is_connected(reachable) and has_only_even_junctions(reachable))
   knows_odd_junctions = every junction: Size {
     tour.odd.has(junction) == is_odd_for(own, roads, junction)
   }

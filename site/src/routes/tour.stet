@@ -56,6 +56,10 @@ pub spec fn is_odd_for(district: [Leg], roads: Roads, junction: Size) -> Bool {
   can_reach(roads.streets, roads.dump, junction) and legs.degree(district, junction) % 2 != 0
 }
 
+pub spec fn reachable_part(district: [Leg], roads: Roads) -> [Leg] {
+  district.filter(street => can_reach(roads.streets, roads.dump, street.from))
+}
+
 pub fn tour_of(district: [Leg], roads: Roads) -> Tour {
   claim result.is_closed()
   claim has_fresh_passes_first(result.passes)
@@ -86,6 +90,12 @@ pub fn tour_of(district: [Leg], roads: Roads) -> Tour {
     every pass in result.passes { not pass.is_repeat }
   }
 
+  // Nor does one that's like that once the streets that are cut off are left out.
+  spec reachable = reachable_part(district, roads)
+  claim if is_connected(reachable) and has_only_even_junctions(reachable) {
+    every pass in result.passes { not pass.is_repeat }
+  }
+
   // However many pieces a district is in, its own streets alone decide which junctions are odd.
   claim if is_open {
     every junction: Size {
@@ -94,6 +104,7 @@ pub fn tour_of(district: [Leg], roads: Roads) -> Tour {
   }
 
   streets = district.filter(street => roads.served.has(street.from))
+  prove streets == reachable
   proof served_junctions_keep_their_streets(district, streets, roads)
   first = streets.first() else return Tour {}
   proof served_streets_are_kept(district, streets, roads)
