@@ -1,4 +1,4 @@
-import shading { vec2 }
+import shading { Vec2, vec2 }
 import test_tabs { BrowserTab, becomes_true, css }
 import ./helpers { click_at, odd_by_counting, open_town, stroke }
 import ./town/layout { District, Layout }
@@ -75,4 +75,23 @@ test "with the far bank cut off, the best alley is found each time until none wo
   search(tab)
   expect found > 5 and tab.texts(css(".forecast dd")) == figures
   expect tab.is_visible("No alley between two odd junctions would help.")
+}
+
+fn near_start_of(alley: Size, town: Town) -> Vec2 {
+  (from, to) = town.ends_of(alley)
+  from.mix(to, 0.3)
+}
+
+test "a search says so if it closes one of the user's alleys" {
+  set_time_limit(5m)
+  (tab, town) = (open_town(), Town(1))
+  var layout = Layout(town).toggled(town, 1237)
+  before = doubling_back(town, layout)
+  click_at(tab, near_start_of(1237, town))
+  expect_found(tab, 1236, town, edit layout)
+  expect not layout.is_open[1237]
+  saved = before - doubling_back(town, layout)
+  expect tab.is_visible(
+    "One new alley, in place of the one across it: {saved} m less doubling back"
+  )
 }
