@@ -1,6 +1,6 @@
 import shading { Vec2, vec2 }
-import test_tabs { BrowserTab, becomes_true, css }
-import ./helpers { click_at, odd_by_counting, open_town, stroke }
+import test_tabs { BrowserTab, becomes_true, css, wait }
+import ./helpers { click_at, hover_over, odd_by_counting, open_town, stroke }
 import ./town/layout { District, Layout }
 import ./town/town { Town }
 
@@ -94,4 +94,24 @@ test "a search says so if it closes one of the user's alleys" {
   expect tab.is_visible(
     "One new alley, in place of the one across it: {saved} m less doubling back"
   )
+}
+
+test "whichever of a block's alleys is open, a preview says all that a click would open and close" {
+  set_time_limit(5m)
+  (tab, town) = (open_town(), Town(1))
+  alleys = town.blocks[town.block_nearest(vec2(500, -300))].alleys
+  var layout = Layout(town)
+  for k in [0, 0, 1, 1, 0, 1, 0] {
+    hover_over(tab, vec2(-1300, -850))
+    hover_over(tab, near_start_of(alleys[k], town))
+    wait(300ms)
+    said = tab.texts(css(".preview span"))[0]
+    before = copy layout
+    layout.toggle(town, alleys[k])
+    opens = alleys.any(alley => layout.is_open[alley] and not before.is_open[alley])
+    closes = alleys.any(alley => before.is_open[alley] and not layout.is_open[alley])
+    expect said.starts_with("Open") == opens
+    expect (said.starts_with("Close") or said.contains("in place of")) == closes
+    click_at(tab, near_start_of(alleys[k], town))
+  }
 }
