@@ -1,7 +1,7 @@
 // Works out what an alley or a bridge would change, before it's opened.
 import widgets/toasts
 import ./game
-import ./report { change_text }
+import ./report { change_text, replacement_text }
 import ./routes/change { Change }
 import ./routes/plan { Plan }
 import ./tools
@@ -37,19 +37,19 @@ pub action find_alley() {
 
   tools.choose(:alley)
   layout = copy game.layout
-  var best: Size? = none, least = 0
+  var best: Preview? = none, least = 0
   for street in promising_alleys() {
     tried = preview_of(street)
-    if tried.change.meters.sum() < least { (best, least) = (street, tried.change.meters.sum()) }
+    if tried.change.meters.sum() < least { (best, least) = (tried, tried.change.meters.sum()) }
     @latest = tried
     _ = await Window.next_frame()
     @latest = none
     if game.layout != layout or tools.is_painting() { return }
   }
 
-  street = best else return toasts.show("No alley between two odd junctions would help.")
-  game.change_layout(layout.toggled(game.town, street))
-  toasts.show("One new alley: {change_text(least)}", kind: :success)
+  found = best else return toasts.show("No alley between two odd junctions would help.")
+  game.change_layout(layout.toggled(game.town, found.street))
+  toasts.show("One new alley{replacement_text(found.change)}: {change_text(least)}", kind: :success)
 }
 
 fn promising_alleys() -> List<Size> {

@@ -1,5 +1,6 @@
 // The figures by which a plan is judged, and how they're put in words.
 import ./rounds/morning { Morning, noon }
+import ./routes/change { Change }
 import ./routes/plan { Plan }
 import ./town/layout { District }
 import ./town/town { Town }
@@ -54,4 +55,9 @@ pub fn meters_text(meters: Int) -> Text { "{meters.with_commas()} m" }
 pub fn change_text(meters: Int) -> Text {
   if meters == 0 { return "No change in doubling back" }
   "{meters_text(meters.abs())} {if meters < 0 { "less" } else { "more" }} doubling back"
+}
+
+// A block only has room for one alley, so opening one may close the other.
+pub fn replacement_text(change: Change) -> Str {
+  if change.closed.is_empty() { "" } else { ", in place of the one across it" }
 }

@@ -6,7 +6,7 @@ import ../draw/lines { Line }
 import ../draw/marks { marks_of }
 import ../game
 import ../preview
-import ../report { change_text }
+import ../report { change_text, replacement_text }
 import ../tools
 import ../viewpoint
 
@@ -56,7 +56,7 @@ pub view Labels() {
         if game.layout.is_open[shown.street] {
           "Close this {kind.name}"
         } else {
-          "Open this {kind.name}"
+          "Open this {kind.name}{replacement_text(shown.change)}"
         }
       </span>
       <strong class.success={meters < 0} class.danger={meters > 0}>{change_text(meters)}</strong>
