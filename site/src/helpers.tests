@@ -1,7 +1,7 @@
 // Helpers for the tests. Most of them look at the picture and point at it by places in the town.
 import random
 import shading { Vec2, vec2 }
-import test_tabs { BrowserTab, TestColor, css, open_blank_tab, wait }
+import test_tabs { BrowserTab, TestColor, becomes_true, css, open_blank_tab, wait }
 import ./camera { Camera }
 import ./town/layout { District, Layout }
 import ./town/town { Town }
@@ -108,6 +108,12 @@ pub fn draw_frame(tab: BrowserTab) {
 pub fn finish_morning(tab: BrowserTab) {
   tab.click("16×")
   wait(19s)
+}
+
+// Presses Find an alley, and waits until it's done.
+pub fn search(tab: BrowserTab) {
+  tab.click("Find an alley")
+  expect becomes_true(1m, () => tab.attribute("Find an alley", "aria-busy") == "false")
 }
 
 // The page's camera, until it's moved.

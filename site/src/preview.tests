@@ -1,6 +1,6 @@
 import shading { Vec2, vec2 }
 import test_tabs { BrowserTab, becomes_true, css, wait }
-import ./helpers { click_at, hover_over, odd_by_counting, open_town, stroke }
+import ./helpers { click_at, hover_over, odd_by_counting, open_town, search, stroke }
 import ./town/layout { District, Layout }
 import ./town/town { Town }
 
@@ -24,11 +24,6 @@ fn best_alley(town: Town, layout: Layout) -> Size? {
   } else {
     none
   }
-}
-
-fn search(tab: BrowserTab) {
-  tab.click("Find an alley")
-  expect becomes_true(1m, () => tab.attribute("Find an alley", "aria-busy") == "false")
 }
 
 // Has the page find an alley, and opens the one that it should have found in `layout` too.

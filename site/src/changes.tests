@@ -1,0 +1,72 @@
+// What a change on the page does to the morning that's on show.
+import shading { Vec2, vec2 }
+import test_tabs { BrowserTab, becomes_true, css, wait }
+import ./helpers { click_at, open_town, search }
+import ./town/town { Town }
+
+with test_tabs
+
+fn clock(tab: BrowserTab) -> Text { tab.texts(css(".clock"))[0] }
+
+fn banner(tab: BrowserTab) -> List<Text> { tab.texts(css(".banner > *")) }
+
+fn move_dump(tab: BrowserTab, place: Vec2, town: Int = 1) {
+  tab.click("Dump")
+  click_at(tab, place, town: town)
+}
+
+// Plays until the banner shows, and pauses there.
+fn play_to_end(tab: BrowserTab) {
+  tab.click("16×")
+  expect becomes_true(1m, () => tab.is_visible(css(".banner")))
+  tab.click("Pause")
+}
+
+// Plays through the evening, and into the first minutes of the next morning.
+fn expect_result_kept(tab: BrowserTab, verdict: Str, time: Str) {
+  tab.click("1×")
+  for _ in 0..10 {
+    expect banner(tab) == [verdict, "The last truck was done at {time}."] and clock(tab) == time
+    wait(950ms)
+  }
+
+  wait(1s)
+  expect banner(tab).is_empty() and clock(tab) == "6:00"
+}
+
+test "a morning that was won stays won when the dump moves" {
+  set_time_limit(5m)
+  (tab, town) = (open_town(), Town(1))
+  bridges = town.streets_of_kind(:bridge)
+  click_at(tab, town.middle_of(bridges[1]))
+  click_at(tab, town.middle_of(bridges[3]))
+  move_dump(tab, vec2(-409, -100))
+  search(tab)
+  tab.click("Restart the morning")
+  play_to_end(tab)
+  move_dump(tab, vec2(656, -581))
+  expect tab.texts(css(".verdict")) != ["Every street by noon"]
+  expect_result_kept(tab, "Every street by noon", "12:00")
+}
+
+test "an alley that's found after the morning shows in the forecast, and waits for the next" {
+  set_time_limit(5m)
+  tab = open_town()
+  play_to_end(tab)
+  search(tab)
+  expect tab.texts(css(".forecast dd"))[0] == "12,174 m−276"
+  expect_result_kept(tab, "34 minutes late", "12:34")
+}
+
+test "a morning that stopped with bags cut off resumes when they can be reached" {
+  set_time_limit(5m)
+  (tab, town) = (open_town(), Town(1))
+  bridges = town.streets_of_kind(:bridge)
+  for k in [0, 2, 4] { click_at(tab, town.middle_of(bridges[k])) }
+  tab.click("Restart the morning")
+  play_to_end(tab)
+  expect banner(tab) == ["47,347 bags cut off", "The last truck was done at 11:49."]
+  click_at(tab, town.middle_of(bridges[2]))
+  play_to_end(tab)
+  expect clock(tab) == "18:27" and tab.texts(css(".bag-counts dd")) == ["0", "0", "100,000"]
+}
