@@ -17,6 +17,12 @@ pub type Morning {
   pub readonly trucks: List<Truck>,
   pub readonly worked_until: List<Duration>,
 }
+  // Once it has ended with every bag at the dump, nothing alters it.
+  claim every method {
+    if (old self).is_over() and (old @progress).bags.at_dump.sum() == 100_000 {
+      identical(self, old self)
+    }
+  }
 
 pub fn Morning.new(town: Town, plan: Plan) -> Morning {
   var morning = Morning {

@@ -309,3 +309,17 @@ test "in every town, whatever is changed, a truck that has broken off tips befor
 
   expect morning.trucks[k].task == :stranded
 }
+
+test "in every town, a morning with every bag at the dump stays as it ended, whatever is changed" {
+  set_time_limit(5m)
+  var (town, layout, plan) = untouched(each(1..=town_count))
+  ended = Morning.forecast(town, plan)
+  var morning = copy ended, rng = random.new(town.number)
+  for _ in 0..6 {
+    layout = edited(town, layout, random_edit(edit rng))
+    before = replace(edit plan, Plan(town, layout))
+    morning.change_plan(town, before, plan)
+    morning.advance(1m * rng.below(3), town, plan)
+    expect morning == ended
+  }
+}
