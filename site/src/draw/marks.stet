@@ -19,8 +19,9 @@ pub fn marks_of(
   is_color_chosen: Bool = false,
 ) -> List<Line> {
   var fresh = List<Line>(), repeated = List<Line>()
+  keeps_all_paint = morning.is_finished()
   for (stroke, done) in morning.strokes_so_far() {
-    if not layout.is_open[stroke.leg.street] { continue }
+    if not layout.is_open[stroke.leg.street] and not keeps_all_paint { continue }
     if stroke.is_repeat {
       repeated.push(Line.along(town, stroke.leg, 5, repeat_gray.opaque()).shortened(done))
     } else {

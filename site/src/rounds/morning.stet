@@ -47,6 +47,7 @@ pub fn Morning.forecast(town: Town, plan: Plan) -> Morning {
 }
 
 pub fn Morning.advance(edit self, time: Duration, town: Town, plan: Plan) {
+  if @is_finished() { return }
   for k, edit truck in @trucks {
     worked = truck.work(time.ms(), edit @progress, town, plan.roads)
     if worked > 0 { @worked_until[k] = @clock + Duration.from_ms(worked) }
@@ -58,6 +59,7 @@ pub fn Morning.advance(edit self, time: Duration, town: Town, plan: Plan) {
 
 // The trucks carry on from where they are, and those whose tours haven't changed keep their places.
 pub fn Morning.change_plan(edit self, town: Town, before: Plan, plan: Plan) {
+  if @is_finished() { return }
   for edit truck in @trucks {
     tour = plan.tour(truck.district)
     if tour != before.tour(truck.district) { truck.join_tour(tour, town, @progress.is_taken) }
@@ -68,6 +70,9 @@ pub fn Morning.change_plan(edit self, town: Town, before: Plan, plan: Plan) {
 }
 
 pub fn Morning.is_over(self) -> Bool { @trucks.all(truck => truck.is_idle()) }
+
+// A morning that's over may still resume, so long as some of its bags are cut off.
+pub fn Morning.is_finished(self) -> Bool { @is_over() and @bags_left() == 0 }
 
 pub fn Morning.ended_at(self) -> Duration { @worked_until.max() else dawn }
 

@@ -200,12 +200,18 @@ fn expect_way_known(truck: Truck, layout: Layout, plan: Plan) {
   }
 }
 
-// Each edit comes some minutes after the last, and then the morning runs to its end.
+// Each edit comes some minutes after the last, and then the morning runs to its end. If it's
+// finished sooner, the rest of the edits fall on the next one.
 fn expect_nothing_missed(number: TownNumber, edits: [(Edit, u8)]) {
   var (town, layout, plan) = untouched(number)
   var morning = Morning(town, plan)
   for (change, minutes) in edits {
     morning.watch(1m * Int(minutes), town, layout, plan)
+    if morning.is_finished() {
+      morning.expect_all_collected(town, layout, plan)
+      morning = Morning(town, plan)
+    }
+
     layout = edited(town, layout, change)
     trucks = morning.trucks.map(truck => (truck.task, truck.at))
     before = replace(edit plan, Plan(town, layout))
@@ -214,20 +220,24 @@ fn expect_nothing_missed(number: TownNumber, edits: [(Edit, u8)]) {
   }
 
   morning.watch(100h, town, layout, plan)
-  expect morning.is_over()
-  collected = morning.progress.strokes.filter(stroke => not stroke.is_repeat)
+  morning.expect_all_collected(town, layout, plan)
+}
+
+fn Morning.expect_all_collected(self, town: Town, layout: Layout, plan: Plan) {
+  expect @is_over()
+  collected = @progress.strokes.filter(stroke => not stroke.is_repeat)
   streets = Set.of(collected.map(stroke => stroke.leg.street))
   expect streets.size == collected.size
   for leg in plan.roads.streets {
-    truck = morning.trucks[Int(layout.district_of[leg.street])]
+    truck = @trucks[Int(layout.district_of[leg.street])]
     if plan.roads.served.has(leg.from) and truck.task != :stranded {
-      expect morning.progress.bags.on_curbs[leg.street] == 0 and streets.has(leg.street)
+      expect @progress.bags.on_curbs[leg.street] == 0 and streets.has(leg.street)
     }
   }
 
   // Each truck has carried just the bags of the streets that it painted brightly.
-  (put_out, now) = (Progress(town).bags.on_curbs, morning.progress.bags)
-  for k, truck in morning.trucks {
+  (put_out, now) = (Progress(town).bags.on_curbs, @progress.bags)
+  for k, truck in @trucks {
     own = collected.filter(stroke => stroke.district == truck.district)
     expect now.in_trucks[k] + now.at_dump[k] == own.sum(stroke => put_out[stroke.leg.street])
     expect now.in_trucks[k] == 0 or truck.task == :stranded
