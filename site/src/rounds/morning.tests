@@ -1,6 +1,7 @@
 import random
 import shading { vec2 }
 import ../helpers { meters_from, random_layout }
+import ../report { clock_text }
 import ../routes/tour { Pass }
 import ../town/layout { Layout }
 import ../town/town { TownNumber, town_count }
@@ -332,4 +333,22 @@ test "in every town, a morning with every bag at the dump stays as it ended, wha
     morning.advance(1m * rng.below(3), town, plan)
     expect morning == ended
   }
+}
+
+test "when the dump moves at noon, the trucks that are done stay, and the others tip there" {
+  var (town, layout, before) = untouched(1)
+  var morning = Morning(town, before)
+  morning.advance(6h, town, before)
+  layout.move_dump(town, town.block_at(vec2(656, -581)) else panic("it's in a block"))
+  plan = Plan(town, layout)
+  morning.change_plan(town, before, plan)
+  morning.advance(6h, town, plan)
+  done = [District.lime, :violet, :rose]
+  expect done.map(district => clock_text(morning.worked_until[Int(district)]))
+    == ["11:49", "11:48", "11:27"]
+  for truck in morning.trucks {
+    expect truck.at == if done.has(truck.district) { before.roads.dump } else { plan.roads.dump }
+  }
+
+  expect morning.is_finished() and clock_text(morning.clock) == "12:29"
 }
