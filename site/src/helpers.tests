@@ -29,6 +29,44 @@ pub fn random_layout(town: Town, seed: Int) -> Layout {
   layout
 }
 
+pub fn with_bridges_closed(town: Town, take layout: Layout) -> Layout {
+  for bridge in town.streets_of_kind(:bridge) {
+    if layout.is_open[bridge] { layout.toggle(town, bridge) }
+  }
+
+  layout
+}
+
+pub type Edit =
+  | paint(district: District, x: i8, y: i8)
+  | alley(u16)
+  | bridge(u8)
+  | dump(u16)
+  | close_bridges
+
+pub fn edited(town: Town, take layout: Layout, change: Edit) -> Layout {
+  (alleys, bridges) = (town.streets_of_kind(:alley), town.streets_of_kind(:bridge))
+  match change {
+    :paint(district, x, y) => layout.paint(town, district, vec2(F32(x), F32(y)) * 9, 300)
+    :alley(k) => layout.toggle(town, alleys[Int(k) % alleys.size])
+    :bridge(k) => layout.toggle(town, bridges[Int(k) % bridges.size])
+    :dump(k) => layout.move_dump(town, Int(k) % town.blocks.size)
+    :close_bridges => return with_bridges_closed(town, layout)
+  }
+
+  layout
+}
+
+pub fn random_edit(edit rng: random.Rng) -> Edit {
+  match rng.below(8) {
+    0 => :close_bridges
+    1 | 2 => :bridge(u8(rng.below(256)))
+    3 => :alley(u16(rng.below(1000)))
+    4 => :dump(u16(rng.below(1000)))
+    else => :paint(District.all[rng.below(6)], i8(rng.between(-120, 120)), i8(rng.between(-90, 90)))
+  }
+}
+
 // Each road goes to one of the first few districts, by lot.
 pub fn scattered_layout(town: Town, district_count: Int) -> Layout {
   var layout = Layout(town), rng = random.new(town.number)

@@ -1,5 +1,8 @@
+import random
+import ../helpers { edited, random_edit }
 import ../routes/plan { Plan }
 import ../town/layout { Layout }
+import ../town/town { town_count }
 
 test "trucks that are done park around the dump, apart from each other" {
   town = Town(1)
@@ -10,5 +13,35 @@ test "trucks that are done park around the dump, apart from each other" {
   for figure in figures {
     expect (figure.at - town.blocks[layout.dump].center).length() < 100
     expect figures.count(other => (other.at - figure.at).length() < 28) == 1
+  }
+}
+
+fn places(morning: Morning, town: Town, layout: Layout) -> List<Vec2> {
+  var figures = List<Figure>()
+  follow(edit figures, morning, town, layout.dump)
+  figures.map(figure => figure.at)
+}
+
+test "in every town, a truck that's done keeps its place and its time until it's given a street" {
+  set_time_limit(5m)
+  town = Town(each(1..=town_count))
+  var layout = Layout(town), plan = Plan(town, layout), rng = random.new(town.number)
+  var morning = Morning(town, plan)
+  while not morning.trucks.any(truck => truck.is_idle()) { morning.advance(1m, town, plan) }
+  for _ in 0..8 {
+    (earlier, drawn) = (copy morning, places(morning, town, layout))
+    change = if rng.below(2) == 0 { random_edit(edit rng) } else { :dump(u16(rng.below(1000))) }
+    layout = edited(town, layout, change)
+    before = replace(edit plan, Plan(town, layout))
+    morning.change_plan(town, before, plan)
+    morning.advance(1m * rng.below(10), town, plan)
+    for k, truck in earlier.trucks {
+      has_work = plan.tours[k].passes.any(
+        pass => not pass.is_repeat and not earlier.progress.is_taken[pass.leg.street]
+      )
+      if truck.task is not :parked or has_work { continue }
+      expect places(morning, town, layout)[k] == drawn[k]
+      expect morning.worked_until[k] == earlier.worked_until[k]
+    }
   }
 }

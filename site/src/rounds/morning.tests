@@ -1,6 +1,6 @@
 import random
 import shading { vec2 }
-import ../helpers { meters_from, random_layout }
+import ../helpers { Edit, edited, meters_from, random_edit, random_layout, with_bridges_closed }
 import ../report { clock_text }
 import ../routes/tour { Pass }
 import ../town/layout { Layout }
@@ -25,14 +25,6 @@ fn each_layout() -> (Town, Layout, Plan) {
 fn Morning.painted_by(self, district: District) -> List<Pass> {
   own = @progress.strokes.filter(stroke => stroke.district == district)
   own.map(stroke => Pass { leg: stroke.leg, is_repeat: stroke.is_repeat })
-}
-
-fn with_bridges_closed(town: Town, take layout: Layout) -> Layout {
-  for bridge in town.streets_of_kind(:bridge) {
-    if layout.is_open[bridge] { layout.toggle(town, bridge) }
-  }
-
-  layout
 }
 
 test "each truck paints its whole tour in order, however often it breaks off" {
@@ -136,26 +128,6 @@ test "trucks that are cut off wait with their loads, and finish once a bridge op
   expect morning.bags_left() == 0
 }
 
-type Edit =
-  | paint(district: District, x: i8, y: i8)
-  | alley(u16)
-  | bridge(u8)
-  | dump(u16)
-  | close_bridges
-
-fn edited(town: Town, take layout: Layout, change: Edit) -> Layout {
-  (alleys, bridges) = (town.streets_of_kind(:alley), town.streets_of_kind(:bridge))
-  match change {
-    :paint(district, x, y) => layout.paint(town, district, vec2(F32(x), F32(y)) * 9, 300)
-    :alley(k) => layout.toggle(town, alleys[Int(k) % alleys.size])
-    :bridge(k) => layout.toggle(town, bridges[Int(k) % bridges.size])
-    :dump(k) => layout.move_dump(town, Int(k) % town.blocks.size)
-    :close_bridges => return with_bridges_closed(town, layout)
-  }
-
-  layout
-}
-
 // No street is driven in ten seconds, so this sees each one that a truck turns into.
 fn Morning.watch(edit self, time: Duration, town: Town, layout: Layout, plan: Plan) {
   for _ in 0..time.ms() / 10_000 {
@@ -253,16 +225,6 @@ test "whatever is changed while they work, no truck jumps and no street is misse
 ) {
   set_time_limit(120s)
   expect_nothing_missed(number, edits)
-}
-
-fn random_edit(edit rng: random.Rng) -> Edit {
-  match rng.below(8) {
-    0 => :close_bridges
-    1 | 2 => :bridge(u8(rng.below(256)))
-    3 => :alley(u16(rng.below(1000)))
-    4 => :dump(u16(rng.below(1000)))
-    else => :paint(District.all[rng.below(6)], i8(rng.between(-120, 120)), i8(rng.between(-90, 90)))
-  }
 }
 
 test "in every town, no street is missed in a morning of a dozen changes" {

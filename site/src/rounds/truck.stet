@@ -119,6 +119,10 @@ pub fn Truck.find_way_again(edit self, progress: Progress, roads: Roads) {
 
 // Works for up to `ms`, and returns how much of that time it had work for.
 pub fn Truck.work(edit self, ms: Int, edit progress: Progress, town: Town, roads: Roads) -> Int {
+  // A truck that's parked with nothing left to drive stays just as it is, on any plan.
+  spec was_done = old @task is :parked and (old @ahead).is_empty()
+  claim if was_done { result == 0 and identical(self, old self) }
+
   var worked = 0
   loop {
     if @elapsed == @duration {
