@@ -19,9 +19,9 @@ const headlight = srgb(0xffe9b0)
 pub data Figure { at: Vec2, heading: Vec2, color: Rgb, load: F32, is_working: Bool }
 
 // Brings the figures up to date.
-pub fn follow(edit figures: List<Figure>, morning: Morning, town: Town, dump: Size) {
+pub fn follow(edit figures: List<Figure>, morning: Morning, town: Town) {
   figures = morning.trucks.map(truck => {
-    (at, wanted) = pose_of(truck, town, dump)
+    (at, wanted) = pose_of(truck, town)
     Figure {
       at,
       heading: heading_after(figures.get(Int(truck.district)), at, wanted),
@@ -33,12 +33,12 @@ pub fn follow(edit figures: List<Figure>, morning: Morning, town: Town, dump: Si
 }
 
 // Where a truck is drawn, and which way it should face, if that matters. Each has its own place to
-// park around the dump.
-fn pose_of(truck: Truck, town: Town, dump: Size) -> (Vec2, Vec2?) {
+// park around the block.
+fn pose_of(truck: Truck, town: Town) -> (Vec2, Vec2?) {
   match truck.task {
     :drive(leg, _) => (truck.place(town), town.junctions[leg.to] - town.junctions[leg.from])
-    :parked => {
-      (from, to) = town.sides_of(town.blocks[dump])[Int(truck.district) / 2]
+    :parked(block) => {
+      (from, to) = town.sides_of(town.blocks[block])[Int(truck.district) / 2]
       (from.mix(to, if Int(truck.district) % 2 == 0 { 0.25 } else { 0.75 }), to - from)
     }
     :wait_turn | :tip | :stranded => (truck.place(town), none)

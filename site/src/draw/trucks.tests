@@ -8,7 +8,7 @@ test "trucks that are done park around the dump, apart from each other" {
   town = Town(1)
   layout = Layout(town)
   var figures = List<Figure>()
-  follow(edit figures, Morning.forecast(town, Plan(town, layout)), town, layout.dump)
+  follow(edit figures, Morning.forecast(town, Plan(town, layout)), town)
   expect figures.size == 6
   for figure in figures {
     expect (figure.at - town.blocks[layout.dump].center).length() < 100
@@ -16,9 +16,9 @@ test "trucks that are done park around the dump, apart from each other" {
   }
 }
 
-fn places(morning: Morning, town: Town, layout: Layout) -> List<Vec2> {
+fn places(morning: Morning, town: Town) -> List<Vec2> {
   var figures = List<Figure>()
-  follow(edit figures, morning, town, layout.dump)
+  follow(edit figures, morning, town)
   figures.map(figure => figure.at)
 }
 
@@ -29,7 +29,7 @@ test "in every town, a truck that's done keeps its place and its time until it's
   var morning = Morning(town, plan)
   while not morning.trucks.any(truck => truck.is_idle()) { morning.advance(1m, town, plan) }
   for _ in 0..8 {
-    (earlier, drawn) = (copy morning, places(morning, town, layout))
+    (earlier, drawn) = (copy morning, places(morning, town))
     change = if rng.below(2) == 0 { random_edit(edit rng) } else { :dump(u16(rng.below(1000))) }
     layout = edited(town, layout, change)
     before = replace(edit plan, Plan(town, layout))
@@ -39,8 +39,8 @@ test "in every town, a truck that's done keeps its place and its time until it's
       has_work = plan.tours[k].passes.any(
         pass => not pass.is_repeat and not earlier.progress.is_taken[pass.leg.street]
       )
-      if truck.task is not :parked or has_work { continue }
-      expect places(morning, town, layout)[k] == drawn[k]
+      if truck.task is not :parked(_) or has_work { continue }
+      expect places(morning, town)[k] == drawn[k]
       expect morning.worked_until[k] == earlier.worked_until[k]
     }
   }

@@ -49,7 +49,7 @@ pub fn Morning.forecast(town: Town, plan: Plan) -> Morning {
 pub fn Morning.advance(edit self, time: Duration, town: Town, plan: Plan) {
   if @is_finished() { return }
   for k, edit truck in @trucks {
-    worked = truck.work(time.ms(), edit @progress, town, plan.roads)
+    worked = truck.work(time.ms(), edit @progress, town, plan)
     if worked > 0 { @worked_until[k] = @clock + Duration.from_ms(worked) }
   }
 

@@ -150,7 +150,11 @@ fn Morning.expect_fair_moves(self, before: [(Task, Size)], layout: Layout, plan:
         if purpose == :collecting { expect is_own }
         if purpose == :repeating and is_own { expect @progress.is_taken[leg.street] }
       }
-      :tip | :parked => expect truck.at == was_at and truck.at == plan.roads.dump
+      :tip => expect truck.at == was_at and truck.at == plan.roads.dump
+      :parked(block) => {
+        expect truck.at == was_at
+        if truck.task != last_task { expect truck.at == plan.roads.dump and block == layout.dump }
+      }
       :stranded => expect truck.at == was_at and not plan.roads.served.has(truck.at)
       :wait_turn => expect truck.at == was_at
     }
@@ -313,4 +317,25 @@ test "when the dump moves at noon, the trucks that are done stay, and the others
   }
 
   expect morning.is_finished() and clock_text(morning.clock) == "12:29"
+}
+
+test "a truck that's done sets out from where it's parked, once it's given a waiting street" {
+  var (town, layout, plan) = untouched(1)
+  var morning = Morning(town, plan)
+  morning.advance(6h, town, plan)
+  (old_gate, rose) = (plan.roads.dump, Int(District.rose))
+  layout.move_dump(town, 40)
+  before = replace(edit plan, Plan(town, layout))
+  morning.change_plan(town, before, plan)
+  morning.advance(1m, town, plan)
+  street = morning.trucks[0].ahead.last_where(pass => not pass.is_repeat)?.leg.street
+    else panic("Coral isn't done")
+  layout.paint(town, :rose, town.middle_of(street), 1)
+  painted = Plan(town, layout)
+  morning.change_plan(town, plan, painted)
+  expect morning.trucks[rose].task is :drive(leg, :to_tour) and leg.from == old_gate
+  morning.watch(6h, town, layout, painted)
+  morning.expect_all_collected(town, layout, painted)
+  expect morning.trucks[rose].task == :parked(40)
+  expect morning.painted_by(:rose).any(pass => pass.leg.street == street and not pass.is_repeat)
 }

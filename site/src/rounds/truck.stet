@@ -3,6 +3,7 @@
 // Times are whole milliseconds, so a morning comes out the same however it's cut into frames.
 import shading { Vec2 }
 import ../routes/legs { Leg }
+import ../routes/plan { Plan }
 import ../routes/roads { Roads }
 import ../routes/tour { Pass, Tour, fresh_passes, has_fresh_passes_first }
 import ../town/layout { District }
@@ -17,7 +18,8 @@ const ms_between_starts = 25_000
 // Only the first two are part of the tour, and leave paint.
 pub type Purpose = collecting | repeating | to_dump | to_tour
 
-pub type Task = wait_turn | drive(leg: Leg, purpose: Purpose) | tip | parked | stranded
+// A truck parks beside the `block` that has the dump at the time.
+pub type Task = wait_turn | drive(leg: Leg, purpose: Purpose) | tip | parked(block: Size) | stranded
 
 // `at` is the junction where the task ends, and `bag_count` is how many bags it moves. `ahead` is
 // the rest of the tour, and `detour` is the rest of the way to the dump or back. A truck that
@@ -39,7 +41,7 @@ pub fn Truck.new(district: District, at: Size) -> Truck {
   Truck { district, at, duration: Int(district) * ms_between_starts }
 }
 
-pub fn Truck.is_idle(self) -> Bool { @task is :parked | :stranded }
+pub fn Truck.is_idle(self) -> Bool { @task is :parked(_) | :stranded }
 
 // How much of its task it has done, from 0.0 to 1.0.
 pub fn Truck.fraction_done(self) -> F32 { F32(@elapsed) / F32(max(@duration, 1)) }
@@ -114,20 +116,21 @@ pub fn Truck.find_way_again(edit self, progress: Progress, roads: Roads) {
     @detour = roads.path(@at, @next_pass(progress)?.leg.from else roads.dump)
   }
 
-  if @task == :tip and @at != roads.dump { @begin(:parked, 0, 0) }
+  if @task == :tip and @at != roads.dump { @begin(:wait_turn, 0, 0) }
 }
 
 // Works for up to `ms`, and returns how much of that time it had work for.
-pub fn Truck.work(edit self, ms: Int, edit progress: Progress, town: Town, roads: Roads) -> Int {
+pub fn Truck.work(edit self, ms: Int, edit progress: Progress, town: Town, plan: Plan) -> Int {
   // A truck that's parked with nothing left to drive stays just as it is, on any plan.
-  spec was_done = old @task is :parked and (old @ahead).is_empty()
+  spec was_done = old @task is :parked(_) and (old @ahead).is_empty()
   claim if was_done { result == 0 and identical(self, old self) }
 
+  if @task is :parked(_) and @ahead.is_empty() { return 0 }
   var worked = 0
   loop {
     if @elapsed == @duration {
       if @stroke() is some(stroke) { progress.strokes.push(stroke) }
-      @begin_next_task(edit progress, town, roads)
+      @begin_next_task(edit progress, town, plan)
     }
 
     if worked == ms or @is_idle() { return worked }
@@ -156,7 +159,8 @@ fn Truck.next_pass(self, progress: Progress) -> Pass? {
   if not @has_broken_off and @has_room_for(next, progress) { next } else { none }
 }
 
-fn Truck.begin_next_task(edit self, edit progress: Progress, town: Town, roads: Roads) {
+fn Truck.begin_next_task(edit self, edit progress: Progress, town: Town, plan: Plan) {
+  roads = plan.roads
   load = progress.bags.in_trucks[Int(@district)]
   if not roads.served.has(@at) {
     @begin(:stranded, 0, 0)
@@ -173,7 +177,7 @@ fn Truck.begin_next_task(edit self, edit progress: Progress, town: Town, roads: 
     @has_broken_off = false
     @begin(:tip, load * ms_to_tip_a_bag, load)
   } else {
-    @begin(:parked, 0, 0)
+    @begin(:parked(plan.dump_block), 0, 0)
   }
 }
 

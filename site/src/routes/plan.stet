@@ -8,7 +8,11 @@ import ./tour { Tour, has_fresh_passes_first, is_connected, is_odd_for, reachabl
 part proofs/plan
 
 // `tours` has one for each district, in order.
-pub type Plan { pub readonly roads: Roads, pub readonly tours: List<Tour> }
+pub type Plan {
+  pub readonly roads: Roads,
+  pub readonly tours: List<Tour>,
+  pub readonly dump_block: Size,
+}
 
 // Whether a street is open, is the district's, and can be reached from the dump.
 spec fn is_due(street: Int, district: District, town: Town, layout: Layout, roads: Roads) -> Bool {
@@ -58,7 +62,7 @@ pub fn Plan.new(town: Town, layout: Layout) -> Plan {
   meters = open.map(leg => town.streets[leg.street].meters)
   roads = Roads(town.junctions.size, open, meters, layout.dump_gate(town))
   tours = District.all.map(district => tour_for(district, town, layout, roads))
-  Plan { roads, tours }
+  Plan { roads, tours, dump_block: layout.dump }
 }
 
 fn tour_for(district: District, town: Town, layout: Layout, roads: Roads) -> Tour {
