@@ -1,7 +1,8 @@
 // What a change on the page does to the morning that's on show.
 import shading { Vec2, vec2 }
 import test_tabs { BrowserTab, becomes_true, css, wait }
-import ./helpers { click_at, open_town, search }
+import ./helpers { click_at, open_town, search, stroke }
+import ./town/layout { Layout }
 import ./town/town { Town }
 
 with test_tabs
@@ -69,4 +70,32 @@ test "a morning that stopped with bags cut off resumes when they can be reached"
   click_at(tab, town.middle_of(bridges[2]))
   play_to_end(tab)
   expect clock(tab) == "18:27" and tab.texts(css(".bag-counts dd")) == ["0", "0", "100,000"]
+}
+
+fn pause_at_seven(tab: BrowserTab) {
+  tab.click("Pause")
+  tab.click("Restart the morning")
+  tab.click("16×")
+  wait(2500ms)
+  tab.click("Pause")
+  expect clock(tab) == "7:00"
+}
+
+test "an alley, a stroke, a bridge and a move of the dump cost no time if they're undone at once" {
+  set_time_limit(5m)
+  (tab, town) = (open_town(), Town(2))
+  tab.click("Next town")
+  pause_at_seven(tab)
+  search(tab)
+  expect tab.is_visible("One new alley: 327 m less doubling back")
+  tab.click("Undo")
+
+  var layout = Layout(town)
+  click_at(tab, town.middle_of(town.streets_of_kind(:bridge)[0]), town: 2)
+  stroke(tab, :lime, vec2(300, -500), vec2(800, 100), town, edit layout)
+  move_dump(tab, town.blocks[40].center, town: 2)
+  for _ in 0..3 { tab.click("Undo") }
+  expect tab.texts(css(".forecast dd"))[1] == "13:29"
+  play_to_end(tab)
+  expect banner(tab) == ["89 minutes late", "The last truck was done at 13:29."]
 }
