@@ -1,0 +1,96 @@
+// What it costs a morning to make a change and take it back.
+import random
+import ../helpers { Edit, edited, random_edit }
+import ../routes/plan { Plan }
+import ../town/layout { Layout }
+import ../town/town { Town, TownNumber, town_count }
+import ./morning { Morning }
+
+// A morning, with the layout and the plan that the page would have beside it.
+type Run { town: Town, layout: Layout, plan: Plan, morning: Morning }
+
+fn Run.new(number: TownNumber) -> Run {
+  town = Town(number)
+  layout = Layout(town)
+  plan = Plan(town, layout)
+  morning = Morning(town, plan)
+  Run { town, layout, plan, morning }
+}
+
+fn Run.change_to(edit self, layout: Layout) {
+  @layout = layout
+  before = replace(edit @plan, Plan(@town, layout))
+  @morning.change_plan(@town, before, @plan)
+}
+
+fn Run.change(edit self, change: Edit) { @change_to(edited(@town, @layout, change)) }
+
+fn Run.play(edit self, time: Duration) { @morning.advance(time, @town, @plan) }
+
+// Plays until some truck is part of the way through tipping, or none will be.
+fn Run.play_until_tipping(edit self) {
+  while not @morning.is_over() and not @morning.trucks.any(truck => truck.task == :tip) {
+    @play(1m)
+  }
+}
+
+test "in the second town, each kind of change can be tried for free, even while a truck is tipping" {
+  var run = Run(2)
+  run.play(1h)
+  if each(false, true) { run.play_until_tipping() }
+  at_first = copy run.layout
+  run.change(each(Edit.paint(:lime, 60, -20), :alley(80), :bridge(0), :close_bridges, :dump(40)))
+  expect run.layout != at_first
+  run.change_to(at_first)
+  run.play(24h)
+  expect run.morning.worked_until == Morning.forecast(run.town, run.plan).worked_until
+}
+
+test "a change that's taken back by hand costs nothing, even if a later one stays" {
+  var plain = Run(1)
+  plain.play_until_tipping()
+  var curious = copy plain
+  curious.change(:dump(40))
+  curious.change(:alley(20))
+  curious.change(:dump(u16(plain.layout.dump)))
+  plain.change(:alley(20))
+  curious.play(24h)
+  plain.play(24h)
+  expect curious.morning == plain.morning
+}
+
+// Makes a few changes, and then goes back a step at a time, or all at once.
+fn Run.have_second_thoughts(edit self, edit rng: random.Rng) {
+  var steps = List<Layout>()
+  for _ in 0..=rng.below(2) {
+    steps.push(@layout)
+    @change(random_edit(edit rng))
+    @play(0s)
+  }
+
+  if rng.below(2) == 0 { steps.truncate(1) }
+  for layout in reverse steps { @change_to(layout) }
+}
+
+test "in every town, changes that cancel out while the clock stands still leave no trace" {
+  set_time_limit(5m)
+  var plain = Run(each(1..=town_count)), rng = random.new(plain.town.number)
+  var curious = copy plain
+  for _ in 0..4 {
+    curious.have_second_thoughts(edit rng)
+    expect curious.morning == plain.morning
+    kept = random_edit(edit rng)
+    curious.change(kept)
+    plain.change(kept)
+    curious.have_second_thoughts(edit rng)
+    expect curious.morning == plain.morning
+
+    time = 1s * rng.below(7_000)
+    curious.play(time)
+    plain.play(time)
+    if rng.below(2) == 0 {
+      curious.play_until_tipping()
+      plain.play_until_tipping()
+    }
+  }
+}
