@@ -1,5 +1,5 @@
 // One morning's collection, from six o'clock until the last truck is parked.
-import ../routes/plan { Plan }
+import ../routes/plan { Outline, Plan }
 import ../town/layout { District }
 import ../town/town { Town }
 import ./bags
@@ -10,12 +10,17 @@ import ./truck { Truck }
 pub const dawn = 6h
 pub const noon = 12h
 
-// `worked_until` has the last time that each truck was busy.
+// How things stood when the clock last moved.
+data Standstill { plan: Outline, progress: Progress, trucks: List<Truck> }
+
+// `worked_until` has the last time that each truck was busy. There's a `standstill` from a change
+// of plan until the clock moves on.
 pub type Morning {
   pub readonly clock: Duration = dawn,
   pub readonly progress: Progress,
   pub readonly trucks: List<Truck>,
   pub readonly worked_until: List<Duration>,
+  standstill: Standstill? = none,
 }
   // Once it has ended with every bag at the dump, nothing alters it.
   claim every method {
@@ -54,18 +59,24 @@ pub fn Morning.advance(edit self, time: Duration, town: Town, plan: Plan) {
   }
 
   // The clock stops with the last truck.
-  @clock = if @is_over() { max(@clock, @ended_at()) } else { @clock + time }
+  now = if @is_over() { max(@clock, @ended_at()) } else { @clock + time }
+  if now != @clock { (@clock, @standstill) = (now, none) }
 }
 
 // The trucks carry on from where they are, and those whose tours haven't changed keep their places.
+// Each change starts over from when the clock last moved, so one that's taken back leaves no trace.
 pub fn Morning.change_plan(edit self, town: Town, before: Plan, plan: Plan) {
   if @is_finished() { return }
-  for edit truck in @trucks {
-    tour = plan.tour(truck.district)
-    if tour != before.tour(truck.district) { truck.join_tour(tour, town, @progress.is_taken) }
+  stood = @standstill.take() else Standstill { plan: before.outline(), progress: @progress, trucks: @trucks }
+  (@progress, @trucks) = (stood.progress, stood.trucks)
+  if plan.outline() == stood.plan { return }
+  for k, edit truck in @trucks {
+    tour = plan.tours[k]
+    if tour != stood.plan.tours[k] { truck.join_tour(tour, town, @progress.is_taken) }
     truck.find_way_again(@progress, plan.roads)
   }
 
+  @standstill = stood
   @advance(0s, town, plan)
 }
 

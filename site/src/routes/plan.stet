@@ -14,6 +14,9 @@ pub type Plan {
   pub readonly dump_block: Size,
 }
 
+// All that tells one of a town's plans from another. Unlike plans, these can be compared.
+pub data Outline { streets: List<Leg>, tours: List<Tour>, dump_block: Size }
+
 // Whether a street is open, is the district's, and can be reached from the dump.
 spec fn is_due(street: Int, district: District, town: Town, layout: Layout, roads: Roads) -> Bool {
   layout.is_open.get(street) == true
@@ -84,6 +87,10 @@ pub fn Plan.tour(self, district: District) -> read Tour {
   claim identical(result, @tours[Int(district)])
 
   @tours[Int(district)]
+}
+
+pub fn Plan.outline(self) -> Outline {
+  Outline { streets: @roads.streets, tours: @tours, dump_block: @dump_block }
 }
 
 // How many meters of a district's tour are repeats.
