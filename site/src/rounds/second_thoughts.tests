@@ -1,8 +1,9 @@
 // What it costs a morning to make a change and take it back.
 import random
 import ../helpers { Edit, edited, random_edit }
+import ../report { Report }
 import ../routes/plan { Plan }
-import ../town/layout { Layout }
+import ../town/layout { District, Layout }
 import ../town/town { Town, TownNumber, town_count }
 import ./morning { Morning }
 
@@ -92,5 +93,44 @@ test "in every town, changes that cancel out while the clock stands still leave 
       curious.play_until_tipping()
       plain.play_until_tipping()
     }
+  }
+}
+
+// The streets that a truck has collected or is collecting, in order.
+fn Run.collected_by(self, district: District) -> List<Size> {
+  strokes = @morning.strokes_so_far().map(((stroke, _)) => stroke)
+  own = strokes.filter(stroke => stroke.district == district and not stroke.is_repeat)
+  own.map(stroke => stroke.leg.street)
+}
+
+// The layout that Find an alley would leave, and how many meters of doubling back it would save.
+fn Run.with_best_alley(self) -> (Layout, Int) {
+  before = Report(@town, @plan).doubling_back()
+  alleys =
+    @town.streets_of_kind(:alley).filter(alley => @plan.would_even_out(@town.leg_along(alley)))
+  tried = alleys.map(alley => {
+    layout = @layout.toggled(@town, alley)
+    (layout, before - Report(@town, Plan(@town, layout)).doubling_back())
+  })
+
+  tried.max_by(((_, saved)) => saved) else panic("some alley joins two dots")
+}
+
+test "after an alley is undone three minutes later, the trucks go on in their usual order" {
+  set_time_limit(2m)
+  var run = Run(2)
+  var untouched = copy run
+  (found, saved) = run.with_best_alley()
+  expect saved == 327
+  run.play(1h)
+  run.change_to(found)
+  run.play(3m)
+  run.change_to(untouched.layout)
+  begun = District.all.flat_map(district => run.collected_by(district))
+  run.play(24h)
+  untouched.play(24h)
+  for district in District.all {
+    expect run.collected_by(district).filter(street => not begun.has(street))
+      == untouched.collected_by(district).filter(street => not begun.has(street))
   }
 }
