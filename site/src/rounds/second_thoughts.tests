@@ -3,6 +3,7 @@ import random
 import ../helpers { Edit, edited, random_edit }
 import ../report { Report }
 import ../routes/plan { Plan }
+import ../routes/tour { Tour }
 import ../town/layout { District, Layout }
 import ../town/town { Town, TownNumber, town_count }
 import ./morning { Morning }
@@ -132,5 +133,73 @@ test "after an alley is undone three minutes later, the trucks go on in their us
   for district in District.all {
     expect run.collected_by(district).filter(street => not begun.has(street))
       == untouched.collected_by(district).filter(street => not begun.has(street))
+  }
+}
+
+// The streets that a truck means to collect, in order, from one that it may have just turned into.
+fn Run.order_for(self, district: District, was_taken: [Bool]) -> List<Size> {
+  ahead = @morning.trucks[Int(district)].ahead.filter(pass => not pass.is_repeat)
+  (@collected_by(district) + ahead.map(pass => pass.leg.street)).filter(
+    street => not was_taken[street]
+  )
+}
+
+// Checks that a truck has joined its tour where the nearest fresh pass starts.
+fn Run.expect_joined_nearby(self, district: District, was_at: Size, order: [Size]) {
+  meters = order.map(street => {
+    pass = @plan.tour(district).passes
+        .first_where(pass => not pass.is_repeat and pass.leg.street == street)
+      else panic("it's one of the tour's streets")
+    (@town.junctions[pass.leg.from] - @town.junctions[was_at]).length().to_int_clamped()
+  })
+
+  expect meters.first() == meters.min()
+}
+
+test "in every town, a truck joins a new tour nearby, and one that it's had in the same order" {
+  set_time_limit(5m)
+  var run = Run(each(1..=town_count)), rng = random.new(run.town.number)
+  var layouts: List<Layout> = [run.layout], had = List<(District, Tour, List<Size>)>()
+  for _ in 0..4 {
+    layouts.push(edited(run.town, layouts[layouts.size - 1], random_edit(edit rng)))
+  }
+
+  for district in District.all {
+    had.push(
+      (district, run.plan.tour(district), run.order_for(district, run.town.streets.map(_ => false)))
+    )
+  }
+
+  for _ in 0..10 {
+    run.play(1s + 1s * rng.below(2_000))
+    if run.morning.is_over() { return }
+    before = copy run.morning
+    run.change_to(layouts[rng.below(layouts.size)])
+    for k, district in District.all {
+      (tour, order) = (run.plan.tours[k], run.order_for(district, before.progress.is_taken))
+      if had.first_where(old_one => old_one.0 == district and old_one.1 == tour)
+          is some((_, _, first)) {
+        expect order == first.filter(street => not before.progress.is_taken[street])
+      } else {
+        run.expect_joined_nearby(district, before.trucks[k].at, order)
+        had.push((district, tour, order))
+      }
+    }
+  }
+}
+
+test "a tour that a truck only had during a pause comes back in its order too" {
+  var run = Run(2)
+  run.play(1h)
+  was_taken = copy run.morning.progress.is_taken
+  run.change(:paint(:lime, 60, -20))
+  first = copy run.layout
+  orders = District.all.map(district => run.order_for(district, was_taken))
+  run.change(:paint(:lime, 60, 10))
+  run.play(40m)
+  is_taken = copy run.morning.progress.is_taken
+  run.change_to(first)
+  for k, district in District.all {
+    expect run.order_for(district, is_taken) == orders[k].filter(street => not is_taken[street])
   }
 }
