@@ -10,8 +10,9 @@ import ./truck { Truck }
 pub const dawn = 6h
 pub const noon = 12h
 
-// How things stood when the clock last moved.
-data Standstill { plan: Outline, progress: Progress, trucks: List<Truck> }
+// How things stood when the clock last moved. `plans` has the plan of that time, and then each one
+// since that hasn't been taken back.
+data Standstill { progress: Progress, trucks: List<Truck>, plans: List<Outline> }
 
 // `worked_until` has the last time that each truck was busy. There's a `standstill` from a change
 // of plan until the clock moves on.
@@ -67,12 +68,19 @@ pub fn Morning.advance(edit self, time: Duration, town: Town, plan: Plan) {
 // Each change starts over from when the clock last moved, so one that's taken back leaves no trace.
 pub fn Morning.change_plan(edit self, town: Town, before: Plan, plan: Plan) {
   if @is_finished() { return }
-  stood = @standstill.take() else Standstill { plan: before.outline(), progress: @progress, trucks: @trucks }
+  var stood = @standstill.take()
+    else Standstill { progress: @progress, trucks: @trucks, plans: [before.outline()] }
   (@progress, @trucks) = (stood.progress, stood.trucks)
-  if plan.outline() == stood.plan { return }
+  outline = plan.outline()
+  if stood.plans.find(outline) is some(earlier) { stood.plans.truncate(earlier) }
+  if stood.plans.is_empty() { return }
+  stood.plans.push(outline)
+
   for k, edit truck in @trucks {
+    // It has had these tours too, though it never drove them, and Undo may bring one back.
+    for tried in stood.plans { truck.settle_start(tried.tours[k], town, @progress.is_taken) }
     tour = plan.tours[k]
-    if tour != stood.plan.tours[k] { truck.join_tour(tour, town, @progress.is_taken) }
+    if tour != stood.plans[0].tours[k] { truck.join_tour(tour, town, @progress.is_taken) }
     truck.find_way_again(@progress, plan.roads)
   }
 

@@ -7,6 +7,7 @@ import ../routes/tour { Tour }
 import ../town/layout { District, Layout }
 import ../town/town { Town, TownNumber, town_count }
 import ./morning { Morning }
+import ./progress { Progress }
 
 // A morning, with the layout and the plan that the page would have beside it.
 type Run { town: Town, layout: Layout, plan: Plan, morning: Morning }
@@ -62,7 +63,7 @@ test "a change that's taken back by hand costs nothing, even if a later one stay
 }
 
 // Makes a few changes, and then goes back a step at a time, or all at once.
-fn Run.have_second_thoughts(edit self, edit rng: random.Rng) {
+fn Run.after_second_thoughts(take self, edit rng: random.Rng) -> Run {
   var steps = List<Layout>()
   for _ in 0..=rng.below(2) {
     steps.push(@layout)
@@ -72,28 +73,27 @@ fn Run.have_second_thoughts(edit self, edit rng: random.Rng) {
 
   if rng.below(2) == 0 { steps.truncate(1) }
   for layout in reverse steps { @change_to(layout) }
+  self
+}
+
+fn Run.outcome(take self) -> (Duration, List<Duration>, Progress) {
+  @play(100h)
+  (@morning.clock, @morning.worked_until, @morning.progress)
 }
 
 test "in every town, changes that cancel out while the clock stands still leave no trace" {
   set_time_limit(5m)
-  var plain = Run(each(1..=town_count)), rng = random.new(plain.town.number)
-  var curious = copy plain
+  var run = Run(each(1..=town_count)), rng = random.new(run.town.number)
   for _ in 0..4 {
-    curious.have_second_thoughts(edit rng)
-    expect curious.morning == plain.morning
-    kept = random_edit(edit rng)
-    curious.change(kept)
-    plain.change(kept)
-    curious.have_second_thoughts(edit rng)
-    expect curious.morning == plain.morning
+    expect run.after_second_thoughts(edit rng).morning == run.morning
 
-    time = 1s * rng.below(7_000)
-    curious.play(time)
-    plain.play(time)
-    if rng.below(2) == 0 {
-      curious.play_until_tipping()
-      plain.play_until_tipping()
-    }
+    // These may take back this change too, and reach it again by way of tours that are then known.
+    run.change(random_edit(edit rng))
+    expect run.after_second_thoughts(edit rng).outcome() == run.outcome()
+
+    run.play(1s + 1s * rng.below(7_000))
+    if rng.below(2) == 0 { run.play_until_tipping() }
+    if run.morning.is_over() { run.morning = Morning(run.town, run.plan) }
   }
 }
 

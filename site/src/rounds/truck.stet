@@ -23,7 +23,8 @@ pub type Task = wait_turn | drive(leg: Leg, purpose: Purpose) | tip | parked(blo
 
 // `at` is the junction where the task ends, and `bag_count` is how many bags it moves. `ahead` is
 // the rest of the tour, and `detour` is the rest of the way to the dump or back. A truck that
-// `has_broken_off` tips before it resumes, even if a new tour has a street that would fit.
+// `has_broken_off` tips before it resumes, even if a new tour has a street that would fit. `starts`
+// has the pass at which it joins each tour that it's had this morning.
 pub type Truck {
   pub readonly district: District,
   pub readonly at: Size,
@@ -34,6 +35,7 @@ pub type Truck {
   duration: Int,
   bag_count: Int = 0,
   has_broken_off: Bool = false,
+  starts: Map<List<Pass>, Size> = Map(),
 }
 
 // The trucks set out one after another, or those that go the same way would hide each other.
@@ -67,8 +69,21 @@ spec fn collects_the_rest(passes: [Pass], whole: [Pass], is_taken: [Bool]) -> Bo
   }
 }
 
-// Joins a tour at its nearest street that's still waiting, and goes once around from there. Streets
-// that were collected earlier are left out, along with the repeats that lead to or from them.
+// Where it joins a tour: at the nearest street that's waiting when it first has that tour, and at
+// the same one from then on. There's none if no street was waiting.
+pub fn Truck.settle_start(edit self, tour: Tour, town: Town, is_taken: [Bool]) -> ignorable Size? {
+  if @starts.get(tour.passes) is some(start) { return start }
+  waiting = tour.passes.filter(pass => not pass.is_repeat and not is_taken[pass.leg.street])
+  nearest = try waiting.min_by(
+    pass => (town.junctions[pass.leg.from] - town.junctions[@at]).length().to_int_clamped()
+  )
+  start = tour.passes.find(nearest) else panic("it's one of the tour's passes")
+  @starts[tour.passes] = start
+  start
+}
+
+// Goes once around a tour from its start. Streets that were collected earlier are left out, along
+// with the repeats that lead to or from them.
 pub fn Truck.join_tour(edit self, tour: Tour, town: Town, is_taken: [Bool]) {
   claim collects_the_rest(@ahead, tour.passes, is_taken)
   claim has_fresh_passes_first(@ahead)
@@ -77,11 +92,7 @@ pub fn Truck.join_tour(edit self, tour: Tour, town: Town, is_taken: [Bool]) {
   claim every pass in @ahead { tour.passes.map(planned => planned.leg).has(pass.leg) }
 
   @ahead = []
-  waiting = tour.passes.filter(pass => not pass.is_repeat and not is_taken[pass.leg.street])
-  nearest = waiting.min_by(
-    pass => (town.junctions[pass.leg.from] - town.junctions[@at]).length().to_int_clamped()
-  ) else return
-  start = tour.passes.find(nearest) else panic("it's one of the tour's passes")
+  start = @settle_start(tour, town, is_taken) else return
   @ahead = without_taken(tour.passes_from(start), is_taken)
 }
 
