@@ -37,6 +37,9 @@ pub type Truck {
   has_broken_off: Bool = false,
   starts: Map<List<Pass>, Size> = Map(),
 }
+  claim every method {
+    every passes, start in old @starts { @starts.get(passes) == start }
+  }
 
 // The trucks set out one after another, or those that go the same way would hide each other.
 pub fn Truck.new(district: District, at: Size) -> Truck {
@@ -69,6 +72,11 @@ spec fn collects_the_rest(passes: [Pass], whole: [Pass], is_taken: [Bool]) -> Bo
   }
 }
 
+// The fresh passes along streets that are still waiting, in order.
+spec fn still_waiting(passes: [Pass], is_taken: [Bool]) -> [Pass] {
+  passes.filter(pass => not pass.is_repeat and is_taken.get(pass.leg.street) != true)
+}
+
 // Where it joins a tour: at the nearest street that's waiting when it first has that tour, and at
 // the same one from then on. There's none if no street was waiting.
 pub fn Truck.settle_start(edit self, tour: Tour, town: Town, is_taken: [Bool]) -> ignorable Size? {
@@ -88,6 +96,13 @@ pub fn Truck.join_tour(edit self, tour: Tour, town: Town, is_taken: [Bool]) {
   claim collects_the_rest(@ahead, tour.passes, is_taken)
   claim has_fresh_passes_first(@ahead)
 
+  // No start is ever changed, so a tour's streets come in the same order each time that it's
+  // joined.
+  claim @ahead.is_empty() or @starts.has(tour.passes)
+  claim if @starts.get(tour.passes) is some(start) {
+    @ahead.filter(pass => not pass.is_repeat) == still_waiting(tour.passes_from(start), is_taken)
+  }
+
   // Even its repeats are the tour's, so none goes along a closed street.
   claim every pass in @ahead { tour.passes.map(planned => planned.leg).has(pass.leg) }
 
@@ -101,10 +116,12 @@ fn without_taken(passes: [Pass], is_taken: [Bool]) -> List<Pass> {
   claim has_fresh_passes_first(result)
   claim collects_the_rest(result, passes, is_taken)
   claim every pass in result { passes.has(pass) }
+  claim result.filter(pass => not pass.is_repeat) == still_waiting(passes, is_taken)
 
   var kept = List<Pass>(), is_skipping = false
   for k, pass in passes {
     invariant has_fresh_passes_first(kept) and every earlier in kept { passes[..k].has(earlier) }
+    invariant kept.filter(earlier => not earlier.is_repeat) == still_waiting(passes[..k], is_taken)
 
     if not pass.is_repeat { is_skipping = is_taken[pass.leg.street] }
     if is_skipping { drop_last_repeats(edit kept) } else { kept.push(pass) }
@@ -116,6 +133,7 @@ fn without_taken(passes: [Pass], is_taken: [Bool]) -> List<Pass> {
 fn drop_last_repeats(edit passes: List<Pass>) {
   claim passes.is_prefix_of(old passes)
   claim every leg: Leg { fresh_passes(passes, leg) == fresh_passes(old passes, leg) }
+  claim passes.filter(pass => not pass.is_repeat) == (old passes).filter(pass => not pass.is_repeat)
 
   while passes.last()?.is_repeat == true { _ = passes.pop() }
 }
