@@ -1,8 +1,9 @@
-import shading { vec2 }
+import random
+import shading { clamp, vec2 }
 import test_tabs { BrowserTab, becomes_true, css, wait }
 import ./helpers {
   click_at, color_at, count_along, draw_frame, finish_morning, is_asphalt, is_close, is_pale,
-  open_town, hover_over, stroke,
+  first_camera, odd_by_counting, open_town, hover_over, stroke,
 }
 import ./report { clock_text }
 import ./rounds/morning { Morning }
@@ -121,6 +122,60 @@ test "while a color is chosen, a collected street is bright and a waiting one is
   hover_over(tab, vec2(-1300, -850))
   draw_frame(tab)
   expect has_tag(tab, town, collected, :lime)
+}
+
+// How far a place is from a path that goes right from (300, −600), and then down to (900, 0).
+fn meters_from_bent_path(place: Vec2) -> F32 {
+  (across, down) = (vec2(clamp(place.x, 300, 900), -600), vec2(900, clamp(place.y, -600, 0)))
+  min((place - across).length(), (place - down).length())
+}
+
+test "a bent stroke paints just the streets along its path, as far out as the brush's ring" {
+  set_time_limit(10m)
+  (tab, town) = (open_town(), Town(1))
+  tab.click("Pause")
+  tab.click("Paint Lime")
+  hover_over(tab, vec2(300, -600))
+  tab.pointer_down()
+  hover_over(tab, vec2(900, -600))
+  hover_over(tab, vec2(900, 0))
+  tab.pointer_up()
+  expect tab.texts(css(".forecast dd")) == ["14,833 m+2,383", "13:53"]
+  draw_frame(tab)
+  expect count_along(tab, vec2(967, 0), vec2(971, 0), is_pale) > 0
+
+  // The ring would tint the tags that are under it.
+  hover_over(tab, vec2(-1300, -850))
+  draw_frame(tab)
+  layout = Layout(town)
+  others = layout.open_streets(town)
+    .map(leg => leg.street)
+    .filter(street => layout.district_of[street] != :lime)
+  around = others.filter(street => meters_from_bent_path(town.middle_of(street)) < 250)
+  under = others.filter(street => meters_from_bent_path(town.middle_of(street)) <= 68.9)
+  expect under.size == 29 and around.filter(street => has_tag(tab, town, street, :lime)) == under
+}
+
+test "however a stroke winds, it paints what its straight parts would" {
+  set_time_limit(5m)
+  (tab, town) = (open_town(), Town(1))
+  var layout = Layout(town), rng = random.new(1)
+  radius = 26 * first_camera(tab, 1).meters_per_pixel()
+  tab.click("Pause")
+  for district in District.all {
+    path = List.filled_by(5, _ => town.blocks[rng.below(town.blocks.size)].center)
+    tab.click("Paint {district.label}")
+    hover_over(tab, path[0])
+    tab.pointer_down()
+    for k in 1..path.size {
+      hover_over(tab, path[k])
+      layout.paint(town, district, path[k], radius, from: path[k - 1])
+    }
+
+    tab.pointer_up()
+    expect tab.texts(css(".scores td:nth-child(2)"))
+      == District.all.map(each_one => "{odd_by_counting(town, layout, each_one).size}")
+  }
 }
 
 test "the dump moves to the block that's clicked, which changes the times but not the tours" {

@@ -75,3 +75,17 @@ test "every street of every town has room for a tag, whichever alleys are open" 
     }
   }
 }
+
+test "the brush paints each open street whose middle is inside its ring, and no other" {
+  town = Town(each(1..=town_count))
+  before = random_layout(town, town.number)
+  (center, radius) = (town.blocks[town.number].center, F32(25 + town.number * 3))
+  ring = of_brush(center, radius, :lime).filter(line => line.color == white.opaque())
+  reach = (ring[0].from - center).length()
+  var layout = copy before
+  layout.paint(town, :lime, center, radius)
+  for street, district in before.district_of {
+    is_under = before.is_open[street] and (town.middle_of(street) - center).length() <= reach
+    expect layout.district_of[street] == if is_under { :lime } else { district }
+  }
+}
