@@ -89,6 +89,23 @@ test "whatever is done, Undo goes back through all of it, and Redo forward again
   }
 }
 
+// The first change moves the dump, and each of the others opens or closes the same alley.
+test "Undo takes back the last 200 changes, and no more" {
+  set_time_limit(10m)
+  tab = open_tab("/")
+  for key in ["p", "d", "right", "right", "enter"] { tab.press_in(css("canvas"), key) }
+  after_first = tab.texts(css(".scores td:nth-child(4)"))
+  for key in ["a", "up"] { tab.press_in(css("canvas"), key) }
+  for _ in 0..200 { tab.press("enter") }
+  for _ in 0..200 {
+    expect tab.is_enabled("Undo")
+    tab.press("control+z")
+  }
+
+  expect tab.is_disabled("Undo") and tab.texts(css(".scores td:nth-child(4)")) == after_first
+  expect tab.texts(css(".forecast dd"))[1] != "12:34"
+}
+
 test "the browser asks before a reload, once there's a change to lose" {
   tab = open_tab("/")
   tab.click("Next town")
