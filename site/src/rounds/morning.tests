@@ -182,6 +182,7 @@ fn expect_way_known(truck: Truck, layout: Layout, plan: Plan) {
 fn expect_nothing_missed(number: TownNumber, edits: [(Edit, u8)]) {
   var (town, layout, plan) = untouched(number)
   var morning = Morning(town, plan)
+  var stood = copy morning
   for (change, minutes) in edits {
     morning.watch(1m * Int(minutes), town, layout, plan)
     if morning.is_finished() {
@@ -189,11 +190,13 @@ fn expect_nothing_missed(number: TownNumber, edits: [(Edit, u8)]) {
       morning = Morning(town, plan)
     }
 
+    // A truck may turn into a street and out again during a pause, so long as it never moves.
+    if morning.clock != stood.clock { stood = copy morning }
     layout = edited(town, layout, change)
-    trucks = morning.trucks.map(truck => (truck.task, truck.at))
     before = replace(edit plan, Plan(town, layout))
     morning.change_plan(town, before, plan)
-    morning.expect_fair_moves(trucks, layout, plan)
+    morning.expect_fair_moves(stood.trucks.map(truck => (truck.task, truck.at)), layout, plan)
+    for k, truck in morning.trucks { expect truck.place(town) == stood.trucks[k].place(town) }
   }
 
   morning.watch(100h, town, layout, plan)
@@ -236,6 +239,19 @@ test "in every town, no street is missed in a morning of a dozen changes" {
   number = each(1..=town_count)
   var rng = random.new(number)
   expect_nothing_missed(number, List.filled_by(12, _ => (random_edit(edit rng), u8(rng.below(60)))))
+}
+
+test "in every town, no truck jumps when changes come several to a pause, and some are undone" {
+  set_time_limit(5m)
+  number = each(1..=town_count)
+  var rng = random.new(number), edits = List<(Edit, u8)>()
+  for _ in 0..4 {
+    (alley, bridge) = (Edit.alley(u16(rng.below(1000))), Edit.bridge(u8(rng.below(256))))
+    edits += [(alley, u8(rng.below(170))), (bridge, 0), (random_edit(edit rng), 0)]
+    edits += [(bridge, u8(rng.below(2))), (alley, 0)]
+  }
+
+  expect_nothing_missed(number, edits)
 }
 
 test "a truck that's tipping when the dump moves takes the rest of its load there" {

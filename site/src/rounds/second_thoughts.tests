@@ -10,7 +10,7 @@ import ./morning { Morning }
 import ./progress { Progress }
 
 // A morning, with the layout and the plan that the page would have beside it.
-type Run { town: Town, layout: Layout, plan: Plan, morning: Morning }
+data Run { town: Town, layout: Layout, plan: Plan, morning: Morning }
 
 fn Run.new(number: TownNumber) -> Run {
   town = Town(number)
