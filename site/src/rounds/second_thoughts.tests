@@ -117,6 +117,18 @@ fn Run.with_best_alley(self) -> (Layout, Int) {
   tried.max_by(((_, saved)) => saved) else panic("some alley joins two dots")
 }
 
+test "an alley that's found once the morning has ended moves no truck, and Violet drives it next" {
+  set_time_limit(2m)
+  var run = Run(1)
+  run.play(24h)
+  (ended, was_open) = (copy run.morning, copy run.layout.is_open)
+  run.change_to(run.with_best_alley().0)
+  run.play(1h)
+  expect run.morning == ended
+  run.morning = Morning.forecast(run.town, run.plan)
+  expect run.collected_by(:violet).count(street => not was_open[street]) == 1
+}
+
 test "after an alley is undone three minutes later, the trucks go on in their usual order" {
   set_time_limit(2m)
   var run = Run(2)
