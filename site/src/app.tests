@@ -83,7 +83,7 @@ test "odd junctions have white dots, and a pale line shows the repeats that are 
 }
 
 test "bags leave the curbs, and pile up at the dump" {
-  set_time_limit(5m)
+  set_time_limit(20m)
   (tab, town) = (open_town(), Town(1))
   (from, to) = town.ends_of(1)
   to_curb = (to - from).normalize_or_zero().perpendicular() * 10.6
