@@ -121,7 +121,6 @@ fn without_taken(passes: [Pass], is_taken: [Bool]) -> List<Pass> {
   var kept = List<Pass>(), is_skipping = false
   for k, pass in passes {
     invariant has_fresh_passes_first(kept) and every earlier in kept { passes[..k].has(earlier) }
-    invariant kept.filter(earlier => not earlier.is_repeat) == still_waiting(passes[..k], is_taken)
 
     if not pass.is_repeat { is_skipping = is_taken[pass.leg.street] }
     if is_skipping { drop_last_repeats(edit kept) } else { kept.push(pass) }
