@@ -14,6 +14,19 @@ test "closing an alley takes its paint away, until the morning has ended" {
   }
 }
 
+test "paint that went with a closed alley doesn't come back when the morning ends" {
+  town = Town(1)
+  alley = town.blocks[40].alleys[0]
+  (closed, open) = (Layout(town), Layout(town).toggled(town, alley))
+  (before, plan) = (Plan(town, open), Plan(town, closed))
+  var morning = Morning(town, before)
+  while not morning.progress.is_taken[alley] { morning.advance(1m, town, before) }
+  morning.change_plan(town, before, plan)
+  morning.advance(24h, town, plan)
+  marks = marks_of(town, closed, plan, morning)
+  expect not marks.any(line => (line.from.mix(line.to, 0.5) - town.middle_of(alley)).length() < 1)
+}
+
 test "a morning with every bag at the dump shows the same paint on any layout" {
   town = Town(each(1..=20))
   var driven = Layout(town)
