@@ -15,7 +15,7 @@ import ./town/town { Block, Town, TownNumber }
 // The junctions that are drawn with a white dot, in order.
 fn dots(town: Town, layout: Layout) -> List<Size> {
   plan = Plan(town, layout)
-  dotted = marks_of(town, layout, plan, Morning(town, plan))
+  dotted = marks_of(town, plan, Morning(town, plan))
     .filter(line => line.from == line.to and line.color == white.opaque())
     .map(dot => Size(town.junctions.find(dot.from) else panic("a dot isn't at a junction")))
   Set.of(dotted).keys().sorted()

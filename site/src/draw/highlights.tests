@@ -22,7 +22,7 @@ test "the districts are shown without covering any dot, repeat or paint" (
   town = Town(number)
   layout = random_layout(town, seed)
   plan = Plan(town, layout)
-  marks = marks_of(town, layout, plan, Morning.forecast(town, plan))
+  marks = marks_of(town, plan, Morning.forecast(town, plan))
   for line in of_districts(town, layout) { expect not marks.any(mark => overlaps(line, mark)) }
 }
 

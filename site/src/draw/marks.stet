@@ -2,7 +2,6 @@
 import shading { srgb, white }
 import ../rounds/morning { Morning }
 import ../routes/plan { Plan }
-import ../town/layout { Layout }
 import ../town/town { Town }
 import ./lines { Line }
 import ./streets { asphalt, color_of }
@@ -13,15 +12,13 @@ const planned_gray = srgb(0xdde2e8)
 // Gray goes over color whichever came first, and is narrower, so that the color shows at its edges.
 pub fn marks_of(
   town: Town,
-  layout: Layout,
   plan: Plan,
   morning: Morning,
   is_color_chosen: Bool = false,
 ) -> List<Line> {
   var fresh = List<Line>(), repeated = List<Line>()
-  keeps_all_paint = morning.is_finished()
   for (stroke, done) in morning.strokes_so_far() {
-    if not layout.is_open[stroke.leg.street] and not keeps_all_paint { continue }
+    if not morning.open_streets.has(stroke.leg.street) { continue }
     if stroke.is_repeat {
       repeated.push(Line.along(town, stroke.leg, 5, repeat_gray.opaque()).shortened(done))
     } else {

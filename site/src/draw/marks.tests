@@ -1,4 +1,5 @@
 import ../helpers { random_layout }
+import ../town/layout { Layout }
 
 test "closing an alley takes its paint away, until the morning has ended" {
   town = Town(1)
@@ -8,7 +9,9 @@ test "closing an alley takes its paint away, until the morning has ended" {
   var morning = Morning(town, plan)
   morning.advance(Morning.forecast(town, plan).clock - morning.clock - 1ms, town, plan)
   for (layout, is_painted) in [(open, true), (closed, false)] {
-    marks = marks_of(town, layout, Plan(town, layout), morning)
+    changed = Plan(town, layout)
+    morning.change_plan(town, plan, changed)
+    marks = marks_of(town, changed, morning)
     expect is_painted
       == marks.any(line => (line.from.mix(line.to, 0.5) - town.middle_of(alley)).length() < 1)
   }
@@ -23,18 +26,34 @@ test "paint that went with a closed alley doesn't come back when the morning end
   while not morning.progress.is_taken[alley] { morning.advance(1m, town, before) }
   morning.change_plan(town, before, plan)
   morning.advance(24h, town, plan)
-  marks = marks_of(town, closed, plan, morning)
+  marks = marks_of(town, plan, morning)
   expect not marks.any(line => (line.from.mix(line.to, 0.5) - town.middle_of(alley)).length() < 1)
 }
 
-test "a morning with every bag at the dump shows the same paint on any layout" {
+test "a finished morning shows its paint on the streets that were open as it ended, on any layout" {
+  set_time_limit(2m)
   town = Town(each(1..=20))
-  var driven = Layout(town)
-  for block in town.blocks[..10] { driven.toggle(town, block.alleys[0]) }
-  plan = Plan(town, driven)
-  morning = Morning.forecast(town, plan)
-  expect marks_of(town, random_layout(town, town.number), plan, morning)
-    == marks_of(town, driven, plan, morning)
+  var layout = Layout(town)
+  for block in town.blocks[..40] { layout.toggle(town, block.alleys[0]) }
+  at_dawn = Plan(town, layout)
+  var morning = Morning(town, at_dawn)
+  morning.advance(4h, town, at_dawn)
+  for block in town.blocks[..20] { layout.toggle(town, block.alleys[0]) }
+  plan = Plan(town, layout)
+  morning.change_plan(town, at_dawn, plan)
+  morning.advance(24h, town, plan)
+  marks = marks_of(town, plan, morning)
+  for street in town.streets_of_kind(:alley) {
+    (from, to) = town.ends_of(street)
+    expect layout.is_open[street] == marks.any(
+      line => [(from, to), (to, from)].any(
+        ((start, end)) => line.from == start and (line.to - end).length() < 1
+      )
+    )
+  }
+
+  morning.change_plan(town, plan, Plan(town, random_layout(town, town.number)))
+  expect marks_of(town, plan, morning) == marks
 }
 
 test "a truck's dotted line outlasts a change that doesn't concern it" {

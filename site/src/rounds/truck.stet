@@ -37,6 +37,7 @@ pub type Truck {
   has_broken_off: Bool = false,
   starts: Map<List<Pass>, Size> = Map(),
 }
+  // No start is ever changed or forgotten.
   claim every method {
     every passes, start in old @starts { @starts.get(passes) == start }
   }
@@ -96,8 +97,7 @@ pub fn Truck.join_tour(edit self, tour: Tour, town: Town, is_taken: [Bool]) {
   claim collects_the_rest(@ahead, tour.passes, is_taken)
   claim has_fresh_passes_first(@ahead)
 
-  // No start is ever changed, so a tour's streets come in the same order each time that it's
-  // joined.
+  // A tour's streets come in the same order each time that it's joined.
   claim @ahead.is_empty() or @starts.has(tour.passes)
   claim if @starts.get(tour.passes) is some(start) {
     @ahead.filter(pass => not pass.is_repeat) == still_waiting(tour.passes_from(start), is_taken)
@@ -144,6 +144,7 @@ pub fn Truck.find_way_again(edit self, progress: Progress, roads: Roads) {
     @detour = roads.path(@at, @next_pass(progress)?.leg.from else roads.dump)
   }
 
+  // If the dump has gone from under it, it stops tipping and chooses its next task at once.
   if @task == :tip and @at != roads.dump { @begin(:wait_turn, 0, 0) }
 }
 

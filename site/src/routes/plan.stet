@@ -89,6 +89,8 @@ pub fn Plan.tour(self, district: District) -> read Tour {
   @tours[Int(district)]
 }
 
+pub fn Plan.open_streets(self) -> Set<Size> { Set.of(@roads.streets.map(leg => leg.street)) }
+
 pub fn Plan.outline(self) -> Outline {
   Outline { streets: @roads.streets, tours: @tours, dump_block: @dump_block }
 }

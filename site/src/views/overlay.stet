@@ -11,13 +11,7 @@ import ../tools
 import ../viewpoint
 
 pub fn mark_lines() -> List<Line> {
-  marks_of(
-    game.town,
-    tools.shown_layout,
-    game.plan,
-    game.morning,
-    is_color_chosen: tools.tool is :brush(_),
-  )
+  marks_of(game.town, game.plan, game.morning, is_color_chosen: tools.tool is :brush(_))
 }
 
 pub fn highlight_lines() -> List<Line> {
