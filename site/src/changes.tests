@@ -1,7 +1,9 @@
 // What a change on the page does to the morning that's on show.
 import shading { Vec2, vec2 }
-import test_tabs { BrowserTab, becomes_true, css, wait }
-import ./helpers { click_at, open_town, search, stroke }
+import test_tabs { BrowserTab, TestColor, becomes_true, css, wait }
+import ./helpers {
+  click_at, color_at, draw_frame, hover_over, is_close, is_water, open_town, search, stroke,
+}
 import ./town/layout { Layout }
 import ./town/town { Town }
 
@@ -57,6 +59,33 @@ test "an alley that's found after the morning shows in the forecast, and waits f
   search(tab)
   expect tab.texts(css(".forecast dd"))[0] == "12,174 m−276"
   expect_result_kept(tab, "34 minutes late", "12:34")
+}
+
+// Waits for the last change's highlights to fade, and then looks along the middle of a street.
+fn colors_along(tab: BrowserTab, street: Size, town: Town) -> List<TestColor> {
+  hover_over(tab, vec2(-1300, -850))
+  wait(6s)
+  draw_frame(tab)
+  (from, to) = town.ends_of(street)
+  List.filled_by(15, k => color_at(tab, from.mix(to, 0.3 + F32(k) * 0.03)))
+}
+
+test "a bridge that's closed after the morning has no stripe, until Undo opens it again" {
+  set_time_limit(10m)
+  (tab, town) = (open_town(), Town(1))
+  bridge = town.opening_at(vec2(-58, -32)) else panic("there's a bridge")
+  play_to_end(tab)
+  ended = banner(tab)
+  expect ended == ["34 minutes late", "The last truck was done at 12:34."]
+
+  click_at(tab, vec2(-58, -32))
+  closed = colors_along(tab, bridge, town)
+  expect closed.any(is_water) and not closed.any(color => is_close(color, 0x868c95))
+  expect banner(tab) == ended
+
+  tab.click("Undo")
+  expect colors_along(tab, bridge, town).all(color => is_close(color, 0x868c95))
+  expect banner(tab) == ended and clock(tab) == "12:34"
 }
 
 test "a morning that stopped with bags cut off resumes when they can be reached" {

@@ -17,8 +17,10 @@ pub fn marks_of(
   is_color_chosen: Bool = false,
 ) -> List<Line> {
   var fresh = List<Line>(), repeated = List<Line>()
+  open = plan.open_streets()
   for (stroke, done) in morning.strokes_so_far() {
-    if not morning.open_streets.has(stroke.leg.street) { continue }
+    // Paint would make a closed alley or bridge look open.
+    if not open.has(stroke.leg.street) { continue }
     if stroke.is_repeat {
       repeated.push(Line.along(town, stroke.leg, 5, repeat_gray.opaque()).shortened(done))
     } else {

@@ -1,7 +1,7 @@
 import ../helpers { random_layout }
 import ../town/layout { Layout }
 
-test "closing an alley takes its paint away, until the morning has ended" {
+test "closing an alley takes its paint away, while the morning is under way" {
   town = Town(1)
   alley = town.blocks[40].alleys[0]
   (closed, open) = (Layout(town), Layout(town).toggled(town, alley))
@@ -30,7 +30,7 @@ test "paint that went with a closed alley doesn't come back when the morning end
   expect not marks.any(line => (line.from.mix(line.to, 0.5) - town.middle_of(alley)).length() < 1)
 }
 
-test "a finished morning shows its paint on the streets that were open as it ended, on any layout" {
+test "a finished morning shows its paint on just the streets that are open, on any layout" {
   set_time_limit(2m)
   town = Town(each(1..=20))
   var layout = Layout(town)
@@ -52,8 +52,22 @@ test "a finished morning shows its paint on the streets that were open as it end
     )
   }
 
-  morning.change_plan(town, plan, Plan(town, random_layout(town, town.number)))
+  later = random_layout(town, town.number)
+  changed = Plan(town, later)
+  morning.change_plan(town, plan, changed)
+  expect paint_in(marks_of(town, changed, morning)).size
+    == morning.progress.strokes.count(stroke => later.is_open[stroke.leg.street])
+  expect paint_in(marks_of(town, changed, morning)).all(
+    line => later.open_streets(town)
+      .any(leg => (line.from.mix(line.to, 0.5) - town.middle_of(leg.street)).length() < 1)
+  )
+
+  morning.change_plan(town, changed, plan)
   expect marks_of(town, plan, morning) == marks
+}
+
+fn paint_in(marks: [Line]) -> List<Line> {
+  marks.filter(line => line.radius == 5 or line.radius == 6)
 }
 
 test "a truck's dotted line outlasts a change that doesn't concern it" {

@@ -14,15 +14,13 @@ pub const noon = 12h
 // since that hasn't been taken back.
 data Standstill { progress: Progress, trucks: List<Truck>, plans: List<Outline> }
 
-// `worked_until` has the last time that each truck was busy. Paint only shows on `open_streets`,
-// which follow the plan until the morning is finished. There's a `standstill` from a change of plan
-// until the clock moves on.
+// `worked_until` has the last time that each truck was busy. There's a `standstill` from a change
+// of plan until the clock moves on.
 pub type Morning {
   pub readonly clock: Duration = dawn,
   pub readonly progress: Progress,
   pub readonly trucks: List<Truck>,
   pub readonly worked_until: List<Duration>,
-  pub readonly open_streets: Set<Size>,
   standstill: Standstill? = none,
 }
   // Once it has ended with every bag at the dump, nothing alters it.
@@ -37,7 +35,6 @@ pub fn Morning.new(town: Town, plan: Plan) -> Morning {
     progress: Progress(town),
     trucks: District.all.map(district => Truck(district, plan.roads.dump)),
     worked_until: District.all.map(_ => dawn),
-    open_streets: plan.open_streets(),
   }
 
   for edit truck in morning.trucks {
@@ -71,7 +68,6 @@ pub fn Morning.advance(edit self, time: Duration, town: Town, plan: Plan) {
 // Each change starts over from when the clock last moved, so one that's taken back leaves no trace.
 pub fn Morning.change_plan(edit self, town: Town, before: Plan, plan: Plan) {
   if @is_finished() { return }
-  @open_streets = plan.open_streets()
   var stood = @standstill.take()
     else Standstill { progress: @progress, trucks: @trucks, plans: [before.outline()] }
   (@progress, @trucks) = (stood.progress, stood.trucks)
