@@ -1,5 +1,6 @@
 // One morning's collection, from six o'clock until the last truck is parked.
 import ../routes/plan { Outline, Plan }
+import ../routes/tour { Tour }
 import ../town/layout { District }
 import ../town/town { Town }
 import ./bags
@@ -13,6 +14,17 @@ pub const noon = 12h
 // How things stood when the clock last moved. `plans` has the plan of that time, and then each one
 // since that hasn't been taken back.
 data Standstill { progress: Progress, trucks: List<Truck>, plans: List<Outline> }
+
+// A truck that comes back to an earlier tour takes back those since, even if other changes stay.
+fn Standstill.tours_had_by(self, truck: Size) -> List<Tour> {
+  var tours = List<Tour>()
+  for plan in @plans {
+    if tours.find(plan.tours[truck]) is some(earlier) { tours.truncate(earlier) }
+    tours.push(plan.tours[truck])
+  }
+
+  tours
+}
 
 // `worked_until` has the last time that each truck was busy. There's a `standstill` from a change
 // of plan until the clock moves on.
@@ -80,7 +92,7 @@ pub fn Morning.change_plan(edit self, town: Town, before: Plan, plan: Plan) {
 
   for k, edit truck in @trucks {
     // It has had these tours too, though it never drove them, and Undo may bring one back.
-    for tried in stood.plans { truck.settle_start(tried.tours[k], town, @progress.is_taken) }
+    for tried in stood.tours_had_by(k) { truck.settle_start(tried, town, @progress.is_taken) }
     tour = plan.tours[k]
     if tour != stood.plans[0].tours[k] { truck.join_tour(tour, town, @progress.is_taken) }
     truck.find_way_again(@progress, plan.roads)

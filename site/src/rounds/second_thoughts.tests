@@ -215,3 +215,29 @@ test "a tour that a truck only had during a pause comes back in its order too" {
     expect run.order_for(district, is_taken) == orders[k].filter(street => not is_taken[street])
   }
 }
+
+test "a tour that was tried and taken back in a pause is new to its truck, even if another change stays" {
+  var plain = Run(each(1..=10))
+  plain.play(1h)
+  var curious = copy plain
+  curious.change(:alley(20))
+  curious.change(:dump(140))
+  curious.change(:alley(20))
+  plain.change(:dump(140))
+  expect curious.after_a_while(:alley(20)).outcome() == plain.after_a_while(:alley(20)).outcome()
+}
+
+test "a tour that was undone in a pause is new to its truck when Redo brings it back" {
+  var plain = Run(each(1..=10))
+  plain.play(1h)
+  var curious = copy plain
+  curious.change(:alley(20))
+  curious.change_to(plain.layout)
+  expect curious.after_a_while(:alley(20)).outcome() == plain.after_a_while(:alley(20)).outcome()
+}
+
+fn Run.after_a_while(take self, change: Edit) -> Run {
+  @play(40m)
+  @change(change)
+  self
+}
