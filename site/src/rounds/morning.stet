@@ -5,6 +5,7 @@ import ../town/layout { District }
 import ../town/town { Town }
 import ./bags
 import ./progress { Progress, Stroke }
+import ./timesheet { Timesheet }
 import ./truck { Truck }
 
 // A time of day is the time since midnight.
@@ -26,13 +27,14 @@ fn Standstill.tours_had_by(self, truck: Size) -> List<Tour> {
   tours
 }
 
-// `worked_until` has the last time that each truck was busy. There's a `standstill` from a change
-// of plan until the clock moves on.
+// `worked_until` has the last time that each truck was busy, and `timesheets` has where its time
+// went until then. There's a `standstill` from a change of plan until the clock moves on.
 pub type Morning {
   pub readonly clock: Duration = dawn,
   pub readonly progress: Progress,
   pub readonly trucks: List<Truck>,
   pub readonly worked_until: List<Duration>,
+  pub readonly timesheets: List<Timesheet>,
   standstill: Standstill? = none,
 }
   // Once it has ended with every bag at the dump, nothing alters it.
@@ -47,6 +49,7 @@ pub fn Morning.new(town: Town, plan: Plan) -> Morning {
     progress: Progress(town),
     trucks: District.all.map(district => Truck(district, plan.roads.dump)),
     worked_until: District.all.map(_ => dawn),
+    timesheets: District.all.map(_ => Timesheet {}),
   }
 
   for edit truck in morning.trucks {
@@ -67,8 +70,12 @@ pub fn Morning.forecast(town: Town, plan: Plan) -> Morning {
 pub fn Morning.advance(edit self, time: Duration, town: Town, plan: Plan) {
   if @is_finished() { return }
   for k, edit truck in @trucks {
-    worked = truck.work(time.ms(), edit @progress, town, plan)
-    if worked > 0 { @worked_until[k] = @clock + Duration.from_ms(worked) }
+    worked = truck.work(time.ms(), edit @progress, edit @timesheets[k], town, plan)
+    if worked > 0 {
+      // A truck that a change has put back to work was waiting until now.
+      @timesheets[k].book(:at_dump, @clock.ms() - @worked_until[k].ms())
+      @worked_until[k] = @clock + Duration.from_ms(worked)
+    }
   }
 
   // The clock stops with the last truck.

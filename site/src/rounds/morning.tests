@@ -84,6 +84,50 @@ test "each truck is done when its driving, loading and tipping add up to" {
   }
 }
 
+// A plain model of where that time goes, from the ticket's five parts.
+fn timesheet_by_adding_up(
+  passes: [Pass],
+  district: District,
+  town: Town,
+  layout: Layout,
+) -> Timesheet {
+  (put_out, from_dump) =
+    (Progress(town).bags.on_curbs, meters_from(layout.dump_gate(town), town, layout))
+  (fresh, repeats) =
+    (passes.filter(pass => not pass.is_repeat), passes.filter(pass => pass.is_repeat))
+  var stops: List<Size> = [passes[0].leg.from], load = 0
+  for pass in fresh {
+    load += put_out[pass.leg.street]
+    if load > 3_600 {
+      stops.push(pass.leg.from)
+      load = put_out[pass.leg.street]
+    }
+  }
+
+  bag_count = fresh.sum(pass => put_out[pass.leg.street])
+  Timesheet {
+    ms: [
+      725 * bag_count,
+      330 * fresh.sum(pass => Int(town.streets[pass.leg.street].meters)),
+      330 * repeats.sum(pass => Int(town.streets[pass.leg.street].meters)),
+      330 * stops.sum(stop => 2 * (from_dump[stop] else panic("a tour can be reached"))),
+      25_000 * Int(district) + 60 * bag_count,
+    ],
+    loads: if bag_count == 0 { 0 } else { stops.size },
+  }
+}
+
+test "each truck's timesheet has its loads, and five parts that add up to its morning" {
+  set_time_limit(2m)
+  (town, layout, plan) = each_layout()
+  morning = Morning.forecast(town, plan)
+  for district in District.all.filter(district => not plan.tour(district).passes.is_empty()) {
+    sheet = morning.timesheets[Int(district)]
+    expect sheet == timesheet_by_adding_up(morning.painted_by(district), district, town, layout)
+    expect 6h + 1ms * sheet.ms.sum() == morning.worked_until[Int(district)]
+  }
+}
+
 test "a full truck goes to the dump, tips it all, and resumes where it broke off" {
   set_time_limit(2m)
   (town, _, plan) = untouched(each(1..=town_count))
@@ -110,6 +154,7 @@ test "the forecast is exact, however long the frames are" {
     while not morning.is_over() { morning.advance(frame, town, plan) }
     expect morning.worked_until == forecast.worked_until and morning.clock == forecast.ended_at()
     expect morning.progress.bags == forecast.progress.bags
+    expect morning.timesheets == forecast.timesheets
   }
 }
 
@@ -220,6 +265,7 @@ fn Morning.expect_all_collected(self, town: Town, layout: Layout, plan: Plan) {
   for k, truck in @trucks {
     own = collected.filter(stroke => stroke.district == truck.district)
     expect now.in_trucks[k] + now.at_dump[k] == own.sum(stroke => put_out[stroke.leg.street])
+    expect 6h + 1ms * @timesheets[k].ms.sum() == @worked_until[k]
     expect now.in_trucks[k] == 0 or truck.task == :stranded
   }
 }

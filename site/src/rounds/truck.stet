@@ -9,6 +9,7 @@ import ../routes/tour { Pass, Tour, fresh_passes, has_fresh_passes_first }
 import ../town/layout { District }
 import ../town/town { Town }
 import ./progress { Progress, Stroke }
+import ./timesheet { Timesheet }
 
 const ms_per_meter = 330
 const ms_to_load_a_bag = 725
@@ -149,7 +150,16 @@ pub fn Truck.find_way_again(edit self, progress: Progress, roads: Roads) {
 }
 
 // Works for up to `ms`, and returns how much of that time it had work for.
-pub fn Truck.work(edit self, ms: Int, edit progress: Progress, town: Town, plan: Plan) -> Int {
+pub fn Truck.work(
+  edit self,
+  ms: Int,
+  edit progress: Progress,
+  edit sheet: Timesheet,
+  town: Town,
+  plan: Plan,
+) -> Int {
+  claim sheet.ms.sum() == old sheet.ms.sum() + result
+
   // A truck that's parked with nothing left to drive stays just as it is, on any plan.
   spec was_done = old @task is :parked(_) and (old @ahead).is_empty()
   claim if was_done { result == 0 and identical(self, old self) }
@@ -164,17 +174,27 @@ pub fn Truck.work(edit self, ms: Int, edit progress: Progress, town: Town, plan:
 
     if worked == ms or @is_idle() { return worked }
     step = min(ms - worked, @duration - @elapsed)
-    @carry_on(step, edit progress)
+    @carry_on(step, edit progress, edit sheet)
     worked += step
   }
 }
 
-fn Truck.carry_on(edit self, ms: Int, edit progress: Progress) {
+fn Truck.carry_on(edit self, ms: Int, edit progress: Progress, edit sheet: Timesheet) {
   moved_before = @bag_count * @elapsed / @duration
   @elapsed += ms
   count = @bag_count * @elapsed / @duration - moved_before
   if @task is :drive(leg, :collecting) { progress.bags.pick_up(leg.street, Int(@district), count) }
   if @task is :tip { progress.bags.tip(Int(@district), count) }
+  if @task is :tip and @elapsed == @duration { sheet.loads += 1 }
+  match @task {
+    :drive(_, :collecting) => {
+      sheet.book(:loading, count * ms_to_load_a_bag)
+      sheet.book(:own_streets, ms - count * ms_to_load_a_bag)
+    }
+    :drive(_, :repeating) => sheet.book(:doubling_back, ms)
+    :drive(_, :to_dump | :to_tour) => sheet.book(:dump_trips, ms)
+    else => sheet.book(:at_dump, ms)
+  }
 }
 
 // A truck is full once the next street's bags won't fit, so it never leaves a street half done.
