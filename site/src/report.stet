@@ -1,12 +1,19 @@
 // The figures by which a plan is judged, and how they're put in words.
 import ./rounds/morning { Morning, noon }
+import ./rounds/timesheet { Timesheet }
 import ./routes/change { Change }
 import ./routes/plan { Plan }
 import ./town/layout { District }
 import ./town/town { Town }
 
 // `doubling_back` is in meters. A truck with no tour has no `done_at`.
-pub data Score { odd_junctions: Int, doubling_back: Int, done_at: Duration? }
+pub data Score {
+  odd_junctions: Int,
+  doubling_back: Int,
+  bags: Int,
+  timesheet: Timesheet,
+  done_at: Duration?,
+}
 
 // How a whole morning would go. `scores` has one for each district.
 pub data Report { scores: List<Score>, ends_at: Duration, bags_left: Int }
@@ -18,6 +25,8 @@ pub fn Report.new(town: Town, plan: Plan) -> Report {
     Score {
       odd_junctions: tour.odd.size,
       doubling_back: plan.doubling_back(town, district),
+      bags: forecast.progress.bags.at_dump[Int(district)],
+      timesheet: forecast.timesheets[Int(district)],
       done_at: if tour.passes.is_empty() { none } else { forecast.worked_until[Int(district)] },
     }
   })

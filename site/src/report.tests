@@ -1,5 +1,8 @@
 import shading { Vec2 }
+import ./helpers { meters_from, random_layout }
+import ./rounds/progress { Progress }
 import ./town/layout { Layout }
+import ./town/town { town_count }
 
 expect clock_text(6h + 5m + 59s) == "6:05"
 expect clock_text(25h) == "25:00"
@@ -23,4 +26,24 @@ test "any time that's shown is as far from 12:00 as the verdict says" (ms: u32) 
   shown = clock_text(time).split(':').list().filter_map(part => part.to_int())
   expect shown is [_, 0..=59]
   expect (shown[0] - 12) * 60 + shown[1] == minutes_late(time)
+}
+
+test "in every town, each truck has its own streets' bags, and minutes that add up to its Done time" {
+  set_time_limit(2m)
+  town = Town(each(1..=town_count))
+  layout = if each(false, true) { random_layout(town, town.number) } else { Layout(town) }
+  report = Report(town, Plan(town, layout))
+  (put_out, from_dump) =
+    (Progress(town).bags.on_curbs, meters_from(layout.dump_gate(town), town, layout))
+  reached =
+    town.streets_of_kind(:road).filter(road => from_dump[town.streets[road].from] is not none)
+  for k, score in report.scores {
+    own = reached.filter(road => layout.district_of[road] == District.all[k])
+    expect score.bags == own.sum(road => put_out[road])
+    if score.done_at is some(time) {
+      expect clock_text(6h + 1m * score.timesheet.minutes().sum()) == clock_text(time)
+    }
+  }
+
+  expect report.scores.sum(score => score.bags) + report.bags_left == 100_000
 }
