@@ -15,8 +15,8 @@ html, body { height: 100%; overflow: hidden; }
 main { display: grid; grid-template: "panel map" 100dvh / 360px minmax(0, 1fr); font-variant-numeric: tabular-nums; }
 
 /* The panel */
-aside { grid-area: panel; display: flex; flex-direction: column; gap: 14px; padding: 18px; overflow-y: auto; background: var(--panel); }
-aside section { display: grid; grid-template-columns: minmax(0, 1fr); gap: 10px; padding-top: 14px; border-top: 1px solid var(--border); }
+aside { grid-area: panel; display: flex; flex-direction: column; gap: 10px; padding: 14px 18px; overflow-y: auto; background: var(--panel); }
+aside section { display: grid; grid-template-columns: minmax(0, 1fr); gap: 8px; padding-top: 10px; border-top: 1px solid var(--border); }
 aside .row { --gap: 4px; }
 aside .segmented button { padding-inline: 7px; }
 aside h1 { font: 600 26px/1.15 Georgia, serif; }
@@ -38,7 +38,30 @@ aside dd { margin: 0; font-size: 16px; font-weight: 600; }
 .bag-counts dt::before, .truck::before { content: ""; display: inline-block; width: 9px; height: 9px; margin-right: 6px; border-radius: 3px; background: var(--district, var(--bags)); }
 
 .scores { --row-background: var(--panel); font-size: 13px; white-space: nowrap; }
-.scores :is(td, th) { height: 30px; padding: 0 8px; }
+
+/* A row's last cell, which has the bar, goes on a line of its own. */
+.scores :is(table, thead, tbody) { display: block; }
+.scores tr { display: grid; grid-template-columns: 58px 46px minmax(0, 1fr) 86px; align-items: center; border-bottom: 1px solid var(--border); }
+.scores :is(td, th) { height: auto; padding: 2px 0 0; border: 0; box-shadow: none; }
+.scores tr > :last-child { grid-column: 1 / -1; padding: 0 0 2px; }
+.repeats { display: flex; flex-wrap: wrap; justify-content: end; align-items: baseline; }
+
+.part-loading { --part: #f2ecd9; }
+.part-own_streets { --part: #3aa6c9; }
+.part-doubling_back { --part: #868c95; }
+.part-dump_trips { --part: #e0913d; }
+.part-at_dump { --part: #8a5a3c; }
+.scale, .track { position: relative; }
+.scale, .figures, .parts { font-size: 11px; line-height: 16px; color: var(--muted-foreground); }
+.track, .bar { height: 8px; }
+.bar { display: flex; }
+.bar > * { flex: none; background: var(--part); }
+.noon { position: absolute; border-left: 1px solid white; pointer-events: none; }
+.scale .noon { padding-left: 3px; }
+.track .noon { inset-block: -2px; box-shadow: 0 0 0 1px var(--panel); }
+.figures, .parts { display: flex; flex-wrap: wrap; justify-content: space-between; gap: 0 6px; margin: 0; padding: 0; list-style: none; }
+.parts-legend { justify-content: start; column-gap: 10px; }
+.parts [class^=part-]::before { content: ""; display: inline-block; width: 7px; height: 7px; margin-right: 3px; border-radius: 2px; background: var(--part); }
 
 .truck { display: inline-flex; align-items: center; gap: 0; background: none; }
 .truck:is(:hover, [aria-pressed=true]) { color: var(--district); text-decoration: underline; }

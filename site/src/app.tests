@@ -139,7 +139,8 @@ test "the morning ends when the forecast says, and then the next one begins" {
   set_time_limit(5m)
   tab = open_town()
   expect tab.texts(css(".forecast dd")) == ["12,450 m", "12:34"]
-  expect tab.texts(css(".scores tbody tr:first-child td")) == ["Coral", "26", "1,925 m", "12:34"]
+  expect tab.texts(css(".scores tbody tr:first-child td"))[..4]
+    == ["Coral", "26", "1,925 m", "12:34"]
   finish_morning(tab)
   expect tab.texts(css(".banner > *")) == ["34 minutes late", "The last truck was done at 12:34."]
   tab.click("¼×")

@@ -235,3 +235,9 @@ pub fn stroke(
     from: from,
   )
 }
+
+// A truck's bags and loads, and then the minutes of its five parts, from a row of the table.
+pub fn morning_in_row(tab: BrowserTab, row: Int) -> Text {
+  cell = ".scores tbody tr:nth-child({row + 1})"
+  "{tab.texts(css("{cell} .haul"))[0]}: {tab.texts(css("{cell} .minutes")).join(" ")}"
+}

@@ -26,11 +26,11 @@ fn figures(town: Town, layout: Layout, district: District) -> (Int, Int, Text) {
   (score.odd_junctions, score.doubling_back, clock_text(score.done_at else panic("it has no tour")))
 }
 
-// A truck's row of the table, without the note of how much its repeats just changed.
+// The first line of a truck's row, without the note of how much its repeats just changed.
 fn row(tab: BrowserTab, district: District) -> List<Text> {
   cells = ".scores tbody tr:nth-child({Int(district) + 1}) td"
   difference = tab.texts(css("{cells} .difference")).join("")
-  tab.texts(css(cells)).map(cell => "{cell.strip_prefix(difference) else cell}")
+  tab.texts(css(cells))[..4].map(cell => "{cell.strip_prefix(difference) else cell}")
 }
 
 fn give(edit layout: Layout, town: Town, district: District, streets: [Size]) {

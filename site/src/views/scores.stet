@@ -5,6 +5,7 @@ import ../game
 import ../report { clock_text, meters_text, minutes_late }
 import ../town/layout { District }
 import ../viewpoint
+import ./bars { PartsLegend, Scale, TruckMorning }
 
 data Row { truck: District, odd: Int, repeats: Int, done_ms: Int }
 Row is fields.Fields
@@ -27,17 +28,26 @@ pub view Scores() {
     data_table.column("odd", "Odd", numeric: true),
     data_table.column("repeats", "Repeats", numeric: true),
     data_table.column("done_ms", "Done", numeric: true),
+    data_table.column("morning", "Morning", has_data: false),
   ]
   live table = data_table.table(rows(), row => row.truck.name, @columns)
 
   <data_table.Table table={@table} label="Trucks" cards={false} class="scores">
+    view header(index, column) {
+      if column.field == "morning" {
+        <th scope="col"><Scale/></th>
+      } else {
+        <data_table.Header table={@table} index={index} column={column}/>
+      }
+    }
     view cell(row, field) {
       done_at = Duration.from_ms(row.done_ms)
       match field {
         "truck" => <FollowButton truck={row.truck}/>
+        "morning" => <TruckMorning score={game.report.scores[Int(row.truck)]}/>
         _ if row.done_ms == 0 => "–"
         "odd" => "{row.odd}"
-        "repeats" => <span>
+        "repeats" => <span class="repeats">
           <Difference
             meters={game.last_change.map(change => change.meters[Int(row.truck)]) else 0}
           />
@@ -47,6 +57,7 @@ pub view Scores() {
       }
     }
   </data_table.Table>
+  <PartsLegend/>
 }
 
 view FollowButton(truck: District) {
