@@ -85,6 +85,9 @@ aside dd { margin: 0; font-size: 16px; font-weight: 600; }
 canvas { position: absolute; inset: 0; width: 100%; height: 100%; touch-action: none; }
 .map-label { position: absolute; display: grid; translate: -50% -100%; padding: 0 7px; border-radius: 6px; font-size: 12px; font-weight: 600; white-space: nowrap; color: #101823; background: #f6efdc; pointer-events: none; }
 .map-label.preview { padding: 5px 10px; font-size: 13px; font-weight: 400; text-align: center; color: white; background: #05070ce0; }
+.preview p { margin: 0; font-weight: 600; }
+.preview svg { margin-right: 4px; }
+.preview.cuts-off { box-shadow: inset 0 0 0 2px #ffb84d; }
 .crosshair { position: absolute; display: grid; translate: -50% -50%; color: white; filter: drop-shadow(0 0 1px black) drop-shadow(0 0 2px black); pointer-events: none; }
 .crosshair svg { width: 30px; height: 30px; }
 .toolbar { position: absolute; inset: 10px 6px auto; display: grid; justify-items: center; gap: 5px; pointer-events: none; }

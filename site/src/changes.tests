@@ -116,7 +116,9 @@ test "an alley, a stroke, a bridge and a move of the dump cost no time if they'r
   tab.click("Next town")
   pause_at_seven(tab)
   search(tab)
-  expect tab.is_visible("One new alley: 327 m less doubling back")
+  expect tab.is_visible(
+    "One new alley: 327 m less doubling back. Last truck done at 13:23, 6 minutes sooner."
+  )
   tab.click("Undo")
 
   var layout = Layout(town)

@@ -27,6 +27,7 @@ pub var plan = Plan(@town, @layout)
 pub var report = Report(@town, @plan)
 pub var morning = first_morning(@town, @plan)
 pub var last_change: Change? = none
+pub var last_change_cut_off_more = false
 pub var time_since_change = 0s
 pub var speed = Speed.usual
 pub var is_paused = false
@@ -97,7 +98,8 @@ fn return_to(step: Step) {
 
 fn plan_again() {
   before = replace(edit @plan, Plan(@town, @layout))
-  @report = Report(@town, @plan)
+  earlier = replace(edit @report, Report(@town, @plan))
+  @last_change_cut_off_more = @report.bags_left > earlier.bags_left
   @last_change = Change.between(@town, before, @plan)
   @time_since_change = 0s
   @morning.change_plan(@town, before, @plan)

@@ -19,7 +19,9 @@ test "the alley that's found saves as much as any could, and can be undone and r
   tab.click("Find an alley")
   wait(2s)
   expect doubling_back(tab) == "{least.with_commas()} m−{saved}"
-  expect tab.is_visible("One new alley: {saved} m less doubling back")
+  expect tab.is_visible(
+    "One new alley: {saved} m less doubling back. Last truck done at 12:34, no sooner."
+  )
   tab.click("Undo")
   expect doubling_back(tab) == "12,450 m+{saved}"
   tab.click("Redo")

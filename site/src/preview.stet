@@ -1,13 +1,15 @@
 // Works out what an alley or a bridge would change, before it's opened.
 import widgets/toasts
 import ./game
-import ./report { change_text, replacement_text }
+import ./report { Report, change_text, ending_text, is_success, replacement_text, success_text }
 import ./routes/change { Change }
 import ./routes/plan { Plan }
 import ./tools
 import ./town/town { TownNumber }
 
-pub data Preview { town: TownNumber, street: Size, change: Change }
+pub data Preview { town: TownNumber, street: Size, change: Change, report: Report }
+
+pub fn Preview.cuts_off_more(self) -> Bool { @report.bags_left > game.report.bags_left }
 
 var latest: Preview? = none
 
@@ -27,7 +29,8 @@ task follow_pointer {
 
 fn preview_of(street: Size) -> Preview {
   plan = Plan(game.town, game.layout.toggled(game.town, street))
-  Preview { town: game.town.number, street, change: Change.between(game.town, game.plan, plan) }
+  change = Change.between(game.town, game.plan, plan)
+  Preview { town: game.town.number, street, change, report: Report(game.town, plan) }
 }
 
 // Tries each alley between two odd junctions, one to a frame and in plain sight, and opens the one
@@ -48,8 +51,11 @@ pub action find_alley() {
   }
 
   found = best else return toasts.show("No alley between two odd junctions would help.")
+  var message = "One new alley{replacement_text(found.change)}: {change_text(least)}."
+  message += " {ending_text(game.report, found.report)}."
+  if is_success(found.report.ends_at, found.report.bags_left) { message += " {success_text}." }
   game.change_layout(layout.toggled(game.town, found.street))
-  toasts.show("One new alley{replacement_text(found.change)}: {change_text(least)}", kind: :success)
+  toasts.show(message, kind: :success)
 }
 
 fn promising_alleys() -> List<Size> {

@@ -1,6 +1,8 @@
 import shading { Vec2, vec2 }
 import test_tabs { BrowserTab, becomes_true, css, wait }
-import ./helpers { click_at, hover_over, odd_by_counting, open_town, search, stroke }
+import ./helpers {
+  click_at, hover_over, morning_in_row, odd_by_counting, open_town, search, stroke,
+}
 import ./town/layout { District, Layout }
 import ./town/town { Town }
 
@@ -87,7 +89,7 @@ test "a search says so if it closes one of the user's alleys" {
   expect not layout.is_open[1237]
   saved = before - doubling_back(town, layout)
   expect tab.is_visible(
-    "One new alley, in place of the one across it: {saved} m less doubling back"
+    "One new alley, in place of the one across it: {saved} m less doubling back. Last truck done at 12:34, no sooner."
   )
 }
 
@@ -109,4 +111,49 @@ test "whichever of a block's alleys is open, a preview says all that a click wou
     expect (said.starts_with("Close") or said.contains("in place of")) == closes
     click_at(tab, near_start_of(alleys[k], town))
   }
+}
+
+// Rests the pointer on a place for a quarter of a second, and reads the label.
+fn label_at(tab: BrowserTab, place: Vec2) -> List<Text> {
+  hover_over(tab, place)
+  wait(250ms)
+  tab.texts(css(".preview > *"))
+}
+
+test "a search's message says when the last truck is now done" {
+  set_time_limit(5m)
+  tab = open_town()
+  tab.click("Next town")
+  search(tab)
+  expect tab.is_visible(
+    "One new alley: 327 m less doubling back. Last truck done at 13:23, 6 minutes sooner."
+  )
+  expect morning_in_row(tab, 3) == "18,525 bags, 6 loads: 224 71 15 114 19"
+}
+
+test "closing the last bridge is a warning with nothing in green, and opening it again isn't" {
+  set_time_limit(5m)
+  (tab, middle) = (open_town(), vec2(-58, -32))
+  for bridge in [vec2(220, -727), vec2(-45, 702)] { click_at(tab, bridge) }
+  expect label_at(tab, middle) == [
+    "Close this bridge",
+    "5,871 m less doubling back",
+    "Last truck done at 11:49, 47,347 bags cut off",
+  ]
+  expect tab.is_visible(css(".preview .warning")) and not tab.is_visible(css(".preview .success"))
+  click_at(tab, middle)
+  expect tab.texts(css(".forecast .difference")) == ["−5,871"]
+    and not tab.is_visible(css("aside .success"))
+
+  hover_over(tab, vec2(-1300, -850))
+  expect label_at(tab, middle) == [
+    "Open this bridge",
+    "5,871 m more doubling back",
+    "Last truck done at 12:37, no bags cut off",
+  ]
+  expect not tab.is_visible(css(".preview .warning"))
+  expect label_at(tab, vec2(-190, -106))[2] == "Last truck done at 11:49, 47,347 bags cut off"
+  expect tab.texts(css(".preview .success")) == ["182 m less doubling back"]
+  click_at(tab, vec2(-190, -106))
+  expect tab.texts(css("aside .success")) == ["−182", "−182"]
 }

@@ -43,14 +43,51 @@ pub fn is_success(ends_at: Duration, bags_left: Int) -> Bool {
   bags_left == 0 and minutes_late(ends_at) <= 0
 }
 
+pub const success_text = "Every street by noon"
+
 pub fn verdict(ends_at: Duration, bags_left: Int) -> Text {
   if is_success(ends_at, bags_left) {
-    "Every street by noon"
+    success_text
   } else if bags_left > 0 {
     "{bags_left.with_commas()} bags cut off"
   } else {
     "{minutes_late(ends_at).with_noun("minute", "minutes")} late"
   }
+}
+
+// How a change moves the end of the morning, in minutes. Times can't be compared if either morning
+// leaves bags behind, so then it's how many the change would leave.
+pub type Shift = sooner(Int) | no_sooner | later(Int) | cut_off(Int)
+
+pub fn Shift.between(before: Report, after: Report) -> Shift {
+  spec was = before.ends_at.ms() / 60_000
+  spec will_be = after.ends_at.ms() / 60_000
+  claim (result == :cut_off(after.bags_left)) == (before.bags_left > 0 or after.bags_left > 0)
+  claim match result {
+    :sooner(minutes) => minutes > 0 and will_be == was - minutes
+    :no_sooner => will_be == was
+    :later(minutes) => minutes > 0 and will_be == was + minutes
+    :cut_off(bags) => bags == after.bags_left
+  }
+
+  // Leaving bags behind is never passed off as saving time.
+  claim if result is :sooner(_) { after.bags_left <= 0 and after.ends_at < before.ends_at }
+
+  if before.bags_left > 0 or after.bags_left > 0 { return :cut_off(after.bags_left) }
+  delay = minutes_late(after.ends_at) - minutes_late(before.ends_at)
+  if delay < 0 { :sooner(-delay) } else if delay > 0 { :later(delay) } else { :no_sooner }
+}
+
+pub fn ending_text(before: Report, after: Report) -> Text {
+  shift = match Shift.between(before, after) {
+    :sooner(minutes) => "{minutes.with_noun("minute", "minutes")} sooner"
+    :no_sooner => "no sooner"
+    :later(minutes) => "{minutes.with_noun("minute", "minutes")} later"
+    :cut_off(0) => "no bags cut off"
+    :cut_off(bags) => "{bags.with_commas()} bags cut off"
+  }
+
+  "Last truck done at {clock_text(after.ends_at)}, {shift}"
 }
 
 // Hours count on past midnight, as in a timetable, so that a later time never reads as earlier.

@@ -12,6 +12,22 @@ expect verdict(11h, 1200) == "1,200 bags cut off"
 expect change_text(-1200) == "1,200 m less doubling back"
 expect change_text(5) == "5 m more doubling back"
 
+fn ending(was: Duration, was_left: Int, ends_at: Duration, bags_left: Int) -> Text {
+  ending_text(
+    Report { scores: [], ends_at: was, bags_left: was_left },
+    Report { scores: [], ends_at, bags_left },
+  )
+}
+
+test ending {
+  12h + 59s, 0, 12h, 0      => "Last truck done at 12:00, no sooner"
+  12h, 0, 12h - 1ms, 0      => "Last truck done at 11:59, 1 minute sooner"
+  12h + 59s, 0, 12h + 2m, 0 => "Last truck done at 12:02, 2 minutes later"
+  13h, 0, 11h, 1200         => "Last truck done at 11:00, 1,200 bags cut off"
+  11h, 1200, 10h, 1200      => "Last truck done at 10:00, 1,200 bags cut off"
+  11h, 1200, 13h, 0         => "Last truck done at 13:00, no bags cut off"
+}
+
 test "one truck with the whole town isn't said to be done the same evening" {
   town = Town(1)
   var layout = Layout(town)

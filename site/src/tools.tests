@@ -196,8 +196,11 @@ test "pointing at an alley says what it would save, and lights up the repeats th
   (alley, place) = shortcut(town)
   hover_over(tab, place)
   wait(200ms)
-  expect tab.texts(css(".preview > *"))
-    == ["Open this alley", "{meters_saved_by(alley, town)} m less doubling back"]
+  expect tab.texts(css(".preview > *")) == [
+    "Open this alley",
+    "{meters_saved_by(alley, town)} m less doubling back",
+    "Last truck done at 12:34, no sooner",
+  ]
   expect tab.texts(css(".forecast dd"))[0] == "12,450 m"
   draw_frame(tab)
   for leg in Plan(town, Layout(town)).roads.path(alley.from, alley.to) {

@@ -5,8 +5,8 @@ import ../draw/highlights
 import ../draw/lines { Line }
 import ../draw/marks { marks_of }
 import ../game
-import ../preview
-import ../report { change_text, replacement_text }
+import ../preview { Preview }
+import ../report { Shift, change_text, ending_text, is_success, replacement_text, success_text }
 import ../tools
 import ../viewpoint
 
@@ -44,8 +44,13 @@ fn cursor_lines() -> List<Line> {
 pub view Labels() {
   <Label place={game.town.blocks[game.layout.dump].center} meters_above={45}>"Dump"</Label>
   if preview.current is some(shown) {
-    (meters, kind) = (shown.change.meters.sum(), game.town.streets[shown.street].kind)
-    <Label place={game.town.middle_of(shown.street)} meters_above={130} class="preview">
+    kind = game.town.streets[shown.street].kind
+    <Label
+      place={game.town.middle_of(shown.street)}
+      meters_above={130}
+      class="preview"
+      class.cuts-off={shown.cuts_off_more()}
+    >
       <span>
         if game.layout.is_open[shown.street] {
           "Close this {kind.name}"
@@ -53,8 +58,28 @@ pub view Labels() {
           "Open this {kind.name}{replacement_text(shown.change)}"
         }
       </span>
-      <strong class.success={meters < 0} class.danger={meters > 0}>{change_text(meters)}</strong>
+      <Effects shown={shown}/>
     </Label>
+  }
+}
+
+view Effects(shown: Preview) {
+  (meters, shift) = (shown.change.meters.sum(), Shift.between(game.report, shown.report))
+  is_warning = shown.cuts_off_more()
+
+  <strong class.success={meters < 0 and not is_warning} class.danger={meters > 0}>
+    {change_text(meters)}
+  </strong>
+  <p
+    class.success={shift is :sooner(_)}
+    class.danger={shift is :later(_)}
+    class.warning={is_warning}
+  >
+    if is_warning { <Icon name={icons.triangle_alert}/> }
+    {ending_text(game.report, shown.report)}
+  </p>
+  if is_success(shown.report.ends_at, shown.report.bags_left) {
+    <p class="success">{success_text}</p>
   }
 }
 

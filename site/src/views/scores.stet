@@ -74,10 +74,13 @@ view FollowButton(truck: District) {
   </button>
 }
 
-// How much the last change added to some doubling back, or took off it.
+// How much the last change added to some doubling back, or took off it. Less is no gain if it came
+// from cutting off bags.
 pub view Difference(meters: Int) {
   if meters < 0 {
-    <small class="difference success">"−{(-meters).with_commas()}"</small>
+    <small class="difference" class.success={not game.last_change_cut_off_more}>
+      "−{(-meters).with_commas()}"
+    </small>
   }
   if meters > 0 {
     <small class="difference danger">"+{meters.with_commas()}"</small>
