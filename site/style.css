@@ -44,6 +44,8 @@ aside dd { margin: 0; font-size: 16px; font-weight: 600; }
 .scores tr { display: grid; grid-template-columns: 58px 46px minmax(0, 1fr) 86px; align-items: center; border-bottom: 1px solid var(--border); }
 .scores :is(td, th) { height: auto; padding: 2px 0 0; border: 0; box-shadow: none; }
 .scores tr > :last-child { grid-column: 1 / -1; padding: 0 0 2px; }
+.arrow { margin-inline: 1px; font-size: 11px; color: var(--muted-foreground); }
+.new-done { font-weight: 600; }
 .repeats { display: flex; flex-wrap: wrap; justify-content: end; align-items: baseline; }
 
 .part-loading { --part: #f2ecd9; }
@@ -59,6 +61,7 @@ aside dd { margin: 0; font-size: 16px; font-weight: 600; }
 .noon { position: absolute; border-left: 1px solid white; pointer-events: none; }
 .scale .noon { padding-left: 3px; }
 .track .noon { inset-block: -2px; box-shadow: 0 0 0 1px var(--panel); }
+.new-mark { position: absolute; top: 0; width: 8px; height: 8px; translate: -50%; rotate: 45deg; background: white; box-shadow: 0 0 0 2px var(--panel); pointer-events: none; }
 .figures, .parts { display: flex; flex-wrap: wrap; justify-content: space-between; gap: 0 6px; margin: 0; padding: 0; list-style: none; }
 .parts-legend { justify-content: start; column-gap: 10px; }
 .parts [class^=part-]::before { content: ""; display: inline-block; width: 7px; height: 7px; margin-right: 3px; border-radius: 2px; background: var(--part); }

@@ -53,7 +53,7 @@ test "a town that was left by mistake comes back with its changes" {
 // Adds the Odd and Done columns to a list, if they've changed. It waits for any preview to show.
 fn note_figures(tab: BrowserTab, edit seen: List<List<Text>>) {
   wait(100ms)
-  figures = tab.texts(css(".scores td:nth-child(2)")) + tab.texts(css(".scores td:nth-child(4)"))
+  figures = tab.texts(css(".scores td:nth-child(2)")) + tab.texts(css(".scores .done"))
   if seen.last() != figures { seen.push(figures) }
 }
 
@@ -96,7 +96,7 @@ test "Undo takes back the last 200 changes, and no more" {
   set_time_limit(10m)
   tab = open_tab("/")
   for key in ["p", "d", "right", "right", "enter"] { tab.press_in(css("canvas"), key) }
-  after_first = tab.texts(css(".scores td:nth-child(4)"))
+  after_first = tab.texts(css(".scores .done"))
   for key in ["a", "up"] { tab.press_in(css("canvas"), key) }
   for _ in 0..200 { tab.press("enter") }
   for _ in 0..200 {
@@ -104,7 +104,7 @@ test "Undo takes back the last 200 changes, and no more" {
     tab.press("control+z")
   }
 
-  expect tab.is_disabled("Undo") and tab.texts(css(".scores td:nth-child(4)")) == after_first
+  expect tab.is_disabled("Undo") and tab.texts(css(".scores .done")) == after_first
   expect tab.texts(css(".forecast dd"))[1] != "12:34"
 }
 

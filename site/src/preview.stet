@@ -1,10 +1,13 @@
 // Works out what an alley or a bridge would change, before it's opened.
 import widgets/toasts
 import ./game
-import ./report { Report, change_text, ending_text, is_success, replacement_text, success_text }
+import ./report {
+  Report, Score, change_text, ending_text, is_success, replacement_text, success_text,
+}
 import ./routes/change { Change }
 import ./routes/plan { Plan }
 import ./tools
+import ./town/layout { District }
 import ./town/town { TownNumber }
 
 pub data Preview { town: TownNumber, street: Size, change: Change, report: Report }
@@ -15,6 +18,12 @@ var latest: Preview? = none
 
 // Its streets' numbers would mean nothing in another town.
 pub live current = if @latest?.town == game.town.number { @latest } else { none }
+
+// How a truck would do with the change that's on show, if its Done would read differently.
+pub fn new_score(truck: District) -> Score? {
+  score = (try @current).report.scores[Int(truck)]
+  if score.done_text() == game.report.scores[Int(truck)].done_text() { none } else { score }
+}
 
 task follow_pointer {
   restart on tools.hovered_opening, game.layout

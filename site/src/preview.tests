@@ -141,6 +141,7 @@ test "closing the last bridge is a warning with nothing in green, and opening it
     "Last truck done at 11:49, 47,347 bags cut off",
   ]
   expect tab.is_visible(css(".preview .warning")) and not tab.is_visible(css(".preview .success"))
+  expect done_column(tab) == "12:37→– 12:19→– 11:49 12:28→– 11:48 11:27"
   click_at(tab, middle)
   expect tab.texts(css(".forecast .difference")) == ["−5,871"]
     and not tab.is_visible(css("aside .success"))
@@ -156,4 +157,25 @@ test "closing the last bridge is a warning with nothing in green, and opening it
   expect tab.texts(css(".preview .success")) == ["182 m less doubling back"]
   click_at(tab, vec2(-190, -106))
   expect tab.texts(css("aside .success")) == ["−182", "−182"]
+}
+
+fn done_column(tab: BrowserTab) -> Text { tab.texts(css(".scores td:nth-child(4)")).join(" ") }
+
+test "only the truck whose Done would change shows a new time, and marks it on its bar" {
+  set_time_limit(5m)
+  tab = open_town()
+  expect label_at(tab, vec2(-190, -106))
+    == ["Open this alley", "182 m less doubling back", "Last truck done at 12:34, no sooner"]
+  expect done_column(tab) == "12:34 12:16 11:49 12:28 11:48 11:27→11:39"
+  (bar, mark) = (
+    tab.bounding_box(css("tr:last-child .track")),
+    tab.bounding_box(css("tr:last-child .new-mark")),
+  )
+  minutes =
+    360.0 * (mark.x + mark.width / 2.0 - bar.x) / (tab.bounding_box(css(".scale .noon")).x - bar.x)
+  expect minutes.round() == 339.0 and tab.count(css(".new-mark")) == 1
+
+  tab.hover(css("h1"))
+  expect done_column(tab) == "12:34 12:16 11:49 12:28 11:48 11:27"
+    and tab.count(css(".new-mark")) == 0
 }

@@ -34,6 +34,8 @@ pub fn Report.new(town: Town, plan: Plan) -> Report {
   Report { scores, ends_at: forecast.ended_at(), bags_left: forecast.bags_left() }
 }
 
+pub fn Score.done_text(self) -> Text { @done_at.map(clock_text) else "–" }
+
 pub fn Report.doubling_back(self) -> Int { @scores.sum(score => score.doubling_back) }
 
 // Times are shown to the minute, so all of 12:00 counts as noon.

@@ -1,11 +1,13 @@
 // The bars that show where each truck's morning goes.
 import ../game
-import ../report { Score }
+import ../preview
 import ../rounds/morning { dawn, noon }
 import ../rounds/timesheet { Part }
+import ../town/layout { District }
 
-// The scale that the bars share runs to a whole hour, and leaves room to mark noon.
-live scale_end = (max(game.report.ends_at, noon) + 1m).round_up(1h)
+// The scale that the bars share runs to a whole hour. It has room for noon and a preview's marks.
+live latest = max(game.report.ends_at, preview.current?.report.ends_at else noon)
+live scale_end = (max(@latest, noon) + 1m).round_up(1h)
 
 fn percent_of(time: Duration) -> F64 { 100.0 * F64(time.ms()) / F64((@scale_end - dawn).ms()) }
 
@@ -18,8 +20,9 @@ pub view Scale() {
 }
 
 // The minutes are written out under the bar, so that they can be read without pointing at it.
-pub view TruckMorning(score: Score) {
-  live minutes = score.timesheet.minutes()
+pub view TruckMorning(truck: District) {
+  live minutes = game.report.scores[Int(truck)].timesheet.minutes()
+  score = game.report.scores[Int(truck)]
   has_tour = score.done_at is not none
 
   <div class="track">
@@ -36,6 +39,9 @@ pub view TruckMorning(score: Score) {
       </div>
     }
     <span class="noon" style.left="{percent_of(noon - dawn)}%"></span>
+    if preview.new_score(truck)?.done_at is some(time) {
+      <span class="new-mark" style.left="{percent_of(time.round_down(1m) - dawn)}%"></span>
+    }
   </div>
   <div class="figures">
     if has_tour {

@@ -18,8 +18,7 @@ const first_mornings: List<Text> = [
 test "the table has each truck's bags, loads and minutes, which follow its sorting" {
   tab = open_tab("/")
   expect mornings(tab) == first_mornings
-  expect tab.texts(css(".scores td:nth-child(4)"))
-    == ["12:34", "12:16", "11:49", "12:28", "11:48", "11:27"]
+  expect tab.texts(css(".scores .done")) == ["12:34", "12:16", "11:49", "12:28", "11:48", "11:27"]
   expect tab.texts(css(".parts-legend li"))[1..]
     == ["Loading bags", "Own streets", "Doubling back", "Dump trips", "At the dump"]
   tab.click("Done")

@@ -2,7 +2,8 @@
 import fields
 import extra/data_table
 import ../game
-import ../report { clock_text, meters_text, minutes_late }
+import ../preview
+import ../report { Score, meters_text, minutes_late }
 import ../town/layout { District }
 import ../viewpoint
 import ./bars { PartsLegend, Scale, TruckMorning }
@@ -41,23 +42,36 @@ pub view Scores() {
       }
     }
     view cell(row, field) {
-      done_at = Duration.from_ms(row.done_ms)
       match field {
         "truck" => <FollowButton truck={row.truck}/>
-        "morning" => <TruckMorning score={game.report.scores[Int(row.truck)]}/>
+        "morning" => <TruckMorning truck={row.truck}/>
+        "done_ms" => <Done truck={row.truck}/>
         _ if row.done_ms == 0 => "–"
         "odd" => "{row.odd}"
-        "repeats" => <span class="repeats">
+        else => <span class="repeats">
           <Difference
             meters={game.last_change.map(change => change.meters[Int(row.truck)]) else 0}
           />
           {meters_text(row.repeats)}
         </span>
-        else => <span class.warning={minutes_late(done_at) > 0}>{clock_text(done_at)}</span>
       }
     }
   </data_table.Table>
   <PartsLegend/>
+}
+
+view Done(truck: District) {
+  <Time score={game.report.scores[Int(truck)]} class="done"/>
+  if preview.new_score(truck) is some(score) {
+    <span class="arrow">"→"</span>
+    <Time score={score} class="new-done"/>
+  }
+}
+
+view Time(score: Score, ...span) {
+  <span class.warning={score.done_at is some(time) and minutes_late(time) > 0} ...>
+    {score.done_text()}
+  </span>
 }
 
 view FollowButton(truck: District) {
