@@ -1,4 +1,4 @@
-// Works out what an alley or a bridge would change, before it's opened.
+// Works out what a tool would change, before it's used.
 import widgets/toasts
 import ./game
 import ./report {
@@ -6,18 +6,37 @@ import ./report {
 }
 import ./routes/change { Change }
 import ./routes/plan { Plan }
-import ./tools
-import ./town/layout { District }
+import ./tools { Proposal }
+import ./town/layout { District, Layout }
 import ./town/town { TownNumber }
 
-pub data Preview { town: TownNumber, street: Size, change: Change, report: Report }
+// What a proposal would do to a town that's laid out as it was `before`.
+pub data Preview {
+  town: TownNumber,
+  before: Layout,
+  proposal: Proposal,
+  change: Change,
+  report: Report,
+}
 
 pub fn Preview.cuts_off_more(self) -> Bool { @report.bags_left > game.report.bags_left }
 
-var latest: Preview? = none
+// One is of what the user is pointing at, and the other is of the alley that a search is trying.
+var pointed: Preview? = none
+var searched: Preview? = none
 
-// Its streets' numbers would mean nothing in another town.
-pub live current = if @latest?.town == game.town.number { @latest } else { none }
+pub live current = up_to_date()
+
+fn up_to_date() -> Preview? {
+  is_searching = @searched is not none and tools.tool == :alley
+  shown = try if is_searching { @searched } else { @pointed }
+  is_wanted = is_searching or shown.proposal == tools.proposal
+  if is_wanted and shown.town == game.town.number and shown.before == game.layout {
+    shown
+  } else {
+    none
+  }
+}
 
 // How a truck would do with the change that's on show, if its Done would read differently.
 pub fn new_score(truck: District) -> Score? {
@@ -26,20 +45,25 @@ pub fn new_score(truck: District) -> Score? {
 }
 
 task follow_pointer {
-  restart on tools.hovered_opening, game.layout
+  restart on tools.proposal, game.layout
 
-  @latest = none
-  street = tools.hovered_opening else return
+  @pointed = none
+  proposal = tools.proposal else return
 
   // Planning takes a frame or two, so it waits for the pointer to settle.
   await sleep(60ms)
-  @latest = preview_of(street)
+  @pointed = preview_of(proposal)
 }
 
-fn preview_of(street: Size) -> Preview {
-  plan = Plan(game.town, game.layout.toggled(game.town, street))
-  change = Change.between(game.town, game.plan, plan)
-  Preview { town: game.town.number, street, change, report: Report(game.town, plan) }
+fn preview_of(proposal: Proposal) -> Preview {
+  plan = Plan(game.town, tools.layout_after(proposal))
+  Preview {
+    town: game.town.number,
+    before: game.layout,
+    proposal,
+    change: Change.between(game.town, game.plan, plan),
+    report: Report(game.town, plan),
+  }
 }
 
 // Tries each alley between two odd junctions, one to a frame and in plain sight, and opens the one
@@ -51,11 +75,11 @@ pub action find_alley() {
   layout = copy game.layout
   var best: Preview? = none, least = 0
   for street in promising_alleys() {
-    tried = preview_of(street)
+    tried = preview_of(:opening(street))
     if tried.change.meters.sum() < least { (best, least) = (tried, tried.change.meters.sum()) }
-    @latest = tried
+    @searched = tried
     _ = await Window.next_frame()
-    @latest = none
+    @searched = none
     if game.layout != layout or tools.is_painting() { return }
   }
 
@@ -63,7 +87,7 @@ pub action find_alley() {
   var message = "One new alley{replacement_text(found.change)}: {change_text(least)}."
   message += " {ending_text(game.report, found.report)}."
   if is_success(found.report.ends_at, found.report.bags_left) { message += " {success_text}." }
-  game.change_layout(layout.toggled(game.town, found.street))
+  game.change_layout(tools.layout_after(found.proposal))
   toasts.show(message, kind: :success)
 }
 

@@ -146,7 +146,11 @@ test "closing the last bridge is a warning with nothing in green, and opening it
   expect tab.texts(css(".forecast .difference")) == ["−5,871"]
     and not tab.is_visible(css("aside .success"))
 
-  hover_over(tab, vec2(-1300, -850))
+  tab.click("Dump")
+  expect label_at(tab, vec2(656, -581))[2].ends_with(", 52,653 bags cut off")
+  expect tab.is_visible(css(".preview .warning")) and not tab.is_visible(css(".preview .success"))
+
+  tab.click("Alley")
   expect label_at(tab, middle) == [
     "Open this bridge",
     "5,871 m more doubling back",
@@ -178,4 +182,61 @@ test "only the truck whose Done would change shows a new time, and marks it on i
   tab.hover(css("h1"))
   expect done_column(tab) == "12:34 12:16 11:49 12:28 11:48 11:27"
     and tab.count(css(".new-mark")) == 0
+}
+
+test "the dump's preview gives the times that a click then makes, and its own block has none" {
+  set_time_limit(5m)
+  (tab, place) = (open_town(), vec2(-409, -100))
+  tab.click("Dump")
+  expect label_at(tab, place) == [
+    "Move the dump here",
+    "No change in doubling back",
+    "Last truck done at 12:01, 33 minutes sooner",
+  ]
+  expect done_column(tab)
+    == "12:34→12:01 12:16→11:44 11:49→11:52 12:28→11:52 11:48→12:01 11:27→11:36"
+  click_at(tab, place)
+  expect label_at(tab, place + vec2(5, 5)).is_empty()
+  expect done_column(tab) == "12:01 11:44 11:52 11:52 12:01 11:36"
+  expect morning_in_row(tab, 0) == "16,121 bags, 5 loads: 195 65 10 75 16"
+}
+
+test "the dump's preview says so if it would close an alley" {
+  set_time_limit(5m)
+  (tab, place) = (open_town(), vec2(-190, -106))
+  click_at(tab, place)
+  tab.click("Dump")
+  expect label_at(tab, place) == [
+    "Move the dump here, and close this alley",
+    "182 m more doubling back",
+    "Last truck done at 12:12, 22 minutes sooner",
+  ]
+}
+
+test "a preview and a search both say so if every street would be done by noon" {
+  set_time_limit(5m)
+  (tab, town) = (open_town(), Town(1))
+  for k in [1, 3] {
+    click_at(tab, town.middle_of(town.streets_of_kind(:bridge)[k]))
+  }
+
+  search(tab)
+  tab.click("Dump")
+  expect label_at(tab, vec2(-409, -100))[3] == "Every street by noon"
+  click_at(tab, vec2(-409, -100))
+  expect tab.texts(css(".verdict")) == ["Every street by noon"]
+  search(tab)
+  expect tab.has_text(css(".toast"), ". Every street by noon.")
+}
+
+test "a preview goes as soon as it's out of date" {
+  set_time_limit(5m)
+  tab = open_town()
+  click_at(tab, vec2(-190, -106))
+  tab.click("Dump")
+  for button in ["Undo", "Redo", "Alley", "Dump", "Next town"] {
+    expect not label_at(tab, vec2(500, -300)).is_empty() and tab.is_visible(css(".new-done"))
+    tab.press_in(button, "enter")
+    expect not tab.is_visible(css(".preview, .new-done, .new-mark"))
+  }
 }

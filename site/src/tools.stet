@@ -9,6 +9,9 @@ const brush_pixels = 26
 
 pub type Tool = alley | dump | brush(District)
 
+// A change that a click would make. An `opening` is an alley or a bridge, to open or to close.
+pub type Proposal = opening(street: Size) | dump(block: Size)
+
 // The layout as a stroke has painted it so far, and the place that the brush has reached.
 data Draft { layout: Layout, brush: Vec2 }
 
@@ -26,6 +29,28 @@ var just_toggled: Size? = none
 
 pub live shown_layout = @draft?.layout else game.layout
 pub live hovered_opening = opening_under_pointer()
+pub live proposal = proposal_of_tool()
+
+fn proposal_of_tool() -> Proposal? {
+  match @tool {
+    :alley => :opening(try @hovered_opening)
+    :dump => {
+      block = try game.town.block_at(try @pointer)
+      if block == game.layout.dump { none } else { :dump(block) }
+    }
+    :brush(_) => none
+  }
+}
+
+pub fn layout_after(proposed: Proposal) -> Layout {
+  var layout = copy game.layout
+  match proposed {
+    :opening(street) => layout.toggle(game.town, street)
+    :dump(block) => layout.move_dump(game.town, block)
+  }
+
+  layout
+}
 
 fn opening_under_pointer() -> Size? {
   if @tool != :alley { return none }
@@ -85,15 +110,14 @@ pub fn go_to_next_town() {
 
 pub fn tap(pixel: Vec2) {
   place = viewpoint.camera.place_under(pixel)
-  var layout = copy game.layout
-  match @tool {
+  proposed: Proposal = match @tool {
     :alley => {
       @just_toggled = game.town.opening_at(place)
-      layout.toggle(game.town, @just_toggled else return)
+      :opening(@just_toggled else return)
     }
-    :dump => layout.move_dump(game.town, game.town.block_at(place) else return)
+    :dump => :dump(game.town.block_at(place) else return)
     :brush(_) => return
   }
 
-  game.change_layout(layout)
+  game.change_layout(layout_after(proposed))
 }

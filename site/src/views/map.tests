@@ -139,7 +139,7 @@ test "with each tool, the keyboard shows and does just what the mouse does" {
     for key in [command.keys[..], "up", "down"] { tab.press_in(map, key) }
     wait(300ms)
     shown = tab.texts(css(".preview > *"))
-    expect shown.is_empty() == (command.id != :choose(:alley))
+    expect shown.is_empty() == (command.id is :choose(:brush(_)))
     tab.press("enter")
     by_key = scores(tab)
 

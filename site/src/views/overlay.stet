@@ -7,7 +7,7 @@ import ../draw/marks { marks_of }
 import ../game
 import ../preview { Preview }
 import ../report { Shift, change_text, ending_text, is_success, replacement_text, success_text }
-import ../tools
+import ../tools { Proposal }
 import ../viewpoint
 
 pub fn mark_lines() -> List<Line> {
@@ -17,7 +17,7 @@ pub fn mark_lines() -> List<Line> {
 pub fn highlight_lines() -> List<Line> {
   var lines = List<Line>()
   afterglow = smoothstep(5000, 2500, F32(game.time_since_change.ms()))
-  if preview.current is some(shown) {
+  if preview.current is some(shown) and shown.proposal is :opening(_) {
     lines += highlights.of_change(game.town, shown.change, 1)
   } else if game.last_change is some(change) and afterglow > 0 and tools.tool == :alley {
     lines += highlights.of_change(game.town, change, afterglow)
@@ -44,22 +44,33 @@ fn cursor_lines() -> List<Line> {
 pub view Labels() {
   <Label place={game.town.blocks[game.layout.dump].center} meters_above={45}>"Dump"</Label>
   if preview.current is some(shown) {
-    kind = game.town.streets[shown.street].kind
     <Label
-      place={game.town.middle_of(shown.street)}
+      place={place_of(shown.proposal)}
       meters_above={130}
       class="preview"
       class.cuts-off={shown.cuts_off_more()}
     >
-      <span>
-        if game.layout.is_open[shown.street] {
-          "Close this {kind.name}"
-        } else {
-          "Open this {kind.name}{replacement_text(shown.change)}"
-        }
-      </span>
+      <span>{title_of(shown)}</span>
       <Effects shown={shown}/>
     </Label>
+  }
+}
+
+fn place_of(proposal: Proposal) -> Vec2 {
+  match proposal {
+    :opening(street) => game.town.middle_of(street)
+    :dump(block) => game.town.blocks[block].center
+  }
+}
+
+fn title_of(shown: Preview) -> Text {
+  match shown.proposal {
+    :opening(street) if game.layout.is_open[street] =>
+      "Close this {game.town.streets[street].kind.name}"
+    :opening(street) =>
+      "Open this {game.town.streets[street].kind.name}{replacement_text(shown.change)}"
+    :dump(_) if shown.change.closed.is_empty() => "Move the dump here"
+    :dump(_) => "Move the dump here, and close this alley"
   }
 }
 
