@@ -1,8 +1,8 @@
 import shading { vec2 }
 import test_tabs { BrowserTab, css, open_tab, wait }
 import ./helpers {
-  color_at, count_along, draw_frame, finish_morning, is_asphalt, is_water, is_close, open_town,
-  pixel_over,
+  bag_counts, color_at, count_along, draw_frame, finish_morning, is_asphalt, is_water, is_close,
+  open_town, pixel_over,
 }
 import ./report { clock_text }
 import ./rounds/morning { Morning }
@@ -98,10 +98,6 @@ test "bags leave the curbs, and pile up at the dump" {
   expect count_along(tab, start, end, color => color.r > 100) == 0
   heap = color_at(tab, in_yard)
   expect max(heap.r, max(heap.g, heap.b)) > 150
-}
-
-fn bag_counts(tab: BrowserTab) -> List<Int> {
-  tab.texts(css(".bag-counts dd")).filter_map(text => text.replace(",", "").to_int())
 }
 
 test "the bags that the panel shows always total a hundred thousand" {

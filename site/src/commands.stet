@@ -4,8 +4,9 @@ import ./game
 import ./preview
 import ./tools { Tool }
 import ./town/layout { District }
+import ./views/map { drop_stroke }
 
-pub type Order = choose(Tool) | find_alley | pause | restart | undo | redo
+pub type Order = choose(Tool) | drop_stroke | find_alley | pause | restart | undo | redo
 
 pub fn all_commands() -> List<Command<Order>> {
   brushes = District.all.map(district => Command {
@@ -17,6 +18,7 @@ pub fn all_commands() -> List<Command<Order>> {
   brushes + [
     Command { id: Order.choose(:alley), label: "Open alleys", keys: "a" },
     Command { id: Order.choose(:dump), label: "Move the dump", keys: "d" },
+    Command { id: Order.drop_stroke, label: "Drop the stroke", keys: "escape" },
     Command { id: Order.find_alley, label: "Find an alley", keys: "f" },
     Command { id: Order.pause, label: "Pause or play", keys: "p" },
     Command { id: Order.restart, label: "Restart the morning", keys: "r" },
@@ -28,6 +30,7 @@ pub fn all_commands() -> List<Command<Order>> {
 pub fn carry_out(order: Order) {
   match order {
     :choose(tool) => tools.choose(tool)
+    :drop_stroke => drop_stroke()
     :find_alley => preview.find_alley()
     :pause => game.toggle_pause()
     :restart => game.restart_morning()

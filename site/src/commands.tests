@@ -41,3 +41,19 @@ test "a crosshair shows where the keys aim, and leaving the map ends their strok
   tab.press("tab")
   expect tab.is_enabled("Undo") and not tab.is_visible(css(".crosshair"))
 }
+
+test "a stroke of the keys is previewed too, and Escape drops it" {
+  tab = open_tab("/")
+  for key in ["3", "right", "right"] { tab.press_in(css("canvas"), key) }
+  tab.key_down("space")
+  tab.press("right")
+  wait(250ms)
+  expect tab.has_text(css(".preview"), "Lime gains")
+  tab.press("escape")
+  tab.key_repeat("space")
+  tab.press("right")
+  wait(250ms)
+  expect not tab.is_visible(css(".preview"))
+  tab.key_up("space")
+  expect tab.is_disabled("Undo")
+}

@@ -241,3 +241,7 @@ pub fn morning_in_row(tab: BrowserTab, row: Int) -> Text {
   cell = ".scores tbody tr:nth-child({row + 1})"
   "{tab.texts(css("{cell} .haul"))[0]}: {tab.texts(css("{cell} .minutes")).join(" ")}"
 }
+
+pub fn bag_counts(tab: BrowserTab) -> List<Int> {
+  tab.texts(css(".bag-counts dd")).filter_map(text => text.replace(",", "").to_int())
+}

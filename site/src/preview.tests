@@ -1,8 +1,9 @@
 import shading { Vec2, vec2 }
 import test_tabs { BrowserTab, becomes_true, css, wait }
 import ./helpers {
-  click_at, hover_over, morning_in_row, odd_by_counting, open_town, search, stroke,
+  bag_counts, click_at, hover_over, morning_in_row, odd_by_counting, open_town, search, stroke,
 }
+import ./rounds/morning { Morning }
 import ./town/layout { District, Layout }
 import ./town/town { Town }
 
@@ -239,4 +240,87 @@ test "a preview goes as soon as it's out of date" {
     tab.press_in(button, "enter")
     expect not tab.is_visible(css(".preview, .new-done, .new-mark"))
   }
+}
+
+test "a stroke is previewed as if it ended now, and the present figures wait until it does" {
+  set_time_limit(5m)
+  tab = open_town()
+  at_first = present_figures(tab)
+  tab.click("Paint Lime")
+  expect label_at(tab, vec2(300, -600)).is_empty()
+  tab.pointer_down()
+  expect label_at(tab, vec2(900, -600)) == [
+    "Lime gains 2,542 bags",
+    "1,834 m more doubling back",
+    "Last truck done at 12:54, 20 minutes later",
+  ]
+  expect done_column(tab) == "12:34→11:29 12:16 11:49→12:54 12:28 11:48 11:27"
+  hover_over(tab, vec2(900, 0))
+  expect not tab.is_visible(css(".preview"))
+  expect label_at(tab, vec2(900, 0)) == [
+    "Lime gains 4,558 bags",
+    "2,383 m more doubling back",
+    "Last truck done at 13:53, 79 minutes later",
+  ]
+  expect present_figures(tab) == at_first
+
+  // The scale has grown, to keep Lime's mark on it.
+  (track, mark) = (
+    tab.bounding_box(css("tr:nth-child(3) .track")),
+    tab.bounding_box(css("tr:nth-child(3) .new-mark")),
+  )
+  expect mark.x + mark.width / 2.0 < track.x + track.width
+  tab.pointer_up()
+  expect morning_in_row(tab, 2) == "21,999 bags, 7 loads: 266 87 21 76 23"
+  expect label_at(tab, vec2(900, 0)).is_empty()
+}
+
+fn present_figures(tab: BrowserTab) -> List<Text> {
+  tab.texts(css(".forecast dd, .scores :is(td:nth-child(2), .repeats, .done, .figures)"))
+}
+
+test "previews and a stroke that Escape drops leave no trace on the plan, Undo or the morning" {
+  set_time_limit(5m)
+  (tab, town) = (open_town(), Town(1))
+  (at_first, dump_label) = (present_figures(tab), tab.bounding_box(css(".map-label")))
+  tab.click("4×")
+  tab.click("Dump")
+  expect not label_at(tab, vec2(-409, -100)).is_empty()
+  tab.click("Alley")
+  expect not label_at(tab, vec2(-190, -106)).is_empty()
+  tab.click("Paint Lime")
+  hover_over(tab, vec2(300, -600))
+  tab.pointer_down()
+  for place in [vec2(900, -600), vec2(900, 0)] { expect not label_at(tab, place).is_empty() }
+  tab.press("escape")
+  expect not tab.is_visible(css(".preview"))
+
+  // The rest of the drag neither paints nor moves the map.
+  expect label_at(tab, vec2(500, 300)).is_empty()
+  tab.pointer_up()
+  expect tab.bounding_box(css(".map-label")) == dump_label
+  expect present_figures(tab) == at_first and tab.is_disabled("Undo")
+
+  // Each frame's counts of bags are those of a morning that's left alone, down to the last.
+  plan = Plan(town, Layout(town))
+  var untouched = Morning(town, plan)
+  tab.click("Pause")
+  while bag_counts(tab) != counts_of(untouched) and untouched.clock < 7h {
+    untouched.advance(9s, town, plan)
+  }
+
+  tab.click("16×")
+  while not untouched.is_over() {
+    wait(1s)
+    untouched.advance(24m, town, plan)
+    expect bag_counts(tab) == counts_of(untouched)
+  }
+
+  tab.reload()
+  expect tab.browser_messages().is_empty()
+}
+
+fn counts_of(morning: Morning) -> List<Int> {
+  bags = morning.progress.bags
+  [bags.on_curbs.sum(), bags.in_trucks.sum(), bags.at_dump.sum()]
 }

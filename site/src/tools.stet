@@ -9,8 +9,12 @@ const brush_pixels = 26
 
 pub type Tool = alley | dump | brush(District)
 
-// A change that a click would make. An `opening` is an alley or a bridge, to open or to close.
-pub type Proposal = opening(street: Size) | dump(block: Size)
+// The change that a click would make, or the end of a stroke. An `opening` is an alley or a bridge,
+// to open or to close.
+pub type Proposal =
+  | opening(street: Size)
+  | dump(block: Size)
+  | stroke(district: District, painted: Layout)
 
 // The layout as a stroke has painted it so far, and the place that the brush has reached.
 data Draft { layout: Layout, brush: Vec2 }
@@ -28,6 +32,7 @@ var draft: Draft? = none
 var just_toggled: Size? = none
 
 pub live shown_layout = @draft?.layout else game.layout
+pub live brush_place = @draft?.brush
 pub live hovered_opening = opening_under_pointer()
 pub live proposal = proposal_of_tool()
 
@@ -38,7 +43,7 @@ fn proposal_of_tool() -> Proposal? {
       block = try game.town.block_at(try @pointer)
       if block == game.layout.dump { none } else { :dump(block) }
     }
-    :brush(_) => none
+    :brush(district) => :stroke(district, (try @draft).layout)
   }
 }
 
@@ -47,6 +52,7 @@ pub fn layout_after(proposed: Proposal) -> Layout {
   match proposed {
     :opening(street) => layout.toggle(game.town, street)
     :dump(block) => layout.move_dump(game.town, block)
+    :stroke(_, painted) => return painted
   }
 
   layout

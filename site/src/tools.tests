@@ -112,6 +112,13 @@ test "while a color is chosen, a collected street is bright and a waiting one is
   wait(5s)
   tab.click("Pause")
   expect tab.texts(css(".clock")) == ["8:00"]
+
+  // A stroke that Escape drops leaves the tags as they were.
+  hover_over(tab, town.middle_of(collected))
+  tab.pointer_down()
+  tab.press("escape")
+  tab.pointer_up()
+  hover_over(tab, vec2(-1300, -850))
   draw_frame(tab)
   expect is_close(color_at(tab, town.middle_of(collected)), District.coral.color)
   expect is_asphalt(color_at(tab, town.middle_of(waiting)))

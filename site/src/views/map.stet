@@ -76,6 +76,12 @@ fn lift(event: PointerEvent) {
   tools.end_stroke()
 }
 
+// The pointer is forgotten too, or the rest of its drag would move the map.
+pub fn drop_stroke() {
+  if tools.is_painting() { @pointers = gestures.Pointers.new() }
+  tools.cancel_stroke()
+}
+
 // Keys aim at the middle of the map, unless a mouse is already pointing somewhere on it.
 fn aim_by_key() -> ignorable Vec2 {
   pixel = tools.pointer_pixel else (viewpoint.camera.window / 2)

@@ -60,6 +60,7 @@ fn place_of(proposal: Proposal) -> Vec2 {
   match proposal {
     :opening(street) => game.town.middle_of(street)
     :dump(block) => game.town.blocks[block].center
+    :stroke(_, _) => tools.brush_place else panic("a stroke is under way")
   }
 }
 
@@ -71,6 +72,10 @@ fn title_of(shown: Preview) -> Text {
       "Open this {game.town.streets[street].kind.name}{replacement_text(shown.change)}"
     :dump(_) if shown.change.closed.is_empty() => "Move the dump here"
     :dump(_) => "Move the dump here, and close this alley"
+    :stroke(district, _) => {
+      gain = shown.report.scores[Int(district)].bags - game.report.scores[Int(district)].bags
+      "{district.label} gains {gain.with_commas()} {if gain == 1 { "bag" } else { "bags" }}"
+    }
   }
 }
 
