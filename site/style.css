@@ -87,7 +87,9 @@ aside dd { margin: 0; font-size: 16px; font-weight: 600; }
 .map { grid-area: map; position: relative; overflow: hidden; background: #0f3552; }
 canvas { position: absolute; inset: 0; width: 100%; height: 100%; touch-action: none; }
 .map-label { position: absolute; display: grid; translate: -50% -100%; padding: 0 7px; border-radius: 6px; font-size: 12px; font-weight: 600; white-space: nowrap; color: #101823; background: #f6efdc; pointer-events: none; }
-.map-label.preview { padding: 5px 10px; font-size: 13px; font-weight: 400; text-align: center; color: white; background: #05070ce0; }
+.preview-room { position: absolute; z-index: 1; display: grid; place-items: start center; pointer-events: none; }
+.preview-room.above { align-items: end; }
+.preview { display: grid; padding: 5px 10px; border-radius: 6px; font-size: 13px; line-height: 17px; text-align: center; text-wrap: balance; color: white; background: #05070ce0; }
 .preview p { margin: 0; font-weight: 600; }
 .preview svg { margin-right: 4px; }
 .preview.cuts-off { box-shadow: inset 0 0 0 2px #ffb84d; }

@@ -83,7 +83,7 @@ pub fn point_at(pixel: Vec2) {
   }
 }
 
-pub fn point_away() { @pointer_pixel = none }
+pub fn point_away() { (@pointer_pixel, @just_toggled) = (none, none) }
 
 pub fn begin_stroke(pixel: Vec2) {
   if @tool is not :brush(_) { return }

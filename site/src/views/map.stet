@@ -59,6 +59,8 @@ fn press(event: PointerEvent) {
   @is_using_keys = false
   @pointers.press(event)
   if @pointers.count() == 1 and event.button == 0 {
+    // A finger that rests where it lands never moves, and should get a preview too.
+    tools.point_at(pixel_of(event))
     tools.begin_stroke(pixel_of(event))
   } else {
     tools.cancel_stroke()
