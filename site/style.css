@@ -53,7 +53,8 @@ aside dd { margin: 0; font-size: 16px; font-weight: 600; }
 .part-doubling_back { --part: #868c95; }
 .part-dump_trips { --part: #e0913d; }
 .part-at_dump { --part: #8a5a3c; }
-.scale, .track { position: relative; }
+/* The margin leaves room for a mark at the very end. */
+.scale, .track { position: relative; margin-right: 6px; }
 .scale, .figures, .parts { font-size: 11px; line-height: 16px; color: var(--muted-foreground); }
 .track, .bar { height: 8px; }
 .bar { display: flex; }

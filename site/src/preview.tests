@@ -1,3 +1,4 @@
+import random
 import shading { Vec2, vec2 }
 import test_tabs { BrowserTab, becomes_true, css, wait }
 import ./helpers {
@@ -323,4 +324,81 @@ test "previews and a stroke that Escape drops leave no trace on the plan, Undo o
 fn counts_of(morning: Morning) -> List<Int> {
   bags = morning.progress.bags
   [bags.on_curbs.sum(), bags.in_trucks.sum(), bags.at_dump.sum()]
+}
+
+// The figures that the panel shows, read back as numbers. Times are in minutes since midnight.
+data Shown { meters: Int, ends_at: Int, cut_off: Int, bags: List<Int>, verdict: Text }
+
+fn number_in(text: Str) -> Int { text.cut(' ').0.replace(",", "").to_int() else 0 }
+
+fn Shown.on(tab: BrowserTab) -> Shown {
+  (totals, verdict) = (tab.texts(css(".forecast dd")), tab.texts(css(".verdict"))[0])
+  clock = totals[1].split(':').list().map(part => number_in(part))
+  Shown {
+    meters: number_in(totals[0]),
+    ends_at: clock[0] * 60 + clock[1],
+    cut_off: if verdict.ends_with("cut off") { number_in(verdict) } else { 0 },
+    bags: tab.texts(css(".haul")).map(text => number_in(text)),
+    verdict,
+  }
+}
+
+// What a label should have said below its title, going by the panel before and after the change.
+fn label_between(before: Shown, after: Shown) -> List<Text> {
+  (meters, delay) = (after.meters - before.meters, after.ends_at - before.ends_at)
+  shift = if after.cut_off > 0 {
+    after.verdict
+  } else if before.cut_off > 0 {
+    "no bags cut off"
+  } else if delay == 0 {
+    "no sooner"
+  } else {
+    "{delay.abs().with_noun("minute", "minutes")} {if delay < 0 { "sooner" } else { "later" }}"
+  }
+
+  time = "{after.ends_at / 60}:{(after.ends_at % 60).zero_pad(2)}"
+  lines = [change_text(meters), "Last truck done at {time}, {shift}", after.verdict]
+  lines[..if after.verdict == "Every street by noon" { 3 } else { 2 }]
+}
+
+test "whatever the tool and the town, a preview's figures are the panel's once the change is made" {
+  set_time_limit(10m)
+  (tab, town) = (open_town(), Town(each(1, 2, 3)))
+  for _ in 1..town.number { tab.click("Next town") }
+  var rng = random.new(town.number)
+  bridges = town.streets_of_kind(:bridge)
+  for step in 0..20 {
+    // The open bridges are closed one by one, which cuts off a bank until another is opened.
+    (key, district) = (["a", "d", "paint", "a"][step % 4], rng.below(6))
+    place = if step % 4 == 0 {
+      town.middle_of(bridges[[0, 2, 4, 3, 3][step / 4] % bridges.size])
+    } else {
+      town.blocks[rng.below(town.blocks.size)].center + vec2(9, 4)
+    }
+
+    tab.press(if key == "paint" { "{district + 1}" } else { key })
+    hover_over(tab, vec2(0, 0), town: town.number)
+    if key == "paint" { tab.pointer_down() }
+    hover_over(tab, place, town: town.number)
+    wait(250ms)
+    (label, before) = (tab.texts(css(".preview > *")), Shown.on(tab))
+    (column, was) = (tab.texts(css(".scores td:nth-child(4)")), tab.texts(css(".done")))
+    (is_warning, has_green) =
+      (tab.is_visible(css(".preview .warning")), tab.is_visible(css(".preview .success")))
+    if key != "paint" { tab.pointer_down() }
+    tab.pointer_up()
+
+    after = Shown.on(tab)
+    expect label[1..] == label_between(before, after)
+    expect is_warning == (after.cut_off > before.cut_off) and not (is_warning and has_green)
+    expect after.bags.sum() + after.cut_off == 100_000
+    for k, time in tab.texts(css(".done")) {
+      expect column[k] == if time == was[k] { time } else { "{was[k]}→{time}" }
+    }
+
+    if key == "paint" {
+      gain = after.bags[district] - before.bags[district]
+      expect label[0] == "{District.all[district].label} gains {gain.with_commas()} bags"
+    }
+  }
 }

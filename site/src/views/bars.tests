@@ -1,5 +1,5 @@
 import shading { vec2 }
-import test_tabs { BrowserTab, css, open_tab }
+import test_tabs { BrowserTab, css, open_tab, wait }
 import ../helpers { click_at, morning_in_row, open_town }
 
 with test_tabs
@@ -53,4 +53,33 @@ test "a truck with no tour has dashes and no bar" {
   expect tab.count(css(".bar")) == 3
   bags = mornings(tab).filter_map(text => text.cut(' ').0.replace(",", "").to_int())
   expect bags.sum() == 52_653
+}
+
+test "the longest figures fit 320 pixels, with a difference and a preview beside them" {
+  set_time_limit(5m)
+  tab = open_town()
+  tab.click("Pause")
+  tab.resize(320, 740)
+  tab.press("4")
+  wait(200ms)
+  tab.point_at(css("canvas"), 5.0, 135.0)
+  tab.pointer_down()
+  for row in 0..7 {
+    for x in [5.0, 315.0] { tab.point_at(css("canvas"), x, 135.0 + 36.0 * F64(row)) }
+  }
+
+  tab.pointer_up()
+  expect morning_in_row(tab, 3).starts_with("100,000 bags, 29 loads")
+  tab.press("d")
+  tab.point_at(css("canvas"), 290.0, 250.0)
+  wait(250ms)
+  expect tab.is_visible(css(".new-done")) and tab.is_visible(css(".scores .difference"))
+  for box in tab.bounding_boxes(
+    css(".scores :is(span:not(.sr-only), small, li), .parts-legend li")
+  ) {
+    expect box.x >= 0.0 and box.x + box.width <= 320.0
+  }
+
+  expect not tab.overflows_horizontally(css(".scores"))
+    and not tab.overflows_horizontally(css("aside"))
 }
