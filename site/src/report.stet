@@ -1,5 +1,5 @@
 // The figures by which a plan is judged, and how they're put in words.
-import ./rounds/morning { Morning, noon }
+import ./rounds/morning { Morning, adds_up, noon }
 import ./rounds/timesheet { Timesheet }
 import ./routes/change { Change }
 import ./routes/plan { Plan }
@@ -19,6 +19,11 @@ pub data Score {
 pub data Report { scores: List<Score>, ends_at: Duration, bags_left: Int }
 
 pub fn Report.new(town: Town, plan: Plan) -> Report {
+  claim result.scores.sum(score => score.bags) + result.bags_left == 100_000
+  claim every score in result.scores {
+    if score.done_at is some(time) { adds_up(score.timesheet, time) }
+  }
+
   forecast = Morning.forecast(town, plan)
   scores = District.all.map(district => {
     tour = plan.tour(district)

@@ -12,6 +12,12 @@ import ./truck { Truck }
 pub const dawn = 6h
 pub const noon = 12h
 
+// Whether a timesheet's parts add up to the time from dawn until its truck is done. A Duration
+// stops growing after some 36,000 years, so this excuses a morning that's nearly that long.
+pub spec fn adds_up(sheet: Timesheet, done_at: Duration) -> Bool {
+  dawn.ms() + sheet.ms.sum() == done_at.ms() or done_at > 300_000_000h
+}
+
 // How things stood when the clock last moved. `plans` has the plan of that time, and then each one
 // since that hasn't been taken back.
 data Standstill { progress: Progress, trucks: List<Truck>, plans: List<Outline> }
@@ -37,6 +43,9 @@ pub type Morning {
   pub readonly timesheets: List<Timesheet>,
   standstill: Standstill? = none,
 }
+  claim @timesheets.size == @worked_until.size and @clock >= dawn
+  claim every k, sheet in @timesheets { adds_up(sheet, @worked_until[k]) }
+
   // Once it has ended with every bag at the dump, nothing alters it.
   claim every method {
     if (old self).is_over() and (old @progress).bags.at_dump.sum() == 100_000 {
@@ -68,12 +77,17 @@ pub fn Morning.forecast(town: Town, plan: Plan) -> Morning {
 }
 
 pub fn Morning.advance(edit self, time: Duration, town: Town, plan: Plan) {
+  require time >= 0s
+
   if @is_finished() { return }
   for k, edit truck in @trucks {
+    invariant every other, sheet in @timesheets { adds_up(sheet, @worked_until[other]) }
+
+    // A truck that a change puts back to work has been waiting since its timesheet ended.
+    waited = (@clock - dawn).ms() - @timesheets[k].ms.sum()
     worked = truck.work(time.ms(), edit @progress, edit @timesheets[k], town, plan)
     if worked > 0 {
-      // A truck that a change has put back to work was waiting until now.
-      @timesheets[k].book(:at_dump, @clock.ms() - @worked_until[k].ms())
+      @timesheets[k].book(:at_dump, waited)
       @worked_until[k] = @clock + Duration.from_ms(worked)
     }
   }

@@ -38,6 +38,8 @@ pub type Truck {
   has_broken_off: Bool = false,
   starts: Map<List<Pass>, Size> = Map(),
 }
+  claim @elapsed <= @duration
+
   // No start is ever changed or forgotten.
   claim every method {
     every passes, start in old @starts { @starts.get(passes) == start }
@@ -159,6 +161,7 @@ pub fn Truck.work(
   plan: Plan,
 ) -> Int {
   claim sheet.ms.sum() == old sheet.ms.sum() + result
+  claim if ms >= 0 { 0 <= result <= ms }
 
   // A truck that's parked with nothing left to drive stays just as it is, on any plan.
   spec was_done = old @task is :parked(_) and (old @ahead).is_empty()
@@ -167,6 +170,8 @@ pub fn Truck.work(
   if @task is :parked(_) and @ahead.is_empty() { return 0 }
   var worked = 0
   loop {
+    invariant @elapsed <= @duration and if ms >= 0 { 0 <= worked <= ms }
+
     if @elapsed == @duration {
       if @stroke() is some(stroke) { progress.strokes.push(stroke) }
       @begin_next_task(edit progress, town, plan)
@@ -180,6 +185,8 @@ pub fn Truck.work(
 }
 
 fn Truck.carry_on(edit self, ms: Int, edit progress: Progress, edit sheet: Timesheet) {
+  require ms <= @duration - @elapsed
+
   moved_before = @bag_count * @elapsed / @duration
   @elapsed += ms
   count = @bag_count * @elapsed / @duration - moved_before
@@ -250,5 +257,7 @@ fn Truck.drive(edit self, leg: Leg, purpose: Purpose, bag_count: Int, town: Town
 }
 
 fn Truck.begin(edit self, task: Task, duration: Int, bag_count: Int) {
+  require duration >= 0
+
   (@task, @elapsed, @duration, @bag_count) = (task, 0, duration, bag_count)
 }
