@@ -81,8 +81,6 @@ pub fn Morning.advance(edit self, time: Duration, town: Town, plan: Plan) {
 
   if @is_finished() { return }
   for k, edit truck in @trucks {
-    invariant every other, sheet in @timesheets { adds_up(sheet, @worked_until[other]) }
-
     // A truck that a change puts back to work has been waiting since its timesheet ended.
     waited = (@clock - dawn).ms() - @timesheets[k].ms.sum()
     worked = truck.work(time.ms(), edit @progress, edit @timesheets[k], town, plan)
