@@ -63,7 +63,7 @@ aside dd { margin: 0; font-size: 16px; font-weight: 600; }
 .scale .noon { padding-left: 3px; }
 .track .noon { inset-block: -2px; box-shadow: 0 0 0 1px var(--panel); }
 .new-mark { position: absolute; top: 0; width: 8px; height: 8px; translate: -50%; rotate: 45deg; background: white; box-shadow: 0 0 0 2px var(--panel); pointer-events: none; }
-.figures, .parts { display: flex; flex-wrap: wrap; justify-content: space-between; gap: 0 6px; margin: 0; padding: 0; list-style: none; }
+.figures, .parts { position: relative; display: flex; flex-wrap: wrap; justify-content: space-between; gap: 0 6px; margin: 0; padding: 0; list-style: none; }
 .parts-legend { justify-content: start; column-gap: 10px; }
 .parts [class^=part-]::before { content: ""; display: inline-block; width: 7px; height: 7px; margin-right: 3px; border-radius: 2px; background: var(--part); }
 

@@ -40,7 +40,7 @@ pub view HelpButton() {
         "A new alley flips both of its ends between odd and even, which can reshuffle the pairs far away. A connected district with no odd junctions has no repeats at all."
       </p>
       <p>
-        "To finish by noon, share the streets out fairly, shorten the trips to the dump, and open a few good alleys. Drag to move the map, scroll to zoom, and click a truck's name to ride along."
+        "To finish by noon, share the streets out fairly, shorten the trips to the dump, and open a few good alleys. The bars show where each truck's time goes, and resting the pointer shows what a change would do. Drag to move the map, scroll to zoom, and click a truck's name to ride along."
       </p>
       <p>"With no mouse, press Tab until you reach the map. {map_keys}"</p>
       <shortcuts.Sheet commands={all_commands()}/>

@@ -8,7 +8,7 @@ import ../report { Shift, change_text, ending_text, is_success, replacement_text
 import ../tools { Proposal }
 import ../viewpoint
 
-// The room that's kept for the label, in pixels. Its longest wording wraps to six lines.
+// The room that's kept for the label, in pixels. It holds four lines, two of which may wrap.
 const width = 308
 const height = 112
 
