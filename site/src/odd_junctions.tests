@@ -29,8 +29,8 @@ fn figures(town: Town, layout: Layout, district: District) -> (Int, Int, Text) {
 // The first line of a truck's row, without the note of how much its repeats just changed.
 fn row(tab: BrowserTab, district: District) -> List<Text> {
   cells = ".scores tbody tr:nth-child({Int(district) + 1}) td"
-  difference = tab.texts(css("{cells} .difference")).join("")
-  tab.texts(css(cells))[..4].map(cell => "{cell.strip_prefix(difference) else cell}")
+  noted = tab.texts(css("{cells} .difference")).join("") + " "
+  tab.texts(css(cells))[..4].map(cell => "{cell.strip_prefix(noted) else cell}")
 }
 
 fn give(edit layout: Layout, town: Town, district: District, streets: [Size]) {

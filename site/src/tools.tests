@@ -206,7 +206,7 @@ test "pointing at an alley says what it would save, and lights up the repeats th
   expect tab.texts(css(".preview > *")) == [
     "Open this alley",
     "{meters_saved_by(alley, town)} m less doubling back",
-    "Last truck done at 12:34, no sooner",
+    "Last truck done at 12:33, 1 minute sooner",
   ]
   expect tab.texts(css(".forecast dd"))[0] == "12,450 m"
   draw_frame(tab)
@@ -215,6 +215,7 @@ test "pointing at an alley says what it would save, and lights up the repeats th
   }
 
   click_at(tab, place)
+  expect tab.texts(css(".forecast dd"))[1] == "12:33"
   draw_frame(tab)
   expect is_close(color_at(tab, town.middle_of(alley.street)), 0xffffff)
 
