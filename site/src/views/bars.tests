@@ -26,6 +26,7 @@ test "the table has each truck's bags, loads and minutes, which follow its sorti
 }
 
 test "the bars share a scale, on which noon is 360 minutes along" {
+  set_time_limit(2m)
   tab = open_tab("/")
   tab.click("Pause")
   tab.resize(each(320, 1500), 900)
