@@ -43,6 +43,7 @@ pub type Edit =
   | bridge(u8)
   | dump(u16)
   | close_bridges
+  | big_truck(District)
 
 pub fn edited(town: Town, take layout: Layout, change: Edit) -> Layout {
   (alleys, bridges) = (town.streets_of_kind(:alley), town.streets_of_kind(:bridge))
@@ -52,6 +53,7 @@ pub fn edited(town: Town, take layout: Layout, change: Edit) -> Layout {
     :bridge(k) => layout.toggle(town, bridges[Int(k) % bridges.size])
     :dump(k) => layout.move_dump(town, Int(k) % town.blocks.size)
     :close_bridges => return with_bridges_closed(town, layout)
+    :big_truck(district) => layout.toggle_big_truck(district)
   }
 
   layout

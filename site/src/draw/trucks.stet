@@ -4,7 +4,6 @@ import graphics { RenderPass }
 import shading {
   Quad, Rgb, Rgba, Vec2, abs, clamp, direction, mix, noise, saturate, smoothstep, srgb, vec2, white,
 }
-import ../rounds/bags { truck_capacity }
 import ../rounds/morning { Morning }
 import ../rounds/truck { Truck }
 import ../town/town { Town }
@@ -22,11 +21,12 @@ pub data Figure { at: Vec2, heading: Vec2, color: Rgb, load: F32, is_working: Bo
 pub fn follow(edit figures: List<Figure>, morning: Morning, town: Town) {
   figures = morning.trucks.map(truck => {
     (at, wanted) = pose_of(truck, town)
+    body = morning.progress.bags.bodies[Int(truck.district)]
     Figure {
       at,
       heading: heading_after(figures.get(Int(truck.district)), at, wanted),
       color: color_of(truck.district),
-      load: F32(morning.progress.bags.in_trucks[Int(truck.district)]) / truck_capacity,
+      load: F32(morning.progress.bags.in_trucks[Int(truck.district)]) / F32(body.capacity),
       is_working: truck.task is :drive(_, _) | :tip,
     }
   })

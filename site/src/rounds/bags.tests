@@ -19,3 +19,10 @@ test "a truck tips no more than it holds" {
   bags.tip(0, 20)
   expect bags.in_trucks == [0] and bags.at_dump == [30]
 }
+
+test "a big truck takes 6,000 bags, and the others no more than before" {
+  var bags = Bags([1], 2)
+  bags.set_body(0, :big)
+  for truck in 0..2 { bags.pick_up(0, truck, 50_000) }
+  expect bags.in_trucks == [6_000, 3_600]
+}

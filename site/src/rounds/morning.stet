@@ -62,6 +62,7 @@ pub fn Morning.new(town: Town, plan: Plan) -> Morning {
   }
 
   for edit truck in morning.trucks {
+    truck.refit(edit morning.progress.bags, plan)
     truck.join_tour(plan.tour(truck.district), town, morning.progress.is_taken)
   }
 
@@ -114,7 +115,8 @@ pub fn Morning.change_plan(edit self, town: Town, before: Plan, plan: Plan) {
     for tried in stood.tours_had_by(k) { truck.settle_start(tried, town, @progress.is_taken) }
     tour = plan.tours[k]
     if tour != stood.plans[0].tours[k] { truck.join_tour(tour, town, @progress.is_taken) }
-    truck.find_way_again(@progress, plan.roads)
+    truck.refit(edit @progress.bags, plan)
+    truck.find_way_again(@progress, plan)
   }
 
   @standstill = stood

@@ -14,12 +14,19 @@ fn untouched(number: TownNumber) -> (Town, Layout, Plan) {
   (town, layout, plan)
 }
 
-// A test that calls this runs in every town, as it starts and as a user might leave it.
+// A test that calls this runs in every town, as it starts and as a user might leave it, and then
+// with the big truck too.
 fn each_layout() -> (Town, Layout, Plan) {
   town = Town(each(1..=town_count))
-  layout = if each(false, true) { random_layout(town, town.number) } else { Layout(town) }
+  (is_changed, has_big_truck) = each((false, false), (true, false), (true, true))
+  var layout = if is_changed { random_layout(town, town.number) } else { Layout(town) }
+  if has_big_truck { layout.toggle_big_truck(District.all[town.number % 6]) }
   plan = Plan(town, layout)
   (town, layout, plan)
+}
+
+fn capacity_of(district: District, layout: Layout) -> Int {
+  if layout.big_truck == district { 6_000 } else { 3_600 }
 }
 
 fn Morning.painted_by(self, district: District) -> List<Pass> {
@@ -60,7 +67,7 @@ fn done_by_adding_up(passes: [Pass], district: District, town: Town, layout: Lay
     (Progress(town).bags.on_curbs, meters_from(layout.dump_gate(town), town, layout))
   var stops: List<Size> = [passes[0].leg.from], load = 0, bag_count = 0
   for pass in passes.filter(pass => not pass.is_repeat) {
-    if load + put_out[pass.leg.street] > 3_600 {
+    if load + put_out[pass.leg.street] > capacity_of(district, layout) {
       stops.push(pass.leg.from)
       load = 0
     }
@@ -98,7 +105,7 @@ fn timesheet_by_adding_up(
   var stops: List<Size> = [passes[0].leg.from], load = 0
   for pass in fresh {
     load += put_out[pass.leg.street]
-    if load > 3_600 {
+    if load > capacity_of(district, layout) {
       stops.push(pass.leg.from)
       load = put_out[pass.leg.street]
     }
@@ -192,7 +199,11 @@ fn Morning.expect_fair_moves(self, before: [(Task, Size)], layout: Layout, plan:
         expect leg.from == was_at and layout.is_open[leg.street]
         expect plan.roads.streets.has(leg) or plan.roads.streets.has(leg.reversed())
         is_own = layout.district_of[leg.street] == truck.district
-        if purpose == :collecting { expect is_own }
+        load = @progress.bags.in_trucks[k] + @progress.bags.on_curbs[leg.street]
+        if purpose == :collecting {
+          expect is_own and load <= capacity_of(truck.district, layout)
+        }
+
         if purpose == :repeating and is_own { expect @progress.is_taken[leg.street] }
       }
       :tip => expect truck.at == was_at and truck.at == plan.roads.dump
@@ -300,6 +311,18 @@ test "in every town, no truck jumps when changes come several to a pause, and so
   expect_nothing_missed(number, edits)
 }
 
+test "in every town, no street is missed or left half done as the big truck changes hands" {
+  set_time_limit(5m)
+  number = each(1..=town_count)
+  var rng = random.new(number), edits = List<(Edit, u8)>()
+  for _ in 0..5 {
+    edits.push((:big_truck(District.all[rng.below(6)]), u8(rng.below(90))))
+    edits.push((random_edit(edit rng), u8(rng.below(2) * 30)))
+  }
+
+  expect_nothing_missed(number, edits)
+}
+
 test "a truck that's tipping when the dump moves takes the rest of its load there" {
   (town, layout, plan) = untouched(1)
   moved = edited(town, layout, :dump(40))
@@ -400,4 +423,83 @@ test "a truck that's done sets out from where it's parked, once it's given a wai
   morning.expect_all_collected(town, layout, painted)
   expect morning.trucks[rose].task == :parked(40)
   expect morning.painted_by(:rose).any(pass => pass.leg.street == street and not pass.is_repeat)
+}
+
+// Presses a district's Big while the morning is under way.
+fn Morning.press_big(
+  edit self,
+  district: District,
+  town: Town,
+  edit layout: Layout,
+  edit plan: Plan,
+) {
+  layout.toggle_big_truck(district)
+  before = replace(edit plan, Plan(town, layout))
+  @change_plan(town, before, plan)
+}
+
+test "in every town, a big truck that comes or goes before any truck is full counts as if from dawn" {
+  set_time_limit(2m)
+  var (town, layout, plan) = untouched(each(1..=town_count))
+  var morning = Morning(town, plan)
+  for turn in 0..2 {
+    morning.advance(25m, town, plan)
+    morning.press_big(District.all[(town.number + turn) % 6], town, edit layout, edit plan)
+  }
+
+  morning.advance(24h, town, plan)
+
+  // The trucks' strokes are recorded a frame at a time, so this has the same frames.
+  var from_dawn = Morning(town, plan)
+  for frame in [25m, 25m, 24h] { from_dawn.advance(frame, town, plan) }
+  expect morning == from_dawn
+}
+
+test "a truck that loses Big with too much aboard finishes its street, and stays big until it tips" {
+  var (town, layout, plan) = untouched(1)
+  var morning = Morning(town, plan)
+  morning.press_big(:coral, town, edit layout, edit plan)
+
+  // With 3,590 bags it would fit an ordinary truck, but for the rest of its street.
+  load = each(3_590, 3_601, 5_000)
+  while morning.progress.bags.in_trucks[0] < load { morning.advance(500ms, town, plan) }
+  :drive(leg, :collecting) = morning.trucks[0].task else panic("it has just loaded a bag")
+  taken_on = load + morning.progress.bags.on_curbs[leg.street]
+  morning.press_big(:sky, town, edit layout, edit plan)
+  expect taken_on > 3_600 and morning.progress.bags.in_trucks[0] == load
+
+  while morning.trucks[0].task is not :drive(_, :to_tour) {
+    expect morning.progress.bags.bodies == [:big, :ordinary, :ordinary, :big, :ordinary, :ordinary]
+    morning.advance(1s, town, plan)
+  }
+
+  expect morning.progress.bags.at_dump[0] == taken_on
+    and morning.progress.bags.bodies[0] == :ordinary
+  morning.watch(24h, town, layout, plan)
+  morning.expect_all_collected(town, layout, plan)
+}
+
+test "a truck that has broken off goes on to the dump, even if it's given Big on the way" {
+  var (town, layout, plan) = untouched(1)
+  var morning = Morning(town, plan)
+  while morning.trucks[0].task is not :drive(_, :to_dump) { morning.advance(10s, town, plan) }
+  morning.press_big(:coral, town, edit layout, edit plan)
+  while morning.trucks[0].task is :drive(_, :to_dump) { morning.advance(10s, town, plan) }
+  expect morning.trucks[0].task == :tip and morning.progress.bags.bodies[0] == :big
+}
+
+test "passing Big around and back while the clock stands still leaves no trace, at any time of day" {
+  set_time_limit(2m)
+  var (town, layout, plan) = untouched(1)
+  var morning = Morning(town, plan)
+  morning.press_big(:coral, town, edit layout, edit plan)
+  while not morning.is_finished() {
+    morning.advance(13m, town, plan)
+    before = copy morning
+    for district in [District.sky, :sky, :coral] {
+      morning.press_big(district, town, edit layout, edit plan)
+    }
+
+    expect morning == before
+  }
 }

@@ -8,6 +8,7 @@ import ../routes/roads { Roads }
 import ../routes/tour { Pass, Tour, fresh_passes, has_fresh_passes_first }
 import ../town/layout { District }
 import ../town/town { Town }
+import ./bags { Bags, Body }
 import ./progress { Progress, Stroke }
 import ./timesheet { Timesheet }
 
@@ -140,11 +141,29 @@ fn drop_last_repeats(edit passes: List<Pass>) {
   while passes.last()?.is_repeat == true { _ = passes.pop() }
 }
 
-// The roads or the dump have changed. A truck still drives to the end of the street that it's on.
-pub fn Truck.find_way_again(edit self, progress: Progress, roads: Roads) {
+fn Truck.planned_body(self, plan: Plan) -> Body {
+  if plan.big_truck == @district { :big } else { :ordinary }
+}
+
+// Its load, and the rest of any street that it's collecting.
+fn Truck.bags_taken_on(self, bags: Bags) -> Int {
+  load = bags.in_trucks[Int(@district)]
+  if @task is :drive(leg, :collecting) { load + bags.on_curbs[leg.street] } else { load }
+}
+
+// Takes the body that the plan gives it, unless it has taken on more than that holds. Then it stays
+// big until it has tipped.
+pub fn Truck.refit(self, edit bags: Bags, plan: Plan) {
+  body = @planned_body(plan)
+  if @bags_taken_on(bags) <= body.capacity { bags.set_body(Int(@district), body) }
+}
+
+// The plan has changed. A truck still drives to the end of the street that it's on.
+pub fn Truck.find_way_again(edit self, progress: Progress, plan: Plan) {
+  roads = plan.roads
   @detour = []
   if @task is :drive(_, :to_dump | :to_tour) and roads.served.has(@at) {
-    @detour = roads.path(@at, @next_pass(progress)?.leg.from else roads.dump)
+    @detour = roads.path(@at, @next_pass(progress, plan)?.leg.from else roads.dump)
   }
 
   // If the dump has gone from under it, it stops tipping and chooses its next task at once.
@@ -205,22 +224,25 @@ fn Truck.carry_on(edit self, ms: Int, edit progress: Progress, edit sheet: Times
 }
 
 // A truck is full once the next street's bags won't fit, so it never leaves a street half done.
-fn Truck.has_room_for(self, pass: Pass, progress: Progress) -> Bool {
-  pass.is_repeat or progress.bags.on_curbs[pass.leg.street] <= progress.bags.room_in(Int(@district))
+// That goes by the plan, so one that's only big until it has tipped takes on no more.
+fn Truck.has_room_for(self, pass: Pass, progress: Progress, plan: Plan) -> Bool {
+  room = @planned_body(plan).capacity - progress.bags.in_trucks[Int(@district)]
+  pass.is_repeat or progress.bags.on_curbs[pass.leg.street] <= room
 }
 
 // The pass that it makes next, or none if it's bound for the dump.
-fn Truck.next_pass(self, progress: Progress) -> Pass? {
+fn Truck.next_pass(self, progress: Progress, plan: Plan) -> Pass? {
   next = try @ahead.first()
-  if not @has_broken_off and @has_room_for(next, progress) { next } else { none }
+  if not @has_broken_off and @has_room_for(next, progress, plan) { next } else { none }
 }
 
 fn Truck.begin_next_task(edit self, edit progress: Progress, town: Town, plan: Plan) {
+  @refit(edit progress.bags, plan)
   roads = plan.roads
   load = progress.bags.in_trucks[Int(@district)]
   if not roads.served.has(@at) {
     @begin(:stranded, 0, 0)
-  } else if @next_pass(progress) is some(next) {
+  } else if @next_pass(progress, plan) is some(next) {
     if @at == next.leg.from {
       @begin_next_pass(edit progress, town)
     } else {

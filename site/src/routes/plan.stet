@@ -12,10 +12,11 @@ pub type Plan {
   pub readonly roads: Roads,
   pub readonly tours: List<Tour>,
   pub readonly dump_block: Size,
+  pub readonly big_truck: District?,
 }
 
 // All that tells one of a town's plans from another. Unlike plans, these can be compared.
-pub data Outline { streets: List<Leg>, tours: List<Tour>, dump_block: Size }
+pub data Outline { streets: List<Leg>, tours: List<Tour>, dump_block: Size, big_truck: District? }
 
 // Whether a street is open, is the district's, and can be reached from the dump.
 spec fn is_due(street: Int, district: District, town: Town, layout: Layout, roads: Roads) -> Bool {
@@ -65,7 +66,7 @@ pub fn Plan.new(town: Town, layout: Layout) -> Plan {
   meters = open.map(leg => town.streets[leg.street].meters)
   roads = Roads(town.junctions.size, open, meters, layout.dump_gate(town))
   tours = District.all.map(district => tour_for(district, town, layout, roads))
-  Plan { roads, tours, dump_block: layout.dump }
+  Plan { roads, tours, dump_block: layout.dump, big_truck: layout.big_truck }
 }
 
 fn tour_for(district: District, town: Town, layout: Layout, roads: Roads) -> Tour {
@@ -92,7 +93,7 @@ pub fn Plan.tour(self, district: District) -> read Tour {
 pub fn Plan.open_streets(self) -> Set<Size> { Set.of(@roads.streets.map(leg => leg.street)) }
 
 pub fn Plan.outline(self) -> Outline {
-  Outline { streets: @roads.streets, tours: @tours, dump_block: @dump_block }
+  Outline { streets: @roads.streets, tours: @tours, dump_block: @dump_block, big_truck: @big_truck }
 }
 
 // How many meters of a district's tour are repeats.

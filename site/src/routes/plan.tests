@@ -1,5 +1,5 @@
 import shading { Vec2 }
-import ../helpers { scattered_layout }
+import ../helpers { random_layout, scattered_layout }
 import ../town/town { town_count }
 
 fn Plan.fresh_streets(self) -> List<Size> {
@@ -54,4 +54,13 @@ test "districts that are scattered street by street still get every street colle
   town = Town(each(1..=5))
   layout = scattered_layout(town, town.number + 1)
   expect Plan(town, layout).fresh_streets() == layout.open_streets(town).map(leg => leg.street)
+}
+
+test "in every town, the big truck changes no tour, dot or repeat" {
+  set_time_limit(2m)
+  town = Town(each(1..=town_count))
+  var layout = random_layout(town, town.number)
+  without = Plan(town, layout)
+  layout.toggle_big_truck(District.all[town.number % 6])
+  expect Plan(town, layout).tours == without.tours
 }

@@ -1,4 +1,5 @@
-// What the user decides: which truck has each street, what's open, and where the dump is.
+// What the user decides: which truck has each street, what's open, where the dump is, and who has
+// the big truck.
 import shading { Vec2 }
 import ../routes/legs { Leg, reached_from }
 import ./town { Town, distance_to_segment }
@@ -18,6 +19,7 @@ pub type Layout {
   pub readonly district_of: List<District>,
   pub readonly is_open: List<Bool>,
   pub readonly dump: Size,
+  pub readonly big_truck: District? = none,
 }
 
 // The town's own plan leaves room to do better. Each bank is cut in three whatever its size, only
@@ -137,6 +139,11 @@ fn Layout.best_district_for(self, town: Town, street: Size) -> District {
 pub fn Layout.move_dump(edit self, town: Town, block: Size) {
   @close_alleys(town, block)
   @dump = block
+}
+
+// Gives a district the big truck, or leaves nobody with it if that district has it already.
+pub fn Layout.toggle_big_truck(edit self, district: District) {
+  @big_truck = if @big_truck == district { none } else { district }
 }
 
 fn Layout.close_alleys(edit self, town: Town, block: Size) {
