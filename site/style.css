@@ -41,7 +41,7 @@ aside dd { margin: 0; font-size: 16px; font-weight: 600; }
 
 /* A row's last cell, which has the bar, goes on a line of its own. */
 .scores :is(table, thead, tbody) { display: block; }
-.scores tr { display: grid; grid-template-columns: 58px 46px minmax(0, 1fr) 86px; align-items: center; border-bottom: 1px solid var(--border); }
+.scores tr { display: grid; grid-template-columns: 58px 46px minmax(0, 1fr) 86px 38px; align-items: center; border-bottom: 1px solid var(--border); }
 .scores :is(td, th) { height: auto; padding: 2px 0 0; border: 0; box-shadow: none; }
 .scores tr > :last-child { grid-column: 1 / -1; padding: 0 0 2px; }
 .arrow { margin-inline: 1px; font-size: 11px; color: var(--muted-foreground); }
@@ -69,6 +69,9 @@ aside dd { margin: 0; font-size: 16px; font-weight: 600; }
 
 .truck { display: inline-flex; align-items: center; gap: 0; background: none; }
 .truck:is(:hover, [aria-pressed=true]) { color: var(--district); text-decoration: underline; }
+.big { display: flex; width: 32px; height: 20px; min-height: 0; margin-left: auto; padding: 0; font-size: 12px; }
+.big[aria-pressed=true] { font-weight: 700; color: var(--panel); background: var(--district); }
+@media (pointer: coarse) { .big { height: 30px; } }
 
 .legend { display: grid; gap: 5px; margin: 0; padding: 0; font-size: 12px; color: var(--muted-foreground); }
 .legend li { display: flex; align-items: center; gap: 10px; }
@@ -113,4 +116,5 @@ canvas { position: absolute; inset: 0; width: 100%; height: 100%; touch-action: 
 
 @media (max-width: 400px) {
   .toolbar svg { display: none; }
+  aside { padding-inline: 10px; }
 }

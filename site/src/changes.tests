@@ -1,28 +1,18 @@
 // What a change on the page does to the morning that's on show.
 import shading { Vec2, vec2 }
-import test_tabs { BrowserTab, TestColor, becomes_true, css, wait }
+import test_tabs { BrowserTab, TestColor, css, wait }
 import ./helpers {
-  click_at, color_at, draw_frame, hover_over, is_close, is_water, open_town, search, stroke,
+  banner, click_at, clock, color_at, draw_frame, hover_over, is_close, is_water, open_town,
+  play_to_end, search, stroke,
 }
 import ./town/layout { Layout }
 import ./town/town { Town }
 
 with test_tabs
 
-fn clock(tab: BrowserTab) -> Text { tab.texts(css(".clock"))[0] }
-
-fn banner(tab: BrowserTab) -> List<Text> { tab.texts(css(".banner > *")) }
-
 fn move_dump(tab: BrowserTab, place: Vec2, town: Int = 1) {
   tab.click("Dump")
   click_at(tab, place, town: town)
-}
-
-// Plays until the banner shows, and pauses there.
-fn play_to_end(tab: BrowserTab) {
-  tab.click("16×")
-  expect becomes_true(1m, () => tab.is_visible(css(".banner")))
-  tab.click("Pause")
 }
 
 // Plays through the evening, and into the first minutes of the next morning.

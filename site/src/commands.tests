@@ -19,6 +19,7 @@ test "the help explains the idea, and lists the keys" {
   tab = open_tab("/")
   tab.click("How it works")
   expect tab.is_visible("Why trucks double back") and tab.is_visible("Pause or play")
+  expect tab.has_text(css(".help"), "one big truck, which holds 6,000 bags")
   tab.click("Close")
   expect not tab.is_visible("Why trucks double back")
 }

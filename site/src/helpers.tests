@@ -150,6 +150,17 @@ pub fn finish_morning(tab: BrowserTab) {
   wait(19s)
 }
 
+pub fn clock(tab: BrowserTab) -> Text { tab.texts(css(".clock"))[0] }
+
+pub fn banner(tab: BrowserTab) -> List<Text> { tab.texts(css(".banner > *")) }
+
+// Plays until the banner shows, and pauses there.
+pub fn play_to_end(tab: BrowserTab) {
+  tab.click("16×")
+  expect becomes_true(1m, () => tab.is_visible(css(".banner")))
+  tab.click("Pause")
+}
+
 // Presses Find an alley, and waits until it's done.
 pub fn search(tab: BrowserTab) {
   tab.click("Find an alley")

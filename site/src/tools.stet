@@ -114,6 +114,13 @@ pub fn go_to_next_town() {
   game.go_to_next_town()
 }
 
+pub fn toggle_big_truck(district: District) {
+  end_stroke()
+  var layout = copy game.layout
+  layout.toggle_big_truck(district)
+  game.change_layout(layout)
+}
+
 pub fn tap(pixel: Vec2) {
   place = viewpoint.camera.place_under(pixel)
   proposed: Proposal = match @tool {

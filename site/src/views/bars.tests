@@ -76,7 +76,7 @@ test "the longest figures fit 320 pixels, with a difference and a preview beside
   wait(250ms)
   expect tab.is_visible(css(".new-done")) and tab.is_visible(css(".scores .difference"))
   for box in tab.bounding_boxes(
-    css(".scores :is(span:not(.sr-only), small, li), .parts-legend li")
+    css(".scores :is(span:not(.sr-only), small, li, button), .parts-legend li")
   ) {
     expect box.x >= 0.0 and box.x + box.width <= 320.0
   }

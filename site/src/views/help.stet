@@ -42,6 +42,9 @@ pub view HelpButton() {
       <p>
         "To finish by noon, share the streets out fairly, shorten the trips to the dump, and open a few good alleys. The bars show where each truck's time goes, and resting the pointer shows what a change would do. Drag to move the map, scroll to zoom, and click a truck's name to ride along."
       </p>
+      <p>
+        "The town has one big truck, which holds 6,000 bags where the others hold 3,600, so it makes fewer trips to the dump. Press Big in a truck's row to give it to that district, and again to take it away. A truck that loses it with too much aboard stays big until it has tipped."
+      </p>
       <p>"With no mouse, press Tab until you reach the map. {map_keys}"</p>
       <shortcuts.Sheet commands={all_commands()}/>
       <button on.click={@is_open = false}>"Close"</button>

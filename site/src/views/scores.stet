@@ -4,6 +4,7 @@ import extra/data_table
 import ../game
 import ../preview
 import ../report { Score, meters_text, minutes_late }
+import ../tools
 import ../town/layout { District }
 import ../viewpoint
 import ./bars { PartsLegend, Scale, TruckMorning }
@@ -29,6 +30,7 @@ pub view Scores() {
     data_table.column("odd", "Odd", numeric: true),
     data_table.column("repeats", "Repeats", numeric: true),
     data_table.column("done_ms", "Done", numeric: true),
+    data_table.column("big", "Big truck", has_data: false),
     data_table.column("morning", "Morning", has_data: false),
   ]
   live table = data_table.table(rows(), row => row.truck.name, @columns)
@@ -37,6 +39,8 @@ pub view Scores() {
     view header(index, column) {
       if column.field == "morning" {
         <th scope="col"><Scale/></th>
+      } else if column.field == "big" {
+        <th scope="col"><span class="sr-only">{column.label}</span></th>
       } else {
         <data_table.Header table={@table} index={index} column={column}/>
       }
@@ -44,6 +48,7 @@ pub view Scores() {
     view cell(row, field) {
       match field {
         "truck" => <FollowButton truck={row.truck}/>
+        "big" => <BigButton truck={row.truck}/>
         "morning" => <TruckMorning truck={row.truck}/>
         "done_ms" => <Done truck={row.truck}/>
         _ if row.done_ms == 0 => "–"
@@ -85,6 +90,17 @@ view FollowButton(truck: District) {
     on.click={viewpoint.aim_at(if @is_followed { :whole_town } else { :truck(truck) })}
   >
     {truck.label}
+  </button>
+}
+
+view BigButton(truck: District) {
+  <button
+    class="small big {truck.name}"
+    aria-label="Big truck for {truck.label}"
+    aria-pressed={game.layout.big_truck == truck}
+    on.click={tools.toggle_big_truck(truck)}
+  >
+    "Big"
   </button>
 }
 
