@@ -1,10 +1,14 @@
 // What the Big buttons do on the page.
-import shading { vec2 }
+import shading { Vec2, vec2 }
 import test_tabs { BrowserTab, becomes_true, css, open_blank_tab, open_tab, wait }
 import ./helpers {
-  bag_counts, banner, click_at, clock, hover_over, morning_in_row, open_town, play_to_end,
+  bag_counts, banner, click_at, clock, draw_frame, hover_over, is_close, morning_in_row, open_town,
+  play_to_end,
 }
-import ./town/layout { District }
+import ./rounds/morning { Morning }
+import ./routes/plan { Plan }
+import ./town/layout { District, Layout }
+import ./town/town { Town }
 
 with test_tabs
 
@@ -89,6 +93,41 @@ test "Big counts in the morning that's under way" {
   expect clock(tab) == "6:55" and bag_counts(tab) == counts
   play_to_end(tab)
   expect banner(tab) == ["28 minutes late", "The last truck was done at 12:28."]
+}
+
+// How long the truck that's followed is in the picture, in pixels, from its cab to its tail.
+fn drawn_length(tab: BrowserTab, heading: Vec2) -> Int {
+  draw_frame(tab)
+  box = tab.bounding_box(css("canvas"))
+  outline = List.filled_by(101, k => Int(k) - 50).filter(step => {
+    spot = (heading * F32(step)).to_f64()
+    is_close(
+      tab.color_at(css("canvas"), box.width / 2.0 + spot.x, box.height / 2.0 + spot.y),
+      0x0c0f16,
+    )
+  })
+
+  outline[outline.size - 1] - outline[0]
+}
+
+test "the big truck is drawn about a third longer" {
+  set_time_limit(5m)
+  (tab, town) = (open_town(), Town(1))
+
+  // A fresh page is at 6:55.
+  tab.reload()
+  tab.click("Pause")
+  tab.click("Follow Coral")
+  wait(4s)
+  plan = Plan(town, Layout(town))
+  var morning = Morning(town, plan)
+  morning.advance(55m, town, plan)
+  :drive(leg, _) = morning.trucks[0].task else panic("it's at work")
+  heading = (town.junctions[leg.to] - town.junctions[leg.from]).normalize_or_zero()
+  ordinary = drawn_length(tab, heading)
+  tab.click("Big truck for Coral")
+  big = drawn_length(tab, heading)
+  expect clock(tab) == "6:55" and 1.28 < F64(big) / F64(ordinary) < 1.4
 }
 
 test "the next town starts with no big truck, and Undo brings the last one's back" {

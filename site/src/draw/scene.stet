@@ -66,7 +66,7 @@ pub fn Scene.draw(
   frame = Frame.new(canvas)
   hour = F32(morning.clock.ms()) / 3_600_000
   look = Look(hour, seconds, camera.shown().size.y / F32(frame.height), camera.meters_per_pixel())
-  trucks.follow(edit @figures, morning, @town)
+  trucks.follow(edit @figures, morning, @town, @built.layout.big_truck)
   gulls = wildlife.gulls(
     @town.blocks[@built.layout.dump].center,
     morning.progress.bags.at_dump.sum(),

@@ -4,8 +4,10 @@ import graphics { RenderPass }
 import shading {
   Quad, Rgb, Rgba, Vec2, abs, clamp, direction, mix, noise, saturate, smoothstep, srgb, vec2, white,
 }
+import ../rounds/bags { Body }
 import ../rounds/morning { Morning }
 import ../rounds/truck { Truck }
+import ../town/layout { District }
 import ../town/town { Town }
 import ./look { Look, distance_to_box, seen_along }
 import ./piles { bag_white }
@@ -14,22 +16,29 @@ import ./streets { color_of }
 const outline = srgb(0x0c0f16)
 const headlight = srgb(0xffe9b0)
 
-// `load` goes from 0.0 to 1.0 as it fills.
-pub data Figure { at: Vec2, heading: Vec2, color: Rgb, load: F32, is_working: Bool }
+// `load` goes from 0.0 to 1.0 as it fills, and `stretch` is the meters that are added at each end.
+pub data Figure { at: Vec2, heading: Vec2, color: Rgb, load: F32, stretch: F32, is_working: Bool }
 
 // Brings the figures up to date.
-pub fn follow(edit figures: List<Figure>, morning: Morning, town: Town) {
+pub fn follow(edit figures: List<Figure>, morning: Morning, town: Town, big_truck: District?) {
   figures = morning.trucks.map(truck => {
     (at, wanted) = pose_of(truck, town)
-    body = morning.progress.bags.bodies[Int(truck.district)]
+    body = body_of(truck.district, morning, big_truck)
     Figure {
       at,
       heading: heading_after(figures.get(Int(truck.district)), at, wanted),
       color: color_of(truck.district),
       load: F32(morning.progress.bags.in_trucks[Int(truck.district)]) / F32(body.capacity),
+      stretch: if body == :big { 5 } else { 0 },
       is_working: truck.task is :drive(_, _) | :tip,
     }
   })
+}
+
+// Nothing alters a finished morning, so then the map goes by who has the big truck next.
+fn body_of(district: District, morning: Morning, big_truck: District?) -> Body {
+  if not morning.is_finished() { return morning.progress.bags.bodies[Int(district)] }
+  if big_truck == district { :big } else { :ordinary }
 }
 
 // Where a truck is drawn, and which way it should face, if that matters. Each has its own place to
@@ -60,7 +69,7 @@ pub fn draw(edit pass: RenderPass, figures: [Figure], look: Look) {
   pass.draw_quads(
     gpu.Buffer.of(figures),
     :premultiplied,
-    figure => Quad.square(figure.at, 56 * scale),
+    figure => Quad.square(figure.at, (56 + figure.stretch) * scale),
     (pixel, figure) => {
       spot = seen_along(pixel.position_2d() - figure.at, figure.heading) / scale
       figure.color_at(spot, Look { ..look, pixel: look.pixel / scale })
@@ -70,11 +79,12 @@ pub fn draw(edit pass: RenderPass, figures: [Figure], look: Look) {
 
 // `spot` is measured from the middle of the truck, with x forward.
 fn Figure.color_at(self, spot: Vec2, look: Look) -> Rgba {
-  body = distance_to_box(spot - vec2(-4, 0), vec2(10, 6.4), 1.5)
-  cab = distance_to_box(spot - vec2(10.6, 0), vec2(3.8, 5.6), 2.4)
-  windshield = distance_to_box(spot - vec2(12, 0), vec2(0.9, 4.2), 0.8)
-  hopper = distance_to_box(spot - vec2(-4, 0), vec2(8, 3.8), 0.8)
-  bags = max(hopper, mix(4.5, -12.5, @load) - spot.x + noise(spot * 0.7) - 0.5)
+  body = distance_to_box(spot - vec2(-4, 0), vec2(10 + @stretch, 6.4), 1.5)
+  cab = distance_to_box(spot - vec2(10.6 + @stretch, 0), vec2(3.8, 5.6), 2.4)
+  windshield = distance_to_box(spot - vec2(12 + @stretch, 0), vec2(0.9, 4.2), 0.8)
+  hopper = distance_to_box(spot - vec2(-4, 0), vec2(8 + @stretch, 3.8), 0.8)
+  bags =
+    max(hopper, mix(4.5 + @stretch, -12.5 - @stretch, @load) - spot.x + noise(spot * 0.7) - 0.5)
   paint = outline
     .mix(@color, look.cover(max(body, -hopper)))
     .mix(white, look.cover(max(cab, -windshield)))
@@ -86,7 +96,7 @@ fn Figure.color_at(self, spot: Vec2, look: Look) -> Rgba {
 
 // A halo in its color, which picks it out from afar, and its headlights until the sun is up.
 fn Figure.surroundings(self, spot: Vec2, edge: F32, look: Look) -> Rgba {
-  ahead = spot.x - 13
+  ahead = spot.x - 13 - @stretch
   beam = smoothstep(0, 2, ahead) * smoothstep(42, 0, ahead)
     * smoothstep(2, -4, abs(spot.y) - 5 - ahead * 0.35)
   glow = if @is_working { saturate(look.point - 0.5) * 0.45 } else { 0 }

@@ -8,7 +8,7 @@ test "trucks that are done park around the dump, apart from each other" {
   town = Town(1)
   layout = Layout(town)
   var figures = List<Figure>()
-  follow(edit figures, Morning.forecast(town, Plan(town, layout)), town)
+  follow(edit figures, Morning.forecast(town, Plan(town, layout)), town, none)
   expect figures.size == 6
   for figure in figures {
     expect (figure.at - town.blocks[layout.dump].center).length() < 100
@@ -18,7 +18,7 @@ test "trucks that are done park around the dump, apart from each other" {
 
 fn places(morning: Morning, town: Town) -> List<Vec2> {
   var figures = List<Figure>()
-  follow(edit figures, morning, town)
+  follow(edit figures, morning, town, none)
   figures.map(figure => figure.at)
 }
 
@@ -44,4 +44,31 @@ test "in every town, a truck that's done keeps its place and its time until it's
       expect morning.worked_until[k] == earlier.worked_until[k]
     }
   }
+}
+
+fn long_trucks(morning: Morning, town: Town, layout: Layout) -> List<District> {
+  var figures = List<Figure>()
+  follow(edit figures, morning, town, layout.big_truck)
+  expect figures.all(figure => 0 <= figure.load <= 1)
+  District.all.filter(district => figures[Int(district)].stretch > 0)
+}
+
+test "a truck is long from when it's given Big until it has tipped, or at once after the morning" {
+  town = Town(1)
+  var layout = Layout(town)
+  layout.toggle_big_truck(:coral)
+  var plan = Plan(town, layout), morning = Morning(town, plan)
+  while morning.progress.bags.in_trucks[0] < 5_000 { morning.advance(1m, town, plan) }
+  expect long_trucks(morning, town, layout) == [:coral]
+
+  layout.toggle_big_truck(:sky)
+  before = replace(edit plan, Plan(town, layout))
+  morning.change_plan(town, before, plan)
+  expect long_trucks(morning, town, layout) == [:coral, :sky]
+  morning.advance(1h, town, plan)
+  expect long_trucks(morning, town, layout) == [:sky]
+
+  morning.advance(24h, town, plan)
+  layout.toggle_big_truck(:rose)
+  expect long_trucks(morning, town, layout) == [:rose]
 }

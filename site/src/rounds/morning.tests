@@ -455,6 +455,16 @@ test "in every town, a big truck that comes or goes before any truck is full cou
   expect morning == from_dawn
 }
 
+test "given Big at 6:55, Coral tips three times that morning and is done at 11:50" {
+  var (town, layout, plan) = untouched(1)
+  var morning = Morning(town, plan)
+  morning.advance(55m, town, plan)
+  expect 2_650 <= morning.progress.bags.in_trucks[0] <= 2_750
+  morning.press_big(:coral, town, edit layout, edit plan)
+  morning.advance(24h, town, plan)
+  expect morning.timesheets[0].loads == 3 and clock_text(morning.worked_until[0]) == "11:50"
+}
+
 test "a truck that loses Big with too much aboard finishes its street, and stays big until it tips" {
   var (town, layout, plan) = untouched(1)
   var morning = Morning(town, plan)
