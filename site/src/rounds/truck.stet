@@ -151,9 +151,21 @@ fn Truck.bags_taken_on(self, bags: Bags) -> Int {
   if @task is :drive(leg, :collecting) { load + bags.on_curbs[leg.street] } else { load }
 }
 
+spec fn Truck.can_finish_street(self, bags: Bags) -> Bool {
+  body = bags.bodies.get(Int(@district)) else return false
+  load = bags.in_trucks.get(Int(@district)) else return false
+  :drive(leg, :collecting) = @task else return true
+  bags.on_curbs.get(leg.street) is some(waiting) and load + waiting <= body.capacity
+}
+
 // Takes the body that the plan gives it, unless it has taken on more than that holds. Then it stays
 // big until it has tipped.
 pub fn Truck.refit(self, edit bags: Bags, plan: Plan) {
+  spec is_big = plan.big_truck == @district or 3_600 < @bags_taken_on(old bags)
+  claim if @can_finish_street(old bags) {
+    @can_finish_street(bags) and (bags.bodies[Int(@district)] == :big) == is_big
+  }
+
   body = @planned_body(plan)
   if @bags_taken_on(bags) <= body.capacity { bags.set_body(Int(@district), body) }
 }
@@ -181,6 +193,13 @@ pub fn Truck.work(
 ) -> Int {
   claim sheet.ms.sum() == old sheet.ms.sum() + result
   claim if ms >= 0 { 0 <= result <= ms }
+
+  // It takes on no more than the plan allows it, unless it already had, and then no more than that.
+  spec allowed = if plan.big_truck == old @district { 6_000 } else { 3_600 }
+  claim @bags_taken_on(progress.bags) <= max(allowed, (old self).bags_taken_on(old progress.bags))
+
+  // It never has to leave bags behind on a street that it has begun.
+  claim if (old self).can_finish_street(old progress.bags) { @can_finish_street(progress.bags) }
 
   // A truck that's parked with nothing left to drive stays just as it is, on any plan.
   spec was_done = old @task is :parked(_) and (old @ahead).is_empty()

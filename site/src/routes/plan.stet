@@ -57,6 +57,7 @@ spec fn is_tour_for(
 pub fn Plan.new(town: Town, layout: Layout) -> Plan {
   claim layout.has_open(town, result.roads.streets)
   claim town.blocks[layout.dump].corners.has(result.roads.dump)
+  claim result.big_truck == layout.big_truck
   claim result.tours.size == District.all.size
   claim every district: District {
     is_tour_for(result.tours[Int(district)], district, town, layout, result.roads)
@@ -67,6 +68,26 @@ pub fn Plan.new(town: Town, layout: Layout) -> Plan {
   roads = Roads(town.junctions.size, open, meters, layout.dump_gate(town))
   tours = District.all.map(district => tour_for(district, town, layout, roads))
   Plan { roads, tours, dump_block: layout.dump, big_truck: layout.big_truck }
+}
+
+// Layouts that only differ in who has the big truck get the same passes and the same odd junctions.
+pub proof fn big_truck_changes_no_tour(town: Town, one: Layout, other: Layout) {
+  require one.district_of == other.district_of and one.is_open == other.is_open
+  require one.dump == other.dump
+  claim if Plan(town, one) returns first and Plan(town, other) returns second {
+    every district: District {
+      identical(first.tours[Int(district)], second.tours[Int(district)])
+    }
+  }
+
+  if Plan(town, one) returns first and Plan(town, other) returns second {
+    prove identical(one.open_streets(town), other.open_streets(town))
+    prove one.dump_gate(town) == other.dump_gate(town)
+    prove identical(first.roads, second.roads)
+    prove every district: District {
+      identical(first.tours[Int(district)], second.tours[Int(district)])
+    }
+  }
 }
 
 fn tour_for(district: District, town: Town, layout: Layout, roads: Roads) -> Tour {

@@ -64,11 +64,21 @@ pub spec fn Layout.has_open(self, town: Town, legs: [Leg]) -> Bool {
     }
 }
 
+// The open streets among the town's first `count`, in order.
+pub spec fn open_legs(is_open: [Bool], town: Town, count: Int) -> [Leg] {
+  if count <= 0 or count > town.streets.size { return [] }
+  before = open_legs(is_open, town, count - 1)
+  if is_open.get(count - 1) == true { before + [town.leg_along(count - 1)] } else { before }
+}
+
 pub fn Layout.open_streets(self, town: Town) -> List<Leg> {
   claim @has_open(town, result)
+  claim result == open_legs(@is_open, town, town.streets.size)
 
   var open = List<Leg>()
   for street in 0..town.streets.size {
+    invariant open == open_legs(@is_open, town, street)
+
     if @is_open[street] { open.push(town.leg_along(street)) }
   }
 
@@ -143,6 +153,10 @@ pub fn Layout.move_dump(edit self, town: Town, block: Size) {
 
 // Gives a district the big truck, or leaves nobody with it if that district has it already.
 pub fn Layout.toggle_big_truck(edit self, district: District) {
+  claim (@big_truck == district) == (old @big_truck != district)
+  claim @big_truck == district or @big_truck is none
+  claim identical(self, Layout { ..old self, big_truck: @big_truck })
+
   @big_truck = if @big_truck == district { none } else { district }
 }
 
