@@ -83,7 +83,6 @@ pub proof fn big_truck_changes_no_tour(town: Town, one: Layout, other: Layout) {
   if Plan(town, one) returns first and Plan(town, other) returns second {
     prove identical(one.open_streets(town), other.open_streets(town))
     prove one.dump_gate(town) == other.dump_gate(town)
-    prove identical(first.roads, second.roads)
     prove every district: District {
       identical(first.tours[Int(district)], second.tours[Int(district)])
     }

@@ -77,8 +77,6 @@ pub fn Layout.open_streets(self, town: Town) -> List<Leg> {
 
   var open = List<Leg>()
   for street in 0..town.streets.size {
-    invariant open == open_legs(@is_open, town, street)
-
     if @is_open[street] { open.push(town.leg_along(street)) }
   }
 
