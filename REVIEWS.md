@@ -1,0 +1,34 @@
+# Reviews
+
+## 2027-01-08, at 6d5b88d
+Places are in meters from the middle of town, with y growing downward. The window is 1500 by 900, and each case starts on a fresh page. All three bugs were seen in Chromium, with the software GPU.
+
+### Bugs, worst first
+
+**1. A truck that's tipping when the dump moves goes back to work nearly full.**
+- Input: in town 1, choose Dump, run at ¼×, and pause as the clock turns 7:19. Coral has been tipping for 20 seconds, and still has about 3,190 bags. Click the block at (−800, −150), next to the dump, and play.
+- Right answer: Coral takes the rest of its load to the new dump, and then resumes. README.md says that when the plan changes, trucks "tip before they resume", and that a full truck goes to the dump "whatever is changed on the way". Coral does that if the same click comes at 7:18:41, and that morning ends at 12:25.
+- What it did: Coral drove past the new dump and over the river, collected two streets, and came all the way back to tip at 7:43. The banner said "43 minutes late", against a forecast of 12:22. Outside the page, it did the same at each of nine moments from 10 to 200 seconds into the tip.
+- A truck that has lost Big does it too, though it should collect no other street "until it has tipped". Outside the page, Coral lost Big at 5,000 bags, and the dump moved when it had 3,294 left. It shrank and set off for its tour.
+
+**2. While riding along, a stroke paints streets that the brush never touched, and misses those that it crossed.**
+- Input: pause at 6:55, click Coral's name, choose Lime, and wait for the map to settle. Hold the mouse button down in the middle of the map. Press P, wait 8 seconds, and press P again, at 7:07. Once the map has settled, move the mouse by one pixel.
+- Right answer: Lime gains the five streets whose middles passed under the ring, with 768 bags, as it does if the mouse trembles by a pixel all the while. At the least, it gains no other street. README.md says that "a stroke paints only along its path, however it winds, and just as far as the brush's ring".
+- What it did: the label said "Lime gains 0 bags", and after the one pixel, "Lime gains 327 bags". Those are the streets at (439, −756) and (462, −871), whose middles were never nearer than 58 m and 34 m to the center of a ring that reaches 25 m. None of the five was painted.
+
+**3. Find an alley says that no alley between two odd junctions would help, when one would.**
+- Input: press Next town, and then Find an alley 19 times, letting each search end. Then point at (431, −414).
+- Right answer: it opens that alley, which joins two white dots. README.md says that it "tries each one that joins two odd junctions, and opens the best". If it's only meant to try two dots of the same district, then the message and README.md shouldn't say more than that, since all dots look alike.
+- What it did: the last search said "No alley between two odd junctions would help." With that still on the screen, the preview said "197 m less doubling back" and "1 minute sooner", and a click gave just that. The three searches before had opened alleys that saved only 75, 32 and 22 m. Outside the page, each of towns 1 to 6 ended with such an alley left over, though the first search was right in all hundred.
+
+### For the owner to decide
+- **Should a change at 6:00 give a fresh morning?** Pause, restart the morning, close the three bridges, move the dump to (656, −581), and play. All six trucks are stranded at the old dump. The banner says "100,000 bags cut off" at 6:02, while the panel says 52,653. README.md allows it, but bags that can be reached are called cut off. With the bridges open, moving town 1's dump at 6:00 costs up to 5 minutes over the forecast.
+- **Should Find an alley have a time limit?** README.md says that planning is slow if streets are given out by lot. In a copy of the page that starts that way, one search took about 160 seconds. Few people would paint that, and a search after 30 long random strokes took well under a minute.
+- **May the banner hide the map's two buttons on a small phone?** At 320 by 568 it covers Help and Show the whole town for as long as it shows.
+
+### What else was tried, with nothing found
+- The tests of the big truck's six cases, and the help and the panel at 320 pixels and on a phone that's held sideways.
+- Sixty random steps on the page, with every tool, Big, Undo and Redo. After each, the bags totaled 100,000, each truck's parts added up to its Done, and at most one Big was on.
+- Eighty random changes in each of the hundred towns, outside the page, many in a pause or during a tip, and some back to an earlier layout. There was no panic, no overfull truck and no street collected twice, and every bag reached the dump once the bridges were open.
+- Pointing at every block, alley and bridge of all hundred towns, outside the page.
+- F and Escape while the help is open.
