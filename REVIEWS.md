@@ -32,3 +32,39 @@ Places are in meters from the middle of town, with y growing downward. The windo
 - Eighty random changes in each of the hundred towns, outside the page, many in a pause or during a tip, and some back to an earlier layout. There was no panic, no overfull truck and no street collected twice, and every bag reached the dump once the bridges were open.
 - Pointing at every block, alley and bridge of all hundred towns, outside the page.
 - F and Escape while the help is open.
+
+## 2027-01-08, a second review, at c8a7424
+This one looks where the first didn't, mostly by sending Chromium's own mouse, key and touch events to the built page. Places and the window are as above, and each case starts on a fresh page. The code hasn't changed, so the three bugs above are still open. The three below are smaller, and none loses a bag or breaks a proved rule.
+
+### Bugs, worst first
+
+**4. Nudging the mouse during a stroke of the keys paints a band across town.**
+- Input: pause, press 3 for Lime, and leave the mouse at (1100, 300). Tab to the map, and press Shift+Tab and Tab, which puts the crosshair in the middle, over the river. Hold Space, move the mouse by one pixel, and let Space go.
+- Right answer: Lime gains nothing, or at most the streets under the ring at the mouse. README.md says that "a stroke paints only along its path", and neither the crosshair nor the mouse crossed the town.
+- What it did: the label went from "Lime gains 0 bags" to "Lime gains 4,545 bags". Lime got a straight band of Sky's streets, over a kilometer long, from the river to the mouse. The forecast went from 12:34 to 13:49. Undo takes it back.
+
+**5. After Undo, the alley under the pointer has no preview.**
+- Input: pause, and point at (−190, −106), where the label says "Open this alley" and "182 m less doubling back". Click, press Ctrl+Z, and rest the pointer there.
+- Right answer: the same label, since the town is as it was. README.md says that an alley is previewed "within a quarter second of the pointer or the crosshair resting", and excepts only the dump's own block.
+- What it did: there was no label after two seconds, nor after the mouse moved a few pixels and rested again. There's none between the click and the Undo either. A test expects that much, but README.md doesn't say so.
+
+**6. A parked truck jumps when it's given a street.**
+- Input: pause at 11:55, when Lime is parked on the north side of the dump, at (−972, −175). Choose Lime, and click the waiting street at (631, −297).
+- Right answer: Lime stays there until the clock moves. README.md says that a truck that's done "sets out from there", and that "when the plan changes under them, trucks don't jump".
+- What it did: with the clock still paused, Lime vanished from its place and was drawn at the dump's gate, 97 m away, mostly under Violet.
+
+### For the owner to decide
+- **Should a good alley be able to make this morning much later?** In town 2, pause at 9:30 and open the alley at (1178, −208). The label says "13:22, 7 minutes sooner", but that morning ends at 13:59, against 13:29 with no change. README.md allows it, but the label gives no warning. Outside the page, each of towns 1 to 8 had an alley that shortens a full morning, and yet costs about 13 to 30 minutes if it's opened partway through one.
+- **Should the brush take a street that it crosses anywhere?** It only takes one whose middle comes under the ring, which neither the page nor README.md says. Zoom in on the street at (631, −297) until the ring is half its length, and drag right across it, 30 m west of its middle. Lime gains 0 bags, though the hint says "Drag over streets to give them to this truck".
+- **Should riding along keep up at 16×?** Follow Coral from 6:00, and at 7:29 there's no truck in the picture. Outside the page, Coral was off the map in 30% of its morning's frames, for up to 0.6 seconds at a time. At 1× and 4× it never was.
+- **May Find an alley make the last truck later?** It goes by doubling back alone. In town 5 its first choice moves 13:13 to 13:20, and its message says so. Outside the page, the first choice was later in 10 of the 100 towns, and by 23 minutes in town 67.
+- **Should the page work in a high-contrast theme?** With Chromium's forced colors, the paint buttons are blank boxes until they're chosen, and the bars and both legends' marks vanish.
+
+### What else was tried, with nothing found
+- Next town through all hundred towns and back to the first. Each one's doubling back and last Done on the page were the same as outside it. No town has roads or bridges that cross, or a block that isn't convex.
+- 3,000 more random layouts outside the page, with up to six colors in dabs and up to an alley in every block. There was no panic, and each forecast brought every bag that could be reached to the dump.
+- The whole town painted Lime, which ends at 42:15, and where a search took 3 seconds. Giving Rose the four roads around the dump then gave it no odd junctions and no repeats.
+- Big by keyboard in a sorted table, where the focus stays on the button as its row moves. Redo's keys after Undo is disabled under the focus, and R, P, 3 and Ctrl+Z while the help is open.
+- A stroke that's let go over the panel, Escape while a message shows, a pinch that starts with both fingers on one spot, and declining a reload.
+- Touch screens of 320 by 568, 568 by 320, 667 by 375 and 390 by 844.
+- A hundred changes of town, with a stroke in each and drawing turned off, over which the browser's memory stayed level.
