@@ -3,7 +3,7 @@ import shading { Vec2, vec2 }
 import test_tabs { BrowserTab, TestColor, css, wait }
 import ./helpers {
   banner, click_at, clock, color_at, draw_frame, hover_over, is_close, is_water, open_town,
-  play_to_end, search, stroke,
+  play_to_end, play_until, search, stroke,
 }
 import ./town/layout { Layout }
 import ./town/town { Town }
@@ -119,4 +119,25 @@ test "an alley, a stroke, a bridge and a move of the dump cost no time if they'r
   expect tab.texts(css(".forecast dd"))[1] == "13:29"
   play_to_end(tab)
   expect banner(tab) == ["89 minutes late", "The last truck was done at 13:29."]
+}
+
+test "a truck that's tipping when the dump moves next door empties before it goes on" {
+  set_time_limit(5m)
+  tab = open_town()
+  play_until(tab, each(7h + 19m, 7h + 21m))
+  move_dump(tab, vec2(-800, -150))
+  play_to_end(tab)
+  expect banner(tab) == ["25 minutes late", "The last truck was done at 12:25."]
+}
+
+test "a truck that has lost Big and is tipping when the dump moves empties before it goes on" {
+  set_time_limit(5m)
+  tab = open_town()
+  for button in ["Pause", "Restart the morning", "Big truck for Coral"] { tab.click(button) }
+  play_until(tab, 7h + 18m)
+  tab.click("Big truck for Coral")
+  play_until(tab, 7h + 33m)
+  move_dump(tab, vec2(-800, -150))
+  play_to_end(tab)
+  expect banner(tab) == ["24 minutes late", "The last truck was done at 12:24."]
 }

@@ -3,6 +3,7 @@ import random
 import shading { Vec2, vec2 }
 import test_tabs { BrowserTab, TestColor, becomes_true, css, open_blank_tab, wait }
 import ./camera { Camera }
+import ./report { clock_text }
 import ./town/layout { District, Layout }
 import ./town/town { Town }
 
@@ -153,6 +154,16 @@ pub fn finish_morning(tab: BrowserTab) {
 pub fn clock(tab: BrowserTab) -> Text { tab.texts(css(".clock"))[0] }
 
 pub fn banner(tab: BrowserTab) -> List<Text> { tab.texts(css(".banner > *")) }
+
+// Plays most of the way at a rush, and pauses as the clock turns to a time.
+pub fn play_until(tab: BrowserTab, time: Duration) {
+  shown = clock(tab).split(':').list().filter_map(part => part.to_int())
+  tab.click("16×")
+  wait((time - 1h * shown[0] - 1m * shown[1] - 4m) / 1440)
+  tab.click("1×")
+  while clock(tab) != clock_text(time) { wait(100ms) }
+  tab.click("Pause")
+}
 
 // Plays until the banner shows, and pauses there.
 pub fn play_to_end(tab: BrowserTab) {

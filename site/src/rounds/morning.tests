@@ -337,6 +337,36 @@ test "a truck that's tipping when the dump moves takes the rest of its load ther
   expect morning.trucks[0].ahead == ahead
 }
 
+test "Coral's load doesn't grow until it's empty, if the dump moves next door while it's tipping" {
+  var (town, layout, plan) = untouched(1)
+  var morning = Morning(town, plan)
+  (has_lost_big, moved_at, about, ends_at) = each(
+    (false, 7h + 19m, 3_190, "12:25"),
+    (false, 7h + 21m, 1_190, "12:25"),
+    (true, 7h + 33m, 2_500, "12:24"),
+  )
+  if has_lost_big {
+    morning.press_big(:coral, town, edit layout, edit plan)
+    morning.advance(78m, town, plan)
+    morning.press_big(:coral, town, edit layout, edit plan)
+  }
+
+  morning.advance(moved_at - morning.clock, town, plan)
+  at_first = copy morning.progress.bags
+  expect morning.trucks[0].task == :tip and (at_first.in_trucks[0] - about).abs() <= 20
+  layout.move_dump(town, town.block_at(vec2(-800, -150)) else panic("it's in a block"))
+  before = replace(edit plan, Plan(town, layout))
+  morning.change_plan(town, before, plan)
+  while morning.progress.bags.in_trucks[0] > 0 {
+    expect morning.progress.bags.in_trucks[0] <= at_first.in_trucks[0]
+    morning.advance(1s, town, plan)
+  }
+
+  expect morning.progress.bags.at_dump[0] == at_first.at_dump[0] + at_first.in_trucks[0]
+  morning.advance(24h, town, plan)
+  expect clock_text(morning.clock) == ends_at
+}
+
 test "a full truck goes on to the dump, even if an alley is opened for it on the way" {
   var (town, layout, before) = untouched(1)
   var morning = Morning(town, before)
