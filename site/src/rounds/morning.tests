@@ -402,6 +402,45 @@ test "in every town, whatever is changed, a truck that has broken off tips befor
   expect morning.trucks[k].task == :stranded
 }
 
+test "in every town, whatever is changed, a truck that has begun to tip collects nothing until it's empty" {
+  set_time_limit(5m)
+  var (town, layout, plan) = untouched(each(1..=town_count))
+  var morning = Morning(town, plan), rng = random.new(town.number)
+  (k, earlier_loads) = (rng.below(6), [0, 1, 99][rng.below(3)])
+  if rng.below(2) == 0 {
+    morning.press_big(District.all[k], town, edit layout, edit plan)
+  }
+
+  // It's the truck's first load, its second, or its last, when it has no tour left.
+  while morning.trucks[k].task != :tip
+      or (morning.timesheets[k].loads < earlier_loads and not morning.trucks[k].ahead.is_empty()) {
+    morning.advance(1s, town, plan)
+  }
+
+  morning.advance(50ms * rng.below(morning.progress.bags.in_trucks[k]), town, plan)
+  carried = morning.progress.bags.in_trucks[k] + morning.progress.bags.at_dump[k]
+  for step in 0..2_000 {
+    if step is 0 | 6 | 60 {
+      layout = edited(
+        town,
+        layout,
+        if step == 0 { :dump(u16(rng.below(1000))) } else { random_edit(edit rng) },
+      )
+      layout.paint(town, District.all[k], morning.trucks[k].place(town), F32(rng.below(1000)))
+      layout.toggle_big_truck(District.all[rng.below(6)])
+      before = replace(edit plan, Plan(town, layout))
+      morning.change_plan(town, before, plan)
+    }
+
+    if morning.progress.bags.at_dump[k] == carried { return }
+    expect morning.trucks[k].task is :drive(_, :to_dump) | :tip | :stranded
+    expect morning.progress.bags.in_trucks[k] + morning.progress.bags.at_dump[k] == carried
+    morning.advance(10s, town, plan)
+  }
+
+  expect morning.trucks[k].task == :stranded
+}
+
 test "in every town, a morning with every bag at the dump stays as it ended, whatever is changed" {
   set_time_limit(5m)
   var (town, layout, plan) = untouched(each(1..=town_count))

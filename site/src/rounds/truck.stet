@@ -41,6 +41,11 @@ pub type Truck {
 }
   claim @elapsed <= @duration
 
+  // No change of plan stops a truck from unloading.
+  claim every pub method except [work] {
+    if (old self).is_unloading() { @is_unloading() }
+  }
+
   // No start is ever changed or forgotten.
   claim every method {
     every passes, start in old @starts { @starts.get(passes) == start }
@@ -52,6 +57,17 @@ pub fn Truck.new(district: District, at: Size) -> Truck {
 }
 
 pub fn Truck.is_idle(self) -> Bool { @task is :parked(_) | :stranded }
+
+// Whether it's tipping, or is bound to before it collects again.
+spec fn Truck.is_unloading(self) -> Bool {
+  @task == :tip or (@has_broken_off and @task is not :drive(_, :collecting))
+}
+
+// Whether a truck's heap has grown by as many bags as it had aboard before.
+spec fn has_tipped_all(district: District, before: Bags, now: Bags) -> Bool {
+  k = Int(district)
+  (now.at_dump.get(k) else 0) >= (before.at_dump.get(k) else 0) + (before.in_trucks.get(k) else 0)
+}
 
 // How much of its task it has done, from 0.0 to 1.0.
 pub fn Truck.fraction_done(self) -> F32 { F32(@elapsed) / F32(max(@duration, 1)) }
@@ -200,6 +216,12 @@ pub fn Truck.work(
 
   // It never has to leave bags behind on a street that it has begun.
   claim if (old self).can_finish_street(old progress.bags) { @can_finish_street(progress.bags) }
+
+  // Once it's unloading, no bag leaves a curb until all that it had aboard is at the dump.
+  claim if (old self).is_unloading()
+      and not has_tipped_all(@district, old progress.bags, progress.bags) {
+    @is_unloading() and progress.bags.on_curbs == old progress.bags.on_curbs
+  }
 
   // A truck that's parked with nothing left to drive stays just as it is, on any plan.
   spec was_done = old @task is :parked(_) and (old @ahead).is_empty()
