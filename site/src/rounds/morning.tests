@@ -343,7 +343,7 @@ test "Coral's load doesn't grow until it's empty, if the dump moves next door wh
   (has_lost_big, moved_at, about, ends_at) = each(
     (false, 7h + 19m, 3_190, "12:25"),
     (false, 7h + 21m, 1_190, "12:25"),
-    (true, 7h + 33m, 2_500, "12:24"),
+    (true, 7h + 33m, 2_690, "12:24"),
   )
   if has_lost_big {
     morning.press_big(:coral, town, edit layout, edit plan)
@@ -354,6 +354,7 @@ test "Coral's load doesn't grow until it's empty, if the dump moves next door wh
   morning.advance(moved_at - morning.clock, town, plan)
   at_first = copy morning.progress.bags
   expect morning.trucks[0].task == :tip and (at_first.in_trucks[0] - about).abs() <= 20
+  if has_lost_big { expect at_first.in_trucks[0] + at_first.at_dump[0] == 4_173 }
   layout.move_dump(town, town.block_at(vec2(-800, -150)) else panic("it's in a block"))
   before = replace(edit plan, Plan(town, layout))
   morning.change_plan(town, before, plan)

@@ -25,8 +25,8 @@ pub type Task = wait_turn | drive(leg: Leg, purpose: Purpose) | tip | parked(blo
 
 // `at` is the junction where the task ends, and `bag_count` is how many bags it moves. `ahead` is
 // the rest of the tour, and `detour` is the rest of the way to the dump or back. A truck that
-// `has_broken_off` tips before it resumes, even if a new tour has a street that would fit. `starts`
-// has the pass at which it joins each tour that it's had this morning.
+// `has_broken_off`, from its tour or from a tip, empties before it resumes, even if a street would
+// fit. `starts` has the pass at which it joins each tour that it's had this morning.
 pub type Truck {
   pub readonly district: District,
   pub readonly at: Size,
@@ -63,10 +63,13 @@ spec fn Truck.is_unloading(self) -> Bool {
   @task == :tip or (@has_broken_off and @task is not :drive(_, :collecting))
 }
 
-// Whether a truck's heap has grown by as many bags as it had aboard before.
+// The bags that a truck has aboard, and those that it has tipped.
+spec fn carried_by(district: District, bags: Bags) -> Int {
+  (bags.in_trucks.get(Int(district)) else 0) + (bags.at_dump.get(Int(district)) else 0)
+}
+
 spec fn has_tipped_all(district: District, before: Bags, now: Bags) -> Bool {
-  k = Int(district)
-  (now.at_dump.get(k) else 0) >= (before.at_dump.get(k) else 0) + (before.in_trucks.get(k) else 0)
+  (now.at_dump.get(Int(district)) else 0) >= carried_by(district, before)
 }
 
 // How much of its task it has done, from 0.0 to 1.0.
@@ -195,7 +198,7 @@ pub fn Truck.find_way_again(edit self, progress: Progress, plan: Plan) {
   }
 
   // If the dump has gone from under it, it stops tipping and chooses its next task at once.
-  if @task == :tip and @at != roads.dump { @begin(:wait_turn, 0, 0) }
+  if @task == :tip and @at != roads.dump { @duration = @elapsed }
 }
 
 // Works for up to `ms`, and returns how much of that time it had work for.
@@ -231,6 +234,12 @@ pub fn Truck.work(
   var worked = 0
   loop {
     invariant @elapsed <= @duration and if ms >= 0 { 0 <= worked <= ms }
+    invariant if (old self).is_unloading()
+        and not has_tipped_all(@district, old progress.bags, progress.bags) {
+      @is_unloading()
+        and progress.bags.on_curbs == old progress.bags.on_curbs
+        and carried_by(@district, progress.bags) == carried_by(@district, old progress.bags)
+    }
 
     if @elapsed == @duration {
       if @stroke() is some(stroke) { progress.strokes.push(stroke) }
@@ -281,6 +290,7 @@ fn Truck.begin_next_task(edit self, edit progress: Progress, town: Town, plan: P
   @refit(edit progress.bags, plan)
   roads = plan.roads
   load = progress.bags.in_trucks[Int(@district)]
+  if @task == :tip { @has_broken_off = load > 0 }
   if not roads.served.has(@at) {
     @begin(:stranded, 0, 0)
   } else if @next_pass(progress, plan) is some(next) {
@@ -293,7 +303,6 @@ fn Truck.begin_next_task(edit self, edit progress: Progress, town: Town, plan: P
     if not @ahead.is_empty() { @has_broken_off = true }
     @head_for(roads.dump, :to_dump, town, roads)
   } else if load > 0 {
-    @has_broken_off = false
     @begin(:tip, load * ms_to_tip_a_bag, load)
   } else {
     @begin(:parked(plan.dump_block), 0, 0)
