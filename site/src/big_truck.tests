@@ -3,7 +3,7 @@ import shading { Vec2, vec2 }
 import test_tabs { BrowserTab, becomes_true, css, open_blank_tab, open_tab, wait }
 import ./helpers {
   bag_counts, banner, click_at, clock, draw_frame, hover_over, is_close, morning_in_row, open_town,
-  play_to_end,
+  paused_at_dawn, play_to_end,
 }
 import ./rounds/morning { Morning }
 import ./routes/plan { Plan }
@@ -11,12 +11,6 @@ import ./town/layout { District, Layout }
 import ./town/town { Town }
 
 with test_tabs
-
-fn paused_at_dawn(take tab: BrowserTab) -> BrowserTab {
-  tab.click("Pause")
-  tab.click("Restart the morning")
-  tab
-}
 
 fn turned_on(tab: BrowserTab) -> List<District> {
   District.all.filter(

@@ -3,7 +3,7 @@ import shading { Vec2, vec2 }
 import test_tabs { BrowserTab, TestColor, css, wait }
 import ./helpers {
   banner, click_at, clock, color_at, draw_frame, hover_over, is_close, is_water, open_town,
-  play_to_end, play_until, search, stroke,
+  paused_at_dawn, play_to_end, play_until, search, stroke,
 }
 import ./town/layout { Layout }
 import ./town/town { Town }
@@ -132,12 +132,40 @@ test "a truck that's tipping when the dump moves next door empties before it goe
 
 test "a truck that has lost Big and is tipping when the dump moves empties before it goes on" {
   set_time_limit(5m)
-  tab = open_town()
-  for button in ["Pause", "Restart the morning", "Big truck for Coral"] { tab.click(button) }
+  tab = paused_at_dawn(open_town())
+  tab.click("Big truck for Coral")
   play_until(tab, 7h + 18m)
   tab.click("Big truck for Coral")
   play_until(tab, 7h + 33m)
   move_dump(tab, vec2(-800, -150))
   play_to_end(tab)
   expect banner(tab) == ["24 minutes late", "The last truck was done at 12:24."]
+}
+
+fn expect_ending(tab: BrowserTab, verdict: Str, time: Str) {
+  expect tab.texts(css(".verdict")) == [verdict] and tab.texts(css(".forecast dd"))[1] == time
+  play_to_end(tab)
+  expect banner(tab) == [verdict, "The last truck was done at {time}."]
+}
+
+test "a plan that's made at 6:00 ends as the panel said, and so does one that's undone then" {
+  set_time_limit(5m)
+  tab = paused_at_dawn(open_town())
+  tab.click("Big truck for Violet")
+  move_dump(tab, vec2(-372, -441))
+  (buttons, verdict, time) = each(
+    (List<Text>(), "Every street by noon", "11:59"),
+    (["Undo", "Undo"], "34 minutes late", "12:34"),
+    (["Undo", "Undo", "Redo", "Redo"], "Every street by noon", "11:59"),
+  )
+  for button in buttons { tab.click(button) }
+  expect_ending(tab, verdict, time)
+}
+
+test "if the dump goes to a cut-off bank at 6:00, the trucks start from there" {
+  set_time_limit(5m)
+  tab = paused_at_dawn(open_town())
+  for bridge in [vec2(220, -727), vec2(-58, -32), vec2(-45, 702)] { click_at(tab, bridge) }
+  move_dump(tab, vec2(656, -581))
+  expect_ending(tab, "52,653 bags cut off", "11:38")
 }

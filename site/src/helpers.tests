@@ -140,6 +140,12 @@ pub fn open_town() -> BrowserTab {
   tab
 }
 
+pub fn paused_at_dawn(take tab: BrowserTab) -> BrowserTab {
+  tab.click("Pause")
+  tab.click("Restart the morning")
+  tab
+}
+
 pub fn draw_frame(tab: BrowserTab) {
   tab.set_gpu_drawing(true)
   wait(200ms)
