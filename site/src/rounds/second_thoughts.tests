@@ -97,6 +97,36 @@ test "in every town, changes that cancel out while the clock stands still leave 
   }
 }
 
+test "in every town, a morning that's only changed before the clock moves ends as the panel says" {
+  set_time_limit(5m)
+  var run = Run(each(1..=town_count)), rng = random.new(run.town.number)
+  var layouts: List<Layout> = [run.layout]
+  for _ in 0..6 {
+    match rng.below(4) {
+      0 => run.change_to(layouts[rng.below(layouts.size)])
+      1 => run.change(:big_truck(District.all[rng.below(6)]))
+      else => run.change(random_edit(edit rng))
+    }
+
+    layouts.push(run.layout)
+    run.play(0s)
+    report = Report(run.town, run.plan)
+    var played = copy run
+    played.play(100h)
+    expect (played.morning.clock, played.morning.bags_left()) == (report.ends_at, report.bags_left)
+    expect played.morning.timesheets == report.scores.map(score => score.timesheet)
+    expect run.morning == Morning(run.town, run.plan)
+  }
+}
+
+test "a millisecond after 6:00, the trucks stay where they are when the dump moves" {
+  var run = Run(1)
+  run.play(1ms)
+  places = run.morning.trucks.map(truck => truck.place(run.town))
+  run.change(:dump(40))
+  expect run.morning.trucks.map(truck => truck.place(run.town)) == places
+}
+
 // The streets that a truck has collected or is collecting, in order.
 fn Run.collected_by(self, district: District) -> List<Size> {
   strokes = @morning.strokes_so_far().map(((stroke, _)) => stroke)
