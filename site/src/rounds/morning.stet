@@ -96,15 +96,23 @@ pub fn Morning.advance(edit self, time: Duration, town: Town, plan: Plan) {
   if now != @clock { (@clock, @standstill) = (now, none) }
 }
 
-// The trucks carry on from where they are, and those whose tours haven't changed keep their places.
-// Each change starts over from when the clock last moved, so one that's taken back leaves no trace.
+// Once the clock has moved, the trucks carry on from where they are, and those whose tours haven't
+// changed keep their places. Each change starts over from when the clock last moved, so one that's
+// taken back leaves no trace.
 pub fn Morning.change_plan(edit self, town: Town, before: Plan, plan: Plan) {
   // Until the clock has moved, nothing that came before a change makes any difference.
-  claim if old @clock == dawn and not (old self).is_finished() and Morning(town, plan) returns fresh {
+  claim if old @clock == dawn
+      and not (old self).is_finished()
+      and Morning(town, plan) returns fresh {
     identical(self, fresh)
   }
 
   if @is_finished() { return }
+  if @clock == dawn {
+    self = Morning(town, plan)
+    return
+  }
+
   var stood = @standstill.take()
     else Standstill { progress: @progress, trucks: @trucks, plans: [before.outline()] }
   (@progress, @trucks) = (stood.progress, stood.trucks)

@@ -251,6 +251,9 @@ fn expect_nothing_missed(number: TownNumber, edits: [(Edit, u8)]) {
     layout = edited(town, layout, change)
     before = replace(edit plan, Plan(town, layout))
     morning.change_plan(town, before, plan)
+
+    // At 6:00 they start afresh, from wherever the dump is.
+    if morning.clock == dawn { stood = Morning(town, plan) }
     morning.expect_fair_moves(stood.trucks.map(truck => (truck.task, truck.at)), layout, plan)
     for k, truck in morning.trucks { expect truck.place(town) == stood.trucks[k].place(town) }
   }
