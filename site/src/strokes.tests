@@ -1,6 +1,15 @@
 // A stroke paints what its ring passes over, whatever moves the ring.
+import random
+import shading { Vec2, mix, vec2 }
 import test_tabs { BrowserTab, css, wait }
-import ./helpers { clock, open_town }
+import extra/gestures { Motion }
+import ./camera { Camera }
+import ./helpers { clock, first_camera, open_town }
+import ./rounds/morning { Morning }
+import ./rounds/progress { Progress }
+import ./routes/plan { Plan }
+import ./town/layout { Layout }
+import ./town/town { Town, distance_to_segment }
 
 with test_tabs
 
@@ -28,4 +37,114 @@ test "a brush that's held still while riding along paints the streets that pass 
   expect clock(tab) == "7:07" and gain(tab) == ["Lime gains 768 bags"]
   tab.point_at(map, box.width / 2.0 + 1.0, box.height / 2.0)
   expect gain(tab) == ["Lime gains 768 bags"]
+}
+
+// A plain model of a stroke: what the page is looking at, the ring's last place and size, and the
+// roads that it has passed over.
+data Trail {
+  town: Town,
+  camera: Camera,
+  pixel: Vec2,
+  ring: (Vec2, F32)? = none,
+  passed: Set<Size> = Set(),
+}
+
+// The ring goes from where it was to where it is, in many small steps.
+fn Trail.note(edit self) {
+  (to, radius) = (@camera.place_under(@pixel), max(26 * @camera.meters_per_pixel(), 25))
+  (from, was) = @ring else (to, radius)
+  for street in @town.streets_of_kind(:road) {
+    middle = @town.middle_of(street)
+    if distance_to_segment(middle, from, to) > max(was, radius) { continue }
+    for step in 0..=400 {
+      along = F32(step) / 400
+      if (middle - from.mix(to, along)).length() <= mix(was, radius, along) { @passed.add(street) }
+    }
+  }
+
+  @ring = (to, radius)
+}
+
+fn Trail.move_map(edit self, motion: Motion) {
+  @camera.move(
+    vec2(F32(motion.dx), F32(motion.dy)),
+    F32(motion.scale),
+    vec2(F32(motion.x), F32(motion.y)),
+  )
+}
+
+// What the label should say, if the stroke is Lime's.
+fn Trail.gain(self, layout: Layout) -> List<Text> {
+  put_out = Progress(@town).bags.on_curbs
+  gained = @passed.keys().filter(street => layout.district_of[street] != :lime)
+  ["Lime gains {gained.sum(street => put_out[street]).with_commas()} bags"]
+}
+
+fn random_pixel(window: Vec2, edit rng: random.Rng) -> Vec2 {
+  vec2(F32(rng.between(20, window.x.to_int_clamped() - 100)), F32(rng.between(200, 600)))
+}
+
+fn point_at(tab: BrowserTab, pixel: Vec2) {
+  tab.point_at(css("canvas"), F64(pixel.x), F64(pixel.y))
+}
+
+fn Trail.press(edit self, tab: BrowserTab, key: Str) {
+  size = @camera.window.to_f64()
+  tab.press_in(css("canvas"), key)
+  @move_map(
+    gestures.key(KeyEvent { key, target_is_self: true }, size.x, size.y)
+      else panic("it moves the map")
+  )
+}
+
+fn Trail.move_somehow(edit self, tab: BrowserTab, edit rng: random.Rng) {
+  match rng.below(5) {
+    0 => {
+      @pixel = random_pixel(@camera.window, edit rng)
+      point_at(tab, @pixel)
+    }
+    1 => {
+      (middle, turn) = ((@camera.window / 2).to_f64(), F64(rng.between(-300, 300)))
+      tab.scroll_by(css("canvas"), 0.0, turn)
+      @move_map(
+        gestures.wheel(PointerEvent { x: middle.x, y: middle.y, dy: turn }, always_zooms: true)
+      )
+    }
+    2 => @press(tab, ["ArrowLeft", "ArrowRight", "ArrowUp", "ArrowDown"][rng.below(4)])
+    else => @press(tab, ["+", "+", "-", "0"][rng.below(4)])
+  }
+
+  @note()
+}
+
+test "however the map and the pointer move, a stroke paints just what its ring has passed over" {
+  set_time_limit(10m)
+  (tab, town) = (open_town(), Town(1))
+  var rng = random.new(each(0..4))
+  for button in ["Pause", "Restart the morning", "Paint Lime"] { tab.click(button) }
+  (layout, camera) = (Layout(town), first_camera(tab, 1))
+  var trail = Trail { town, camera, pixel: random_pixel(camera.window, edit rng) }
+  for key in ["ArrowRight", "ArrowRight", "+", "+"] { trail.press(tab, key) }
+
+  // The stroke begins as the map glides in to a truck, or out to the whole town.
+  truck = Morning(town, Plan(town, layout)).trucks[0].place(town)
+  goal = if rng.below(2) == 0 { some(truck) } else { none }
+  tab.click(if goal is none { "Show the whole town" } else { "Follow Coral" })
+  point_at(tab, trail.pixel)
+  tab.pointer_down()
+  trail.note()
+  for _ in 0..3 {
+    wait(100ms)
+    trail.camera.glide(goal, 0.1)
+    trail.note()
+  }
+
+  trail.press(tab, "0")
+  trail.note()
+  for _ in 0..10 {
+    expect gain(tab) == trail.gain(layout)
+    trail.move_somehow(tab, edit rng)
+  }
+
+  expect gain(tab) == trail.gain(layout)
 }

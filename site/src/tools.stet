@@ -36,6 +36,9 @@ pub live brush_place = @draft?.brush
 pub live hovered_opening = opening_under_pointer()
 pub live proposal = proposal_of_tool()
 
+// A stroke has always been painted as far as the ring that's drawn.
+tested claim @draft is none or @brush_place == @pointer
+
 fn proposal_of_tool() -> Proposal? {
   match @tool {
     :alley => :opening(try @hovered_opening)
