@@ -16,8 +16,8 @@ pub type Proposal =
   | dump(block: Size)
   | stroke(district: District, painted: Layout)
 
-// The layout as a stroke has painted it so far, and the place that the brush has reached.
-data Draft { layout: Layout, brush: Vec2 }
+// The layout as a stroke has painted it so far, and the place and size that the brush has reached.
+data Draft { layout: Layout, brush: Vec2, radius: F32 }
 
 pub var tool = Tool.alley
 
@@ -80,9 +80,21 @@ pub fn point_at(pixel: Vec2) {
   @pointer_pixel = pixel
   place = viewpoint.camera.place_under(pixel)
   if game.town.opening_at(place) != @just_toggled { @just_toggled = none }
+  drag_brush()
+}
+
+// The map may move under a pointer that's at rest.
+task follow_map {
+  restart on viewpoint.camera
+
+  drag_brush()
+}
+
+fn drag_brush() {
+  (place, radius) = (@pointer else return, brush_radius())
   if @tool is :brush(district) and edit @draft is some(draft) {
-    draft.layout.paint(game.town, district, place, brush_radius(), from: draft.brush)
-    draft.brush = place
+    draft.layout.paint(game.town, district, place, radius, from: draft.brush, from_radius: draft.radius)
+    (draft.brush, draft.radius) = (place, radius)
   }
 }
 
@@ -90,7 +102,7 @@ pub fn point_away() { (@pointer_pixel, @just_toggled) = (none, none) }
 
 pub fn begin_stroke(pixel: Vec2) {
   if @tool is not :brush(_) { return }
-  @draft = Draft { layout: game.layout, brush: viewpoint.camera.place_under(pixel) }
+  @draft = Draft { layout: game.layout, brush: viewpoint.camera.place_under(pixel), radius: brush_radius() }
   point_at(pixel)
 }
 

@@ -1,8 +1,8 @@
 // What the user decides: which truck has each street, what's open, where the dump is, and who has
 // the big truck.
-import shading { Vec2 }
+import shading { Vec2, saturate }
 import ../routes/legs { Leg, reached_from }
-import ./town { Town, distance_to_segment }
+import ./town { Town }
 
 // Each district has one truck, and they share a color.
 pub table District | label: Str | color: u32 {
@@ -91,7 +91,8 @@ pub fn Layout.dump_gate(self, town: Town) -> Size {
     else panic("a block has corners")
 }
 
-// Gives a district each open street whose middle is under the brush, or on its way here.
+// Gives a district each open street whose middle is under the brush, or on its way here. If the map
+// has zoomed, the brush has grown or shrunk evenly along the way.
 pub fn Layout.paint(
   edit self,
   town: Town,
@@ -99,12 +100,32 @@ pub fn Layout.paint(
   brush: Vec2,
   radius: F32,
   from: Vec2? = none,
+  from_radius: F32? = none,
 ) {
+  (start, start_radius) = (from else brush, from_radius else radius)
   for street, is_open in @is_open {
-    if is_open and distance_to_segment(town.middle_of(street), from else brush, brush) <= radius {
+    if is_open and is_swept(town.middle_of(street) - start, brush - start, start_radius, radius) {
       @district_of[street] = district
     }
   }
+}
+
+// Whether a ring passes over a place, as it goes from the origin to `end` and changes its radius.
+fn is_swept(place: Vec2, end: Vec2, start_radius: F32, end_radius: F32) -> Bool {
+  growth = end_radius - start_radius
+  outrun = end.length_squared() - growth * growth
+
+  // This is how far along it covers the place best. If it moves no more than it grows or shrinks,
+  // the larger end covers all the rest.
+  best = if outrun > 0 {
+    saturate((place.dot(end) + start_radius * growth) / outrun)
+  } else if growth > 0 {
+    F32(1)
+  } else {
+    F32(0)
+  }
+
+  (place - end * best).length() <= start_radius + growth * best
 }
 
 pub fn Layout.can_toggle(self, town: Town, street: Size) -> Bool {
