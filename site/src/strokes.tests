@@ -39,6 +39,25 @@ test "a brush that's held still while riding along paints the streets that pass 
   expect gain(tab) == ["Lime gains 768 bags"]
 }
 
+test "while Space holds a stroke, moving the mouse does nothing to it, even off the map" {
+  set_time_limit(5m)
+  (tab, map) = (open_town(), css("canvas"))
+  box = tab.bounding_box(map)
+  for key in ["p", "3"] { tab.press(key) }
+  tab.point_at(map, 1100.0 - box.x, 300.0)
+  tab.focus("Next town")
+  for key in ["tab", "shift+tab", "tab"] { tab.press(key) }
+  crosshair = tab.bounding_box(css(".crosshair"))
+  expect crosshair.x + crosshair.width / 2.0 == box.x + box.width / 2.0
+  tab.key_down("space")
+  tab.point_at(map, 1101.0 - box.x, 300.0)
+  expect gain(tab) == ["Lime gains 0 bags"] and tab.bounding_box(css(".crosshair")) == crosshair
+  tab.hover(css("h1"))
+  expect gain(tab) == ["Lime gains 0 bags"] and tab.bounding_box(css(".crosshair")) == crosshair
+  tab.key_up("space")
+  expect tab.texts(css(".forecast dd"))[0] == "12,450 m" and tab.is_disabled("Undo")
+}
+
 // A plain model of a stroke: what the page is looking at, the ring's last place and size, and the
 // roads that it has passed over.
 data Trail {
