@@ -58,10 +58,13 @@ test "while Space holds a stroke, moving the mouse does nothing to it, even off 
   expect tab.texts(css(".forecast dd"))[0] == "12,450 m" and tab.is_disabled("Undo")
 }
 
+type Holder = mouse | finger | space
+
 // A plain model of a stroke: what the page is looking at, the ring's last place and size, and the
 // roads that it has passed over.
 data Trail {
   town: Town,
+  holder: Holder,
   camera: Camera,
   pixel: Vec2,
   ring: (Vec2, F32)? = none,
@@ -116,42 +119,73 @@ fn Trail.press(edit self, tab: BrowserTab, key: Str) {
   )
 }
 
-fn Trail.move_somehow(edit self, tab: BrowserTab, edit rng: random.Rng) {
-  match rng.below(5) {
-    0 => {
-      @pixel = random_pixel(@camera.window, edit rng)
-      point_at(tab, @pixel)
+fn Trail.begin(edit self, tab: BrowserTab) {
+  point_at(tab, @pixel)
+  match @holder {
+    :mouse => tab.pointer_down()
+    :finger => tab.finger_down(css("canvas"), F64(@pixel.x), F64(@pixel.y))
+    :space => {
+      tab.focus(css("canvas"))
+      tab.key_down("space")
     }
-    1 => {
-      (middle, turn) = ((@camera.window / 2).to_f64(), F64(rng.between(-300, 300)))
-      tab.scroll_by(css("canvas"), 0.0, turn)
-      @move_map(
-        gestures.wheel(PointerEvent { x: middle.x, y: middle.y, dy: turn }, always_zooms: true)
-      )
-    }
-    2 => @press(tab, ["ArrowLeft", "ArrowRight", "ArrowUp", "ArrowDown"][rng.below(4)])
-    else => @press(tab, ["+", "+", "-", "0"][rng.below(4)])
   }
 
   @note()
 }
 
-test "however the map and the pointer move, a stroke paints just what its ring has passed over" {
+type Move = mouse | mouse_off_map | finger | click | wheel | arrow | zoom | resize
+
+// Only what holds the stroke moves its ring across the screen.
+fn Trail.make(edit self, move: Move, tab: BrowserTab, edit rng: random.Rng) {
+  (map, pixel) = (css("canvas"), random_pixel(@camera.window, edit rng))
+  match move {
+    :mouse => {
+      point_at(tab, pixel)
+      if @holder == :mouse { @pixel = pixel }
+    }
+    :mouse_off_map => if @holder != :mouse { tab.hover(css("h1")) }
+    :finger => if @holder == :finger {
+      tab.finger_move(map, F64(pixel.x), F64(pixel.y))
+      @pixel = pixel
+    }
+    :click => if @holder == :space { tab.click(map) }
+    :wheel => {
+      (middle, turn) = ((@camera.window / 2).to_f64(), F64(rng.between(-300, 300)))
+      tab.scroll_by(map, 0.0, turn)
+      @move_map(
+        gestures.wheel(PointerEvent { x: middle.x, y: middle.y, dy: turn }, always_zooms: true)
+      )
+    }
+    :arrow => @press(tab, ["ArrowLeft", "ArrowRight", "ArrowUp", "ArrowDown"][rng.below(4)])
+    :zoom => @press(tab, ["+", "+", "-", "0"][rng.below(4)])
+    :resize => {
+      tab.resize(rng.between(1300, 1700), rng.between(800, 1000))
+      wait(200ms)
+      @camera.window = first_camera(tab, 1).window
+
+      // The crosshair jumps to the middle, and passes over nothing on the way.
+      if @holder == :space { (@pixel, @ring) = (@camera.window / 2, none) }
+    }
+  }
+
+  @note()
+}
+
+test "whatever holds a stroke and whatever else moves, it paints just what its ring has passed over" {
   set_time_limit(10m)
   (tab, town) = (open_town(), Town(1))
-  var rng = random.new(each(0..4))
+  holder = each(Holder.mouse, :finger, :space)
+  var rng = random.new(Int(holder) * 2 + each(0, 1))
   for button in ["Pause", "Restart the morning", "Paint Lime"] { tab.click(button) }
   (layout, camera) = (Layout(town), first_camera(tab, 1))
-  var trail = Trail { town, camera, pixel: random_pixel(camera.window, edit rng) }
+  var trail = Trail { town, holder, camera, pixel: random_pixel(camera.window, edit rng) }
   for key in ["ArrowRight", "ArrowRight", "+", "+"] { trail.press(tab, key) }
 
   // The stroke begins as the map glides in to a truck, or out to the whole town.
   truck = Morning(town, Plan(town, layout)).trucks[0].place(town)
   goal = if rng.below(2) == 0 { some(truck) } else { none }
   tab.click(if goal is none { "Show the whole town" } else { "Follow Coral" })
-  point_at(tab, trail.pixel)
-  tab.pointer_down()
-  trail.note()
+  trail.begin(tab)
   for _ in 0..3 {
     wait(100ms)
     trail.camera.glide(goal, 0.1)
@@ -160,10 +194,10 @@ test "however the map and the pointer move, a stroke paints just what its ring h
 
   trail.press(tab, "0")
   trail.note()
-  for _ in 0..10 {
+  var moves: List<Move> = Move.all + [:mouse, :finger, :arrow, :zoom]
+  rng.shuffle(edit moves)
+  for move in moves {
+    trail.make(move, tab, edit rng)
     expect gain(tab) == trail.gain(layout)
-    trail.move_somehow(tab, edit rng)
   }
-
-  expect gain(tab) == trail.gain(layout)
 }
