@@ -16,8 +16,11 @@ pub type Proposal =
   | dump(block: Size)
   | stroke(district: District, painted: Layout)
 
+// What aims a tool: the keys, or one mouse, pen or finger.
+pub type Hand = keys | pointer(id: Int)
+
 // The layout as a stroke has painted it so far, and the place and size that the brush has reached.
-data Draft { layout: Layout, brush: Vec2, radius: F32 }
+data Draft { hand: Hand, layout: Layout, brush: Vec2, radius: F32 }
 
 pub var tool = Tool.alley
 
@@ -76,7 +79,13 @@ pub fn choose(chosen: Tool) {
 
 pub fn is_painting() -> Bool { @draft is not none }
 
-pub fn point_at(pixel: Vec2) {
+pub fn is_painting_by(hand: Hand) -> Bool { @draft?.hand == hand }
+
+// While one hand holds a stroke, no other can aim.
+fn may_aim(hand: Hand) -> Bool { not is_painting() or is_painting_by(hand) }
+
+pub fn point_at(hand: Hand, pixel: Vec2) {
+  if not may_aim(hand) { return }
   @pointer_pixel = pixel
   place = viewpoint.camera.place_under(pixel)
   if game.town.opening_at(place) != @just_toggled { @just_toggled = none }
@@ -93,17 +102,35 @@ task follow_map {
 fn drag_brush() {
   (place, radius) = (@pointer else return, brush_radius())
   if @tool is :brush(district) and edit @draft is some(draft) {
-    draft.layout.paint(game.town, district, place, radius, from: draft.brush, from_radius: draft.radius)
+    draft.layout.paint(
+      game.town,
+      district,
+      place,
+      radius,
+      from: draft.brush,
+      from_radius: draft.radius,
+    )
     (draft.brush, draft.radius) = (place, radius)
   }
 }
 
-pub fn point_away() { (@pointer_pixel, @just_toggled) = (none, none) }
+pub fn point_away(hand: Hand) {
+  if may_aim(hand) { (@pointer_pixel, @just_toggled) = (none, none) }
+}
 
-pub fn begin_stroke(pixel: Vec2) {
-  if @tool is not :brush(_) { return }
-  @draft = Draft { layout: game.layout, brush: viewpoint.camera.place_under(pixel), radius: brush_radius() }
-  point_at(pixel)
+// Points at a pixel, and paints nothing on the way there.
+pub fn jump_to(hand: Hand, pixel: Vec2) {
+  if edit @draft is some(draft) and draft.hand == hand {
+    (draft.brush, draft.radius) = (viewpoint.camera.place_under(pixel), brush_radius())
+  }
+
+  point_at(hand, pixel)
+}
+
+pub fn begin_stroke(hand: Hand, pixel: Vec2) {
+  if @tool is not :brush(_) or not may_aim(hand) { return }
+  @draft = Draft { hand, layout: game.layout, brush: viewpoint.camera.place_under(pixel), radius: brush_radius() }
+  point_at(hand, pixel)
 }
 
 pub fn end_stroke() {

@@ -8,7 +8,7 @@ import extra/gestures
 import ../draw/scene { Scene }
 import ../game
 import ../report { clock_text, verdict }
-import ../tools
+import ../tools { Hand }
 import ../viewpoint
 import ./help { HelpButton }
 import ./overlay { Crosshair, Labels, highlight_lines, mark_lines }
@@ -39,7 +39,7 @@ task draw_frames {
   loop {
     now = await Window.next_frame()
     graphics.resize_to_display(canvas)
-    viewpoint.resize(vec2(F32(max(canvas.client_width, 1)), F32(max(canvas.client_height, 1))))
+    fit_window(vec2(F32(max(canvas.client_width, 1)), F32(max(canvas.client_height, 1))))
     scene.show(game.town, tools.shown_layout)
     scene.draw(
       canvas,
@@ -54,28 +54,31 @@ task draw_frames {
 
 fn pixel_of(event: PointerEvent) -> Vec2 { vec2(F32(event.x), F32(event.y)) }
 
+fn hand_of(event: PointerEvent) -> Hand { :pointer(event.id) }
+
 // A drag moves the map, unless it's painting. A second finger or the right button always moves it.
 fn press(event: PointerEvent) {
-  @is_using_keys = false
   @pointers.press(event)
   if @pointers.count() == 1 and event.button == 0 {
     // A finger that rests where it lands never moves, and should get a preview too.
-    tools.point_at(pixel_of(event))
-    tools.begin_stroke(pixel_of(event))
+    tools.point_at(hand_of(event), pixel_of(event))
+    tools.begin_stroke(hand_of(event), pixel_of(event))
   } else {
     tools.cancel_stroke()
   }
+
+  @is_using_keys = tools.is_painting_by(:keys)
 }
 
 fn move(event: PointerEvent) {
-  @is_using_keys = false
+  @is_using_keys = tools.is_painting_by(:keys)
   if @pointers.move(event) is some(motion) and not tools.is_painting() { viewpoint.move(motion) }
-  tools.point_at(pixel_of(event))
+  tools.point_at(hand_of(event), pixel_of(event))
 }
 
 fn lift(event: PointerEvent) {
   if @pointers.lift(event) and event.button == 0 { tools.tap(pixel_of(event)) }
-  tools.end_stroke()
+  if tools.is_painting_by(hand_of(event)) { tools.end_stroke() }
 }
 
 // The pointer is forgotten too, or the rest of its drag would move the map.
@@ -88,14 +91,15 @@ pub fn drop_stroke() {
 fn aim_by_key() -> ignorable Vec2 {
   pixel = tools.pointer_pixel else (viewpoint.camera.window / 2)
   @is_using_keys = true
-  tools.point_at(pixel)
+  tools.point_at(:keys, pixel)
   pixel
 }
 
-task keep_aim_in_window {
-  restart on viewpoint.camera.window
-
-  if @is_using_keys { tools.point_at(viewpoint.camera.window / 2) }
+// The crosshair moves in the same step as the window, so a stroke never sees one without the other.
+fn fit_window(window: Vec2) {
+  if window == viewpoint.camera.window { return }
+  viewpoint.resize(window)
+  if @is_using_keys { tools.jump_to(:keys, window / 2) }
 }
 
 // These work as the mouse's button does, so the arrows paint while one is held.
@@ -108,7 +112,7 @@ fn press_key(event: KeyEvent) {
     aim_by_key()
   } else if is_click(event) and not event.repeat and not tools.is_painting() {
     pixel = aim_by_key()
-    tools.begin_stroke(pixel)
+    tools.begin_stroke(:keys, pixel)
     tools.tap(pixel)
   }
 }
@@ -121,7 +125,7 @@ fn lift_key(event: KeyEvent) {
 // A key that's let go elsewhere is never reported, so this ends its stroke.
 fn lose_focus() {
   tools.end_stroke()
-  if @is_using_keys { tools.point_away() }
+  if @is_using_keys { tools.point_away(:keys) }
   @is_using_keys = false
 }
 
@@ -140,9 +144,9 @@ pub view TownMap() {
       on.pointerup={lift(event)}
       on.pointercancel={
         @pointers.cancel(event)
-        tools.cancel_stroke()
+        if tools.is_painting_by(hand_of(event)) { tools.cancel_stroke() }
       }
-      on.pointerleave={tools.point_away()}
+      on.pointerleave={tools.point_away(hand_of(event))}
       on.contextmenu={event.prevent_default()}
       on.wheel.prevent={viewpoint.move(gestures.wheel(event, always_zooms: true))}
     ></canvas>
