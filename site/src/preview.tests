@@ -81,6 +81,54 @@ fn near_start_of(alley: Size, town: Town) -> Vec2 {
   from.mix(to, 0.3)
 }
 
+// A search is slow on the page, so this opens the alleys that some would find by hand. It returns
+// what each one saved.
+fn open_best_alleys(tab: BrowserTab, count: Int, town: Town, edit layout: Layout) -> List<Int> {
+  var saved = List<Int>()
+  for _ in 0..count {
+    (alley, before) =
+      (best_alley(town, layout) else panic("one helps"), doubling_back(town, layout))
+    layout.toggle(town, alley)
+    click_at(tab, near_start_of(alley, town), town: town.number)
+    saved.push(before - doubling_back(town, layout))
+  }
+
+  saved
+}
+
+test "the eleventh search opens an alley between two districts' dots" {
+  set_time_limit(5m)
+  (tab, town) = (open_town(), Town(1))
+  var layout = Layout(town)
+  tab.click("Pause")
+  expect open_best_alleys(tab, 10, town, edit layout)
+    == [276, 234, 223, 206, 205, 196, 192, 188, 188, 180]
+  search(tab)
+  expect tab.texts(css(".forecast dd"))[0] == "10,186 m−176"
+  expect tab.has_text(css(".toast"), "176 m less doubling back")
+  expect label_at(tab, vec2(543, -131))[0] == "Close this alley"
+}
+
+test "in the second town, the 15th search saves 100 m, and the 22nd is the first to find nothing" {
+  set_time_limit(10m)
+  (tab, town) = (open_town(), Town(2))
+  var layout = Layout(town)
+  for button in ["Pause", "Next town"] { tab.click(button) }
+  _ = open_best_alleys(tab, 14, town, edit layout)
+  expect_found(
+    tab,
+    town.opening_at(vec2(431, -414)) else panic("it's in a block"),
+    town,
+    edit layout,
+  )
+  expect tab.texts(css(".forecast .difference")) == ["−100"]
+  _ = open_best_alleys(tab, 5, town, edit layout)
+  expect_found(tab, best_alley(town, layout) else panic("one helps"), town, edit layout)
+  search(tab)
+  expect tab.is_visible("No alley between two odd junctions would help.")
+  expect tab.texts(css(".forecast dd")) == ["9,290 m−12", "13:24"]
+}
+
 test "a search says so if it closes one of the user's alleys" {
   set_time_limit(5m)
   (tab, town) = (open_town(), Town(1))
