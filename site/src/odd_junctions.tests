@@ -1,5 +1,5 @@
-// The white dots, the Odd column and the alleys that are worth trying all have to go by a
-// district's own streets.
+// The white dots and the Odd column have to go by a district's own streets, and the alleys that are
+// worth trying by the dots.
 import shading { Vec2, white }
 import test_tabs { BrowserTab, css }
 import ./draw/marks { marks_of }
@@ -137,13 +137,13 @@ test "however a town is laid out, the dots, the figures and the alleys to try ma
 
   plan = Plan(town, layout)
   odd = District.all.map(district => odd_by_counting(town, layout, district))
-  expect dots(town, layout) == Set.of(odd.flat_map(junctions => junctions)).keys().sorted()
+  drawn = dots(town, layout)
+  expect drawn == Set.of(odd.flat_map(junctions => junctions)).keys().sorted()
   expect Report(town, plan).scores.map(score => score.odd_junctions)
     == odd.map(junctions => junctions.size)
   for street in town.streets_of_kind(:alley) {
     alley = town.leg_along(street)
-    expect plan.would_even_out(alley)
-      == odd.any(junctions => junctions.has(alley.from) and junctions.has(alley.to))
+    expect plan.would_even_out(alley) == (drawn.has(alley.from) and drawn.has(alley.to))
   }
 }
 

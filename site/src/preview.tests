@@ -14,12 +14,12 @@ fn doubling_back(town: Town, layout: Layout) -> Int {
   Plan(town, layout).repeats().sum(leg => Int(town.streets[leg.street].meters))
 }
 
-// Of the closed alleys between two of a district's odd junctions, the one that saves the most.
+// Of the closed alleys between two odd junctions of any districts, the one that saves the most.
 fn best_alley(town: Town, layout: Layout) -> Size? {
-  odd = District.all.map(district => odd_by_counting(town, layout, district))
+  odd = District.all.flat_map(district => odd_by_counting(town, layout, district))
   alleys = town.streets_of_kind(:alley).filter(number => {
     alley = town.streets[number]
-    not layout.is_open[number] and odd.any(own => own.has(alley.from) and own.has(alley.to))
+    not layout.is_open[number] and odd.has(alley.from) and odd.has(alley.to)
   })
 
   best = try alleys.min_by(alley => doubling_back(town, layout.toggled(town, alley)))
