@@ -143,7 +143,7 @@ test "however a town is laid out, the dots, the figures and the alleys to try ma
     == odd.map(junctions => junctions.size)
   for street in town.streets_of_kind(:alley) {
     alley = town.leg_along(street)
-    expect plan.would_even_out(alley) == (drawn.has(alley.from) and drawn.has(alley.to))
+    expect plan.joins_odd_junctions(alley) == (drawn.has(alley.from) and drawn.has(alley.to))
   }
 }
 
@@ -151,7 +151,7 @@ test "an alley between two of a district's dots takes them away, even at a neigh
   town = Town(2)
   (before, alley) = (Layout(town), town.leg_along(407))
   (was, now) = (Plan(town, before), Plan(town, before.toggled(town, alley.street)))
-  expect was.would_even_out(alley)
+  expect was.tours.any(tour => tour.odd.has(alley.from) and tour.odd.has(alley.to))
   expect now.tours.sum(tour => tour.odd.size) == was.tours.sum(tour => tour.odd.size) - 2
   expect Report(town, now).doubling_back() == Report(town, was).doubling_back() - 225
 }

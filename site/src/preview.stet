@@ -94,6 +94,6 @@ pub action find_alley() {
 fn promising_alleys() -> List<Size> {
   game.town.streets_of_kind(:alley).filter(
     street => not game.layout.is_open[street]
-      and game.plan.would_even_out(game.town.leg_along(street))
+      and game.plan.joins_odd_junctions(game.town.leg_along(street))
   )
 }

@@ -138,7 +138,7 @@ fn Run.collected_by(self, district: District) -> List<Size> {
 fn Run.with_best_alley(self) -> (Layout, Int) {
   before = Report(@town, @plan).doubling_back()
   alleys =
-    @town.streets_of_kind(:alley).filter(alley => @plan.would_even_out(@town.leg_along(alley)))
+    @town.streets_of_kind(:alley).filter(alley => @plan.joins_odd_junctions(@town.leg_along(alley)))
   tried = alleys.map(alley => {
     layout = @layout.toggled(@town, alley)
     (layout, before - Report(@town, Plan(@town, layout)).doubling_back())

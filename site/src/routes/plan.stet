@@ -127,7 +127,7 @@ pub fn Plan.repeats(self) -> List<Leg> {
   @tours.flat_map(tour => tour.passes.filter(pass => pass.is_repeat).map(pass => pass.leg))
 }
 
-// Whether a street would join two junctions that are odd in the same district.
-pub fn Plan.would_even_out(self, street: Leg) -> Bool {
-  @tours.any(tour => tour.odd.has(street.from) and tour.odd.has(street.to))
+// Whether a street would join two junctions that are odd, whichever districts they're odd for.
+pub fn Plan.joins_odd_junctions(self, street: Leg) -> Bool {
+  [street.from, street.to].all(end => @tours.any(tour => tour.odd.has(end)))
 }
