@@ -1,4 +1,5 @@
 # Reviews
+Nothing below is still open. Bugs 1 to 4 are fixed, and so is the change at 6:00. The owner has kept the rest as it is, and README.md gives each as a rule or a limit.
 
 ## 2027-01-08, at 6d5b88d
 Places are in meters from the middle of town, with y growing downward. The window is 1500 by 900, and each case starts on a fresh page. All three bugs were seen in Chromium, with the software GPU.
