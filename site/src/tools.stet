@@ -129,7 +129,13 @@ pub fn jump_to(hand: Hand, pixel: Vec2) {
 
 pub fn begin_stroke(hand: Hand, pixel: Vec2) {
   if @tool is not :brush(_) or not may_aim(hand) { return }
-  @draft = Draft { hand, layout: game.layout, brush: viewpoint.camera.place_under(pixel), radius: brush_radius() }
+  @draft = Draft {
+    hand,
+    layout: game.layout,
+    brush: viewpoint.camera.place_under(pixel),
+    radius: brush_radius(),
+  }
+
   point_at(hand, pixel)
 }
 
