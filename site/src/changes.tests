@@ -169,3 +169,19 @@ test "if the dump goes to a cut-off bank at 6:00, the trucks start from there" {
   move_dump(tab, vec2(656, -581))
   expect_ending(tab, "52,653 bags cut off", "11:38")
 }
+
+test "an alley that shortens a full morning may lengthen the one that's under way" {
+  set_time_limit(5m)
+  (tab, place) = (paused_at_dawn(open_town()), vec2(1178, -208))
+  tab.click("Next town")
+  play_until(tab, 9h + 30m)
+  hover_over(tab, place, town: 2)
+  wait(250ms)
+  expect tab.texts(css(".preview > *"))[1..]
+    == ["205 m less doubling back", "Last truck done at 13:22, 7 minutes sooner"]
+  click_at(tab, place, town: 2)
+  play_to_end(tab)
+  expect banner(tab) == ["119 minutes late", "The last truck was done at 13:59."]
+  tab.click("Restart the morning")
+  expect_ending(tab, "82 minutes late", "13:22")
+}

@@ -123,3 +123,16 @@ test "clicking at random does no harm" {
   set_time_limit(5m)
   open_tab("/").run_random_steps(60)
 }
+
+test "after the hundredth town comes the first, as it starts, and Undo goes back to the hundredth" {
+  set_time_limit(10m)
+  tab = open_tab("/")
+  for button in ["Pause", "Big truck for Coral"] { tab.click(button) }
+  for _ in 0..99 { tab.click("Next town") }
+  expect tab.texts(css(".forecast dd")) == ["13,498 m", "12:32"]
+  tab.click("Next town")
+  expect tab.texts(css(".forecast dd")) == ["12,450 m", "12:34"]
+  expect tab.texts(css(".clock")) == ["6:00"] and tab.count(css(".big[aria-pressed=true]")) == 0
+  tab.click("Undo")
+  expect tab.texts(css(".forecast dd")) == ["13,498 m", "12:32"]
+}

@@ -2,7 +2,8 @@ import random
 import shading { Vec2, vec2 }
 import test_tabs { BrowserTab, becomes_true, css, wait }
 import ./helpers {
-  bag_counts, click_at, hover_over, morning_in_row, odd_by_counting, open_town, search, stroke,
+  bag_counts, click_at, hover_over, morning_in_row, odd_by_counting, open_town, paused_at_dawn,
+  search, stroke,
 }
 import ./rounds/morning { Morning }
 import ./town/layout { District, Layout }
@@ -449,4 +450,19 @@ test "whatever the tool and the town, a preview's figures are the panel's once t
       expect label[0] == "{District.all[district].label} gains {gain.with_commas()} bags"
     }
   }
+}
+
+test "an alley that was just clicked has no preview until the pointer has left it, even after Undo" {
+  set_time_limit(5m)
+  (tab, place) = (paused_at_dawn(open_town()), vec2(-190, -106))
+  at_first = label_at(tab, place)
+  expect at_first[..2] == ["Open this alley", "182 m less doubling back"]
+  click_at(tab, place)
+  tab.press("control+z")
+  wait(2s)
+  expect not tab.is_visible(css(".preview"))
+  hover_over(tab, vec2(-1300, -850))
+  expect label_at(tab, place) == at_first and tab.is_enabled("Redo")
+  tab.click("Big truck for Coral")
+  expect tab.is_disabled("Redo")
 }

@@ -4,7 +4,7 @@ import shading { Vec2, mix, vec2 }
 import test_tabs { BrowserTab, css, wait }
 import extra/gestures { Motion }
 import ./camera { Camera }
-import ./helpers { clock, first_camera, open_town }
+import ./helpers { clock, first_camera, hover_over, morning_in_row, open_town, paused_at_dawn }
 import ./rounds/morning { Morning }
 import ./rounds/progress { Progress }
 import ./routes/plan { Plan }
@@ -200,4 +200,51 @@ test "whatever holds a stroke and whatever else moves, it paints just what its r
     trail.make(move, tab, edit rng)
     expect gain(tab) == trail.gain(layout)
   }
+}
+
+test "while Space holds a stroke, a left click does nothing to it, and a right click drops it" {
+  set_time_limit(5m)
+  (tab, map) = (paused_at_dawn(open_town()), css("canvas"))
+  for key in ["3", "right", "right"] { tab.press_in(map, key) }
+  tab.key_down("space")
+  tab.press("right")
+  expect gain(tab) == ["Lime gains 1,621 bags"]
+  tab.click(map)
+  expect gain(tab) == ["Lime gains 1,621 bags"]
+  tab.right_click(map)
+  expect gain(tab).is_empty()
+  tab.key_up("space")
+  expect tab.texts(css(".forecast dd"))[0] == "12,450 m" and tab.is_disabled("Undo")
+}
+
+test "choosing another color ends a stroke, and the rest of that drag paints nothing" {
+  set_time_limit(5m)
+  tab = paused_at_dawn(open_town())
+  tab.press("3")
+  hover_over(tab, vec2(300, -600))
+  tab.pointer_down()
+  hover_over(tab, vec2(900, -600))
+  tab.press("4")
+  expect tab.texts(css(".forecast dd")) == ["14,284 m+1,834", "12:54"]
+  hover_over(tab, vec2(900, 0))
+  tab.pointer_up()
+  expect tab.texts(css(".forecast dd")) == ["14,284 m+1,834", "12:54"]
+  expect morning_in_row(tab, 2).starts_with("19,983 bags") and tab.texts(css(".done"))[3] == "12:28"
+  tab.click("Undo")
+  expect tab.is_disabled("Undo")
+}
+
+test "arrows show the crosshair on the mouse's stroke, but don't take that stroke over" {
+  set_time_limit(5m)
+  tab = paused_at_dawn(open_town())
+  tab.press("3")
+  hover_over(tab, vec2(300, -600))
+  tab.pointer_down()
+  for key in ["up", "down"] { tab.press_in(css("canvas"), key) }
+  expect tab.is_visible(css(".crosshair"))
+  before = gain(tab)
+  hover_over(tab, vec2(900, -600))
+  expect not tab.is_visible(css(".crosshair")) and gain(tab) != before
+  tab.pointer_up()
+  expect tab.is_enabled("Undo")
 }
