@@ -18,14 +18,14 @@ pub fn marks_of(
 ) -> List<Line> {
   var fresh = List<Line>(), repeated = List<Line>()
   open = plan.open_streets()
-  for (stroke, done) in morning.strokes_so_far() {
+  for (stripe, done) in morning.stripes_so_far() {
     // Paint would make a closed alley or bridge look open.
-    if not open.has(stroke.leg.street) { continue }
-    if stroke.is_repeat {
-      repeated.push(Line.along(town, stroke.leg, 5, repeat_gray.opaque()).shortened(done))
+    if not open.has(stripe.leg.street) { continue }
+    if stripe.is_repeat {
+      repeated.push(Line.along(town, stripe.leg, 5, repeat_gray.opaque()).shortened(done))
     } else {
       fresh.push(
-        Line.along(town, stroke.leg, 6, color_of(stroke.district).opaque()).shortened(done)
+        Line.along(town, stripe.leg, 6, color_of(stripe.district).opaque()).shortened(done)
       )
     }
   }

@@ -56,7 +56,7 @@ test "a finished morning shows its paint on just the streets that are open, on a
   changed = Plan(town, later)
   morning.change_plan(town, plan, changed)
   expect paint_in(marks_of(town, changed, morning)).size
-    == morning.progress.strokes.count(stroke => later.is_open[stroke.leg.street])
+    == morning.progress.stripes.count(stripe => later.is_open[stripe.leg.street])
   expect paint_in(marks_of(town, changed, morning)).all(
     line => later.open_streets(town)
       .any(leg => (line.from.mix(line.to, 0.5) - town.middle_of(leg.street)).length() < 1)

@@ -55,9 +55,9 @@ fn spot_on_curb(rank: Int, count: Int, meters: Int, seed: Int) -> Vec2 {
 
 fn sweeps_of(town: Town, morning: Morning) -> List<Sweep> {
   var sweeps = List.filled(town.streets.size, Sweep {})
-  for (stroke, done) in morning.strokes_so_far() {
-    if stroke.is_repeat { continue }
-    leg = stroke.leg
+  for (stripe, done) in morning.stripes_so_far() {
+    if stripe.is_repeat { continue }
+    leg = stripe.leg
     truck = town.junctions[leg.from].mix(town.junctions[leg.to], done)
     sweeps[leg.street] = Sweep { done, is_reversed: leg != town.leg_along(leg.street), truck }
   }

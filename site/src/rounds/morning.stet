@@ -4,7 +4,7 @@ import ../routes/tour { Tour }
 import ../town/layout { District }
 import ../town/town { Town }
 import ./bags
-import ./progress { Progress, Stroke }
+import ./progress { Progress, Stripe }
 import ./timesheet { Timesheet }
 import ./truck { Truck }
 
@@ -145,8 +145,8 @@ pub fn Morning.ended_at(self) -> Duration { @worked_until.max() else dawn }
 
 pub fn Morning.bags_left(self) -> Int { bags.total - @progress.bags.at_dump.sum() }
 
-// Each stroke of paint, with how much of it is done.
-pub fn Morning.strokes_so_far(self) -> List<(Stroke, F32)> {
-  finished = @progress.strokes.map(stroke => (stroke, F32(1)))
-  finished + @trucks.filter_map(truck => (try truck.stroke(), truck.fraction_done()))
+// Each stripe of paint, with how much of it is done.
+pub fn Morning.stripes_so_far(self) -> List<(Stripe, F32)> {
+  finished = @progress.stripes.map(stripe => (stripe, F32(1)))
+  finished + @trucks.filter_map(truck => (try truck.stripe(), truck.fraction_done()))
 }

@@ -30,8 +30,8 @@ fn capacity_of(district: District, layout: Layout) -> Int {
 }
 
 fn Morning.painted_by(self, district: District) -> List<Pass> {
-  own = @progress.strokes.filter(stroke => stroke.district == district)
-  own.map(stroke => Pass { leg: stroke.leg, is_repeat: stroke.is_repeat })
+  own = @progress.stripes.filter(stripe => stripe.district == district)
+  own.map(stripe => Pass { leg: stripe.leg, is_repeat: stripe.is_repeat })
 }
 
 test "each truck paints its whole tour in order, however often it breaks off" {
@@ -54,10 +54,10 @@ test "a truck's first pass along one of its streets is bright, and every other p
   set_time_limit(2m)
   (town, layout, plan) = each_layout()
   var driven = Set<Size>()
-  for stroke in Morning.forecast(town, plan).progress.strokes {
-    is_own = layout.district_of[stroke.leg.street] == stroke.district
-    expect stroke.is_repeat == (not is_own or driven.has(stroke.leg.street))
-    if is_own { driven.add(stroke.leg.street) }
+  for stripe in Morning.forecast(town, plan).progress.stripes {
+    is_own = layout.district_of[stripe.leg.street] == stripe.district
+    expect stripe.is_repeat == (not is_own or driven.has(stripe.leg.street))
+    if is_own { driven.add(stripe.leg.street) }
   }
 }
 
@@ -264,8 +264,8 @@ fn expect_nothing_missed(number: TownNumber, edits: [(Edit, u8)]) {
 
 fn Morning.expect_all_collected(self, town: Town, layout: Layout, plan: Plan) {
   expect @is_over()
-  collected = @progress.strokes.filter(stroke => not stroke.is_repeat)
-  streets = Set.of(collected.map(stroke => stroke.leg.street))
+  collected = @progress.stripes.filter(stripe => not stripe.is_repeat)
+  streets = Set.of(collected.map(stripe => stripe.leg.street))
   expect streets.size == collected.size
   for leg in plan.roads.streets {
     truck = @trucks[Int(layout.district_of[leg.street])]
@@ -277,8 +277,8 @@ fn Morning.expect_all_collected(self, town: Town, layout: Layout, plan: Plan) {
   // Each truck has carried just the bags of the streets that it painted brightly.
   (put_out, now) = (Progress(town).bags.on_curbs, @progress.bags)
   for k, truck in @trucks {
-    own = collected.filter(stroke => stroke.district == truck.district)
-    expect now.in_trucks[k] + now.at_dump[k] == own.sum(stroke => put_out[stroke.leg.street])
+    own = collected.filter(stripe => stripe.district == truck.district)
+    expect now.in_trucks[k] + now.at_dump[k] == own.sum(stripe => put_out[stripe.leg.street])
     expect 6h + 1ms * @timesheets[k].ms.sum() == @worked_until[k]
     expect now.in_trucks[k] == 0 or truck.task == :stranded
   }
@@ -522,7 +522,7 @@ test "in every town, a big truck that comes or goes before any truck is full cou
 
   morning.advance(24h, town, plan)
 
-  // The trucks' strokes are recorded a frame at a time, so this has the same frames.
+  // The trucks' stripes are recorded a frame at a time, so this has the same frames.
   var from_dawn = Morning(town, plan)
   for frame in [25m, 25m, 24h] { from_dawn.advance(frame, town, plan) }
   expect morning == from_dawn

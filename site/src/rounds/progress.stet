@@ -5,11 +5,11 @@ import ../town/town { Town }
 import ./bags { Bags }
 
 // The paint that a truck leaves along a street.
-pub data Stroke { leg: Leg, district: District, is_repeat: Bool }
+pub data Stripe { leg: Leg, district: District, is_repeat: Bool }
 
 // A street `is_taken` from the moment that a truck starts to collect it, so that no other truck is
 // sent there.
-pub data Progress { bags: Bags, is_taken: List<Bool>, strokes: List<Stroke> = [] }
+pub data Progress { bags: Bags, is_taken: List<Bool>, stripes: List<Stripe> = [] }
 
 pub fn Progress.new(town: Town) -> Progress {
   Progress {

@@ -129,9 +129,9 @@ test "a millisecond after 6:00, the trucks stay where they are when the dump mov
 
 // The streets that a truck has collected or is collecting, in order.
 fn Run.collected_by(self, district: District) -> List<Size> {
-  strokes = @morning.strokes_so_far().map(((stroke, _)) => stroke)
-  own = strokes.filter(stroke => stroke.district == district and not stroke.is_repeat)
-  own.map(stroke => stroke.leg.street)
+  stripes = @morning.stripes_so_far().map(((stripe, _)) => stripe)
+  own = stripes.filter(stripe => stripe.district == district and not stripe.is_repeat)
+  own.map(stripe => stripe.leg.street)
 }
 
 // The layout that Find an alley would leave, and how many meters of doubling back it would save.

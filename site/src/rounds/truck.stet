@@ -9,7 +9,7 @@ import ../routes/tour { Pass, Tour, fresh_passes, has_fresh_passes_first }
 import ../town/layout { District }
 import ../town/town { Town }
 import ./bags { Bags, Body }
-import ./progress { Progress, Stroke }
+import ./progress { Progress, Stripe }
 import ./timesheet { Timesheet }
 
 const ms_per_meter = 330
@@ -80,10 +80,10 @@ pub fn Truck.place(self, town: Town) -> Vec2 {
   town.junctions[leg.from].mix(town.junctions[leg.to], @fraction_done())
 }
 
-pub fn Truck.stroke(self) -> Stroke? {
+pub fn Truck.stripe(self) -> Stripe? {
   match @task {
-    :drive(leg, :collecting) => Stroke { leg, district: @district, is_repeat: false }
-    :drive(leg, :repeating) => Stroke { leg, district: @district, is_repeat: true }
+    :drive(leg, :collecting) => Stripe { leg, district: @district, is_repeat: false }
+    :drive(leg, :repeating) => Stripe { leg, district: @district, is_repeat: true }
     else => none
   }
 }
@@ -242,7 +242,7 @@ pub fn Truck.work(
     }
 
     if @elapsed == @duration {
-      if @stroke() is some(stroke) { progress.strokes.push(stroke) }
+      if @stripe() is some(stripe) { progress.stripes.push(stripe) }
       @begin_next_task(edit progress, town, plan)
     }
 
