@@ -5,6 +5,7 @@ import test_tabs { BrowserTab, TestColor, becomes_true, css, open_blank_tab, wai
 import ./camera { Camera }
 import ./report { clock_text }
 import ./town/layout { District, Layout }
+import ./town/ring { Ring }
 import ./town/town { Town }
 
 // What a user might leave after twenty strokes, alleys, bridges and moves of the dump.
@@ -17,13 +18,11 @@ pub fn random_layout(town: Town, seed: Int) -> Layout {
       0 => layout.move_dump(town, block)
       1 => layout.toggle(town, town.blocks[block].alleys[rng.below(2)])
       2 => layout.toggle(town, bridges[rng.below(bridges.size)])
-      else => layout.paint(
-        town,
-        District.all[rng.below(District.all.size)],
-        town.blocks[block].center,
-        F32(25 + rng.below(100)),
-        from: town.junctions[rng.below(town.junctions.size)],
-      )
+      else => {
+        (district, radius) = (District.all[rng.below(District.all.size)], F32(25 + rng.below(100)))
+        from = Ring(town.junctions[rng.below(town.junctions.size)], radius)
+        layout.paint(town, district, Ring(town.blocks[block].center, radius), from: from)
+      }
     }
   }
 
@@ -49,7 +48,7 @@ pub type Edit =
 pub fn edited(town: Town, take layout: Layout, change: Edit) -> Layout {
   (alleys, bridges) = (town.streets_of_kind(:alley), town.streets_of_kind(:bridge))
   match change {
-    :paint(district, x, y) => layout.paint(town, district, vec2(F32(x), F32(y)) * 9, 300)
+    :paint(district, x, y) => layout.paint(town, district, Ring(vec2(F32(x), F32(y)) * 9, 300))
     :alley(k) => layout.toggle(town, alleys[Int(k) % alleys.size])
     :bridge(k) => layout.toggle(town, bridges[Int(k) % bridges.size])
     :dump(k) => layout.move_dump(town, Int(k) % town.blocks.size)
@@ -74,7 +73,7 @@ pub fn random_edit(edit rng: random.Rng) -> Edit {
 pub fn scattered_layout(town: Town, district_count: Int) -> Layout {
   var layout = Layout(town), rng = random.new(town.number)
   for street in town.streets_of_kind(:road) {
-    layout.paint(town, District.all[rng.below(district_count)], town.middle_of(street), 1)
+    layout.paint(town, District.all[rng.below(district_count)], Ring(town.middle_of(street), 1))
   }
 
   layout
@@ -257,13 +256,8 @@ pub fn stroke(
   tab.pointer_down()
   hover_over(tab, to, town: town.number)
   tab.pointer_up()
-  layout.paint(
-    town,
-    district,
-    to,
-    26 * first_camera(tab, town.number).meters_per_pixel(),
-    from: from,
-  )
+  radius = 26 * first_camera(tab, town.number).meters_per_pixel()
+  layout.paint(town, district, Ring(to, radius), from: Ring(from, radius))
 }
 
 // A truck's bags and loads, and then the minutes of its five parts, from a row of the table.

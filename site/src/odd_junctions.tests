@@ -10,6 +10,7 @@ import ./report { Report, clock_text }
 import ./rounds/morning { Morning }
 import ./routes/plan { Plan }
 import ./town/layout { District, Layout }
+import ./town/ring { Ring }
 import ./town/town { Block, Town, TownNumber }
 
 // The junctions that are drawn with a white dot, in order.
@@ -34,7 +35,9 @@ fn row(tab: BrowserTab, district: District) -> List<Text> {
 }
 
 fn give(edit layout: Layout, town: Town, district: District, streets: [Size]) {
-  for street in streets { layout.paint(town, district, town.middle_of(street), 1) }
+  for street in streets {
+    layout.paint(town, district, Ring(town.middle_of(street), 1))
+  }
 }
 
 fn dump_block(town: Town) -> Block { town.blocks[Layout(town).dump] }
@@ -45,7 +48,7 @@ fn east_block(town: Town) -> Block {
 
 fn all_sky_but(town: Town, lime: [Size]) -> Layout {
   var layout = Layout(town)
-  layout.paint(town, :sky, Vec2.zero(), 5000)
+  layout.paint(town, :sky, Ring(Vec2.zero(), 5000))
   give(edit layout, town, :lime, lime)
   layout
 }

@@ -1,6 +1,6 @@
 import random
 import shading { Vec2, vec2 }
-import test_tabs { BrowserTab, becomes_true, css, wait }
+import test_tabs { BrowserTab, css, wait }
 import ./helpers {
   bag_counts, click_at, hover_over, morning_in_row, odd_by_counting, open_town, paused_at_dawn,
   search, stroke,

@@ -2,6 +2,7 @@ import shading { Vec2 }
 import ./helpers { meters_from, random_layout }
 import ./rounds/progress { Progress }
 import ./town/layout { Layout }
+import ./town/ring { Ring }
 import ./town/town { town_count }
 
 expect clock_text(6h + 5m + 59s) == "6:05"
@@ -31,7 +32,7 @@ test ending {
 test "one truck with the whole town isn't said to be done the same evening" {
   town = Town(1)
   var layout = Layout(town)
-  layout.paint(town, :sky, Vec2.zero(), 5000)
+  layout.paint(town, :sky, Ring(Vec2.zero(), 5000))
   ends_at = Report(town, Plan(town, layout)).ends_at
   expect verdict(ends_at, 0) == "1,816 minutes late"
   expect clock_text(ends_at) == "42:16"

@@ -2,6 +2,7 @@
 import shading { Vec2 }
 import ./game
 import ./town/layout { District, Layout }
+import ./town/ring { Ring }
 import ./viewpoint
 
 // The brush keeps its size on the screen, so zooming in makes it finer, down to one street.
@@ -19,28 +20,33 @@ pub type Proposal =
 // What aims a tool: the keys, or one mouse, pen or finger.
 pub type Hand = keys | pointer(id: Int)
 
-// The layout as a stroke has painted it so far, and the place and size that the brush has reached.
-data Draft { hand: Hand, layout: Layout, brush: Vec2, radius: F32 }
+// The layout as a stroke has painted it so far, and where its ring has got to.
+data Stroke { hand: Hand, district: District, layout: Layout, ring: Ring }
+
+fn Stroke.drag_to(edit self, next: Ring) {
+  @layout.paint(game.town, @district, next, from: @ring)
+  @ring = next
+}
 
 pub var tool = Tool.alley
 
 // The pointer is kept as a pixel, since the map may move under it.
 pub var pointer_pixel: Vec2? = none
 pub live pointer = @pointer_pixel.map(pixel => viewpoint.camera.place_under(pixel))
+pub live ring = @pointer_pixel.map(pixel => ring_at(pixel))
 
 // A stroke of the brush shows as it's made, but the tours are only planned again when it ends.
-var draft: Draft? = none
+var stroke: Stroke? = none
 
 // What was just opened or closed isn't offered again until the pointer has left it.
 var just_toggled: Size? = none
 
-pub live shown_layout = @draft?.layout else game.layout
-pub live brush_place = @draft?.brush
+pub live shown_layout = @stroke?.layout else game.layout
 pub live hovered_opening = opening_under_pointer()
 pub live proposal = proposal_of_tool()
 
 // A stroke has always been painted as far as the ring that's drawn.
-tested claim @draft is none or @brush_place == @pointer
+tested claim @stroke is none or @stroke?.ring == @ring
 
 fn proposal_of_tool() -> Proposal? {
   match @tool {
@@ -49,7 +55,7 @@ fn proposal_of_tool() -> Proposal? {
       block = try game.town.block_at(try @pointer)
       if block == game.layout.dump { none } else { :dump(block) }
     }
-    :brush(district) => :stroke(district, (try @draft).layout)
+    :brush(district) => :stroke(district, (try @stroke).layout)
   }
 }
 
@@ -70,16 +76,19 @@ fn opening_under_pointer() -> Size? {
   if street != @just_toggled and game.layout.can_toggle(game.town, street) { street } else { none }
 }
 
-pub fn brush_radius() -> F32 { max(brush_pixels * viewpoint.camera.meters_per_pixel(), 25) }
+fn ring_at(pixel: Vec2) -> Ring {
+  camera = viewpoint.camera
+  Ring(camera.place_under(pixel), max(brush_pixels * camera.meters_per_pixel(), 25))
+}
 
 pub fn choose(chosen: Tool) {
   end_stroke()
   @tool = chosen
 }
 
-pub fn is_painting() -> Bool { @draft is not none }
+pub fn is_painting() -> Bool { @stroke is not none }
 
-pub fn is_painting_by(hand: Hand) -> Bool { @draft?.hand == hand }
+pub fn is_painting_by(hand: Hand) -> Bool { @stroke?.hand == hand }
 
 // While one hand holds a stroke, no other can aim.
 fn may_aim(hand: Hand) -> Bool { not is_painting() or is_painting_by(hand) }
@@ -100,18 +109,7 @@ task follow_map {
 }
 
 fn drag_brush() {
-  (place, radius) = (@pointer else return, brush_radius())
-  if @tool is :brush(district) and edit @draft is some(draft) {
-    draft.layout.paint(
-      game.town,
-      district,
-      place,
-      radius,
-      from: draft.brush,
-      from_radius: draft.radius,
-    )
-    (draft.brush, draft.radius) = (place, radius)
-  }
+  if @ring is some(ring) and edit @stroke is some(stroke) { stroke.drag_to(ring) }
 }
 
 pub fn point_away(hand: Hand) {
@@ -120,30 +118,22 @@ pub fn point_away(hand: Hand) {
 
 // Points at a pixel, and paints nothing on the way there.
 pub fn jump_to(hand: Hand, pixel: Vec2) {
-  if edit @draft is some(draft) and draft.hand == hand {
-    (draft.brush, draft.radius) = (viewpoint.camera.place_under(pixel), brush_radius())
-  }
-
+  if edit @stroke is some(stroke) and stroke.hand == hand { stroke.ring = ring_at(pixel) }
   point_at(hand, pixel)
 }
 
 pub fn begin_stroke(hand: Hand, pixel: Vec2) {
-  if @tool is not :brush(_) or not may_aim(hand) { return }
-  @draft = Draft {
-    hand,
-    layout: game.layout,
-    brush: viewpoint.camera.place_under(pixel),
-    radius: brush_radius(),
-  }
-
+  :brush(district) = @tool else return
+  if not may_aim(hand) { return }
+  @stroke = Stroke { hand, district, layout: game.layout, ring: ring_at(pixel) }
   point_at(hand, pixel)
 }
 
 pub fn end_stroke() {
-  if @draft.take() is some(draft) { game.change_layout(draft.layout) }
+  if @stroke.take() is some(stroke) { game.change_layout(stroke.layout) }
 }
 
-pub fn cancel_stroke() { @draft = none }
+pub fn cancel_stroke() { @stroke = none }
 
 // A stroke paints on a copy of the layout, which would replace whatever changed meanwhile. So these
 // end it first.

@@ -176,7 +176,7 @@ test "however a stroke winds, it paints what its straight parts would" {
     tab.pointer_down()
     for k in 1..path.size {
       hover_over(tab, path[k])
-      layout.paint(town, district, path[k], radius, from: path[k - 1])
+      layout.paint(town, district, Ring(path[k], radius), from: Ring(path[k - 1], radius))
     }
 
     tab.pointer_up()

@@ -1,8 +1,9 @@
 // What's drawn over the town to show what a tool would do, or has just done.
 import math { tau }
-import shading { Rgb, Vec2, direction, srgb, white }
+import shading { Rgb, direction, srgb, white }
 import ../routes/change { Change }
 import ../town/layout { District, Layout }
+import ../town/ring { Ring }
 import ../town/town { Town }
 import ./lines { Line }
 import ./streets { color_of }
@@ -67,14 +68,15 @@ fn tag_beside(town: Town, street: Size, aside: F32, others: [Size], color: Rgb) 
   none
 }
 
-pub fn of_brush(center: Vec2, radius: F32, district: District) -> List<Line> {
+pub fn of_brush(ring: Ring, district: District) -> List<Line> {
+  Ring { center, radius } = ring
   rim = List.filled_by(37, k => center + direction(F32(k) * tau / 36) * radius)
-  ring = List.filled_by(36, k => Line {
+  outline = List.filled_by(36, k => Line {
     from: rim[k],
     to: rim[k + 1],
     radius: radius / 26,
     color: white.opaque(),
   })
 
-  ring + [Line.disc(center, radius, color_of(district).with_alpha(0.25))]
+  outline + [Line.disc(center, radius, color_of(district).with_alpha(0.25))]
 }

@@ -1,3 +1,4 @@
+import shading { Vec2 }
 import ../helpers { random_layout }
 import ../rounds/morning { Morning }
 import ../routes/plan { Plan }
@@ -80,10 +81,10 @@ test "the brush paints each open street whose middle is inside its ring, and no 
   town = Town(each(1..=town_count))
   before = random_layout(town, town.number)
   (center, radius) = (town.blocks[town.number].center, F32(25 + town.number * 3))
-  ring = of_brush(center, radius, :lime).filter(line => line.color == white.opaque())
+  ring = of_brush(Ring(center, radius), :lime).filter(line => line.color == white.opaque())
   reach = (ring[0].from - center).length()
   var layout = copy before
-  layout.paint(town, :lime, center, radius)
+  layout.paint(town, :lime, Ring(center, radius))
   for street, district in before.district_of {
     is_under = before.is_open[street] and (town.middle_of(street) - center).length() <= reach
     expect layout.district_of[street] == if is_under { :lime } else { district }

@@ -1,5 +1,6 @@
 import ../helpers { random_layout }
 import ../town/layout { Layout }
+import ../town/ring { Ring }
 
 test "closing an alley takes its paint away, while the morning is under way" {
   town = Town(1)
@@ -76,7 +77,7 @@ test "a truck's dotted line outlasts a change that doesn't concern it" {
   before = Plan(town, layout)
   var morning = Morning(town, before)
   dotted = detours(town, morning)
-  layout.paint(town, :lime, town.blocks[layout.dump].center, 100)
+  layout.paint(town, :lime, Ring(town.blocks[layout.dump].center, 100))
   morning.change_plan(town, before, Plan(town, layout))
   expect dotted.size > 2 and detours(town, morning).size == dotted.size
 }

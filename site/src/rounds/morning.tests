@@ -4,6 +4,7 @@ import ../helpers { Edit, edited, meters_from, random_edit, random_layout, with_
 import ../report { clock_text }
 import ../routes/tour { Pass }
 import ../town/layout { Layout }
+import ../town/ring { Ring }
 import ../town/town { TownNumber, town_count }
 import ./truck { Task }
 
@@ -393,7 +394,7 @@ test "in every town, whatever is changed, a truck that has broken off tips befor
   for step in 0..1000 {
     if step is 0 | 6 | 12 {
       layout = edited(town, layout, random_edit(edit rng))
-      layout.paint(town, District.all[k], morning.trucks[k].place(town), F32(rng.below(200)))
+      layout.paint(town, District.all[k], Ring(morning.trucks[k].place(town), F32(rng.below(200))))
       before = replace(edit plan, Plan(town, layout))
       morning.change_plan(town, before, plan)
     }
@@ -430,7 +431,7 @@ test "in every town, whatever is changed, a truck that has begun to tip collects
         layout,
         if step == 0 { :dump(u16(rng.below(1000))) } else { random_edit(edit rng) },
       )
-      layout.paint(town, District.all[k], morning.trucks[k].place(town), F32(rng.below(1000)))
+      layout.paint(town, District.all[k], Ring(morning.trucks[k].place(town), F32(rng.below(1000))))
       layout.toggle_big_truck(District.all[rng.below(6)])
       before = replace(edit plan, Plan(town, layout))
       morning.change_plan(town, before, plan)
@@ -488,7 +489,7 @@ test "a truck that's done sets out from where it's parked, once it's given a wai
   morning.advance(1m, town, plan)
   street = morning.trucks[0].ahead.last_where(pass => not pass.is_repeat)?.leg.street
     else panic("Coral isn't done")
-  layout.paint(town, :rose, town.middle_of(street), 1)
+  layout.paint(town, :rose, Ring(town.middle_of(street), 1))
   painted = Plan(town, layout)
   morning.change_plan(town, plan, painted)
   expect morning.trucks[rose].task is :drive(leg, :to_tour) and leg.from == old_gate

@@ -2,6 +2,7 @@ import random
 import shading { Vec2 }
 import ../helpers { meters_from, scattered_layout }
 import ../town/layout { District, Layout }
+import ../town/ring { Ring }
 import ../town/town { Town, town_count }
 import ./legs { reached_from }
 import ./plan { Plan }
@@ -136,7 +137,7 @@ test "in every town, a connected district doubles back as little as it can" {
   town = Town(each(1..=town_count))
   var layout = Layout(town), connected = 0
   is_one_district = town.number % 10 == 0 and each(false, true)
-  if is_one_district { layout.paint(town, :sky, Vec2.zero(), 5000) }
+  if is_one_district { layout.paint(town, :sky, Ring(Vec2.zero(), 5000)) }
   plan = Plan(town, layout)
   for district in District.all {
     own = plan.roads.streets.filter(leg => layout.district_of[leg.street] == district)

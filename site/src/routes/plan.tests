@@ -1,5 +1,6 @@
 import shading { Vec2 }
 import ../helpers { random_layout, scattered_layout }
+import ../town/ring { Ring }
 import ../town/town { town_count }
 
 fn Plan.fresh_streets(self) -> List<Size> {
@@ -19,7 +20,7 @@ test "between them, the tours collect each open street of every town once" {
 test "one truck can have the whole town" {
   town = Town(1)
   var layout = Layout(town)
-  layout.paint(town, :sky, Vec2.zero(), 5000)
+  layout.paint(town, :sky, Ring(Vec2.zero(), 5000))
   plan = Plan(town, layout)
   expect plan.fresh_streets().size == layout.open_streets(town).size
   expect District.all.filter(district => not plan.tour(district).passes.is_empty()) == [:sky]
@@ -28,13 +29,13 @@ test "one truck can have the whole town" {
 test "a district of one block has no doubling back until an alley makes two corners odd" {
   town = Town(1)
   var layout = Layout(town)
-  layout.paint(town, :sky, Vec2.zero(), 5000)
-  for street in 0..4 { layout.paint(town, :lime, town.middle_of(street), 1) }
+  layout.paint(town, :sky, Ring(Vec2.zero(), 5000))
+  for street in 0..4 { layout.paint(town, :lime, Ring(town.middle_of(street), 1)) }
   expect Plan(town, layout).doubling_back(town, :lime) == 0
 
   alley = town.blocks[0].alleys[0]
   layout.toggle(town, alley)
-  layout.paint(town, :lime, town.middle_of(alley), 1)
+  layout.paint(town, :lime, Ring(town.middle_of(alley), 1))
   expect Plan(town, layout).doubling_back(town, :lime) == town.streets[alley].meters
 }
 

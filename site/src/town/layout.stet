@@ -1,7 +1,7 @@
 // What the user decides: which truck has each street, what's open, where the dump is, and who has
 // the big truck.
-import shading { Vec2, saturate }
 import ../routes/legs { Leg, reached_from }
+import ./ring { Ring }
 import ./town { Town }
 
 // Each district has one truck, and they share a color.
@@ -91,41 +91,14 @@ pub fn Layout.dump_gate(self, town: Town) -> Size {
     else panic("a block has corners")
 }
 
-// Gives a district each open street whose middle is under the brush, or on its way here. If the map
-// has zoomed, the brush has grown or shrunk evenly along the way.
-pub fn Layout.paint(
-  edit self,
-  town: Town,
-  district: District,
-  brush: Vec2,
-  radius: F32,
-  from: Vec2? = none,
-  from_radius: F32? = none,
-) {
-  (start, start_radius) = (from else brush, from_radius else radius)
+// Gives a district each open street whose middle is under the ring, or was on its way here.
+pub fn Layout.paint(edit self, town: Town, district: District, ring: Ring, from: Ring? = none) {
+  start = from else ring
   for street, is_open in @is_open {
-    if is_open and is_swept(town.middle_of(street) - start, brush - start, start_radius, radius) {
+    if is_open and start.passes_over(town.middle_of(street), ring) {
       @district_of[street] = district
     }
   }
-}
-
-// Whether a ring passes over a place, as it goes from the origin to `end` and changes its radius.
-fn is_swept(place: Vec2, end: Vec2, start_radius: F32, end_radius: F32) -> Bool {
-  growth = end_radius - start_radius
-  outrun = end.length_squared() - growth * growth
-
-  // This is how far along it covers the place best. If it moves no more than it grows or shrinks,
-  // the larger end covers all the rest.
-  best = if outrun > 0 {
-    saturate((place.dot(end) + start_radius * growth) / outrun)
-  } else if growth > 0 {
-    F32(1)
-  } else {
-    F32(0)
-  }
-
-  (place - end * best).length() <= start_radius + growth * best
 }
 
 pub fn Layout.can_toggle(self, town: Town, street: Size) -> Bool {

@@ -6,7 +6,7 @@ test "painting changes the streets under the brush, and no others" {
   before = Layout(town)
   expect before.district_of[0] != :lime
   var layout = copy before
-  layout.paint(town, :lime, town.middle_of(0), 10)
+  layout.paint(town, :lime, Ring(town.middle_of(0), 10))
   expect layout.district_of[0] == :lime and layout.district_of[1..] == before.district_of[1..]
 }
 
@@ -34,7 +34,7 @@ test "a new alley joins the district around it" {
   town = Town(1)
   var layout = Layout(town)
   block = town.blocks[40]
-  layout.paint(town, :violet, block.center, 200)
+  layout.paint(town, :violet, Ring(block.center, 200))
   layout.toggle(town, block.alleys[0])
   expect layout.district_of[block.alleys[0]] == :violet
 }

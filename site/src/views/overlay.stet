@@ -35,8 +35,7 @@ fn cursor_lines() -> List<Line> {
     }
     :brush(district) => {
       tags = highlights.of_districts(game.town, tools.shown_layout)
-      center = tools.pointer else return tags
-      tags + highlights.of_brush(center, tools.brush_radius(), district)
+      tags + highlights.of_brush(tools.ring else return tags, district)
     }
   }
 }

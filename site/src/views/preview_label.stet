@@ -1,6 +1,6 @@
 // The label that says what a change would do.
 import icons { Icon }
-import shading { Vec2, vec2 }
+import shading { Vec2 }
 import ../game
 import ../placement { Area, place_label }
 import ../preview { Preview }
@@ -52,8 +52,8 @@ fn outline_of(proposal: Proposal) -> List<Vec2>? {
     }
     :dump(block) => game.town.blocks[block].corners.map(corner => game.town.junctions[corner])
     :stroke(_, _) => {
-      (brush, reach) = (try tools.brush_place, vec2(1, 1) * tools.brush_radius())
-      [brush - reach, brush + reach]
+      ring = try tools.ring
+      [ring.center - ring.radius, ring.center + ring.radius]
     }
   }
 }

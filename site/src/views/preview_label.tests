@@ -1,4 +1,5 @@
-import test_tabs { BoundingBox, BrowserTab, css, wait }
+import shading { vec2 }
+import test_tabs { BrowserTab, css, wait }
 import ../helpers { first_camera, open_town }
 import ../town/town { Town }
 
