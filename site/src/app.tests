@@ -1,7 +1,7 @@
 import shading { vec2 }
-import test_tabs { BrowserTab, css, open_tab, wait }
+import test_tabs { css, open_tab, wait }
 import ./helpers {
-  bag_counts, color_at, count_along, draw_frame, finish_morning, is_asphalt, is_water, is_close,
+  bag_counts, color_at, count_along, draw_frame, finish_morning, is_asphalt, is_close, is_water,
   open_town, pixel_over,
 }
 import ./report { clock_text }

@@ -1,10 +1,10 @@
 // What the keyboard can do.
 import widgets/shortcuts { Command }
 import ./game
+import ./input
 import ./preview
 import ./tools { Tool }
 import ./town/layout { District }
-import ./views/map { drop_stroke }
 
 pub type Order = choose(Tool) | drop_stroke | find_alley | pause | restart | undo | redo
 
@@ -30,7 +30,7 @@ pub fn all_commands() -> List<Command<Order>> {
 pub fn carry_out(order: Order) {
   match order {
     :choose(tool) => tools.choose(tool)
-    :drop_stroke => drop_stroke()
+    :drop_stroke => input.drop_stroke()
     :find_alley => preview.find_alley()
     :pause => game.toggle_pause()
     :restart => game.restart_morning()

@@ -1,6 +1,7 @@
 // The tools with which the user changes the town.
 import shading { Vec2 }
 import ./game
+import ./hands { Act, Aimer, Hand }
 import ./town/layout { District, Layout }
 import ./town/ring { Ring }
 import ./viewpoint
@@ -17,11 +18,8 @@ pub type Proposal =
   | dump(block: Size)
   | stroke(district: District, painted: Layout)
 
-// What aims a tool: the keys, or one mouse, pen or finger.
-pub type Hand = keys | pointer(id: Int)
-
 // The layout as a stroke has painted it so far, and where its ring has got to.
-data Stroke { hand: Hand, district: District, layout: Layout, ring: Ring }
+data Stroke { district: District, layout: Layout, ring: Ring }
 
 fn Stroke.drag_to(edit self, next: Ring) {
   @layout.paint(game.town, @district, next, from: @ring)
@@ -29,6 +27,9 @@ fn Stroke.drag_to(edit self, next: Ring) {
 }
 
 pub var tool = Tool.alley
+
+var aimer = Aimer.nobody
+pub live is_using_keys = @aimer.is_using_keys()
 
 // The pointer is kept as a pixel, since the map may move under it.
 pub var pointer_pixel: Vec2? = none
@@ -88,17 +89,33 @@ pub fn choose(chosen: Tool) {
 
 pub fn is_painting() -> Bool { @stroke is not none }
 
-pub fn is_painting_by(hand: Hand) -> Bool { @stroke?.hand == hand }
+pub fn may(hand: Hand, act: Act) -> Bool { @aimer.allows(hand, act, is_painting()) }
 
-// While one hand holds a stroke, no other can aim.
-fn may_aim(hand: Hand) -> Bool { not is_painting() or is_painting_by(hand) }
+fn note_use_of(hand: Hand) { @aimer = @aimer.after_use_of(hand, is_painting()) }
 
 pub fn point_at(hand: Hand, pixel: Vec2) {
-  if not may_aim(hand) { return }
+  note_use_of(hand)
+  if not may(hand, :aim) { return }
   @pointer_pixel = pixel
   place = viewpoint.camera.place_under(pixel)
   if game.town.opening_at(place) != @just_toggled { @just_toggled = none }
   drag_brush()
+}
+
+// Points at a pixel, and paints nothing on the way there.
+pub fn jump_to(hand: Hand, pixel: Vec2) {
+  if may(hand, :aim) and edit @stroke is some(stroke) { stroke.ring = ring_at(pixel) }
+  point_at(hand, pixel)
+}
+
+pub fn point_away(hand: Hand) {
+  if may(hand, :aim) { (@pointer_pixel, @just_toggled) = (none, none) }
+}
+
+pub fn put_keys_away() {
+  if not @is_using_keys { return }
+  point_away(:keys)
+  @aimer = :nobody
 }
 
 // The map may move under a pointer that's at rest.
@@ -112,21 +129,20 @@ fn drag_brush() {
   if @ring is some(ring) and edit @stroke is some(stroke) { stroke.drag_to(ring) }
 }
 
-pub fn point_away(hand: Hand) {
-  if may_aim(hand) { (@pointer_pixel, @just_toggled) = (none, none) }
+// Begins a stroke, if a color is chosen. It points with any tool, since a finger that rests where
+// it lands never moves, and should get a preview too.
+pub fn press(hand: Hand, pixel: Vec2) {
+  point_at(hand, pixel)
+  if @tool is :brush(district) and may(hand, :press) {
+    @stroke = Stroke { district, layout: game.layout, ring: ring_at(pixel) }
+    drag_brush()
+  }
 }
 
-// Points at a pixel, and paints nothing on the way there.
-pub fn jump_to(hand: Hand, pixel: Vec2) {
-  if edit @stroke is some(stroke) and stroke.hand == hand { stroke.ring = ring_at(pixel) }
-  point_at(hand, pixel)
-}
-
-pub fn begin_stroke(hand: Hand, pixel: Vec2) {
-  :brush(district) = @tool else return
-  if not may_aim(hand) { return }
-  @stroke = Stroke { hand, district, layout: game.layout, ring: ring_at(pixel) }
-  point_at(hand, pixel)
+// A hand that's pressed to move the map drops any stroke, whoever holds it.
+pub fn interrupt(hand: Hand) {
+  cancel_stroke()
+  note_use_of(hand)
 }
 
 pub fn end_stroke() {

@@ -10,7 +10,7 @@ table hint_for(tool: Tool) -> Str {
   :brush(_) => "Tags show whose each street is. Drag over streets to give them to this truck. Zoom in for a finer brush."
 }
 
-pub view Toolbar(is_using_keys: Bool) {
+pub view Toolbar() {
   <div class="toolbar">
     <div role="group" aria-label="Tools">
       <button class="ghost" aria-pressed={tools.tool == :alley} on.click={tools.choose(:alley)}>
@@ -30,6 +30,6 @@ pub view Toolbar(is_using_keys: Bool) {
       }
     </div>
     <p>{hint_for(tools.tool)}</p>
-    if is_using_keys { <p>{map_keys}</p> }
+    if tools.is_using_keys { <p>{map_keys}</p> }
   </div>
 }
