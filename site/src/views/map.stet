@@ -1,61 +1,22 @@
-// The map: it finds a GPU, draws the town on each frame, and has its markup.
+// The map: its canvas, and what lies over it.
 import browser
-import gpu
-import graphics
 import icons { Icon }
-import shading { vec2 }
-import ../draw/scene { Scene }
 import ../game
 import ../input
 import ../report { clock_text, verdict }
 import ../tools
 import ../viewpoint
+import ./frames
 import ./help { HelpButton }
-import ./overlay { Crosshair, Labels, highlight_lines, mark_lines }
+import ./overlay { Crosshair, Labels }
 import ./toolbar { Toolbar }
-
-var screen: HTMLCanvasElement? = none
-var has_gpu: Bool? = none
-
-// A browser may take its GPU away, as after a long sleep, and then have none for a while.
-task find_gpu {
-  loop {
-    @has_gpu = await gpu.start()
-    if @has_gpu == true {
-      await gpu.lost()
-      @has_gpu = none
-    }
-
-    await sleep(2s)
-  }
-}
-
-task draw_frames {
-  run while @has_gpu == true and @screen is some(canvas)
-
-  var scene = Scene(game.town, game.layout)
-  loop {
-    now = await Window.next_frame()
-    graphics.resize_to_display(canvas)
-    input.fit_window(vec2(F32(max(canvas.client_width, 1)), F32(max(canvas.client_height, 1))))
-    scene.show(game.town, tools.shown_layout)
-    scene.draw(
-      canvas,
-      viewpoint.camera,
-      game.morning,
-      mark_lines(),
-      highlight_lines(),
-      F32(now / 1000.0),
-    )
-  }
-}
 
 pub view TownMap() {
   <div class="map">
     <canvas
       role="img"
       aria-label="A map of an island town, where six garbage trucks paint the streets that they collect"
-      on.mount={@screen = element}
+      on.mount={frames.draw_on(element)}
       tabindex="0"
       on.keydown={input.press_key(event)}
       on.keyup={input.lift_key(event)}
@@ -82,7 +43,11 @@ pub view TownMap() {
       </button>
       <HelpButton/>
     </div>
-    if @has_gpu == false { <p class="banner">"This page needs WebGPU."</p> } else { <Outcome/> }
+    if frames.has_gpu == false {
+      <p class="banner">"This page needs WebGPU."</p>
+    } else {
+      <Outcome/>
+    }
   </div>
 }
 
