@@ -43,20 +43,27 @@ var stroke: Stroke? = none
 var just_toggled: Size? = none
 
 pub live shown_layout = @stroke?.layout else game.layout
-pub live hovered_opening = opening_under_pointer()
 pub live proposal = proposal_of_tool()
 
 // A stroke has always been painted as far as the ring that's drawn.
 tested claim @stroke is none or @stroke?.ring == @ring
 
 fn proposal_of_tool() -> Proposal? {
+  if @stroke is some(stroke) { return :stroke(stroke.district, stroke.layout) }
+  match try proposal_at(try @pointer) {
+    :opening(street) if street == @just_toggled => none
+    :opening(street) if not game.layout.can_toggle(game.town, street) => none
+    :dump(block) if block == game.layout.dump => none
+    click => click
+  }
+}
+
+// What a click on a place asks for, even if that would change nothing.
+fn proposal_at(place: Vec2) -> Proposal? {
   match @tool {
-    :alley => :opening(try @hovered_opening)
-    :dump => {
-      block = try game.town.block_at(try @pointer)
-      if block == game.layout.dump { none } else { :dump(block) }
-    }
-    :brush(district) => :stroke(district, (try @stroke).layout)
+    :alley => :opening(try game.town.opening_at(place))
+    :dump => :dump(try game.town.block_at(place))
+    :brush(_) => none
   }
 }
 
@@ -69,12 +76,6 @@ pub fn layout_after(proposed: Proposal) -> Layout {
   }
 
   layout
-}
-
-fn opening_under_pointer() -> Size? {
-  if @tool != :alley { return none }
-  street = try game.town.opening_at(try @pointer)
-  if street != @just_toggled and game.layout.can_toggle(game.town, street) { street } else { none }
 }
 
 fn ring_at(pixel: Vec2) -> Ring {
@@ -129,6 +130,12 @@ fn drag_brush() {
   if @ring is some(ring) and edit @stroke is some(stroke) { stroke.drag_to(ring) }
 }
 
+pub fn tap(pixel: Vec2) {
+  place = viewpoint.camera.place_under(pixel)
+  if @tool == :alley { @just_toggled = game.town.opening_at(place) }
+  if proposal_at(place) is some(click) { game.change_layout(layout_after(click)) }
+}
+
 // Begins a stroke, if a color is chosen. It points with any tool, since a finger that rests where
 // it lands never moves, and should get a preview too.
 pub fn press(hand: Hand, pixel: Vec2) {
@@ -173,18 +180,4 @@ pub fn toggle_big_truck(district: District) {
   var layout = copy game.layout
   layout.toggle_big_truck(district)
   game.change_layout(layout)
-}
-
-pub fn tap(pixel: Vec2) {
-  place = viewpoint.camera.place_under(pixel)
-  proposed: Proposal = match @tool {
-    :alley => {
-      @just_toggled = game.town.opening_at(place)
-      :opening(@just_toggled else return)
-    }
-    :dump => :dump(game.town.block_at(place) else return)
-    :brush(_) => return
-  }
-
-  game.change_layout(layout_after(proposed))
 }

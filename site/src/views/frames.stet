@@ -71,7 +71,10 @@ fn highlight_lines() -> List<Line> {
 
 fn cursor_lines() -> List<Line> {
   match tools.tool {
-    :alley => highlights.of_streets(game.town, [tools.hovered_opening else return []])
+    :alley => {
+      some(:opening(street)) = tools.proposal else return []
+      highlights.of_streets(game.town, [street])
+    }
     :dump => {
       block = game.town.block_at(tools.pointer else return []) else return []
       highlights.of_streets(game.town, game.town.blocks[block].roads)
