@@ -1,34 +1,34 @@
 import ../helpers { random_layout }
+import ../testing/run { Run }
 import ../town/layout { Layout }
 import ../town/ring { Ring }
+
+fn Run.marks(self) -> List<Line> { marks_of(@town, @plan, @morning) }
+
+fn is_along(line: Line, street: Size, town: Town) -> Bool {
+  (line.from.mix(line.to, 0.5) - town.middle_of(street)).length() < 1
+}
 
 test "closing an alley takes its paint away, while the morning is under way" {
   town = Town(1)
   alley = town.blocks[40].alleys[0]
   (closed, open) = (Layout(town), Layout(town).toggled(town, alley))
-  plan = Plan(town, open)
-  var morning = Morning(town, plan)
-  morning.advance(Morning.forecast(town, plan).clock - morning.clock - 1ms, town, plan)
+  var run = Run.laid_out(town, open)
+  run.play(run.forecast().clock - run.morning.clock - 1ms)
   for (layout, is_painted) in [(open, true), (closed, false)] {
-    changed = Plan(town, layout)
-    morning.change_plan(town, plan, changed)
-    marks = marks_of(town, changed, morning)
-    expect is_painted
-      == marks.any(line => (line.from.mix(line.to, 0.5) - town.middle_of(alley)).length() < 1)
+    run.change_to(layout)
+    expect is_painted == run.marks().any(line => is_along(line, alley, town))
   }
 }
 
 test "paint that went with a closed alley doesn't come back when the morning ends" {
   town = Town(1)
   alley = town.blocks[40].alleys[0]
-  (closed, open) = (Layout(town), Layout(town).toggled(town, alley))
-  (before, plan) = (Plan(town, open), Plan(town, closed))
-  var morning = Morning(town, before)
-  while not morning.progress.is_taken[alley] { morning.advance(1m, town, before) }
-  morning.change_plan(town, before, plan)
-  morning.advance(24h, town, plan)
-  marks = marks_of(town, plan, morning)
-  expect not marks.any(line => (line.from.mix(line.to, 0.5) - town.middle_of(alley)).length() < 1)
+  var run = Run.laid_out(town, Layout(town).toggled(town, alley))
+  while not run.morning.progress.is_taken[alley] { run.play(1m) }
+  run.change_to(Layout(town))
+  run.play(24h)
+  expect not run.marks().any(line => is_along(line, alley, town))
 }
 
 test "a finished morning shows its paint on just the streets that are open, on any layout" {
@@ -36,14 +36,12 @@ test "a finished morning shows its paint on just the streets that are open, on a
   town = Town(each(1..=20))
   var layout = Layout(town)
   for block in town.blocks[..40] { layout.toggle(town, block.alleys[0]) }
-  at_dawn = Plan(town, layout)
-  var morning = Morning(town, at_dawn)
-  morning.advance(4h, town, at_dawn)
+  var run = Run.laid_out(town, layout)
+  run.play(4h)
   for block in town.blocks[..20] { layout.toggle(town, block.alleys[0]) }
-  plan = Plan(town, layout)
-  morning.change_plan(town, at_dawn, plan)
-  morning.advance(24h, town, plan)
-  marks = marks_of(town, plan, morning)
+  run.change_to(layout)
+  run.play(24h)
+  marks = run.marks()
   for street in town.streets_of_kind(:alley) {
     (from, to) = town.ends_of(street)
     expect layout.is_open[street] == marks.any(
@@ -54,17 +52,14 @@ test "a finished morning shows its paint on just the streets that are open, on a
   }
 
   later = random_layout(town, town.number)
-  changed = Plan(town, later)
-  morning.change_plan(town, plan, changed)
-  expect paint_in(marks_of(town, changed, morning)).size
-    == morning.progress.stripes.count(stripe => later.is_open[stripe.leg.street])
-  expect paint_in(marks_of(town, changed, morning)).all(
-    line => later.open_streets(town)
-      .any(leg => (line.from.mix(line.to, 0.5) - town.middle_of(leg.street)).length() < 1)
-  )
+  run.change_to(later)
+  paint = paint_in(run.marks())
+  expect paint.size
+    == run.morning.progress.stripes.count(stripe => later.is_open[stripe.leg.street])
+  expect paint.all(line => later.open_streets(town).any(leg => is_along(line, leg.street, town)))
 
-  morning.change_plan(town, changed, plan)
-  expect marks_of(town, plan, morning) == marks
+  run.change_to(layout)
+  expect run.marks() == marks
 }
 
 fn paint_in(marks: [Line]) -> List<Line> {
@@ -72,12 +67,8 @@ fn paint_in(marks: [Line]) -> List<Line> {
 }
 
 test "a truck's dotted line outlasts a change that doesn't concern it" {
-  town = Town(1)
-  var layout = Layout(town)
-  before = Plan(town, layout)
-  var morning = Morning(town, before)
-  dotted = detours(town, morning)
-  layout.paint(town, :lime, Ring(town.blocks[layout.dump].center, 100))
-  morning.change_plan(town, before, Plan(town, layout))
-  expect dotted.size > 2 and detours(town, morning).size == dotted.size
+  var run = Run(1)
+  dotted = detours(run.town, run.morning)
+  run.paint(:lime, Ring(run.town.blocks[run.layout.dump].center, 100))
+  expect dotted.size > 2 and detours(run.town, run.morning).size == dotted.size
 }

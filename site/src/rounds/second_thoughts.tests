@@ -4,31 +4,11 @@ import ../helpers { Edit, edited, random_edit }
 import ../report { Report }
 import ../routes/plan { Plan }
 import ../routes/tour { Tour }
+import ../testing/run { Run }
 import ../town/layout { District, Layout }
-import ../town/town { Town, TownNumber, town_count }
+import ../town/town { town_count }
 import ./morning { Morning }
 import ./progress { Progress }
-
-// A morning, with the layout and the plan that the page would have beside it.
-data Run { town: Town, layout: Layout, plan: Plan, morning: Morning }
-
-fn Run.new(number: TownNumber) -> Run {
-  town = Town(number)
-  layout = Layout(town)
-  plan = Plan(town, layout)
-  morning = Morning(town, plan)
-  Run { town, layout, plan, morning }
-}
-
-fn Run.change_to(edit self, layout: Layout) {
-  @layout = layout
-  before = replace(edit @plan, Plan(@town, layout))
-  @morning.change_plan(@town, before, @plan)
-}
-
-fn Run.change(edit self, change: Edit) { @change_to(edited(@town, @layout, change)) }
-
-fn Run.play(edit self, time: Duration) { @morning.advance(time, @town, @plan) }
 
 // Plays until some truck is part of the way through tipping, or none will be.
 fn Run.play_until_tipping(edit self) {
@@ -46,7 +26,7 @@ test "in the second town, each kind of change can be tried for free, even while 
   expect run.layout != at_first
   run.change_to(at_first)
   run.play(24h)
-  expect run.morning.worked_until == Morning.forecast(run.town, run.plan).worked_until
+  expect run.morning.worked_until == run.forecast().worked_until
 }
 
 test "a change that's taken back by hand costs nothing, even if a later one stays" {
@@ -93,7 +73,7 @@ test "in every town, changes that cancel out while the clock stands still leave 
 
     run.play(1s + 1s * rng.below(7_000))
     if rng.below(2) == 0 { run.play_until_tipping() }
-    if run.morning.is_over() { run.morning = Morning(run.town, run.plan) }
+    if run.morning.is_over() { run.restart() }
   }
 }
 
@@ -155,7 +135,7 @@ test "an alley that's found once the morning has ended moves no truck, and Viole
   run.change_to(run.with_best_alley().0)
   run.play(1h)
   expect run.morning == ended
-  run.morning = Morning.forecast(run.town, run.plan)
+  run.morning = run.forecast()
   expect run.collected_by(:violet).count(street => not was_open[street]) == 1
 }
 
