@@ -1,4 +1,5 @@
 // A morning, with the town, the layout and the plan that the page would have beside it.
+import shading { Vec2 }
 import ../helpers { Edit, edited }
 import ../rounds/morning { Morning }
 import ../routes/plan { Plan }
@@ -32,6 +33,10 @@ pub fn Run.paint(edit self, district: District, ring: Ring) {
   var layout = copy @layout
   layout.paint(@town, district, ring)
   @change_to(layout)
+}
+
+pub fn Run.move_dump_to(edit self, place: Vec2) {
+  @change(:dump(u16(@town.block_at(place) else panic("it's in a block"))))
 }
 
 pub fn Run.play(edit self, time: Duration) { @morning.advance(time, @town, @plan) }
