@@ -1,12 +1,11 @@
 import shading { vec2 }
 import test_tabs { css, open_tab, wait }
-import ./helpers {
-  bag_counts, color_at, count_along, draw_frame, finish_morning, is_asphalt, is_close, is_water,
-  open_town, pixel_over,
-}
 import ./report { clock_text }
 import ./rounds/morning { Morning }
 import ./routes/plan { Plan }
+import ./testing/page { finish_morning, open_town, pixel_over }
+import ./testing/picture { color_at, count_along, draw_frame, is_asphalt, is_close, is_water }
+import ./testing/readings { bag_counts }
 import ./town/layout { District, Layout }
 import ./town/props { props_on }
 import ./town/town { Town }

@@ -1,12 +1,11 @@
 // What the Big buttons do on the page.
 import shading { Vec2, vec2 }
 import test_tabs { BrowserTab, becomes_true, css, open_blank_tab, open_tab, wait }
-import ./helpers {
-  bag_counts, banner, click_at, clock, draw_frame, hover_over, is_close, morning_in_row, open_town,
-  paused_at_dawn, play_to_end,
-}
 import ./rounds/morning { Morning }
 import ./routes/plan { Plan }
+import ./testing/page { click_at, hover_over, open_town, paused_at_dawn, play_to_end }
+import ./testing/picture { draw_frame, is_close }
+import ./testing/readings { bag_counts, banner, clock, morning_in_row }
 import ./town/layout { District, Layout }
 import ./town/town { Town }
 

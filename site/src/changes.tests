@@ -1,10 +1,11 @@
 // What a change on the page does to the morning that's on show.
 import shading { Vec2, vec2 }
 import test_tabs { BrowserTab, TestColor, css, wait }
-import ./helpers {
-  banner, click_at, clock, color_at, draw_frame, hover_over, is_close, is_water, open_town,
-  paused_at_dawn, play_to_end, play_until, search, stroke,
+import ./testing/page {
+  click_at, hover_over, open_town, paused_at_dawn, play_to_end, play_until, search, stroke,
 }
+import ./testing/picture { color_at, draw_frame, is_close, is_water }
+import ./testing/readings { banner, clock }
 import ./town/layout { Layout }
 import ./town/town { Town }
 

@@ -3,12 +3,13 @@
 import shading { Vec2, white }
 import test_tabs { BrowserTab, css }
 import ./draw/marks { marks_of }
-import ./helpers {
-  click_at, color_at, draw_frame, is_close, odd_by_counting, open_town, random_layout,
-}
 import ./report { Report, clock_text }
 import ./rounds/morning { Morning }
 import ./routes/plan { Plan }
+import ./testing/layouts { random_layout }
+import ./testing/models { odd_by_counting }
+import ./testing/page { click_at, open_town }
+import ./testing/picture { color_at, draw_frame, is_close }
 import ./town/layout { District, Layout }
 import ./town/ring { Ring }
 import ./town/town { Block, Town, TownNumber }

@@ -1,11 +1,10 @@
 import random
 import shading { Vec2, vec2 }
 import test_tabs { BrowserTab, css, wait }
-import ./helpers {
-  bag_counts, click_at, hover_over, morning_in_row, odd_by_counting, open_town, paused_at_dawn,
-  search, stroke,
-}
 import ./rounds/morning { Morning }
+import ./testing/models { odd_by_counting }
+import ./testing/page { click_at, hover_over, open_town, paused_at_dawn, search, stroke }
+import ./testing/readings { bag_counts, morning_in_row }
 import ./town/layout { District, Layout }
 import ./town/town { Town }
 

@@ -1,6 +1,7 @@
 import shading { Vec2 }
-import ./helpers { meters_from, random_layout }
 import ./rounds/progress { Progress }
+import ./testing/layouts { random_layout }
+import ./testing/models { meters_from }
 import ./town/layout { Layout }
 import ./town/ring { Ring }
 import ./town/town { town_count }

@@ -1,6 +1,6 @@
 // What Find an alley opens, what it says, and what stops it.
 import test_tabs { becomes_true, css, wait }
-import ./helpers { open_town, paused_at_dawn }
+import ./testing/page { open_town, paused_at_dawn }
 
 with test_tabs
 

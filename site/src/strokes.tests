@@ -4,10 +4,11 @@ import shading { Vec2, mix, vec2 }
 import test_tabs { BrowserTab, css, wait }
 import extra/gestures { Motion }
 import ./camera { Camera }
-import ./helpers { clock, first_camera, hover_over, morning_in_row, open_town, paused_at_dawn }
 import ./rounds/morning { Morning }
 import ./rounds/progress { Progress }
 import ./routes/plan { Plan }
+import ./testing/page { first_camera, hover_over, open_town, paused_at_dawn }
+import ./testing/readings { clock, morning_in_row }
 import ./town/layout { Layout }
 import ./town/town { Town, distance_to_segment }
 

@@ -1,14 +1,13 @@
 import random
 import shading { clamp, vec2 }
 import test_tabs { BrowserTab, becomes_true, css, wait }
-import ./helpers {
-  click_at, color_at, count_along, draw_frame, finish_morning, is_asphalt, is_close, is_pale,
-  first_camera, odd_by_counting, open_town, hover_over, stroke,
-}
 import ./report { clock_text }
 import ./rounds/morning { Morning }
 import ./routes/legs { Leg }
 import ./routes/plan { Plan }
+import ./testing/models { odd_by_counting }
+import ./testing/page { click_at, finish_morning, first_camera, hover_over, open_town, stroke }
+import ./testing/picture { color_at, count_along, draw_frame, is_asphalt, is_close, is_pale }
 import ./town/props { props_on }
 import ./town/town { Town }
 

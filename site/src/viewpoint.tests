@@ -1,5 +1,5 @@
 import test_tabs { css, wait }
-import ./helpers { open_town, paused_at_dawn }
+import ./testing/page { open_town, paused_at_dawn }
 
 with test_tabs
 

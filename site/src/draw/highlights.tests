@@ -1,7 +1,7 @@
 import shading { Vec2 }
-import ../helpers { random_layout }
 import ../rounds/morning { Morning }
 import ../routes/plan { Plan }
+import ../testing/layouts { random_layout }
 import ../town/town { TownNumber, distance_to_segment, town_count }
 import ./marks { marks_of }
 

@@ -1,4 +1,4 @@
-import ../helpers { random_layout }
+import ../testing/layouts { random_layout }
 import ../testing/run { Run }
 import ../town/layout { Layout }
 import ../town/ring { Ring }

@@ -1,5 +1,5 @@
 import random
-import ../helpers { random_edit }
+import ../testing/layouts { random_edit }
 import ../testing/run { Run }
 import ../town/town { town_count }
 

@@ -1,5 +1,6 @@
 import test_tabs
-import ../helpers { color_at, draw_frame, open_town }
+import ../testing/page { open_town }
+import ../testing/picture { color_at, draw_frame }
 import ../town/layout { Layout }
 
 test "more gulls come as the heap grows, and they stay near it" {

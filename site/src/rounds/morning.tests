@@ -1,8 +1,9 @@
 import random
 import shading { vec2 }
-import ../helpers { Edit, edited, meters_from, random_edit, random_layout }
 import ../report { clock_text }
 import ../routes/tour { Pass }
+import ../testing/layouts { Edit, edited, random_edit, random_layout }
+import ../testing/models { meters_from }
 import ../testing/run { Run }
 import ../town/layout { Layout }
 import ../town/ring { Ring }

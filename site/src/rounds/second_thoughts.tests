@@ -1,9 +1,9 @@
 // What it costs a morning to make a change and take it back.
 import random
-import ../helpers { Edit, edited, random_edit }
 import ../report { Report }
 import ../routes/plan { Plan }
 import ../routes/tour { Tour }
+import ../testing/layouts { Edit, edited, random_edit }
 import ../testing/run { Run }
 import ../town/layout { District, Layout }
 import ../town/town { town_count }

@@ -1,6 +1,7 @@
 import random
 import shading { Vec2 }
-import ../helpers { meters_from, scattered_layout }
+import ../testing/layouts { scattered_layout }
+import ../testing/models { meters_from }
 import ../town/layout { District, Layout }
 import ../town/ring { Ring }
 import ../town/town { Town, town_count }

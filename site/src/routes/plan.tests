@@ -1,5 +1,5 @@
 import shading { Vec2 }
-import ../helpers { random_layout, scattered_layout }
+import ../testing/layouts { random_layout, scattered_layout }
 import ../town/ring { Ring }
 import ../town/town { town_count }
 

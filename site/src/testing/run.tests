@@ -1,11 +1,11 @@
 // A morning, with the town, the layout and the plan that the page would have beside it.
 import shading { Vec2 }
-import ../helpers { Edit, edited }
 import ../rounds/morning { Morning }
 import ../routes/plan { Plan }
 import ../town/layout { District, Layout }
 import ../town/ring { Ring }
 import ../town/town { Town, TownNumber }
+import ./layouts { Edit, edited }
 
 pub data Run { town: Town, layout: Layout, plan: Plan, morning: Morning }
 

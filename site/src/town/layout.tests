@@ -1,4 +1,5 @@
-import ../helpers { odd_by_counting, random_layout }
+import ../testing/layouts { random_layout }
+import ../testing/models { odd_by_counting }
 import ./town { town_count }
 
 test "painting changes the streets under the brush, and no others" {

@@ -1,6 +1,7 @@
 import shading { vec2 }
 import test_tabs { BrowserTab, css, open_tab, wait }
-import ../helpers { click_at, morning_in_row, open_town }
+import ../testing/page { click_at, open_town }
+import ../testing/readings { morning_in_row }
 
 with test_tabs
 

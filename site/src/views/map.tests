@@ -1,8 +1,8 @@
 import shading { vec2 }
 import test_tabs { BrowserTab, css, wait }
 import ../commands { all_commands }
-import ../helpers { hover_over, open_town, pixel_over }
 import ../report { change_text }
+import ../testing/page { hover_over, open_town, pixel_over }
 import ../town/layout { Layout }
 import ../town/town { Town }
 

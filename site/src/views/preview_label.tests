@@ -1,6 +1,6 @@
 import shading { vec2 }
 import test_tabs { BrowserTab, css, wait }
-import ../helpers { first_camera, open_town }
+import ../testing/page { first_camera, open_town }
 import ../town/town { Town }
 
 with test_tabs
