@@ -48,3 +48,7 @@ pub fn odd_by_counting(town: Town, layout: Layout, district: District) -> List<S
 
   odd
 }
+
+pub fn capacity_of(district: District, layout: Layout) -> Int {
+  if layout.big_truck == district { 6_000 } else { 3_600 }
+}

@@ -1,6 +1,8 @@
 // A morning, with the town, the layout and the plan that the page would have beside it.
 import shading { Vec2 }
+import ../rounds/bags { Bags }
 import ../rounds/morning { Morning }
+import ../rounds/truck { Truck }
 import ../routes/plan { Plan }
 import ../town/layout { District, Layout }
 import ../town/ring { Ring }
@@ -45,3 +47,7 @@ pub fn Run.restart(edit self) { @morning = Morning(@town, @plan) }
 
 // How a whole morning would end on the plan as it stands.
 pub fn Run.forecast(self) -> Morning { Morning.forecast(@town, @plan) }
+
+pub fn Run.bags(self) -> read Bags { @morning.progress.bags }
+
+pub fn Run.truck(self, number: Int) -> read Truck { @morning.trucks[number] }
