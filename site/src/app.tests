@@ -5,7 +5,7 @@ import ./rounds/morning { Morning }
 import ./routes/plan { Plan }
 import ./testing/page { finish_morning, open_town, pixel_over }
 import ./testing/picture { color_at, count_along, draw_frame, is_asphalt, is_close, is_water }
-import ./testing/readings { bag_counts }
+import ./testing/readings { bag_counts, banner, clock, forecast, row }
 import ./town/layout { District, Layout }
 import ./town/props { props_on }
 import ./town/town { Town }
@@ -102,7 +102,7 @@ test "bags leave the curbs, and pile up at the dump" {
 test "the bags that the panel shows always total a hundred thousand" {
   tab = open_tab("/")
   tab.set_frame_rate(10)
-  expect tab.texts(css(".clock")) == ["6:55"]
+  expect clock(tab) == "6:55"
   tab.click("Restart the morning")
   expect bag_counts(tab) == [100_000, 0, 0]
   tab.click("16×")
@@ -120,27 +120,26 @@ test "the clock runs at the chosen speed, pauses and starts over" {
   tab = open_tab("/")
   tab.click("Restart the morning")
   wait(2100ms)
-  expect tab.texts(css(".clock")) == ["6:03"]
+  expect clock(tab) == "6:03"
   tab.click("Pause")
   wait(2s)
   tab.click("4×")
   wait(1s)
-  expect tab.texts(css(".clock")) == ["6:09"]
+  expect clock(tab) == "6:09"
   tab.click("Restart the morning")
-  expect tab.texts(css(".clock")) == ["6:00"]
+  expect clock(tab) == "6:00"
 }
 
 test "the morning ends when the forecast says, and then the next one begins" {
   set_time_limit(5m)
   tab = open_town()
-  expect tab.texts(css(".forecast dd")) == ["12,450 m", "12:34"]
-  expect tab.texts(css(".scores tbody tr:first-child td"))[..4]
-    == ["Coral", "26", "1,925 m", "12:34"]
+  expect forecast(tab) == ["12,450 m", "12:34"]
+  expect row(tab, 0) == ["Coral", "26", "1,925 m", "12:34"]
   finish_morning(tab)
-  expect tab.texts(css(".banner > *")) == ["34 minutes late", "The last truck was done at 12:34."]
+  expect banner(tab) == ["34 minutes late", "The last truck was done at 12:34."]
   tab.click("¼×")
   wait(9s)
-  expect tab.texts(css(".clock")) == ["6:00"] and not tab.is_visible(css(".banner"))
+  expect clock(tab) == "6:00" and not tab.is_visible(css(".banner"))
 }
 
 test "following a truck brings it to the middle of the map, until the whole town is asked for" {
@@ -181,7 +180,7 @@ test "a full truck shows its load, and a dotted line leads it to the dump" {
   tab.click("16×")
   wait(100ms * frames)
   tab.click("Pause")
-  expect tab.texts(css(".clock")) == [clock_text(morning.clock)]
+  expect clock(tab) == clock_text(morning.clock)
   draw_frame(tab)
   expect color_at(tab, morning.trucks[0].place(town)).b > 130
   (from, to) = town.ends_of(morning.trucks[0].detour[4].street)

@@ -5,7 +5,9 @@ import ./rounds/morning { Morning }
 import ./routes/plan { Plan }
 import ./testing/page { click_at, hover_over, open_town, paused_at_dawn, play_to_end }
 import ./testing/picture { draw_frame, is_close }
-import ./testing/readings { bag_counts, banner, clock, morning_in_row }
+import ./testing/readings {
+  bag_counts, banner, clock, column, done_column, forecast, last_done, morning_in_row, row, verdict,
+}
 import ./town/layout { District, Layout }
 import ./town/town { Town }
 
@@ -17,10 +19,6 @@ fn turned_on(tab: BrowserTab) -> List<District> {
   )
 }
 
-fn done_times(tab: BrowserTab) -> Text { tab.texts(css(".scores .done")).join(" ") }
-
-fn forecast(tab: BrowserTab) -> List<Text> { tab.texts(css(".verdict, .forecast dd")) }
-
 fn other_rows(tab: BrowserTab) -> List<Text> {
   tab.texts(css(".scores tbody tr:not(:first-child)"))
 }
@@ -31,20 +29,20 @@ test "Coral's Big saves it two loads, and changes no other row" {
   expect turned_on(tab).is_empty() and tab.texts(css(".big")) == List.filled(6, "Big")
   tab.click("Big truck for Coral")
   expect morning_in_row(tab, 0) == "16,121 bags, 3 loads: 195 65 10 64 16"
-  expect tab.texts(css(".scores td"))[..4] == ["Coral", "26", "1,925 m", "11:50"]
+  expect row(tab, 0) == ["Coral", "26", "1,925 m", "11:50"]
   expect other_rows(tab) == at_first and at_first.size == 5
-  expect forecast(tab) == ["28 minutes late", "12,450 m", "12:28"]
+  expect verdict(tab) == "28 minutes late" and forecast(tab) == ["12,450 m", "12:28"]
 }
 
 test "only one Big is on, and each press is a step for Undo and Redo" {
   tab = paused_at_dawn(open_tab("/"))
   tab.click("Big truck for Coral")
   tab.click("Big truck for Sky")
-  expect turned_on(tab) == [:sky] and done_times(tab) == "12:34 12:16 11:49 11:39 11:48 11:27"
+  expect turned_on(tab) == [:sky] and done_column(tab) == "12:34 12:16 11:49 11:39 11:48 11:27"
   expect morning_in_row(tab, 0) == "16,121 bags, 5 loads: 195 65 10 108 16"
   expect morning_in_row(tab, 3) == "15,692 bags, 3 loads: 190 63 12 57 17"
   tab.click("Big truck for Sky")
-  expect turned_on(tab).is_empty() and done_times(tab) == "12:34 12:16 11:49 12:28 11:48 11:27"
+  expect turned_on(tab).is_empty() and done_column(tab) == "12:34 12:16 11:49 12:28 11:48 11:27"
 
   var seen = List<List<District>>()
   for button in ["Undo", "Undo", "Undo", "Redo", "Redo", "Redo"] {
@@ -59,15 +57,15 @@ test "a preview counts the big truck, and goes when it changes hands" {
   set_time_limit(5m)
   (tab, place) = (paused_at_dawn(open_town()), vec2(-301, -144))
   tab.click("Big truck for Violet")
-  expect done_times(tab) == "12:34 12:16 11:49 12:28 11:38 11:27"
+  expect done_column(tab) == "12:34 12:16 11:49 12:28 11:38 11:27"
   tab.click("Dump")
   hover_over(tab, place)
   wait(250ms)
   expect tab.texts(css(".preview p"))
     == ["Last truck done at 11:54, 40 minutes sooner", "Every street by noon"]
-  expect tab.texts(css(".scores tr:nth-child(5) .new-done")) == ["11:42"]
+  expect column(tab, :done_and_new_done)[4] == "11:38→11:42"
   click_at(tab, place)
-  expect done_times(tab) == "11:54 11:37 11:44 11:46 11:42 11:47"
+  expect done_column(tab) == "11:54 11:37 11:44 11:46 11:42 11:47"
 
   hover_over(tab, vec2(500, -300))
   wait(250ms)
@@ -127,12 +125,14 @@ test "the next town starts with no big truck, and Undo brings the last one's bac
   tab = paused_at_dawn(open_tab("/"))
   tab.click("Big truck for Coral")
   tab.click("Next town")
-  expect turned_on(tab).is_empty() and forecast(tab)[2] == "13:29"
+  expect turned_on(tab).is_empty() and last_done(tab) == "13:29"
   tab.press_in("Big truck for Sky", each("enter", "space"))
   expect morning_in_row(tab, 3) == "18,525 bags, 4 loads: 224 71 16 77 20"
-  expect tab.texts(css(".done"))[3] == "12:48" and forecast(tab)[2] == "13:19"
+  expect column(tab, :done)[3] == "12:48" and last_done(tab) == "13:19"
   for _ in 0..2 { tab.click("Undo") }
-  expect turned_on(tab) == [:coral] and forecast(tab) == ["28 minutes late", "12,450 m", "12:28"]
+  expect turned_on(tab) == [:coral]
+    and verdict(tab) == "28 minutes late"
+    and forecast(tab) == ["12,450 m", "12:28"]
 }
 
 test "once the morning has ended, Big changes the panel and waits for the next one" {
@@ -140,7 +140,7 @@ test "once the morning has ended, Big changes the panel and waits for the next o
   tab = open_town()
   play_to_end(tab)
   tab.click("Big truck for Coral")
-  expect tab.texts(css(".done"))[0] == "11:50" and forecast(tab)[0] == "28 minutes late"
+  expect column(tab, :done)[0] == "11:50" and verdict(tab) == "28 minutes late"
   expect clock(tab) == "12:34"
     and banner(tab) == ["34 minutes late", "The last truck was done at 12:34."]
   tab.click("Play")
@@ -154,7 +154,7 @@ test "a district with no tour may have the big truck" {
   tab = open_town()
   for bridge in [vec2(220, -727), vec2(-45, 702), vec2(-58, -32)] { click_at(tab, bridge) }
   tab.click("Big truck for Coral")
-  expect turned_on(tab) == [:coral] and done_times(tab) == "– – 11:49 – 11:48 11:27"
+  expect turned_on(tab) == [:coral] and done_column(tab) == "– – 11:49 – 11:48 11:27"
 }
 
 test "Big ends a stroke that's under way, and neither change is lost" {
@@ -166,9 +166,9 @@ test "Big ends a stroke that's under way, and neither change is lost" {
   hover_over(tab, vec2(900, -600))
   tab.press_in("Big truck for Sky", "enter")
   tab.pointer_up()
-  expect done_times(tab) == "11:29 12:16 12:54 11:39 11:48 11:27"
+  expect done_column(tab) == "11:29 12:16 12:54 11:39 11:48 11:27"
   tab.click("Undo")
-  expect done_times(tab) == "11:29 12:16 12:54 12:28 11:48 11:27"
+  expect done_column(tab) == "11:29 12:16 12:54 12:28 11:48 11:27"
 }
 
 test "on a small phone, a finger presses Big, and it keeps the focus as its row is sorted away" {
@@ -178,7 +178,7 @@ test "on a small phone, a finger presses Big, and it keeps the focus as its row 
   tab.resize(320, 740)
   tab.visit("/")
   for button in ["Pause", "Done", "Big truck for Coral"] { tab.tap(button) }
-  expect turned_on(tab) == [:coral] and done_times(tab) == "11:27 11:48 11:49 11:50 12:16 12:28"
+  expect turned_on(tab) == [:coral] and done_column(tab) == "11:27 11:48 11:49 11:50 12:16 12:28"
   for box in tab.bounding_boxes(css(".big")) {
     expect min(box.width, box.height) >= 24.0 and box.x + box.width <= 320.0
   }

@@ -1,11 +1,13 @@
 // What a change on the page does to the morning that's on show.
 import shading { Vec2, vec2 }
-import test_tabs { BrowserTab, TestColor, css, wait }
+import test_tabs { BrowserTab, TestColor, wait }
 import ./testing/page {
   click_at, hover_over, open_town, paused_at_dawn, play_to_end, play_until, search, stroke,
 }
 import ./testing/picture { color_at, draw_frame, is_close, is_water }
-import ./testing/readings { banner, clock }
+import ./testing/readings {
+  bag_counts, banner, clock, doubling_back, label_lines, last_done, verdict,
+}
 import ./town/layout { Layout }
 import ./town/town { Town }
 
@@ -17,10 +19,10 @@ fn move_dump(tab: BrowserTab, place: Vec2, town: Int = 1) {
 }
 
 // Plays through the evening, and into the first minutes of the next morning.
-fn expect_result_kept(tab: BrowserTab, verdict: Str, time: Str) {
+fn expect_result_kept(tab: BrowserTab, result: Str, time: Str) {
   tab.click("1×")
   for _ in 0..10 {
-    expect banner(tab) == [verdict, "The last truck was done at {time}."] and clock(tab) == time
+    expect banner(tab) == [result, "The last truck was done at {time}."] and clock(tab) == time
     wait(950ms)
   }
 
@@ -39,7 +41,7 @@ test "a morning that was won stays won when the dump moves" {
   tab.click("Restart the morning")
   play_to_end(tab)
   move_dump(tab, vec2(656, -581))
-  expect tab.texts(css(".verdict")) != ["Every street by noon"]
+  expect verdict(tab) != "Every street by noon"
   expect_result_kept(tab, "Every street by noon", "12:00")
 }
 
@@ -48,7 +50,7 @@ test "an alley that's found after the morning shows in the forecast, and waits f
   tab = open_town()
   play_to_end(tab)
   search(tab)
-  expect tab.texts(css(".forecast dd"))[0] == "12,174 m−276"
+  expect doubling_back(tab) == "12,174 m−276"
   expect_result_kept(tab, "34 minutes late", "12:34")
 }
 
@@ -89,7 +91,7 @@ test "a morning that stopped with bags cut off resumes when they can be reached"
   expect banner(tab) == ["47,347 bags cut off", "The last truck was done at 11:49."]
   click_at(tab, town.middle_of(bridges[2]))
   play_to_end(tab)
-  expect clock(tab) == "18:27" and tab.texts(css(".bag-counts dd")) == ["0", "0", "100,000"]
+  expect clock(tab) == "18:27" and bag_counts(tab) == [0, 0, 100_000]
 }
 
 fn pause_at_seven(tab: BrowserTab) {
@@ -117,7 +119,7 @@ test "an alley, a stroke, a bridge and a move of the dump cost no time if they'r
   stroke(tab, :lime, vec2(300, -500), vec2(800, 100), town, edit layout)
   move_dump(tab, town.blocks[40].center, town: 2)
   for _ in 0..3 { tab.click("Undo") }
-  expect tab.texts(css(".forecast dd"))[1] == "13:29"
+  expect last_done(tab) == "13:29"
   play_to_end(tab)
   expect banner(tab) == ["89 minutes late", "The last truck was done at 13:29."]
 }
@@ -143,10 +145,10 @@ test "a truck that has lost Big and is tipping when the dump moves empties befor
   expect banner(tab) == ["24 minutes late", "The last truck was done at 12:24."]
 }
 
-fn expect_ending(tab: BrowserTab, verdict: Str, time: Str) {
-  expect tab.texts(css(".verdict")) == [verdict] and tab.texts(css(".forecast dd"))[1] == time
+fn expect_ending(tab: BrowserTab, result: Str, time: Str) {
+  expect verdict(tab) == result and last_done(tab) == time
   play_to_end(tab)
-  expect banner(tab) == [verdict, "The last truck was done at {time}."]
+  expect banner(tab) == [result, "The last truck was done at {time}."]
 }
 
 test "a plan that's made at 6:00 ends as the panel said, and so does one that's undone then" {
@@ -154,13 +156,13 @@ test "a plan that's made at 6:00 ends as the panel said, and so does one that's 
   tab = paused_at_dawn(open_town())
   tab.click("Big truck for Violet")
   move_dump(tab, vec2(-372, -441))
-  (buttons, verdict, time) = each(
+  (buttons, result, time) = each(
     (List<Text>(), "Every street by noon", "11:59"),
     (["Undo", "Undo"], "34 minutes late", "12:34"),
     (["Undo", "Undo", "Redo", "Redo"], "Every street by noon", "11:59"),
   )
   for button in buttons { tab.click(button) }
-  expect_ending(tab, verdict, time)
+  expect_ending(tab, result, time)
 }
 
 test "if the dump goes to a cut-off bank at 6:00, the trucks start from there" {
@@ -178,7 +180,7 @@ test "an alley that shortens a full morning may lengthen the one that's under wa
   play_until(tab, 9h + 30m)
   hover_over(tab, place, town: 2)
   wait(250ms)
-  expect tab.texts(css(".preview > *"))[1..]
+  expect label_lines(tab)[1..]
     == ["205 m less doubling back", "Last truck done at 13:22, 7 minutes sooner"]
   click_at(tab, place, town: 2)
   play_to_end(tab)

@@ -1,4 +1,5 @@
 import test_tabs { css, open_tab, wait }
+import ./testing/readings { clock, forecast }
 
 with test_tabs
 
@@ -12,7 +13,7 @@ test "keys choose a tool, pause, and restart the morning" {
   tab.press("p")
   tab.press("r")
   wait(1s)
-  expect tab.texts(css(".clock")) == ["6:00"]
+  expect clock(tab) == "6:00"
 }
 
 test "the help explains the idea, and lists the keys" {
@@ -27,7 +28,7 @@ test "the help explains the idea, and lists the keys" {
 test "the dump can be moved with the keyboard alone" {
   tab = open_tab("/")
   for key in ["d", "right", "right", "enter"] { tab.press_in(css("canvas"), key) }
-  expect tab.texts(css(".forecast dd")) is ["12,450 m", done_at] and done_at != "12:34"
+  expect forecast(tab) is ["12,450 m", done_at] and done_at != "12:34"
 }
 
 test "a crosshair shows where the keys aim, and leaving the map ends their stroke" {

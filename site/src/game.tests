@@ -1,9 +1,8 @@
 import random
 import test_tabs { BrowserTab, css, open_tab, wait }
+import ./testing/readings { clock, column, doubling_back, forecast, last_done }
 
 with test_tabs
-
-fn doubling_back(tab: BrowserTab) -> Text { tab.texts(css(".forecast dd"))[0] }
 
 test "the alley that's found saves as much as any could, and can be undone and redone" {
   set_time_limit(5m)
@@ -44,16 +43,16 @@ test "the next town starts afresh, even in the middle of a search" {
 test "a town that was left by mistake comes back with its changes" {
   tab = open_tab("/")
   for key in ["d", "right", "right", "enter"] { tab.press_in(css("canvas"), key) }
-  figures = tab.texts(css(".scores td"))
+  figures = column(tab, :every_cell)
   tab.click("Next town")
   tab.press("control+z")
-  expect tab.texts(css(".scores td")) == figures
+  expect column(tab, :every_cell) == figures
 }
 
 // Adds the Odd and Done columns to a list, if they've changed. It waits for any preview to show.
 fn note_figures(tab: BrowserTab, edit seen: List<List<Text>>) {
   wait(100ms)
-  figures = tab.texts(css(".scores td:nth-child(2)")) + tab.texts(css(".scores .done"))
+  figures = column(tab, :odd) + column(tab, :done)
   if seen.last() != figures { seen.push(figures) }
 }
 
@@ -96,7 +95,7 @@ test "Undo takes back the last 200 changes, and no more" {
   set_time_limit(10m)
   tab = open_tab("/")
   for key in ["p", "d", "right", "right", "enter"] { tab.press_in(css("canvas"), key) }
-  after_first = tab.texts(css(".scores .done"))
+  after_first = column(tab, :done)
   for key in ["a", "up"] { tab.press_in(css("canvas"), key) }
   for _ in 0..200 { tab.press("enter") }
   for _ in 0..200 {
@@ -104,8 +103,8 @@ test "Undo takes back the last 200 changes, and no more" {
     tab.press("control+z")
   }
 
-  expect tab.is_disabled("Undo") and tab.texts(css(".scores .done")) == after_first
-  expect tab.texts(css(".forecast dd"))[1] != "12:34"
+  expect tab.is_disabled("Undo") and column(tab, :done) == after_first
+  expect last_done(tab) != "12:34"
 }
 
 test "the browser asks before a reload, once there's a change to lose" {
@@ -129,10 +128,10 @@ test "after the hundredth town comes the first, as it starts, and Undo goes back
   tab = open_tab("/")
   for button in ["Pause", "Big truck for Coral"] { tab.click(button) }
   for _ in 0..99 { tab.click("Next town") }
-  expect tab.texts(css(".forecast dd")) == ["13,498 m", "12:32"]
+  expect forecast(tab) == ["13,498 m", "12:32"]
   tab.click("Next town")
-  expect tab.texts(css(".forecast dd")) == ["12,450 m", "12:34"]
-  expect tab.texts(css(".clock")) == ["6:00"] and tab.count(css(".big[aria-pressed=true]")) == 0
+  expect forecast(tab) == ["12,450 m", "12:34"]
+  expect clock(tab) == "6:00" and tab.count(css(".big[aria-pressed=true]")) == 0
   tab.click("Undo")
-  expect tab.texts(css(".forecast dd")) == ["13,498 m", "12:32"]
+  expect forecast(tab) == ["13,498 m", "12:32"]
 }

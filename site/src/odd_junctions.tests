@@ -1,7 +1,7 @@
 // The white dots and the Odd column have to go by a district's own streets, and the alleys that are
 // worth trying by the dots.
 import shading { Vec2, white }
-import test_tabs { BrowserTab, css }
+import test_tabs
 import ./draw/marks { marks_of }
 import ./report { Report, clock_text }
 import ./rounds/morning { Morning }
@@ -10,6 +10,7 @@ import ./testing/layouts { random_layout }
 import ./testing/models { odd_by_counting }
 import ./testing/page { click_at, open_town }
 import ./testing/picture { color_at, draw_frame, is_close }
+import ./testing/readings { row }
 import ./town/layout { District, Layout }
 import ./town/ring { Ring }
 import ./town/town { Block, Town, TownNumber }
@@ -26,13 +27,6 @@ fn dots(town: Town, layout: Layout) -> List<Size> {
 fn figures(town: Town, layout: Layout, district: District) -> (Int, Int, Text) {
   score = Report(town, Plan(town, layout)).scores[Int(district)]
   (score.odd_junctions, score.doubling_back, clock_text(score.done_at else panic("it has no tour")))
-}
-
-// The first line of a truck's row, without the note of how much its repeats just changed.
-fn row(tab: BrowserTab, district: District) -> List<Text> {
-  cells = ".scores tbody tr:nth-child({Int(district) + 1}) td"
-  noted = tab.texts(css("{cells} .difference")).join("") + " "
-  tab.texts(css(cells))[..4].map(cell => "{cell.strip_prefix(noted) else cell}")
 }
 
 fn give(edit layout: Layout, town: Town, district: District, streets: [Size]) {
@@ -100,9 +94,9 @@ test "streets that are cut off from the dump make no junction odd" with test_tab
     click_at(tab, town.middle_of(bridge))
   }
 
-  expect row(tab, :sky) == ["Sky", "0", "0 m", "6:12"]
-  expect row(tab, :coral) == ["Coral", "–", "–", "–"]
-  expect row(tab, :amber) == ["Amber", "–", "–", "–"]
+  expect row(tab, Int(District.sky)) == ["Sky", "0", "−5,917 0 m", "6:12"]
+  expect row(tab, Int(District.coral)) == ["Coral", "–", "–", "–"]
+  expect row(tab, Int(District.amber)) == ["Amber", "–", "–", "–"]
   west_bank = Plan(town, layout).roads.served
   expect dots(town, layout).all(dot => west_bank.has(dot))
 }
@@ -114,12 +108,12 @@ test "the page shows the right figures and dots once the dump's streets are pain
   tab.click("Pause")
   tab.click("Paint Lime")
   click_at(tab, dump_block(town).center)
-  expect row(tab, :lime) == ["Lime", "24", "2,730 m", "12:02"]
+  expect row(tab, Int(District.lime)) == ["Lime", "24", "+608 2,730 m", "12:02"]
 
   tab.click("Undo")
   tab.click("Paint Violet")
   click_at(tab, dump_block(town).center)
-  expect row(tab, :violet) == ["Violet", "28", "2,091 m", "12:01"]
+  expect row(tab, Int(District.violet)) == ["Violet", "28", "+262 2,091 m", "12:01"]
   tab.click("Dump")
   draw_frame(tab)
   (south_corner, end_of_single_street) = (town.junctions[302], town.junctions[272])

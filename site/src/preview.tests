@@ -4,13 +4,16 @@ import test_tabs { BrowserTab, css, wait }
 import ./rounds/morning { Morning }
 import ./testing/models { odd_by_counting }
 import ./testing/page { click_at, hover_over, open_town, paused_at_dawn, search, stroke }
-import ./testing/readings { bag_counts, morning_in_row }
+import ./testing/readings {
+  Column, bag_counts, column, difference, done_column, doubling_back, forecast, label_lines,
+  last_done, morning_in_row, verdict,
+}
 import ./town/layout { District, Layout }
 import ./town/town { Town }
 
 with test_tabs
 
-fn doubling_back(town: Town, layout: Layout) -> Int {
+fn meters_repeated(town: Town, layout: Layout) -> Int {
   Plan(town, layout).repeats().sum(leg => Int(town.streets[leg.street].meters))
 }
 
@@ -22,8 +25,8 @@ fn best_alley(town: Town, layout: Layout) -> Size? {
     not layout.is_open[number] and odd.has(alley.from) and odd.has(alley.to)
   })
 
-  best = try alleys.min_by(alley => doubling_back(town, layout.toggled(town, alley)))
-  if doubling_back(town, layout.toggled(town, best)) < doubling_back(town, layout) {
+  best = try alleys.min_by(alley => meters_repeated(town, layout.toggled(town, alley)))
+  if meters_repeated(town, layout.toggled(town, best)) < meters_repeated(town, layout) {
     best
   } else {
     none
@@ -32,12 +35,11 @@ fn best_alley(town: Town, layout: Layout) -> Size? {
 
 // Has the page find an alley, and opens the one that it should have found in `layout` too.
 fn expect_found(tab: BrowserTab, alley: Size, town: Town, edit layout: Layout) {
-  before = doubling_back(town, layout)
+  before = meters_repeated(town, layout)
   layout.toggle(town, alley)
-  after = doubling_back(town, layout)
+  after = meters_repeated(town, layout)
   search(tab)
-  expect tab.texts(css(".forecast dd"))[0]
-    == "{after.with_commas()} m−{(before - after).with_commas()}"
+  expect doubling_back(tab) == "{after.with_commas()} m−{(before - after).with_commas()}"
 }
 
 test "the best alley is found in other towns too, once districts are painted into pieces" {
@@ -70,9 +72,9 @@ test "with the far bank cut off, the best alley is found each time until none wo
     found += 1
   }
 
-  figures = tab.texts(css(".forecast dd"))
+  figures = forecast(tab)
   search(tab)
-  expect found > 5 and tab.texts(css(".forecast dd")) == figures
+  expect found > 5 and forecast(tab) == figures
   expect tab.is_visible("No alley between two odd junctions would help.")
 }
 
@@ -87,10 +89,10 @@ fn open_best_alleys(tab: BrowserTab, count: Int, town: Town, edit layout: Layout
   var saved = List<Int>()
   for _ in 0..count {
     (alley, before) =
-      (best_alley(town, layout) else panic("one helps"), doubling_back(town, layout))
+      (best_alley(town, layout) else panic("one helps"), meters_repeated(town, layout))
     layout.toggle(town, alley)
     click_at(tab, near_start_of(alley, town), town: town.number)
-    saved.push(before - doubling_back(town, layout))
+    saved.push(before - meters_repeated(town, layout))
   }
 
   saved
@@ -104,7 +106,7 @@ test "the eleventh search opens an alley between two districts' dots" {
   expect open_best_alleys(tab, 10, town, edit layout)
     == [276, 234, 223, 206, 205, 196, 192, 188, 188, 180]
   search(tab)
-  expect tab.texts(css(".forecast dd"))[0] == "10,186 m−176"
+  expect doubling_back(tab) == "10,186 m−176"
   expect tab.has_text(css(".toast"), "176 m less doubling back")
   expect label_at(tab, vec2(543, -131))[0] == "Close this alley"
 }
@@ -121,23 +123,23 @@ test "in the second town, the 15th search saves 100 m, and the 22nd is the first
     town,
     edit layout,
   )
-  expect tab.texts(css(".forecast .difference")) == ["−100"]
+  expect difference(tab) == "−100"
   _ = open_best_alleys(tab, 5, town, edit layout)
   expect_found(tab, best_alley(town, layout) else panic("one helps"), town, edit layout)
   search(tab)
   expect tab.is_visible("No alley between two odd junctions would help.")
-  expect tab.texts(css(".forecast dd")) == ["9,290 m−12", "13:24"]
+  expect forecast(tab) == ["9,290 m−12", "13:24"]
 }
 
 test "a search says so if it closes one of the user's alleys" {
   set_time_limit(5m)
   (tab, town) = (open_town(), Town(1))
   var layout = Layout(town).toggled(town, 1237)
-  before = doubling_back(town, layout)
+  before = meters_repeated(town, layout)
   click_at(tab, near_start_of(1237, town))
   expect_found(tab, 1236, town, edit layout)
   expect not layout.is_open[1237]
-  saved = before - doubling_back(town, layout)
+  saved = before - meters_repeated(town, layout)
   expect tab.is_visible(
     "One new alley, in place of the one across it: {saved} m less doubling back. Last truck done at 12:34, no sooner."
   )
@@ -167,7 +169,7 @@ test "whichever of a block's alleys is open, a preview says all that a click wou
 fn label_at(tab: BrowserTab, place: Vec2) -> List<Text> {
   hover_over(tab, place)
   wait(250ms)
-  tab.texts(css(".preview > *"))
+  label_lines(tab)
 }
 
 test "a search's message says when the last truck is now done" {
@@ -193,8 +195,7 @@ test "closing the last bridge is a warning with nothing in green, and opening it
   expect tab.is_visible(css(".preview .warning")) and not tab.is_visible(css(".preview .success"))
   expect done_column(tab) == "12:37→– 12:19→– 11:49 12:28→– 11:48 11:27"
   click_at(tab, middle)
-  expect tab.texts(css(".forecast .difference")) == ["−5,871"]
-    and not tab.is_visible(css("aside .success"))
+  expect difference(tab) == "−5,871" and not tab.is_visible(css("aside .success"))
 
   tab.click("Dump")
   expect label_at(tab, vec2(656, -581))[2].ends_with(", 52,653 bags cut off")
@@ -212,8 +213,6 @@ test "closing the last bridge is a warning with nothing in green, and opening it
   click_at(tab, vec2(-190, -106))
   expect tab.texts(css("aside .success")) == ["−182", "−182"]
 }
-
-fn done_column(tab: BrowserTab) -> Text { tab.texts(css(".scores td:nth-child(4)")).join(" ") }
 
 test "only the truck whose Done would change shows a new time, and marks it on its bar" {
   set_time_limit(5m)
@@ -274,7 +273,7 @@ test "a preview and a search both say so if every street would be done by noon" 
   tab.click("Dump")
   expect label_at(tab, vec2(-409, -100))[3] == "Every street by noon"
   click_at(tab, vec2(-409, -100))
-  expect tab.texts(css(".verdict")) == ["Every street by noon"]
+  expect verdict(tab) == "Every street by noon"
   search(tab)
   expect tab.has_text(css(".toast"), ". Every street by noon.")
 }
@@ -324,8 +323,10 @@ test "a stroke is previewed as if it ended now, and the present figures wait unt
   expect label_at(tab, vec2(900, 0)).is_empty()
 }
 
+// All of the plan's figures, apart from those that a preview adds.
 fn present_figures(tab: BrowserTab) -> List<Text> {
-  tab.texts(css(".forecast dd, .scores :is(td:nth-child(2), .repeats, .done, .figures)"))
+  forecast(tab)
+    + [Column.odd, :repeats, :done, :haul_and_minutes].flat_map(part => column(tab, part))
 }
 
 test "previews and a stroke that Escape drops leave no trace on the plan, Undo or the morning" {
@@ -380,14 +381,13 @@ data Shown { meters: Int, ends_at: Int, cut_off: Int, bags: List<Int>, verdict: 
 fn number_in(text: Str) -> Int { text.cut(' ').0.replace(",", "").to_int() else 0 }
 
 fn Shown.on(tab: BrowserTab) -> Shown {
-  (totals, verdict) = (tab.texts(css(".forecast dd")), tab.texts(css(".verdict"))[0])
-  clock = totals[1].split(':').list().map(part => number_in(part))
+  (ending, said) = (last_done(tab).split(':').list().map(part => number_in(part)), verdict(tab))
   Shown {
-    meters: number_in(totals[0]),
-    ends_at: clock[0] * 60 + clock[1],
-    cut_off: if verdict.ends_with("cut off") { number_in(verdict) } else { 0 },
-    bags: tab.texts(css(".haul")).map(text => number_in(text)),
-    verdict,
+    meters: number_in(doubling_back(tab)),
+    ends_at: ending[0] * 60 + ending[1],
+    cut_off: if said.ends_with("cut off") { number_in(said) } else { 0 },
+    bags: column(tab, :haul).map(text => number_in(text)),
+    verdict: said,
   }
 }
 
@@ -429,8 +429,8 @@ test "whatever the tool and the town, a preview's figures are the panel's once t
     if key == "paint" { tab.pointer_down() }
     hover_over(tab, place, town: town.number)
     wait(250ms)
-    (label, before) = (tab.texts(css(".preview > *")), Shown.on(tab))
-    (column, was) = (tab.texts(css(".scores td:nth-child(4)")), tab.texts(css(".done")))
+    (label, before) = (label_lines(tab), Shown.on(tab))
+    (previewed, was) = (column(tab, :done_and_new_done), column(tab, :done))
     (is_warning, has_green) =
       (tab.is_visible(css(".preview .warning")), tab.is_visible(css(".preview .success")))
     if key != "paint" { tab.pointer_down() }
@@ -440,8 +440,8 @@ test "whatever the tool and the town, a preview's figures are the panel's once t
     expect label[1..] == label_between(before, after)
     expect is_warning == (after.cut_off > before.cut_off) and not (is_warning and has_green)
     expect after.bags.sum() + after.cut_off == 100_000
-    for k, time in tab.texts(css(".done")) {
-      expect column[k] == if time == was[k] { time } else { "{was[k]}→{time}" }
+    for k, time in column(tab, :done) {
+      expect previewed[k] == if time == was[k] { time } else { "{was[k]}→{time}" }
     }
 
     if key == "paint" {

@@ -8,7 +8,7 @@ import ./rounds/morning { Morning }
 import ./rounds/progress { Progress }
 import ./routes/plan { Plan }
 import ./testing/page { first_camera, hover_over, open_town, paused_at_dawn }
-import ./testing/readings { clock, morning_in_row }
+import ./testing/readings { clock, column, doubling_back, forecast, morning_in_row }
 import ./town/layout { Layout }
 import ./town/town { Town, distance_to_segment }
 
@@ -56,7 +56,7 @@ test "while Space holds a stroke, moving the mouse does nothing to it, even off 
   tab.hover(css("h1"))
   expect gain(tab) == ["Lime gains 0 bags"] and tab.bounding_box(css(".crosshair")) == crosshair
   tab.key_up("space")
-  expect tab.texts(css(".forecast dd"))[0] == "12,450 m" and tab.is_disabled("Undo")
+  expect doubling_back(tab) == "12,450 m" and tab.is_disabled("Undo")
 }
 
 type Holder = mouse | finger | space
@@ -215,7 +215,7 @@ test "while Space holds a stroke, a left click does nothing to it, and a right c
   tab.right_click(map)
   expect gain(tab).is_empty()
   tab.key_up("space")
-  expect tab.texts(css(".forecast dd"))[0] == "12,450 m" and tab.is_disabled("Undo")
+  expect doubling_back(tab) == "12,450 m" and tab.is_disabled("Undo")
 }
 
 test "choosing another color ends a stroke, and the rest of that drag paints nothing" {
@@ -226,11 +226,11 @@ test "choosing another color ends a stroke, and the rest of that drag paints not
   tab.pointer_down()
   hover_over(tab, vec2(900, -600))
   tab.press("4")
-  expect tab.texts(css(".forecast dd")) == ["14,284 m+1,834", "12:54"]
+  expect forecast(tab) == ["14,284 m+1,834", "12:54"]
   hover_over(tab, vec2(900, 0))
   tab.pointer_up()
-  expect tab.texts(css(".forecast dd")) == ["14,284 m+1,834", "12:54"]
-  expect morning_in_row(tab, 2).starts_with("19,983 bags") and tab.texts(css(".done"))[3] == "12:28"
+  expect forecast(tab) == ["14,284 m+1,834", "12:54"]
+  expect morning_in_row(tab, 2).starts_with("19,983 bags") and column(tab, :done)[3] == "12:28"
   tab.click("Undo")
   expect tab.is_disabled("Undo")
 }

@@ -8,6 +8,9 @@ import ./routes/plan { Plan }
 import ./testing/models { odd_by_counting }
 import ./testing/page { click_at, finish_morning, first_camera, hover_over, open_town, stroke }
 import ./testing/picture { color_at, count_along, draw_frame, is_asphalt, is_close, is_pale }
+import ./testing/readings {
+  bag_counts, clock, column, doubling_back, forecast, label_lines, last_done, verdict,
+}
 import ./town/props { props_on }
 import ./town/town { Town }
 
@@ -39,8 +42,8 @@ test "an alley between paired junctions is paved, and takes away their dots and 
   saved = meters_saved_by(alley, town)
   click_at(tab, place)
   tab.click("Pause")
-  expect tab.texts(css(".forecast dd"))[0] == "{(12_450 - saved).with_commas()} m−{saved}"
-  expect tab.texts(css(".scores .difference")) == ["−{saved}"]
+  expect doubling_back(tab) == "{(12_450 - saved).with_commas()} m−{saved}"
+  expect column(tab, :difference) == ["−{saved}"]
   wait(6s)
   draw_frame(tab)
   expect is_asphalt(color_at(tab, place)) and is_asphalt(color_at(tab, town.junctions[alley.from]))
@@ -57,7 +60,7 @@ test "a stroke of the brush gives streets to another truck" {
   tab.pointer_down()
   hover_over(tab, house + vec2(200, 0))
   tab.pointer_up()
-  expect tab.count(css(".scores .difference")) == 2
+  expect column(tab, :difference).size == 2
   wait(6s)
   draw_frame(tab)
   roof = color_at(tab, house)
@@ -110,7 +113,7 @@ test "while a color is chosen, a collected street is bright and a waiting one is
   tab.click("16×")
   wait(5s)
   tab.click("Pause")
-  expect tab.texts(css(".clock")) == ["8:00"]
+  expect clock(tab) == "8:00"
 
   // A stroke that Escape drops leaves the tags as they were.
   hover_over(tab, town.middle_of(collected))
@@ -146,7 +149,7 @@ test "a bent stroke paints just the streets along its path, as far out as the br
   hover_over(tab, vec2(900, -600))
   hover_over(tab, vec2(900, 0))
   tab.pointer_up()
-  expect tab.texts(css(".forecast dd")) == ["14,833 m+2,383", "13:53"]
+  expect forecast(tab) == ["14,833 m+2,383", "13:53"]
   draw_frame(tab)
   expect count_along(tab, vec2(967, 0), vec2(971, 0), is_pale) > 0
 
@@ -179,7 +182,7 @@ test "however a stroke winds, it paints what its straight parts would" {
     }
 
     tab.pointer_up()
-    expect tab.texts(css(".scores td:nth-child(2)"))
+    expect column(tab, :odd)
       == District.all.map(each_one => "{odd_by_counting(town, layout, each_one).size}")
   }
 }
@@ -193,7 +196,7 @@ test "the dump moves to the block that's clicked, which changes the times but no
   draw_frame(tab)
   expect is_close(color_at(tab, place), 0x5b4632)
   expect not is_close(color_at(tab, town.blocks[Layout(town).dump].center), 0x5b4632)
-  expect tab.texts(css(".forecast dd")) is ["12,450 m", done_at] and done_at != "12:34"
+  expect forecast(tab) is ["12,450 m", done_at] and done_at != "12:34"
 }
 
 test "pointing at an alley says what it would save, and lights up the repeats that would go" {
@@ -202,19 +205,19 @@ test "pointing at an alley says what it would save, and lights up the repeats th
   (alley, place) = shortcut(town)
   hover_over(tab, place)
   wait(200ms)
-  expect tab.texts(css(".preview > *")) == [
+  expect label_lines(tab) == [
     "Open this alley",
     "{meters_saved_by(alley, town)} m less doubling back",
     "Last truck done at 12:33, 1 minute sooner",
   ]
-  expect tab.texts(css(".forecast dd"))[0] == "12,450 m"
+  expect doubling_back(tab) == "12,450 m"
   draw_frame(tab)
   for leg in Plan(town, Layout(town)).roads.path(alley.from, alley.to) {
     expect is_close(color_at(tab, town.middle_of(leg.street)), 0x4dffb8)
   }
 
   click_at(tab, place)
-  expect tab.texts(css(".forecast dd"))[1] == "12:33"
+  expect last_done(tab) == "12:33"
   draw_frame(tab)
   expect is_close(color_at(tab, town.middle_of(alley.street)), 0xffffff)
 
@@ -237,7 +240,7 @@ test "two more bridges, a better place for the dump and an alley get every stree
   click_at(tab, vec2(-409, -100))
   tab.click("Find an alley")
   wait(10s)
-  expect tab.texts(css(".verdict")) == ["Every street by noon"]
+  expect verdict(tab) == "Every street by noon"
   tab.click("Restart the morning")
   finish_morning(tab)
   expect tab.texts(css(".banner strong")) == ["Every street by noon"]
@@ -266,14 +269,14 @@ test "an undo in the middle of a stroke takes back that stroke, and no other cha
   set_time_limit(5m)
   tab = open_town()
   click_at(tab, shortcut(Town(1)).1)
-  with_alley = tab.texts(css(".scores td:nth-child(2)"))
+  with_alley = column(tab, :odd)
   tab.click("Paint Sky")
   start_dragging(tab)
   tab.press("control+z")
   tab.pointer_up()
-  expect tab.texts(css(".scores td:nth-child(2)")) == with_alley and with_alley[0] == "24"
+  expect column(tab, :odd) == with_alley and with_alley[0] == "24"
   tab.click("Redo")
-  expect tab.count(css(".scores .difference")) == 2
+  expect column(tab, :difference).size == 2
 }
 
 test "a stroke stops a search, and doesn't close an alley that was just found" {
@@ -285,7 +288,7 @@ test "a stroke stops a search, and doesn't close an alley that was just found" {
   expect becomes_true(1m, () => tab.attribute("Find an alley", "aria-busy") == "false")
   expect tab.is_disabled("Undo")
   tab.pointer_up()
-  expect tab.count(css(".scores .difference")) == 2
+  expect column(tab, :difference).size == 2
 }
 
 test "streets that are painted in mid-morning are collected by their new truck" {
@@ -298,7 +301,7 @@ test "streets that are painted in mid-morning are collected by their new truck" 
   tab.click("16×")
   wait(2500ms)
   tab.click("Pause")
-  expect tab.texts(css(".clock")) == ["7:00"]
+  expect clock(tab) == "7:00"
   stroke(tab, :lime, vec2(300, -500), vec2(800, 100), town, edit layout)
 
   var morning = Morning(town, before)
@@ -309,6 +312,6 @@ test "streets that are painted in mid-morning are collected by their new truck" 
   expect clock_text(morning.ended_at()) != "12:34"
   tab.click("16×")
   expect becomes_true(1m, () => tab.is_visible(css(".banner")))
-  expect tab.texts(css(".clock")) == [clock_text(morning.ended_at())]
-  expect tab.texts(css(".bag-counts dd")) == ["0", "0", "100,000"]
+  expect clock(tab) == clock_text(morning.ended_at())
+  expect bag_counts(tab) == [0, 0, 100_000]
 }

@@ -1,11 +1,11 @@
 import shading { vec2 }
 import test_tabs { BrowserTab, css, open_tab, wait }
 import ../testing/page { click_at, open_town }
-import ../testing/readings { morning_in_row }
+import ../testing/readings { column, morning_in_row, row }
 
 with test_tabs
 
-fn mornings(tab: BrowserTab) -> List<Text> { List.filled_by(6, row => morning_in_row(tab, row)) }
+fn mornings(tab: BrowserTab) -> List<Text> { List.filled_by(6, k => morning_in_row(tab, k)) }
 
 const first_mornings: List<Text> = [
   "16,121 bags, 5 loads: 195 65 10 108 16",
@@ -19,7 +19,7 @@ const first_mornings: List<Text> = [
 test "the table has each truck's bags, loads and minutes, which follow its sorting" {
   tab = open_tab("/")
   expect mornings(tab) == first_mornings
-  expect tab.texts(css(".scores .done")) == ["12:34", "12:16", "11:49", "12:28", "11:48", "11:27"]
+  expect column(tab, :done) == ["12:34", "12:16", "11:49", "12:28", "11:48", "11:27"]
   expect tab.texts(css(".parts-legend li"))[1..]
     == ["Loading bags", "Own streets", "Doubling back", "Dump trips", "At the dump"]
   tab.click("Done")
@@ -51,7 +51,7 @@ test "a truck with no tour has dashes and no bar" {
   for bridge in [vec2(220, -727), vec2(-45, 702), vec2(-58, -32)] { click_at(tab, bridge) }
   expect mornings(tab).map(text => text == "– bags, – loads: ")
     == [true, true, false, true, false, false]
-  expect tab.texts(css(".scores tbody tr:first-child td"))[..4] == ["Coral", "–", "–", "–"]
+  expect row(tab, 0) == ["Coral", "–", "–", "–"]
   expect tab.count(css(".bar")) == 3
   bags = mornings(tab).filter_map(text => text.cut(' ').0.replace(",", "").to_int())
   expect bags.sum() == 52_653
@@ -66,8 +66,8 @@ test "the longest figures fit 320 pixels, with a difference and a preview beside
   wait(200ms)
   tab.point_at(css("canvas"), 5.0, 135.0)
   tab.pointer_down()
-  for row in 0..7 {
-    for x in [5.0, 315.0] { tab.point_at(css("canvas"), x, 135.0 + 36.0 * F64(row)) }
+  for line in 0..7 {
+    for x in [5.0, 315.0] { tab.point_at(css("canvas"), x, 135.0 + 36.0 * F64(line)) }
   }
 
   tab.pointer_up()

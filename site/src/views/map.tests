@@ -3,6 +3,7 @@ import test_tabs { BrowserTab, css, wait }
 import ../commands { all_commands }
 import ../report { change_text }
 import ../testing/page { hover_over, open_town, pixel_over }
+import ../testing/readings { column, difference, label_lines }
 import ../town/layout { Layout }
 import ../town/town { Town }
 
@@ -100,7 +101,7 @@ test "a click does what its preview said, after the map has moved under a restin
   promised = tab.texts(css(".preview strong"))
   tab.pointer_down()
   tab.pointer_up()
-  expect tab.texts(css(".forecast .difference")) == ["+210"]
+  expect difference(tab) == "+210"
   expect promised == ["210 m more doubling back"]
 }
 
@@ -122,12 +123,10 @@ test "however the map moves, the preview is of what's under the pointer now" {
     promised = tab.texts(css(".preview strong"))
     tab.pointer_down()
     tab.pointer_up()
-    difference = tab.texts(css(".forecast .difference")).join("").replace("−", "-")
-    expect promised == [change_text(difference.to_int() else panic("the click changed nothing"))]
+    meters = difference(tab).replace("−", "-").to_int() else panic("the click changed nothing")
+    expect promised == [change_text(meters)]
   }
 }
-
-fn scores(tab: BrowserTab) -> List<Text> { tab.texts(css(".scores td")) }
 
 test "with each tool, the keyboard shows and does just what the mouse does" {
   set_time_limit(5m)
@@ -138,10 +137,10 @@ test "with each tool, the keyboard shows and does just what the mouse does" {
     tab.hover(css("h1"))
     for key in [command.keys[..], "up", "down"] { tab.press_in(map, key) }
     wait(300ms)
-    shown = tab.texts(css(".preview > *"))
+    shown = label_lines(tab)
     expect shown.is_empty() == (command.id is :choose(:brush(_)))
     tab.press("enter")
-    by_key = scores(tab)
+    by_key = column(tab, :every_cell)
 
     // The streets here are Sky's already.
     expect tab.is_disabled("Undo") == (command.id == :choose(:brush(:sky)))
@@ -149,10 +148,10 @@ test "with each tool, the keyboard shows and does just what the mouse does" {
     tab.point_at(map, 5.0, 300.0)
     tab.point_at(map, box.width / 2.0, box.height / 2.0)
     wait(300ms)
-    expect tab.texts(css(".preview > *")) == shown
+    expect label_lines(tab) == shown
     tab.pointer_down()
     tab.pointer_up()
-    expect scores(tab) == by_key
+    expect column(tab, :every_cell) == by_key
     tab.press("control+z")
   }
 }
@@ -167,7 +166,7 @@ test "arrows with Space held paint the same stroke as a drag" {
   tab.key_repeat("space")
   tab.press("right")
   tab.key_up("space")
-  by_key = scores(tab)
+  by_key = column(tab, :every_cell)
   expect tab.is_enabled("Undo")
   tab.press("control+z")
   expect tab.is_disabled("Undo")
@@ -175,7 +174,7 @@ test "arrows with Space held paint the same stroke as a drag" {
   tab.pointer_down()
   tab.point_at(map, box.width / 2.0, box.height / 2.0)
   tab.pointer_up()
-  expect scores(tab) == by_key
+  expect column(tab, :every_cell) == by_key
 }
 
 test "the crosshair stays in the middle when the window changes size" {
