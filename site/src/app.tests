@@ -3,8 +3,9 @@ import test_tabs { css, open_tab, wait }
 import ./report { clock_text }
 import ./rounds/morning { Morning }
 import ./routes/plan { Plan }
-import ./testing/page { finish_morning, open_town, pixel_over }
+import ./testing/page { open_town, pixel_over, play_to_end }
 import ./testing/picture { color_at, count_along, draw_frame, is_asphalt, is_close, is_water }
+import ./testing/places { at_sea }
 import ./testing/readings { bag_counts, banner, clock, forecast, row }
 import ./town/layout { District, Layout }
 import ./town/props { props_on }
@@ -17,7 +18,7 @@ test "the town is an island, with streets on it and bridges over its river" {
   (tab, town) = (open_town(), Town(1))
   bridges = town.streets_of_kind(:bridge)
   draw_frame(tab)
-  expect is_water(color_at(tab, vec2(-1300, -850)))
+  expect is_water(color_at(tab, at_sea))
   expect is_asphalt(color_at(tab, town.middle_of(1)))
 
   // A planned repeat runs down the middle of the bridge, so this looks just beside it.
@@ -43,7 +44,7 @@ test "the town is drawn again after the GPU is lost" {
   tab.lose_gpu(missing_for: 1s)
   wait(3s)
   draw_frame(tab)
-  expect is_water(color_at(tab, vec2(-1300, -850)))
+  expect is_water(color_at(tab, at_sea))
 }
 
 test "a browser with no GPU is told so" {
@@ -58,7 +59,7 @@ test "the trucks paint fresh streets in their own colors, and repeated ones in g
     .flat_map(tour => tour.passes)
     .filter(pass => pass.is_repeat)
     .map(pass => pass.leg.street)
-  finish_morning(tab)
+  play_to_end(tab)
   draw_frame(tab)
   for district in District.all {
     passes = plan.tour(district).passes
@@ -92,7 +93,7 @@ test "bags leave the curbs, and pile up at the dump" {
   expect count_along(tab, start, end, color => color.r > 100) > 3
   expect is_close(color_at(tab, in_yard), 0x5b4632)
 
-  finish_morning(tab)
+  play_to_end(tab)
   draw_frame(tab)
   expect count_along(tab, start, end, color => color.r > 100) == 0
   heap = color_at(tab, in_yard)
@@ -135,9 +136,11 @@ test "the morning ends when the forecast says, and then the next one begins" {
   tab = open_town()
   expect forecast(tab) == ["12,450 m", "12:34"]
   expect row(tab, 0) == ["Coral", "26", "1,925 m", "12:34"]
-  finish_morning(tab)
+  play_to_end(tab)
   expect banner(tab) == ["34 minutes late", "The last truck was done at 12:34."]
   tab.click("¼×")
+  wait(2s)
+  expect clock(tab) == "12:34"
   wait(9s)
   expect clock(tab) == "6:00" and not tab.is_visible(css(".banner"))
 }
@@ -161,8 +164,7 @@ test "following a truck brings it to the middle of the map, until the whole town
   tab.click("Show the whole town")
   wait(4s)
   draw_frame(tab)
-  expect is_water(color_at(tab, vec2(-1300, -850)))
-    and is_asphalt(color_at(tab, Town(1).middle_of(1)))
+  expect is_water(color_at(tab, at_sea)) and is_asphalt(color_at(tab, Town(1).middle_of(1)))
 }
 
 test "a full truck shows its load, and a dotted line leads it to the dump" {

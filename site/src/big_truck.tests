@@ -3,7 +3,9 @@ import shading { Vec2, vec2 }
 import test_tabs { BrowserTab, becomes_true, css, open_blank_tab, open_tab, wait }
 import ./rounds/morning { Morning }
 import ./routes/plan { Plan }
-import ./testing/page { click_at, hover_over, open_town, paused_at_dawn, play_to_end }
+import ./testing/page {
+  click_at, close_bridges, hover_over, open_town, paused_at_dawn, play_to_end,
+}
 import ./testing/picture { draw_frame, is_close }
 import ./testing/readings {
   bag_counts, banner, clock, column, done_column, forecast, last_done, morning_in_row, row, verdict,
@@ -152,7 +154,7 @@ test "once the morning has ended, Big changes the panel and waits for the next o
 test "a district with no tour may have the big truck" {
   set_time_limit(5m)
   tab = open_town()
-  for bridge in [vec2(220, -727), vec2(-45, 702), vec2(-58, -32)] { click_at(tab, bridge) }
+  close_bridges(tab)
   tab.click("Big truck for Coral")
   expect turned_on(tab) == [:coral] and done_column(tab) == "– – 11:49 – 11:48 11:27"
 }

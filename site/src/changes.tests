@@ -2,12 +2,12 @@
 import shading { Vec2, vec2 }
 import test_tabs { BrowserTab, TestColor, wait }
 import ./testing/page {
-  click_at, hover_over, open_town, paused_at_dawn, play_to_end, play_until, search, stroke,
+  click_at, close_bridges, hover_over, label_at, open_town, paused_at_dawn, play_to_end, play_until,
+  search, stroke,
 }
 import ./testing/picture { color_at, draw_frame, is_close, is_water }
-import ./testing/readings {
-  bag_counts, banner, clock, doubling_back, label_lines, last_done, verdict,
-}
+import ./testing/places { at_sea, middle_bridge }
+import ./testing/readings { bag_counts, banner, clock, doubling_back, last_done, verdict }
 import ./town/layout { Layout }
 import ./town/town { Town }
 
@@ -56,7 +56,7 @@ test "an alley that's found after the morning shows in the forecast, and waits f
 
 // Waits for the last change's highlights to fade, and then looks along the middle of a street.
 fn colors_along(tab: BrowserTab, street: Size, town: Town) -> List<TestColor> {
-  hover_over(tab, vec2(-1300, -850))
+  hover_over(tab, at_sea)
   wait(6s)
   draw_frame(tab)
   (from, to) = town.ends_of(street)
@@ -66,12 +66,12 @@ fn colors_along(tab: BrowserTab, street: Size, town: Town) -> List<TestColor> {
 test "a bridge that's closed after the morning has no stripe, until Undo opens it again" {
   set_time_limit(10m)
   (tab, town) = (open_town(), Town(1))
-  bridge = town.opening_at(vec2(-58, -32)) else panic("there's a bridge")
+  bridge = town.opening_at(middle_bridge) else panic("there's a bridge")
   play_to_end(tab)
   ended = banner(tab)
   expect ended == ["34 minutes late", "The last truck was done at 12:34."]
 
-  click_at(tab, vec2(-58, -32))
+  click_at(tab, middle_bridge)
   closed = colors_along(tab, bridge, town)
   expect closed.any(is_water) and not closed.any(color => is_close(color, 0x868c95))
   expect banner(tab) == ended
@@ -83,31 +83,21 @@ test "a bridge that's closed after the morning has no stripe, until Undo opens i
 
 test "a morning that stopped with bags cut off resumes when they can be reached" {
   set_time_limit(5m)
-  (tab, town) = (open_town(), Town(1))
-  bridges = town.streets_of_kind(:bridge)
-  for k in [0, 2, 4] { click_at(tab, town.middle_of(bridges[k])) }
+  tab = open_town()
+  close_bridges(tab)
   tab.click("Restart the morning")
   play_to_end(tab)
   expect banner(tab) == ["47,347 bags cut off", "The last truck was done at 11:49."]
-  click_at(tab, town.middle_of(bridges[2]))
+  click_at(tab, middle_bridge)
   play_to_end(tab)
   expect clock(tab) == "18:27" and bag_counts(tab) == [0, 0, 100_000]
 }
 
-fn pause_at_seven(tab: BrowserTab) {
-  tab.click("Pause")
-  tab.click("Restart the morning")
-  tab.click("16×")
-  wait(2500ms)
-  tab.click("Pause")
-  expect clock(tab) == "7:00"
-}
-
 test "an alley, a stroke, a bridge and a move of the dump cost no time if they're undone at once" {
   set_time_limit(5m)
-  (tab, town) = (open_town(), Town(2))
+  (tab, town) = (paused_at_dawn(open_town()), Town(2))
   tab.click("Next town")
-  pause_at_seven(tab)
+  play_until(tab, 7h)
   search(tab)
   expect tab.is_visible(
     "One new alley: 327 m less doubling back. Last truck done at 13:23, 6 minutes sooner."
@@ -168,7 +158,7 @@ test "a plan that's made at 6:00 ends as the panel said, and so does one that's 
 test "if the dump goes to a cut-off bank at 6:00, the trucks start from there" {
   set_time_limit(5m)
   tab = paused_at_dawn(open_town())
-  for bridge in [vec2(220, -727), vec2(-58, -32), vec2(-45, 702)] { click_at(tab, bridge) }
+  close_bridges(tab)
   move_dump(tab, vec2(656, -581))
   expect_ending(tab, "52,653 bags cut off", "11:38")
 }
@@ -178,9 +168,7 @@ test "an alley that shortens a full morning may lengthen the one that's under wa
   (tab, place) = (paused_at_dawn(open_town()), vec2(1178, -208))
   tab.click("Next town")
   play_until(tab, 9h + 30m)
-  hover_over(tab, place, town: 2)
-  wait(250ms)
-  expect label_lines(tab)[1..]
+  expect label_at(tab, place, town: 2)[1..]
     == ["205 m less doubling back", "Last truck done at 13:22, 7 minutes sooner"]
   click_at(tab, place, town: 2)
   play_to_end(tab)

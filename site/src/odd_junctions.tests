@@ -6,9 +6,9 @@ import ./draw/marks { marks_of }
 import ./report { Report, clock_text }
 import ./rounds/morning { Morning }
 import ./routes/plan { Plan }
-import ./testing/layouts { random_layout }
+import ./testing/layouts { random_layout, with_bridges_closed }
 import ./testing/models { odd_by_counting }
-import ./testing/page { click_at, open_town }
+import ./testing/page { click_at, close_bridges, open_town }
 import ./testing/picture { color_at, draw_frame, is_close }
 import ./testing/readings { row }
 import ./town/layout { District, Layout }
@@ -88,15 +88,11 @@ test "streets that are cut off from the dump make no junction odd" with test_tab
   tab.click("Paint Sky")
   click_at(tab, dump_block(town).center)
   tab.click("Alley")
-  for bridge in town.streets_of_kind(:bridge) {
-    if not layout.is_open[bridge] { continue }
-    layout.toggle(town, bridge)
-    click_at(tab, town.middle_of(bridge))
-  }
-
+  close_bridges(tab)
   expect row(tab, Int(District.sky)) == ["Sky", "0", "−5,917 0 m", "6:12"]
   expect row(tab, Int(District.coral)) == ["Coral", "–", "–", "–"]
   expect row(tab, Int(District.amber)) == ["Amber", "–", "–", "–"]
+  layout = with_bridges_closed(town, layout)
   west_bank = Plan(town, layout).roads.served
   expect dots(town, layout).all(dot => west_bank.has(dot))
 }
@@ -129,10 +125,7 @@ test "however a town is laid out, the dots, the figures and the alleys to try ma
   set_time_limit(5m)
   town = Town(number)
   var layout = random_layout(town, seed)
-  for bridge in town.streets_of_kind(:bridge) {
-    if is_cut_in_two and layout.is_open[bridge] { layout.toggle(town, bridge) }
-  }
-
+  if is_cut_in_two { layout = with_bridges_closed(town, layout) }
   plan = Plan(town, layout)
   odd = District.all.map(district => odd_by_counting(town, layout, district))
   drawn = dots(town, layout)

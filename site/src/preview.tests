@@ -2,8 +2,12 @@ import random
 import shading { Vec2, vec2 }
 import test_tabs { BrowserTab, css, wait }
 import ./rounds/morning { Morning }
+import ./testing/layouts { with_bridges_closed }
 import ./testing/models { odd_by_counting }
-import ./testing/page { click_at, hover_over, open_town, paused_at_dawn, search, stroke }
+import ./testing/page {
+  click_at, close_bridges, hover_over, label_at, open_town, paused_at_dawn, search, stroke,
+}
+import ./testing/places { at_sea, middle_bridge, north_bridge, south_bridge }
 import ./testing/readings {
   Column, bag_counts, column, difference, done_column, doubling_back, forecast, label_lines,
   last_done, morning_in_row, verdict,
@@ -60,13 +64,8 @@ test "with the far bank cut off, the best alley is found each time until none wo
   set_time_limit(10m)
   (tab, town) = (open_town(), Town(1))
   tab.click("Pause")
-  var layout = Layout(town), found = 0
-  for bridge in town.streets_of_kind(:bridge) {
-    if not layout.is_open[bridge] { continue }
-    layout.toggle(town, bridge)
-    click_at(tab, town.middle_of(bridge))
-  }
-
+  close_bridges(tab)
+  var layout = with_bridges_closed(town, Layout(town)), found = 0
   while best_alley(town, layout) is some(alley) {
     expect_found(tab, alley, town, edit layout)
     found += 1
@@ -151,7 +150,7 @@ test "whichever of a block's alleys is open, a preview says all that a click wou
   alleys = town.blocks[town.block_nearest(vec2(500, -300))].alleys
   var layout = Layout(town)
   for k in [0, 0, 1, 1, 0, 1, 0] {
-    hover_over(tab, vec2(-1300, -850))
+    hover_over(tab, at_sea)
     hover_over(tab, near_start_of(alleys[k], town))
     wait(300ms)
     said = tab.texts(css(".preview span"))[0]
@@ -163,13 +162,6 @@ test "whichever of a block's alleys is open, a preview says all that a click wou
     expect (said.starts_with("Close") or said.contains("in place of")) == closes
     click_at(tab, near_start_of(alleys[k], town))
   }
-}
-
-// Rests the pointer on a place for a quarter of a second, and reads the label.
-fn label_at(tab: BrowserTab, place: Vec2) -> List<Text> {
-  hover_over(tab, place)
-  wait(250ms)
-  label_lines(tab)
 }
 
 test "a search's message says when the last truck is now done" {
@@ -185,16 +177,16 @@ test "a search's message says when the last truck is now done" {
 
 test "closing the last bridge is a warning with nothing in green, and opening it again isn't" {
   set_time_limit(5m)
-  (tab, middle) = (open_town(), vec2(-58, -32))
-  for bridge in [vec2(220, -727), vec2(-45, 702)] { click_at(tab, bridge) }
-  expect label_at(tab, middle) == [
+  tab = open_town()
+  for bridge in [north_bridge, south_bridge] { click_at(tab, bridge) }
+  expect label_at(tab, middle_bridge) == [
     "Close this bridge",
     "5,871 m less doubling back",
     "Last truck done at 11:49, 47,347 bags cut off",
   ]
   expect tab.is_visible(css(".preview .warning")) and not tab.is_visible(css(".preview .success"))
   expect done_column(tab) == "12:37→– 12:19→– 11:49 12:28→– 11:48 11:27"
-  click_at(tab, middle)
+  click_at(tab, middle_bridge)
   expect difference(tab) == "−5,871" and not tab.is_visible(css("aside .success"))
 
   tab.click("Dump")
@@ -202,7 +194,7 @@ test "closing the last bridge is a warning with nothing in green, and opening it
   expect tab.is_visible(css(".preview .warning")) and not tab.is_visible(css(".preview .success"))
 
   tab.click("Alley")
-  expect label_at(tab, middle) == [
+  expect label_at(tab, middle_bridge) == [
     "Open this bridge",
     "5,871 m more doubling back",
     "Last truck done at 12:37, no bags cut off",
@@ -460,7 +452,7 @@ test "an alley that was just clicked has no preview until the pointer has left i
   tab.press("control+z")
   wait(2s)
   expect not tab.is_visible(css(".preview"))
-  hover_over(tab, vec2(-1300, -850))
+  hover_over(tab, at_sea)
   expect label_at(tab, place) == at_first and tab.is_enabled("Redo")
   tab.click("Big truck for Coral")
   expect tab.is_disabled("Redo")

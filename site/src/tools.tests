@@ -6,11 +6,15 @@ import ./rounds/morning { Morning }
 import ./routes/legs { Leg }
 import ./routes/plan { Plan }
 import ./testing/models { odd_by_counting }
-import ./testing/page { click_at, finish_morning, first_camera, hover_over, open_town, stroke }
-import ./testing/picture { color_at, count_along, draw_frame, is_asphalt, is_close, is_pale }
-import ./testing/readings {
-  bag_counts, clock, column, doubling_back, forecast, label_lines, last_done, verdict,
+import ./testing/page {
+  click_at, first_camera, hover_over, open_town, paused_at_dawn, play_to_end, play_until, stroke,
 }
+import ./testing/picture { color_at, count_along, draw_frame, is_asphalt, is_close, is_pale }
+import ./testing/places { at_sea }
+import ./testing/readings {
+  bag_counts, banner, clock, column, doubling_back, forecast, label_lines, last_done, verdict,
+}
+import ./testing/run { Run }
 import ./town/props { props_on }
 import ./town/town { Town }
 
@@ -110,17 +114,14 @@ test "while a color is chosen, a collected street is bright and a waiting one is
   (collected, waiting) = (in_order[0], in_order[in_order.size - 1])
   tab.click("Restart the morning")
   tab.click("Paint Lime")
-  tab.click("16×")
-  wait(5s)
-  tab.click("Pause")
-  expect clock(tab) == "8:00"
+  play_until(tab, 8h)
 
   // A stroke that Escape drops leaves the tags as they were.
   hover_over(tab, town.middle_of(collected))
   tab.pointer_down()
   tab.press("escape")
   tab.pointer_up()
-  hover_over(tab, vec2(-1300, -850))
+  hover_over(tab, at_sea)
   draw_frame(tab)
   expect is_close(color_at(tab, town.middle_of(collected)), District.coral.color)
   expect is_asphalt(color_at(tab, town.middle_of(waiting)))
@@ -128,7 +129,7 @@ test "while a color is chosen, a collected street is bright and a waiting one is
 
   // A street that changes hands gets a new tag, even if it's been collected.
   click_at(tab, town.middle_of(collected))
-  hover_over(tab, vec2(-1300, -850))
+  hover_over(tab, at_sea)
   draw_frame(tab)
   expect has_tag(tab, town, collected, :lime)
 }
@@ -154,7 +155,7 @@ test "a bent stroke paints just the streets along its path, as far out as the br
   expect count_along(tab, vec2(967, 0), vec2(971, 0), is_pale) > 0
 
   // The ring would tint the tags that are under it.
-  hover_over(tab, vec2(-1300, -850))
+  hover_over(tab, at_sea)
   draw_frame(tab)
   layout = Layout(town)
   others = layout.open_streets(town)
@@ -242,8 +243,8 @@ test "two more bridges, a better place for the dump and an alley get every stree
   wait(10s)
   expect verdict(tab) == "Every street by noon"
   tab.click("Restart the morning")
-  finish_morning(tab)
-  expect tab.texts(css(".banner strong")) == ["Every street by noon"]
+  play_to_end(tab)
+  expect banner(tab)[0] == "Every street by noon"
 }
 
 test "a drag moves the map without opening an alley, and the wheel zooms it" {
@@ -293,25 +294,16 @@ test "a stroke stops a search, and doesn't close an alley that was just found" {
 
 test "streets that are painted in mid-morning are collected by their new truck" {
   set_time_limit(10m)
-  (tab, town) = (open_town(), Town(1))
-  var layout = Layout(town)
-  before = Plan(town, layout)
-  tab.click("Pause")
-  tab.click("Restart the morning")
-  tab.click("16×")
-  wait(2500ms)
-  tab.click("Pause")
-  expect clock(tab) == "7:00"
-  stroke(tab, :lime, vec2(300, -500), vec2(800, 100), town, edit layout)
+  tab = paused_at_dawn(open_town())
+  var run = Run(1), layout = copy run.layout
+  play_until(tab, 7h)
+  stroke(tab, :lime, vec2(300, -500), vec2(800, 100), run.town, edit layout)
 
-  var morning = Morning(town, before)
-  plan = Plan(town, layout)
-  morning.advance(1h, town, before)
-  morning.change_plan(town, before, plan)
-  morning.advance(24h, town, plan)
-  expect clock_text(morning.ended_at()) != "12:34"
-  tab.click("16×")
-  expect becomes_true(1m, () => tab.is_visible(css(".banner")))
-  expect clock(tab) == clock_text(morning.ended_at())
-  expect bag_counts(tab) == [0, 0, 100_000]
+  run.play(1h)
+  run.change_to(layout)
+  run.play(24h)
+  ended_at = clock_text(run.morning.ended_at())
+  expect ended_at != "12:34"
+  play_to_end(tab)
+  expect clock(tab) == ended_at and bag_counts(tab) == [0, 0, 100_000]
 }

@@ -1,5 +1,5 @@
 import shading { Vec2 }
-import ../testing/layouts { random_layout, scattered_layout }
+import ../testing/layouts { random_layout, scattered_layout, with_bridges_closed }
 import ../town/ring { Ring }
 import ../town/town { town_count }
 
@@ -41,12 +41,7 @@ test "a district of one block has no doubling back until an alley makes two corn
 
 test "with every bridge closed, the far bank has no tours" {
   town = Town(1)
-  var layout = Layout(town)
-  for bridge in town.streets_of_kind(:bridge) {
-    if layout.is_open[bridge] { layout.toggle(town, bridge) }
-  }
-
-  plan = Plan(town, layout)
+  plan = Plan(town, with_bridges_closed(town, Layout(town)))
   expect District.all.filter(district => plan.tour(district).passes.is_empty())
     == [:coral, :amber, :sky]
 }

@@ -6,7 +6,8 @@ import ../report { clock_text }
 import ../town/layout { District, Layout }
 import ../town/ring { Ring }
 import ../town/town { Town }
-import ./readings { clock }
+import ./places { middle_bridge, north_bridge, south_bridge }
+import ./readings { clock, label_lines }
 
 // The GPU is drawn in software, which is slow, so it only draws when a test wants to look.
 pub fn open_town() -> BrowserTab {
@@ -27,11 +28,6 @@ pub fn paused_at_dawn(take tab: BrowserTab) -> BrowserTab {
   tab
 }
 
-pub fn finish_morning(tab: BrowserTab) {
-  tab.click("16×")
-  wait(19s)
-}
-
 // Plays most of the way at a rush, and pauses as the clock turns to a time.
 pub fn play_until(tab: BrowserTab, time: Duration) {
   shown = clock(tab).split(':').list().filter_map(part => part.to_int())
@@ -47,6 +43,13 @@ pub fn play_to_end(tab: BrowserTab) {
   tab.click("16×")
   expect becomes_true(1m, () => tab.is_visible(css(".banner")))
   tab.click("Pause")
+}
+
+// Rests the pointer on a place for a quarter of a second, and reads the label.
+pub fn label_at(tab: BrowserTab, place: Vec2, town: Int = 1) -> List<Text> {
+  hover_over(tab, place, town: town)
+  wait(250ms)
+  label_lines(tab)
 }
 
 // Presses Find an alley, and waits until it's done.
@@ -78,6 +81,11 @@ pub fn click_at(tab: BrowserTab, place: Vec2, town: Int = 1) {
   hover_over(tab, place, town: town)
   tab.pointer_down()
   tab.pointer_up()
+}
+
+// Cuts off the first town's far bank.
+pub fn close_bridges(tab: BrowserTab) {
+  for bridge in [north_bridge, middle_bridge, south_bridge] { click_at(tab, bridge) }
 }
 
 // Makes a stroke on the page, and in `layout` too.

@@ -1,6 +1,5 @@
-import shading { vec2 }
 import test_tabs { BrowserTab, css, open_tab, wait }
-import ../testing/page { click_at, open_town }
+import ../testing/page { close_bridges, open_town }
 import ../testing/readings { column, morning_in_row, row }
 
 with test_tabs
@@ -48,7 +47,7 @@ test "the bars share a scale, on which noon is 360 minutes along" {
 test "a truck with no tour has dashes and no bar" {
   set_time_limit(5m)
   tab = open_town()
-  for bridge in [vec2(220, -727), vec2(-45, 702), vec2(-58, -32)] { click_at(tab, bridge) }
+  close_bridges(tab)
   expect mornings(tab).map(text => text == "– bags, – loads: ")
     == [true, true, false, true, false, false]
   expect row(tab, 0) == ["Coral", "–", "–", "–"]
