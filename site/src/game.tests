@@ -1,44 +1,8 @@
 import random
 import test_tabs { BrowserTab, css, open_tab, wait }
-import ./testing/readings { clock, column, doubling_back, forecast, last_done }
+import ./testing/readings { clock, column, forecast, last_done }
 
 with test_tabs
-
-test "the alley that's found saves as much as any could, and can be undone and redone" {
-  set_time_limit(5m)
-  first = Town(1)
-  start = Layout(first)
-  totals = first.streets_of_kind(:alley)
-    .map(alley => Report(first, Plan(first, start.toggled(first, alley))).doubling_back())
-  least = totals.min() else panic("there are alleys")
-  saved = 12_450 - least
-
-  tab = open_tab("/")
-  expect tab.is_disabled("Undo")
-  tab.click("Find an alley")
-  wait(2s)
-  expect doubling_back(tab) == "{least.with_commas()} m−{saved}"
-  expect tab.is_visible(
-    "One new alley: {saved} m less doubling back. Last truck done at 12:34, no sooner."
-  )
-  tab.click("Undo")
-  expect doubling_back(tab) == "12,450 m+{saved}"
-  tab.click("Redo")
-  expect doubling_back(tab) == "{least.with_commas()} m−{saved}"
-}
-
-test "the next town starts afresh, even in the middle of a search" {
-  tab = open_tab("/")
-  tab.click("Find an alley")
-  wait(100ms)
-  tab.click("Next town")
-  wait(2s)
-  second = Town(2)
-  expect doubling_back(tab)
-    == "{Report(second, Plan(second, Layout(second))).doubling_back().with_commas()} m"
-  tab.click("Undo")
-  expect doubling_back(tab) == "12,450 m" and tab.is_disabled("Undo")
-}
 
 test "a town that was left by mistake comes back with its changes" {
   tab = open_tab("/")

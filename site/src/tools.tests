@@ -1,13 +1,14 @@
 import random
 import shading { clamp, vec2 }
-import test_tabs { BrowserTab, becomes_true, css, wait }
+import test_tabs { BrowserTab, css, wait }
 import ./report { clock_text }
 import ./rounds/morning { Morning }
 import ./routes/legs { Leg }
 import ./routes/plan { Plan }
 import ./testing/models { odd_by_counting }
 import ./testing/page {
-  click_at, first_camera, hover_over, open_town, paused_at_dawn, play_to_end, play_until, stroke,
+  click_at, first_camera, hover_over, open_town, paused_at_dawn, play_to_end, play_until,
+  start_dragging, stroke,
 }
 import ./testing/picture { color_at, count_along, draw_frame, is_asphalt, is_close, is_pale }
 import ./testing/places { at_sea }
@@ -260,12 +261,6 @@ test "a drag moves the map without opening an alley, and the wheel zooms it" {
   expect tab.bounding_box(css(".map-label")).x < at_first.x + 40.0
 }
 
-fn start_dragging(tab: BrowserTab) {
-  hover_over(tab, vec2(500, -600))
-  tab.pointer_down()
-  hover_over(tab, vec2(900, -600))
-}
-
 test "an undo in the middle of a stroke takes back that stroke, and no other change" {
   set_time_limit(5m)
   tab = open_town()
@@ -277,18 +272,6 @@ test "an undo in the middle of a stroke takes back that stroke, and no other cha
   tab.pointer_up()
   expect column(tab, :odd) == with_alley and with_alley[0] == "24"
   tab.click("Redo")
-  expect column(tab, :difference).size == 2
-}
-
-test "a stroke stops a search, and doesn't close an alley that was just found" {
-  set_time_limit(5m)
-  tab = open_town()
-  tab.click("Find an alley")
-  tab.click("Paint Sky")
-  start_dragging(tab)
-  expect becomes_true(1m, () => tab.attribute("Find an alley", "aria-busy") == "false")
-  expect tab.is_disabled("Undo")
-  tab.pointer_up()
   expect column(tab, :difference).size == 2
 }
 

@@ -83,6 +83,13 @@ pub fn click_at(tab: BrowserTab, place: Vec2, town: Int = 1) {
   tab.pointer_up()
 }
 
+// Drags across some of Coral's streets in the first town, and leaves the button down.
+pub fn start_dragging(tab: BrowserTab) {
+  hover_over(tab, vec2(500, -600))
+  tab.pointer_down()
+  hover_over(tab, vec2(900, -600))
+}
+
 // Cuts off the first town's far bank.
 pub fn close_bridges(tab: BrowserTab) {
   for bridge in [north_bridge, middle_bridge, south_bridge] { click_at(tab, bridge) }
