@@ -6,7 +6,7 @@ import ./draw/marks { marks_of }
 import ./report { Report, clock_text }
 import ./rounds/morning { Morning }
 import ./routes/plan { Plan }
-import ./testing/layouts { random_layout, with_bridges_closed }
+import ./testing/layouts { random_layout, toggled, with_bridges_closed }
 import ./testing/models { odd_by_counting }
 import ./testing/page { click_at, close_bridges, open_town }
 import ./testing/picture { color_at, draw_frame, is_close }
@@ -141,7 +141,7 @@ test "however a town is laid out, the dots, the figures and the alleys to try ma
 test "an alley between two of a district's dots takes them away, even at a neighbor's border" {
   town = Town(2)
   (before, alley) = (Layout(town), town.leg_along(407))
-  (was, now) = (Plan(town, before), Plan(town, before.toggled(town, alley.street)))
+  (was, now) = (Plan(town, before), Plan(town, toggled(town, before, alley.street)))
   expect was.tours.any(tour => tour.odd.has(alley.from) and tour.odd.has(alley.to))
   expect now.tours.sum(tour => tour.odd.size) == was.tours.sum(tour => tour.odd.size) - 2
   expect Report(town, now).doubling_back() == Report(town, was).doubling_back() - 225

@@ -3,7 +3,7 @@ import shading { vec2 }
 import test_tabs { BrowserTab, becomes_true, css, open_tab, wait }
 import ./report { Report }
 import ./routes/plan { Plan }
-import ./testing/layouts { with_bridges_closed }
+import ./testing/layouts { toggled, with_bridges_closed }
 import ./testing/models { odd_by_counting }
 import ./testing/page {
   click_at, close_bridges, label_at, open_town, paused_at_dawn, search, start_dragging, stroke,
@@ -27,8 +27,8 @@ fn best_alley(town: Town, layout: Layout) -> Size? {
     not layout.is_open[number] and odd.has(alley.from) and odd.has(alley.to)
   })
 
-  best = try alleys.min_by(alley => meters_repeated(town, layout.toggled(town, alley)))
-  if meters_repeated(town, layout.toggled(town, best)) < meters_repeated(town, layout) {
+  best = try alleys.min_by(alley => meters_repeated(town, toggled(town, layout, alley)))
+  if meters_repeated(town, toggled(town, layout, best)) < meters_repeated(town, layout) {
     best
   } else {
     none
@@ -49,7 +49,7 @@ test "the alley that's found saves as much as any could, and can be undone and r
   first = Town(1)
   start = Layout(first)
   totals = first.streets_of_kind(:alley)
-    .map(alley => Report(first, Plan(first, start.toggled(first, alley))).doubling_back())
+    .map(alley => Report(first, Plan(first, toggled(first, start, alley))).doubling_back())
   least = totals.min() else panic("there are alleys")
   saved = 12_450 - least
 
@@ -160,7 +160,7 @@ test "a search's message says when the last truck is now done" {
 test "a search says so if it closes one of the user's alleys" {
   set_time_limit(5m)
   (tab, town) = (open_town(), Town(1))
-  var layout = Layout(town).toggled(town, 1237)
+  var layout = toggled(town, Layout(town), 1237)
   before = meters_repeated(town, layout)
   click_at(tab, near_start_of(1237, town))
   expect_found(tab, 1236, town, edit layout)

@@ -1,4 +1,4 @@
-import ../testing/layouts { random_layout }
+import ../testing/layouts { random_layout, toggled }
 import ../testing/run { Run }
 import ../town/layout { Layout }
 import ../town/ring { Ring }
@@ -12,7 +12,7 @@ fn is_along(line: Line, street: Size, town: Town) -> Bool {
 test "closing an alley takes its paint away, while the morning is under way" {
   town = Town(1)
   alley = town.blocks[40].alleys[0]
-  (closed, open) = (Layout(town), Layout(town).toggled(town, alley))
+  (closed, open) = (Layout(town), toggled(town, Layout(town), alley))
   var run = Run.laid_out(town, open)
   run.play(run.forecast().clock - run.morning.clock - 1ms)
   for (layout, is_painted) in [(open, true), (closed, false)] {
@@ -24,7 +24,7 @@ test "closing an alley takes its paint away, while the morning is under way" {
 test "paint that went with a closed alley doesn't come back when the morning ends" {
   town = Town(1)
   alley = town.blocks[40].alleys[0]
-  var run = Run.laid_out(town, Layout(town).toggled(town, alley))
+  var run = Run.laid_out(town, toggled(town, Layout(town), alley))
   while not run.morning.progress.is_taken[alley] { run.play(1m) }
   run.change_to(Layout(town))
   run.play(24h)

@@ -1,7 +1,9 @@
+import ../testing/layouts { toggled }
+
 test "the dump and an open alley clear the props in their way, and no others" {
   town = Town(1)
   alley = town.blocks[40].alleys[0]
-  (lots, layout) = (lots_of(town), Layout(town).toggled(town, alley))
+  (lots, layout) = (lots_of(town), toggled(town, Layout(town), alley))
   standing = shapes_of(lots, town, layout).map(shape => shape.prop)
   for lot in lots {
     if lot.block == layout.dump or town.distance_to(alley, lot.prop.center) < 11 {

@@ -3,7 +3,7 @@ import random
 import ../report { Report }
 import ../routes/plan { Plan }
 import ../routes/tour { Tour }
-import ../testing/layouts { Edit, edited, random_edit }
+import ../testing/layouts { Edit, edited, random_edit, toggled }
 import ../testing/run { Run }
 import ../town/layout { District, Layout }
 import ../town/town { town_count }
@@ -120,7 +120,7 @@ fn Run.with_best_alley(self) -> (Layout, Int) {
   alleys =
     @town.streets_of_kind(:alley).filter(alley => @plan.joins_odd_junctions(@town.leg_along(alley)))
   tried = alleys.map(alley => {
-    layout = @layout.toggled(@town, alley)
+    layout = toggled(@town, @layout, alley)
     (layout, before - Report(@town, Plan(@town, layout)).doubling_back())
   })
 

@@ -2,7 +2,7 @@
 import random
 import shading { vec2 }
 import ../report { clock_text }
-import ../testing/layouts { edited, random_edit }
+import ../testing/layouts { edited, random_edit, toggled }
 import ../testing/run { Run }
 import ../testing/watching { watch }
 import ../town/layout { District }
@@ -30,7 +30,7 @@ test "a full truck goes on to the dump, even if an alley is opened for it on the
   while run.truck(0).task is not :drive(_, :to_dump) { run.play(10s) }
   alleys = run.town.streets_of_kind(:alley)
     .filter(alley => run.town.leg_along(alley).touches(run.truck(0).at))
-  run.change_to(run.layout.toggled(run.town, alleys[each(0..alleys.size)]))
+  run.change_to(toggled(run.town, run.layout, alleys[each(0..alleys.size)]))
   while run.truck(0).task is :drive(_, :to_dump) { run.play(10s) }
   expect run.truck(0).task == :tip
 }

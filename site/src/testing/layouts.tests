@@ -26,6 +26,11 @@ pub fn random_layout(town: Town, seed: Int) -> Layout {
   layout
 }
 
+pub fn toggled(town: Town, take layout: Layout, street: Size) -> Layout {
+  layout.toggle(town, street)
+  layout
+}
+
 pub fn with_bridges_closed(town: Town, take layout: Layout) -> Layout {
   for bridge in town.streets_of_kind(:bridge) {
     if layout.is_open[bridge] { layout.toggle(town, bridge) }

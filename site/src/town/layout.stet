@@ -121,11 +121,6 @@ pub fn Layout.toggle(edit self, town: Town, street: Size) {
   @is_open[street] = true
 }
 
-pub fn Layout.toggled(take self, town: Town, street: Size) -> Layout {
-  @toggle(town, street)
-  self
-}
-
 // A district that's odd at both ends of a new street comes first, since it loses two dots. Next is
 // one that reaches both ends, and then the one with the most streets there.
 fn Layout.best_district_for(self, town: Town, street: Size) -> District {

@@ -1,4 +1,4 @@
-import ../testing/layouts { random_layout }
+import ../testing/layouts { random_layout, toggled }
 import ../testing/models { odd_by_counting }
 import ./town { town_count }
 
@@ -51,6 +51,6 @@ test "in every town, a new street between a district's odd junctions goes to suc
       district => odd[Int(district)].has(street.from) and odd[Int(district)].has(street.to)
     )
     if helped.is_empty() { continue }
-    expect helped.has(layout.toggled(town, number).district_of[number])
+    expect helped.has(toggled(town, layout, number).district_of[number])
   }
 }
