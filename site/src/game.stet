@@ -33,7 +33,7 @@ pub var speed = Speed.usual
 pub var is_paused = false
 pub var history = undo.History<Step>.new(max_steps: 200)
 pub var has_made_changes = false
-var time_since_over = 0s
+var time_since_stopped = 0s
 
 // What's proved of a plan only helps if the page plans again after each change.
 tested claim @plan.roads.streets.size == @layout.is_open.count(is_open => is_open)
@@ -56,11 +56,11 @@ fn first_morning(in_town: Town, on_plan: Plan) -> Morning {
 pub fn pass_time(real_time: Duration) {
   @time_since_change += real_time
   if @is_paused { return }
-  if @morning.is_over() {
-    @time_since_over += real_time
-    if @time_since_over >= evening { restart_morning() }
+  if @morning.has_stopped() {
+    @time_since_stopped += real_time
+    if @time_since_stopped >= evening { restart_morning() }
   } else {
-    @time_since_over = 0s
+    @time_since_stopped = 0s
     @morning.advance(real_time * @speed.time_scale, @town, @plan)
   }
 }
@@ -113,7 +113,9 @@ fn enter(new_town: Town, its_layout: Layout) {
   restart_morning()
 }
 
-pub fn restart_morning() { (@morning, @time_since_over) = (Morning(@town, @plan), 0s) }
+pub fn restart_morning() {
+  (@morning, @time_since_stopped) = (Morning(@town, @plan), 0s)
+}
 
 pub fn toggle_pause() { @is_paused = not @is_paused }
 

@@ -210,7 +210,7 @@ test "previews and a stroke that Escape drops leave no trace on the plan, Undo o
   }
 
   tab.click("16×")
-  while not untouched.is_over() {
+  while not untouched.has_stopped() {
     wait(1s)
     untouched.advance(24m, town, plan)
     expect bag_counts(tab) == counts_of(untouched)

@@ -37,7 +37,7 @@ pub fn follow(edit figures: List<Figure>, morning: Morning, town: Town, big_truc
 
 // Nothing alters a finished morning, so then the map goes by who has the big truck next.
 fn body_of(district: District, morning: Morning, big_truck: District?) -> Body {
-  if not morning.is_finished() { return morning.progress.bags.bodies[Int(district)] }
+  if not morning.has_stopped_for_good() { return morning.progress.bags.bodies[Int(district)] }
   if big_truck == district { :big } else { :ordinary }
 }
 

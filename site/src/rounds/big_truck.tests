@@ -79,7 +79,7 @@ test "passing Big around and back while the clock stands still leaves no trace, 
   set_time_limit(2m)
   var run = Run(1)
   run.change(:big_truck(:coral))
-  while not run.morning.is_finished() {
+  while not run.morning.has_stopped_for_good() {
     run.play(13m)
     before = copy run.morning
     for district in [District.sky, :sky, :coral] { run.change(:big_truck(district)) }

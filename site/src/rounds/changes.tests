@@ -46,7 +46,7 @@ test "trucks that are cut off wait with their loads, and finish once a bridge op
   run.change(:close_bridges)
   run.play(12h)
   expect run.morning.trucks.count(truck => truck.task == :stranded) == 3
-  expect run.morning.is_over() and run.bags().in_trucks.count(load => load > 0) == 3
+  expect run.morning.has_stopped() and run.bags().in_trucks.count(load => load > 0) == 3
 
   run.change_to(at_first)
   run.play(12h)
@@ -79,7 +79,7 @@ test "when the dump moves at noon, the trucks that are done stay, and the others
     expect truck.at == if done.has(truck.district) { old_gate } else { run.plan.roads.dump }
   }
 
-  expect run.morning.is_finished() and clock_text(run.morning.clock) == "12:29"
+  expect run.morning.has_stopped_for_good() and clock_text(run.morning.clock) == "12:29"
 }
 
 test "a truck that's done sets out from where it's parked, once it's given a waiting street" {

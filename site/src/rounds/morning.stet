@@ -48,7 +48,7 @@ pub type Morning {
 
   // Once it has ended with every bag at the dump, nothing alters it.
   claim every method {
-    if (old self).is_over() and (old @progress).bags.at_dump.sum() == 100_000 {
+    if (old self).has_stopped() and (old @progress).bags.at_dump.sum() == 100_000 {
       identical(self, old self)
     }
   }
@@ -73,14 +73,14 @@ pub fn Morning.new(town: Town, plan: Plan) -> Morning {
 // How a whole morning would end on this plan.
 pub fn Morning.forecast(town: Town, plan: Plan) -> Morning {
   var morning = Morning(town, plan)
-  while not morning.is_over() { morning.advance(6h, town, plan) }
+  while not morning.has_stopped() { morning.advance(6h, town, plan) }
   morning
 }
 
 pub fn Morning.advance(edit self, time: Duration, town: Town, plan: Plan) {
   require time >= 0s
 
-  if @is_finished() { return }
+  if @has_stopped_for_good() { return }
   for k, edit truck in @trucks {
     // A truck that a change puts back to work has been waiting since its timesheet ended.
     waited = (@clock - dawn).ms() - @timesheets[k].ms.sum()
@@ -92,7 +92,7 @@ pub fn Morning.advance(edit self, time: Duration, town: Town, plan: Plan) {
   }
 
   // The clock stops with the last truck.
-  now = if @is_over() { max(@clock, @ended_at()) } else { @clock + time }
+  now = if @has_stopped() { max(@clock, @ended_at()) } else { @clock + time }
   if now != @clock { (@clock, @standstill) = (now, none) }
 }
 
@@ -102,12 +102,12 @@ pub fn Morning.advance(edit self, time: Duration, town: Town, plan: Plan) {
 pub fn Morning.change_plan(edit self, town: Town, before: Plan, plan: Plan) {
   // Until the clock has moved, nothing that came before a change makes any difference.
   claim if old @clock == dawn
-      and not (old self).is_finished()
+      and not (old self).has_stopped_for_good()
       and Morning(town, plan) returns fresh {
     identical(self, fresh)
   }
 
-  if @is_finished() { return }
+  if @has_stopped_for_good() { return }
   if @clock == dawn {
     self = Morning(town, plan)
     return
@@ -136,10 +136,10 @@ pub fn Morning.change_plan(edit self, town: Town, before: Plan, plan: Plan) {
   @advance(0s, town, plan)
 }
 
-pub fn Morning.is_over(self) -> Bool { @trucks.all(truck => truck.is_idle()) }
+pub fn Morning.has_stopped(self) -> Bool { @trucks.all(truck => truck.is_idle()) }
 
-// A morning that's over may still resume, so long as some of its bags are cut off.
-pub fn Morning.is_finished(self) -> Bool { @is_over() and @bags_left() == 0 }
+// A morning that has stopped may still resume, so long as some of its bags are cut off.
+pub fn Morning.has_stopped_for_good(self) -> Bool { @has_stopped() and @bags_left() == 0 }
 
 pub fn Morning.ended_at(self) -> Duration { @worked_until.max() else dawn }
 

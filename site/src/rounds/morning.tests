@@ -128,7 +128,7 @@ test "the forecast is exact, however long the frames are" {
   forecast = at_dawn.forecast()
   for frame in [1499ms, 7m] {
     var run = copy at_dawn
-    while not run.morning.is_over() { run.play(frame) }
+    while not run.morning.has_stopped() { run.play(frame) }
     morning = run.morning
     expect morning.worked_until == forecast.worked_until and morning.clock == forecast.ended_at()
     expect morning.progress.bags == forecast.progress.bags

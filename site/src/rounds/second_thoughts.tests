@@ -12,7 +12,7 @@ import ./progress { Progress }
 
 // Plays until some truck is part of the way through tipping, or none will be.
 fn Run.play_until_tipping(edit self) {
-  while not @morning.is_over() and not @morning.trucks.any(truck => truck.task == :tip) {
+  while not @morning.has_stopped() and not @morning.trucks.any(truck => truck.task == :tip) {
     @play(1m)
   }
 }
@@ -73,7 +73,7 @@ test "in every town, changes that cancel out while the clock stands still leave 
 
     run.play(1s + 1s * rng.below(7_000))
     if rng.below(2) == 0 { run.play_until_tipping() }
-    if run.morning.is_over() { run.restart() }
+    if run.morning.has_stopped() { run.restart() }
   }
 }
 
@@ -194,7 +194,7 @@ test "in every town, a truck joins a new tour nearby, and one that it's had in t
 
   for _ in 0..10 {
     run.play(1s + 1s * rng.below(2_000))
-    if run.morning.is_over() { return }
+    if run.morning.has_stopped() { return }
     before = copy run.morning
     run.change_to(layouts[rng.below(layouts.size)])
     for k, district in District.all {

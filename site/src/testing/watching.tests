@@ -13,7 +13,7 @@ import ./run { Run }
 // truck turns into.
 pub fn watch(edit run: Run, time: Duration) {
   for _ in 0..time.ms() / 10_000 {
-    if run.morning.is_over() { return }
+    if run.morning.has_stopped() { return }
     before = run.morning.trucks.map(truck => (truck.task, truck.at))
     run.play(10s)
     expect_fair_moves(run, before)
@@ -71,7 +71,7 @@ pub fn expect_nothing_missed(number: TownNumber, edits: [(Edit, u8)]) {
   var stood = copy run.morning
   for (change, minutes) in edits {
     watch(edit run, 1m * Int(minutes))
-    if run.morning.is_finished() {
+    if run.morning.has_stopped_for_good() {
       expect_all_collected(run)
       run.restart()
     }
@@ -94,7 +94,7 @@ pub fn expect_nothing_missed(number: TownNumber, edits: [(Edit, u8)]) {
 
 pub fn expect_all_collected(run: Run) {
   Run { town, layout, plan, morning } = run
-  expect morning.is_over()
+  expect morning.has_stopped()
   collected = morning.progress.stripes.filter(stripe => not stripe.is_repeat)
   streets = Set.of(collected.map(stripe => stripe.leg.street))
   expect streets.size == collected.size

@@ -52,7 +52,7 @@ pub view TownMap() {
 }
 
 view Outcome() {
-  if game.morning.is_over() {
+  if game.morning.has_stopped() {
     <p class="banner" role="status">
       <strong>{verdict(game.morning.ended_at(), game.morning.bags_left())}</strong>
       <span>"The last truck was done at {clock_text(game.morning.ended_at())}."</span>
