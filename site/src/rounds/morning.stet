@@ -1,10 +1,10 @@
 // One morning's collection, from six o'clock until the last truck is parked.
-import ../routes/plan { Outline, Plan }
-import ../routes/tour { Tour }
+import ../routes/plan { Plan }
 import ../town/layout { District }
 import ../town/town { Town }
 import ./bags
 import ./progress { Progress, Stripe }
+import ./standstill { Standstill }
 import ./timesheet { Timesheet }
 import ./truck { Truck }
 
@@ -16,21 +16,6 @@ pub const noon = 12h
 // stops growing after some 36,000 years, so this excuses a morning that's nearly that long.
 pub spec fn adds_up(sheet: Timesheet, done_at: Duration) -> Bool {
   dawn.ms() + sheet.ms.sum() == done_at.ms() or done_at > 300_000_000h
-}
-
-// How things stood when the clock last moved. `plans` has the plan of that time, and then each one
-// since that hasn't been taken back.
-data Standstill { progress: Progress, trucks: List<Truck>, plans: List<Outline> }
-
-// A truck that comes back to an earlier tour takes back those since, even if other changes stay.
-fn Standstill.tours_had_by(self, truck: Size) -> List<Tour> {
-  var tours = List<Tour>()
-  for plan in @plans {
-    if tours.find(plan.tours[truck]) is some(earlier) { tours.truncate(earlier) }
-    tours.push(plan.tours[truck])
-  }
-
-  tours
 }
 
 // `worked_until` has the last time that each truck was busy, and `timesheets` has where its time
@@ -66,7 +51,7 @@ pub fn Morning.new(town: Town, plan: Plan) -> Morning {
     truck.join_tour(plan.tour(truck.district), town, morning.progress.is_taken)
   }
 
-  morning.advance(0s, town, plan)
+  morning.begin_due_tasks(town, plan)
   morning
 }
 
@@ -96,9 +81,10 @@ pub fn Morning.advance(edit self, time: Duration, town: Town, plan: Plan) {
   if now != @clock { (@clock, @standstill) = (now, none) }
 }
 
-// Once the clock has moved, the trucks carry on from where they are, and those whose tours haven't
-// changed keep their places. Each change starts over from when the clock last moved, so one that's
-// taken back leaves no trace.
+// A truck whose next task is due begins it without waiting for the clock. Otherwise a paused map
+// would show it as it was, and a morning that has just been given more work would never resume.
+fn Morning.begin_due_tasks(edit self, town: Town, plan: Plan) { @advance(0s, town, plan) }
+
 pub fn Morning.change_plan(edit self, town: Town, before: Plan, plan: Plan) {
   // Until the clock has moved, nothing that came before a change makes any difference.
   claim if old @clock == dawn
@@ -108,32 +94,20 @@ pub fn Morning.change_plan(edit self, town: Town, before: Plan, plan: Plan) {
   }
 
   if @has_stopped_for_good() { return }
-  if @clock == dawn {
-    self = Morning(town, plan)
-    return
-  }
+  if @clock == dawn { self = Morning(town, plan) } else { @redirect_trucks(town, before, plan) }
+}
 
-  var stood = @standstill.take()
-    else Standstill { progress: @progress, trucks: @trucks, plans: [before.outline()] }
+fn Morning.redirect_trucks(edit self, town: Town, before: Plan, plan: Plan) {
+  proved require not @has_stopped_for_good()
+
+  var stood = @standstill.take() else Standstill(@progress, @trucks, before)
+  stood.note(plan)
   (@progress, @trucks) = (stood.progress, stood.trucks)
-  outline = plan.outline()
+  if stood.is_all_taken_back() { return }
 
-  // Coming back to an earlier plan takes back all those since. If it's the first, that's all.
-  if stood.plans.find(outline) is some(earlier) { stood.plans.truncate(earlier) }
-  if stood.plans.is_empty() { return }
-  stood.plans.push(outline)
-
-  for k, edit truck in @trucks {
-    // It has had these tours too, though it never drove them, and Undo may bring one back.
-    for tried in stood.tours_had_by(k) { truck.settle_start(tried, town, @progress.is_taken) }
-    tour = plan.tours[k]
-    if tour != stood.plans[0].tours[k] { truck.join_tour(tour, town, @progress.is_taken) }
-    truck.refit(edit @progress.bags, plan)
-    truck.find_way_again(@progress, plan)
-  }
-
+  for edit truck in @trucks { stood.redirect(edit truck, edit @progress, town, plan) }
   @standstill = stood
-  @advance(0s, town, plan)
+  @begin_due_tasks(town, plan)
 }
 
 pub fn Morning.has_stopped(self) -> Bool { @trucks.all(truck => truck.is_idle()) }
