@@ -25,8 +25,8 @@ pub type Task = wait_turn | drive(leg: Leg, purpose: Purpose) | tip | parked(blo
 
 // `at` is the junction where the task ends, and `bag_count` is how many bags it moves. `ahead` is
 // the rest of the tour, and `detour` is the rest of the way to the dump or back. A truck that
-// `has_broken_off`, from its tour or from a tip, empties before it resumes, even if a street would
-// fit. `starts` has the pass at which it joins each tour that it's had this morning.
+// `must_empty_first` collects no street until it has, even one that would fit. `starts` has the
+// pass at which it joins each tour that it's had this morning.
 pub type Truck {
   pub readonly district: District,
   pub readonly at: Size,
@@ -36,7 +36,7 @@ pub type Truck {
   elapsed: Int = 0,
   duration: Int,
   bag_count: Int = 0,
-  has_broken_off: Bool = false,
+  must_empty_first: Bool = false,
   starts: Map<List<Pass>, Size> = Map(),
 }
   claim @elapsed <= @duration
@@ -60,7 +60,7 @@ pub fn Truck.is_idle(self) -> Bool { @task is :parked(_) | :stranded }
 
 // Whether it's tipping, or is bound to before it collects again.
 spec fn Truck.is_unloading(self) -> Bool {
-  @task == :tip or (@has_broken_off and @task is not :drive(_, :collecting))
+  @task == :tip or (@must_empty_first and @task is not :drive(_, :collecting))
 }
 
 // The bags that a truck has aboard, and those that it has tipped.
@@ -196,9 +196,6 @@ pub fn Truck.find_way_again(edit self, progress: Progress, plan: Plan) {
   if @task is :drive(_, :to_dump | :to_tour) and roads.served.has(@at) {
     @detour = roads.path(@at, @next_pass(progress, plan)?.leg.from else roads.dump)
   }
-
-  // If the dump has gone from under it, it stops tipping and chooses its next task at once.
-  if @task == :tip and @at != roads.dump { @duration = @elapsed }
 }
 
 // Works for up to `ms`, and returns how much of that time it had work for.
@@ -241,16 +238,25 @@ pub fn Truck.work(
         and carried_by(@district, progress.bags) == carried_by(@district, old progress.bags)
     }
 
-    if @elapsed == @duration {
-      if @stripe() is some(stripe) { progress.stripes.push(stripe) }
-      @begin_next_task(edit progress, town, plan)
-    }
-
+    if @end_task_if_over(edit progress, plan) { @begin_next_task(edit progress, town, plan) }
     if worked == ms or @is_idle() { return worked }
     step = min(ms - worked, @duration - @elapsed)
     @carry_on(step, edit progress, edit sheet)
     worked += step
   }
+}
+
+// Returns whether it was over. A tip is cut short if the dump has gone from under the truck, which
+// then has to take the rest of its load there.
+fn Truck.end_task_if_over(edit self, edit progress: Progress, plan: Plan) -> Bool {
+  is_cut_short = @task == :tip and @at != plan.roads.dump
+  if @elapsed != @duration and not is_cut_short { return false }
+  if @task == :tip {
+    @must_empty_first = progress.bags.in_trucks[Int(@district)] > 0
+  }
+
+  if @stripe() is some(stripe) { progress.stripes.push(stripe) }
+  true
 }
 
 fn Truck.carry_on(edit self, ms: Int, edit progress: Progress, edit sheet: Timesheet) {
@@ -283,14 +289,13 @@ fn Truck.has_room_for(self, pass: Pass, progress: Progress, plan: Plan) -> Bool 
 // The pass that it makes next, or none if it's bound for the dump.
 fn Truck.next_pass(self, progress: Progress, plan: Plan) -> Pass? {
   next = try @ahead.first()
-  if not @has_broken_off and @has_room_for(next, progress, plan) { next } else { none }
+  if not @must_empty_first and @has_room_for(next, progress, plan) { next } else { none }
 }
 
 fn Truck.begin_next_task(edit self, edit progress: Progress, town: Town, plan: Plan) {
   @refit(edit progress.bags, plan)
   roads = plan.roads
   load = progress.bags.in_trucks[Int(@district)]
-  if @task == :tip { @has_broken_off = load > 0 }
   if not roads.served.has(@at) {
     @begin(:stranded, 0, 0)
   } else if @next_pass(progress, plan) is some(next) {
@@ -300,7 +305,7 @@ fn Truck.begin_next_task(edit self, edit progress: Progress, town: Town, plan: P
       @head_for(next.leg.from, :to_tour, town, roads)
     }
   } else if @at != roads.dump {
-    if not @ahead.is_empty() { @has_broken_off = true }
+    if not @ahead.is_empty() { @must_empty_first = true }
     @head_for(roads.dump, :to_dump, town, roads)
   } else if load > 0 {
     @begin(:tip, load * ms_to_tip_a_bag, load)
