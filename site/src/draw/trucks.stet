@@ -6,7 +6,7 @@ import shading {
 }
 import ../rounds/bags { Body }
 import ../rounds/morning { Morning }
-import ../rounds/truck { Truck }
+import ../rounds/truck { Truck, planned_body }
 import ../town/layout { District }
 import ../town/town { Town }
 import ./look { Look, distance_to_box, seen_along }
@@ -37,8 +37,8 @@ pub fn follow(edit figures: List<Figure>, morning: Morning, town: Town, big_truc
 
 // Nothing alters a finished morning, so then the map goes by who has the big truck next.
 fn body_of(district: District, morning: Morning, big_truck: District?) -> Body {
-  if not morning.has_stopped_for_good() { return morning.progress.bags.bodies[Int(district)] }
-  if big_truck == district { :big } else { :ordinary }
+  if morning.has_stopped_for_good() { return planned_body(district, big_truck) }
+  morning.progress.bags.bodies[Int(district)]
 }
 
 // Where a truck is drawn, and which way it should face, if that matters. Each has its own place to

@@ -10,18 +10,12 @@ import ../town/layout { District }
 import ../town/town { Town }
 import ./bags { Bags, Body }
 import ./progress { Progress, Stripe }
+import ./task { Purpose, Task, ms_to_drive, ms_to_tip }
 import ./timesheet { Timesheet }
 
-const ms_per_meter = 330
-const ms_to_load_a_bag = 725
-const ms_to_tip_a_bag = 60
+part truck/joining, truck/sizing
+
 const ms_between_starts = 25_000
-
-// Only the first two are part of the tour, and leave paint.
-pub type Purpose = collecting | repeating | to_dump | to_tour
-
-// A truck parks beside the `block` that has the dump at the time.
-pub type Task = wait_turn | drive(leg: Leg, purpose: Purpose) | tip | parked(block: Size) | stranded
 
 // `at` is the junction where the task ends, and `bag_count` is how many bags it moves. `ahead` is
 // the rest of the tour, and `detour` is the rest of the way to the dump or back. A truck that
@@ -86,107 +80,6 @@ pub fn Truck.stripe(self) -> Stripe? {
     :drive(leg, :repeating) => Stripe { leg, district: @district, is_repeat: true }
     else => none
   }
-}
-
-// Whether some passes collect just those of a whole tour's streets that are still waiting.
-spec fn collects_the_rest(passes: [Pass], whole: [Pass], is_taken: [Bool]) -> Bool {
-  every leg: Leg {
-    fresh_passes(passes, leg)
-      == if is_taken.get(leg.street) == true { 0 } else { fresh_passes(whole, leg) }
-  }
-}
-
-// The fresh passes along streets that are still waiting, in order.
-spec fn still_waiting(passes: [Pass], is_taken: [Bool]) -> [Pass] {
-  passes.filter(pass => not pass.is_repeat and is_taken.get(pass.leg.street) != true)
-}
-
-// Where it joins a tour: at the nearest street that's waiting when it first has that tour, and at
-// the same one from then on. There's none if no street was waiting.
-pub fn Truck.settle_start(edit self, tour: Tour, town: Town, is_taken: [Bool]) -> ignorable Size? {
-  if @starts.get(tour.passes) is some(start) { return start }
-  waiting = tour.passes.filter(pass => not pass.is_repeat and not is_taken[pass.leg.street])
-  nearest = try waiting.min_by(
-    pass => (town.junctions[pass.leg.from] - town.junctions[@at]).length().to_int_clamped()
-  )
-  start = tour.passes.find(nearest) else panic("it's one of the tour's passes")
-  @starts[tour.passes] = start
-  start
-}
-
-// Goes once around a tour from its start. Streets that were collected earlier are left out, along
-// with the repeats that lead to or from them.
-pub fn Truck.join_tour(edit self, tour: Tour, town: Town, is_taken: [Bool]) {
-  claim collects_the_rest(@ahead, tour.passes, is_taken)
-  claim has_fresh_passes_first(@ahead)
-
-  // A tour's streets come in the same order each time that it's joined.
-  claim @ahead.is_empty() or @starts.has(tour.passes)
-  claim if @starts.get(tour.passes) is some(start) {
-    @ahead.filter(pass => not pass.is_repeat) == still_waiting(tour.passes_from(start), is_taken)
-  }
-
-  // Even its repeats are the tour's, so none goes along a closed street.
-  claim every pass in @ahead { tour.passes.map(planned => planned.leg).has(pass.leg) }
-
-  @ahead = []
-  start = @settle_start(tour, town, is_taken) else return
-  @ahead = without_taken(tour.passes_from(start), is_taken)
-}
-
-fn without_taken(passes: [Pass], is_taken: [Bool]) -> List<Pass> {
-  proved require has_fresh_passes_first(passes)
-  claim has_fresh_passes_first(result)
-  claim collects_the_rest(result, passes, is_taken)
-  claim every pass in result { passes.has(pass) }
-  claim result.filter(pass => not pass.is_repeat) == still_waiting(passes, is_taken)
-
-  var kept = List<Pass>(), is_skipping = false
-  for k, pass in passes {
-    invariant has_fresh_passes_first(kept) and every earlier in kept { passes[..k].has(earlier) }
-
-    if not pass.is_repeat { is_skipping = is_taken[pass.leg.street] }
-    if is_skipping { drop_last_repeats(edit kept) } else { kept.push(pass) }
-  }
-
-  kept
-}
-
-fn drop_last_repeats(edit passes: List<Pass>) {
-  claim passes.is_prefix_of(old passes)
-  claim every leg: Leg { fresh_passes(passes, leg) == fresh_passes(old passes, leg) }
-  claim passes.filter(pass => not pass.is_repeat) == (old passes).filter(pass => not pass.is_repeat)
-
-  while passes.last()?.is_repeat == true { _ = passes.pop() }
-}
-
-fn Truck.planned_body(self, plan: Plan) -> Body {
-  if plan.big_truck == @district { :big } else { :ordinary }
-}
-
-// Its load, and the rest of any street that it's collecting.
-fn Truck.bags_taken_on(self, bags: Bags) -> Int {
-  load = bags.in_trucks[Int(@district)]
-  if @task is :drive(leg, :collecting) { load + bags.on_curbs[leg.street] } else { load }
-}
-
-spec fn Truck.can_finish_street(self, bags: Bags) -> Bool {
-  body = bags.bodies.get(Int(@district)) else return false
-  load = bags.in_trucks.get(Int(@district)) else return false
-  :drive(leg, :collecting) = @task else return true
-  bags.on_curbs.get(leg.street) is some(waiting) and load + waiting <= body.capacity
-}
-
-// Takes the body that the plan gives it, unless it has taken on more than that holds. Then it stays
-// big until it has tipped.
-pub fn Truck.refit(self, edit bags: Bags, plan: Plan) {
-  spec is_big = plan.big_truck == @district or 3_600 < @bags_taken_on(old bags)
-  claim if @can_finish_street(old bags) {
-    @can_finish_street(bags) and (bags.bodies[Int(@district)] == :big) == is_big
-  }
-
-  body = @planned_body(plan)
-  if @bags_taken_on(bags) <= body.capacity { bags.set_body(Int(@district), body) }
 }
 
 // The plan has changed. A truck still drives to the end of the street that it's on.
@@ -268,22 +161,7 @@ fn Truck.carry_on(edit self, ms: Int, edit progress: Progress, edit sheet: Times
   if @task is :drive(leg, :collecting) { progress.bags.pick_up(leg.street, Int(@district), count) }
   if @task is :tip { progress.bags.tip(Int(@district), count) }
   if @task is :tip and @elapsed == @duration { sheet.loads += 1 }
-  match @task {
-    :drive(_, :collecting) => {
-      sheet.book(:loading, count * ms_to_load_a_bag)
-      sheet.book(:own_streets, ms - count * ms_to_load_a_bag)
-    }
-    :drive(_, :repeating) => sheet.book(:doubling_back, ms)
-    :drive(_, :to_dump | :to_tour) => sheet.book(:dump_trips, ms)
-    else => sheet.book(:at_dump, ms)
-  }
-}
-
-// A truck is full once the next street's bags won't fit, so it never leaves a street half done.
-// That goes by the plan, so one that's only big until it has tipped takes on no more.
-fn Truck.has_room_for(self, pass: Pass, progress: Progress, plan: Plan) -> Bool {
-  room = @planned_body(plan).capacity - progress.bags.in_trucks[Int(@district)]
-  pass.is_repeat or progress.bags.on_curbs[pass.leg.street] <= room
+  @task.book(edit sheet, ms, count)
 }
 
 // The pass that it makes next, or none if it's bound for the dump.
@@ -308,7 +186,7 @@ fn Truck.begin_next_task(edit self, edit progress: Progress, town: Town, plan: P
     if not @ahead.is_empty() { @must_empty_first = true }
     @head_for(roads.dump, :to_dump, town, roads)
   } else if load > 0 {
-    @begin(:tip, load * ms_to_tip_a_bag, load)
+    @begin(:tip, ms_to_tip(load), load)
   } else {
     @begin(:parked(plan.dump_block), 0, 0)
   }
@@ -328,8 +206,7 @@ fn Truck.head_for(edit self, goal: Size, purpose: Purpose, town: Town, roads: Ro
 }
 
 fn Truck.drive(edit self, leg: Leg, purpose: Purpose, bag_count: Int, town: Town) {
-  driving = Int(town.streets[leg.street].meters) * ms_per_meter
-  @begin(:drive(leg, purpose), driving + bag_count * ms_to_load_a_bag, bag_count)
+  @begin(:drive(leg, purpose), ms_to_drive(leg, bag_count, town), bag_count)
   @at = leg.to
 }
 

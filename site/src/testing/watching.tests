@@ -1,7 +1,8 @@
 // Watches a morning as its plan changes, to see that every move is fair and no street is missed.
 import ../rounds/morning { Morning, dawn }
 import ../rounds/progress { Progress }
-import ../rounds/truck { Task, Truck }
+import ../rounds/task { Task }
+import ../rounds/truck { Truck }
 import ../routes/plan { Plan }
 import ../town/layout { Layout }
 import ../town/town { TownNumber }
