@@ -2,7 +2,7 @@
 import widgets/shortcuts { Command }
 import ./game
 import ./input
-import ./preview
+import ./search
 import ./tools { Tool }
 import ./town/layout { District }
 
@@ -31,7 +31,7 @@ pub fn carry_out(order: Order) {
   match order {
     :choose(tool) => tools.choose(tool)
     :drop_stroke => input.drop_stroke()
-    :find_alley => preview.find_alley()
+    :find_alley => search.find_alley()
     :pause => game.toggle_pause()
     :restart => game.restart_morning()
     :undo => tools.undo()

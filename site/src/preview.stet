@@ -1,9 +1,6 @@
 // Works out what a tool would change, before it's used.
-import widgets/toasts
 import ./game
-import ./report {
-  Report, Score, change_text, ending_text, is_success, replacement_text, success_text,
-}
+import ./report { Report, Score }
 import ./routes/change { Change }
 import ./routes/plan { Plan }
 import ./tools { Proposal }
@@ -26,6 +23,8 @@ var pointed: Preview? = none
 var searched: Preview? = none
 
 pub live current = up_to_date()
+
+pub fn show_searched(take tried: Preview?) { @searched = tried }
 
 fn up_to_date() -> Preview? {
   is_searching = @searched is not none and tools.tool == :alley
@@ -55,7 +54,7 @@ task follow_pointer {
   @pointed = preview_of(proposal)
 }
 
-fn preview_of(proposal: Proposal) -> Preview {
+pub fn preview_of(proposal: Proposal) -> Preview {
   plan = Plan(game.town, tools.layout_after(proposal))
   Preview {
     town: game.town.number,
@@ -64,36 +63,4 @@ fn preview_of(proposal: Proposal) -> Preview {
     change: Change.between(game.town, game.plan, plan),
     report: Report(game.town, plan),
   }
-}
-
-// Tries each alley between two odd junctions, one to a frame and in plain sight, and opens the one
-// that saves the most. It stops if the user changes anything, or starts to paint.
-pub action find_alley() {
-  skip if running
-
-  tools.choose(:alley)
-  layout = copy game.layout
-  var best: Preview? = none, least = 0
-  for street in promising_alleys() {
-    tried = preview_of(:opening(street))
-    if tried.change.meters.sum() < least { (best, least) = (tried, tried.change.meters.sum()) }
-    @searched = tried
-    _ = await Window.next_frame()
-    @searched = none
-    if game.layout != layout or tools.is_painting() { return }
-  }
-
-  found = best else return toasts.show("No alley between two odd junctions would help.")
-  var message = "One new alley{replacement_text(found.change)}: {change_text(least)}."
-  message += " {ending_text(game.report, found.report)}."
-  if is_success(found.report.ends_at, found.report.bags_left) { message += " {success_text}." }
-  game.change_layout(tools.layout_after(found.proposal))
-  toasts.show(message, kind: :success)
-}
-
-fn promising_alleys() -> List<Size> {
-  game.town.streets_of_kind(:alley).filter(
-    street => not game.layout.is_open[street]
-      and game.plan.joins_odd_junctions(game.town.leg_along(street))
-  )
 }

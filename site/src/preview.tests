@@ -1,6 +1,7 @@
 import random
 import shading { vec2 }
 import test_tabs { BrowserTab, css, wait }
+import ./report { change_text }
 import ./rounds/morning { Morning }
 import ./testing/page { click_at, hover_over, label_at, open_town, paused_at_dawn, search }
 import ./testing/places { at_sea, middle_bridge, near_start_of, north_bridge, south_bridge }

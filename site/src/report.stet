@@ -114,3 +114,12 @@ pub fn change_text(meters: Int) -> Text {
 pub fn replacement_text(change: Change) -> Str {
   if change.closed.is_empty() { "" } else { ", in place of the one across it" }
 }
+
+pub const no_alley_text = "No alley between two odd junctions would help."
+
+pub fn found_alley_text(change: Change, before: Report, after: Report) -> Text {
+  var text = "One new alley{replacement_text(change)}: {change_text(change.meters.sum())}."
+  text += " {ending_text(before, after)}."
+  if is_success(after.ends_at, after.bags_left) { text += " {success_text}." }
+  text
+}

@@ -1,8 +1,8 @@
 // The panel beside the map, which has the clock, the count of bags and the plan's figures.
 import icons { Icon }
 import ../game { Speed }
-import ../preview
 import ../report { clock_text, is_success, meters_text, verdict }
+import ../search
 import ../tools
 import ./help { Legend }
 import ./scores { Difference, Scores }
@@ -93,7 +93,7 @@ view Forecast() {
 
 view PlanButtons() {
   <div class="row">
-    <button class="primary" aria-busy={preview.find_alley.running} on.click={preview.find_alley()}>
+    <button class="primary" aria-busy={search.find_alley.running} on.click={search.find_alley()}>
       "Find an alley"
     </button>
     <button on.click={tools.go_to_next_town()}>"Next town"</button>
