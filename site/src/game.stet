@@ -21,19 +21,23 @@ pub table Speed | label: Str | time_scale: Int {
 // What Undo goes back to.
 pub data Step { town: TownNumber, layout: Layout }
 
+// `made_at` is the `time_open` at which it was made.
+pub data LastChange { change: Change, cut_off_more: Bool, made_at: Duration }
+
 pub var town = Town(1)
 pub var layout = Layout(@town)
 pub var plan = Plan(@town, @layout)
 pub var report = Report(@town, @plan)
 pub var morning = first_morning(@town, @plan)
-pub var last_change: Change? = none
-pub var last_change_cut_off_more = false
-pub var time_since_change = 0s
+pub var last_change: LastChange? = none
 pub var speed = Speed.usual
 pub var is_paused = false
 pub var history = undo.History<Step>.new(max_steps: 200)
 pub var has_made_changes = false
 var time_since_stopped = 0s
+
+// The real time for which the page has been on show, paused or not.
+pub var time_open = 0s
 
 // What's proved of a plan only helps if the page plans again after each change.
 tested claim @plan.roads.streets.size == @layout.is_open.count(is_open => is_open)
@@ -54,7 +58,7 @@ fn first_morning(in_town: Town, on_plan: Plan) -> Morning {
 }
 
 pub fn pass_time(real_time: Duration) {
-  @time_since_change += real_time
+  @time_open += real_time
   if @is_paused { return }
   if @morning.has_stopped() {
     @time_since_stopped += real_time
@@ -99,9 +103,12 @@ fn return_to(step: Step) {
 fn plan_again() {
   before = replace(edit @plan, Plan(@town, @layout))
   earlier = replace(edit @report, Report(@town, @plan))
-  @last_change_cut_off_more = @report.bags_left > earlier.bags_left
-  @last_change = Change.between(@town, before, @plan)
-  @time_since_change = 0s
+  @last_change = LastChange {
+    change: Change.between(@town, before, @plan),
+    cut_off_more: @report.cuts_off_more_than(earlier),
+    made_at: @time_open,
+  }
+
   @morning.change_plan(@town, before, @plan)
 }
 

@@ -16,7 +16,7 @@ pub data Preview {
   report: Report,
 }
 
-pub fn Preview.cuts_off_more(self) -> Bool { @report.bags_left > game.report.bags_left }
+pub fn Preview.cuts_off_more(self) -> Bool { @report.cuts_off_more_than(game.report) }
 
 // One is of what the user is pointing at, and the other is of the alley that a search is trying.
 var pointed: Preview? = none

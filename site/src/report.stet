@@ -43,6 +43,8 @@ pub fn Score.done_text(self) -> Text { @done_at.map(clock_text) else "–" }
 
 pub fn Report.doubling_back(self) -> Int { @scores.sum(score => score.doubling_back) }
 
+pub fn Report.cuts_off_more_than(self, before: Report) -> Bool { @bags_left > before.bags_left }
+
 // Times are shown to the minute, so all of 12:00 counts as noon.
 pub fn minutes_late(time: Duration) -> Int { time.ms() / 60_000 - noon.ms() / 60_000 }
 

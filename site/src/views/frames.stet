@@ -57,16 +57,18 @@ fn mark_lines() -> List<Line> {
   marks_of(game.town, game.plan, game.morning, is_color_chosen: tools.tool is :brush(_))
 }
 
-fn highlight_lines() -> List<Line> {
-  var lines = List<Line>()
-  afterglow = smoothstep(5000, 2500, F32(game.time_since_change.ms()))
+fn highlight_lines() -> List<Line> { change_lines() + cursor_lines() }
+
+// The repeats that an alley's preview would take away and add, or else the last change's, fading.
+fn change_lines() -> List<Line> {
   if preview.current is some(shown) and shown.proposal is :opening(_) {
-    lines += highlights.of_change(game.town, shown.change, 1)
-  } else if game.last_change is some(change) and afterglow > 0 and tools.tool == :alley {
-    lines += highlights.of_change(game.town, change, afterglow)
+    return highlights.of_change(game.town, shown.change, 1)
   }
 
-  lines + cursor_lines()
+  last = game.last_change else return []
+  afterglow = smoothstep(5000, 2500, F32((game.time_open - last.made_at).ms()))
+  if afterglow <= 0 or tools.tool != :alley { return [] }
+  highlights.of_change(game.town, last.change, afterglow)
 }
 
 fn cursor_lines() -> List<Line> {

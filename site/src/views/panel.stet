@@ -84,7 +84,7 @@ view Forecast() {
       <dt>"Doubling back"</dt>
       <dd>
         {meters_text(game.report.doubling_back())}
-        <Difference meters={game.last_change?.meters.sum() else 0}/>
+        <Difference meters={game.last_change?.change.meters.sum() else 0}/>
       </dd>
     </div>
     <div><dt>"Last truck done"</dt><dd>{clock_text(ends_at)}</dd></div>

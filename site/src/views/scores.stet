@@ -55,7 +55,7 @@ pub view Scores() {
         "odd" => "{row.odd}"
         else => <span class="repeats">
           <Difference
-            meters={game.last_change.map(change => change.meters[Int(row.truck)]) else 0}
+            meters={game.last_change.map(last => last.change.meters[Int(row.truck)]) else 0}
           />
           {meters_text(row.repeats)}
         </span>
@@ -108,7 +108,7 @@ view BigButton(truck: District) {
 // from cutting off bags.
 pub view Difference(meters: Int) {
   if meters < 0 {
-    <small class="difference" class.success={not game.last_change_cut_off_more}>
+    <small class="difference" class.success={game.last_change?.cut_off_more != true}>
       "−{(-meters).with_commas()}"
     </small>
   }
