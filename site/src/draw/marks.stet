@@ -17,7 +17,7 @@ pub fn marks_of(
   is_color_chosen: Bool = false,
 ) -> List<Line> {
   var fresh = List<Line>(), repeated = List<Line>()
-  open = plan.open_streets()
+  open = plan.open_street_numbers()
   for (stripe, done) in morning.stripes_so_far() {
     // Paint would make a closed alley or bridge look open.
     if not open.has(stripe.leg.street) { continue }

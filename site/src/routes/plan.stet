@@ -110,7 +110,7 @@ pub fn Plan.tour(self, district: District) -> read Tour {
   @tours[Int(district)]
 }
 
-pub fn Plan.open_streets(self) -> Set<Size> { Set.of(@roads.streets.map(leg => leg.street)) }
+pub fn Plan.open_street_numbers(self) -> Set<Size> { Set.of(@roads.streets.map(leg => leg.street)) }
 
 pub fn Plan.outline(self) -> Outline {
   Outline { streets: @roads.streets, tours: @tours, dump_block: @dump_block, big_truck: @big_truck }

@@ -1,25 +1,26 @@
 // The labels and the crosshair that go over the town.
 import icons { Icon }
-import shading { Vec2 }
+import shading { Vec2, vec2 }
 import ../game
 import ../preview
 import ../viewpoint
 import ./preview_label { PreviewLabel }
 
 pub view Labels() {
-  <Label place={game.town.blocks[game.layout.dump].center} meters_above={45}>"Dump"</Label>
+  <DumpLabel/>
   if preview.current is some(shown) { <PreviewLabel shown={shown}/> }
 }
 
-view Label(place: Vec2, meters_above: F32, children: view()) {
-  pixel = viewpoint.camera.pixel_over(Vec2 { x: place.x, y: place.y - meters_above })
+view DumpLabel() {
+  above_yard = game.town.blocks[game.layout.dump].center - vec2(0, 45)
+  pixel = viewpoint.camera.pixel_over(above_yard)
 
   <div
     class="map-label"
     style.left="{pixel.x.to_int_clamped()}px"
     style.top="{pixel.y.to_int_clamped()}px"
   >
-    children()
+    "Dump"
   </div>
 }
 
