@@ -98,7 +98,7 @@ pub fn Morning.change_plan(edit self, town: Town, before: Plan, plan: Plan) {
 }
 
 fn Morning.redirect_trucks(edit self, town: Town, before: Plan, plan: Plan) {
-  proved require not @has_stopped_for_good()
+  require not @has_stopped_for_good()
 
   var stood = @standstill.take() else Standstill(@progress, @trucks, before)
   stood.note(plan)
