@@ -3,10 +3,12 @@ import test_tabs { css, open_tab, wait }
 import ./report { clock_text }
 import ./rounds/morning { Morning }
 import ./routes/plan { Plan }
-import ./testing/page { open_town, pixel_over, play_to_end }
+import ./testing/page { click_at, open_town, pixel_over, play_to_end, search }
 import ./testing/picture { color_at, count_along, draw_frame, is_asphalt, is_close, is_water }
 import ./testing/places { at_sea }
-import ./testing/readings { bag_counts, banner, clock, forecast, row }
+import ./testing/readings {
+  bag_counts, banner, clock, doubling_back, forecast, last_done, row, verdict,
+}
 import ./town/layout { District, Layout }
 import ./town/props { props_on }
 import ./town/town { Town }
@@ -215,4 +217,24 @@ test "at any width from a small phone's up, no control or hint runs off the scre
     expect boxes.size > 25
     for box in boxes { expect box.x >= 0.0 and box.x + box.width <= F64(width) }
   }
+}
+
+test "the example in README.md gives the figures that it shows" {
+  set_time_limit(5m)
+  tab = open_town()
+  tab.reload()
+  expect forecast(tab) == ["12,450 m", "12:34"] and verdict(tab) == "34 minutes late"
+  search(tab)
+  expect doubling_back(tab) == "12,174 m−276"
+
+  // These are the two blocks at the left end of the middle bridge.
+  tab.click("Dump")
+  click_at(tab, each(vec2(-198, -98), vec2(-208, -1)))
+  expect last_done(tab) == "12:11" and row(tab, Int(District.violet))[3] == "12:11"
+  tab.click("Big truck for Violet")
+  expect last_done(tab) == "11:54" and verdict(tab) == "Every street by noon"
+
+  tab.click("Restart the morning")
+  play_to_end(tab)
+  expect banner(tab) == ["Every street by noon", "The last truck was done at 11:54."]
 }
